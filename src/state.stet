@@ -6,6 +6,7 @@ import server/store
 pub type Name = Text where 1 <= it.char_count() <= 100
 
 const max_floors_per_creator = 100
+const max_team_size = 1_000
 
 pub data Floor { name: Name, created_by: Text }
 pub data FloorIndexes { creator: store.Index<Text> }
@@ -16,21 +17,63 @@ FloorIndexes is store.Indexes<Text, Private<Floor>> {
   }
 }
 
+pub type Role = planner | technician | manager
+pub data SeatIndexes { member: store.Index<Text> }
+
+SeatIndexes is store.Indexes<(Text, Text), Role> {
+  fn add_keys(edit self, key: (Text, Text), _role: Role) { @member.add(key.1) }
+}
+
 // The owner of each `Private` row is its floor's id.
 pub type State {
   pub floors: store.Table<Text, Private<Floor>, store.InMemory, FloorIndexes> = store.Table(),
+
+  // Each floor's team, by floor and member.
+  pub seats: store.Table<(Text, Text), Role, store.InMemory, SeatIndexes> = store.Table(),
 }
 
 pub State is store.Tables
 
 pub const database = saved_state.Database<State>.new()
 
+pub fn State.role(self, floor_id: Str, member_id: Str) -> Role? {
+  @seats.get((floor_id, member_id))
+}
+
+fn State.has_planner(self, floor_id: Str) -> Bool {
+  @seats.all().under(floor_id).values().has(:planner)
+}
+
+// Whoever creates a floor acts as its planner in that change.
+fn State.lets_plan(self, floor_id: Str, member_id: Str) -> Bool {
+  not @floors.has(floor_id) or @role(floor_id, member_id) == :planner
+}
+
 pub State is saved_state.Stored {
   keeps_members = true
 
   fn rules(before: State, after: State, edit tx: Tx) {
     // A new table won't compile until it's listed here.
-    State { floors } = after
+    State { floors, seats } = after
+
+    by_planner = floors.all_changes(before.floors, (id, _, _) => before.lets_plan(id, tx.user_id))
+      and seats.all_changes(before.seats, ((id, _), _, _) => before.lets_plan(id, tx.user_id))
+    tx.guard_rule("only its planners change a floor or its team", by_planner)
+
+    tx.guard_rule(
+      "a floor keeps a planner",
+      seats.all_changes(
+        before.seats,
+        ((id, _), _, _) => not floors.has(id) or after.has_planner(id),
+      ),
+      message: "A floor needs at least one planner.",
+    )
+
+    tx.guard_rule(
+      "a team has at most 1,000 people",
+      seats.all_changes(before.seats, ((id, _), _, _) => seats.count_under(id) <= max_team_size),
+      message: "The team is full.",
+    )
 
     created = floors.count_by(it => it.creator, tx.user_id)
     tx.guard_rule(

@@ -3,12 +3,16 @@
 
 fn add_floor(edit state: State, id: Str, creator: Str) {
   state.floors.insert(id, Private(id, Floor { name: "Hall", created_by: creator }))
+  state.seats.insert((id, creator), :planner)
 }
 
 // Returns whether the rules let `user_id` make this edit, where Ann has created the floor "hall".
+// Tim is its technician, and Meg its manager.
 fn is_allowed(user_id: Str, make_edit: fn(edit State)) -> Bool {
   var before = State {}
   add_floor(edit before, "hall", "ann")
+  before.seats.insert(("hall", "tim"), :technician)
+  before.seats.insert(("hall", "meg"), :manager)
   var after = copy before, tx = saved_state.fake_tx(user_id, Moment.epoch())
   make_edit(edit after)
   saved_state.run_rules(before, after, edit tx)
@@ -18,4 +22,25 @@ fn is_allowed(user_id: Str, make_edit: fn(edit State)) -> Bool {
 test "a member creates at most 100 floors" {
   expect is_allowed("ann", state => for i in 1..100 { add_floor(edit state, "{i}", "ann") })
   expect not is_allowed("ann", state => for i in 1..101 { add_floor(edit state, "{i}", "ann") })
+}
+
+test "only its planners change a floor or its team" {
+  who = each("ann", "tim", "meg", "stranger")
+  renamed = Private("hall", Floor { name: "Mine", created_by: "ann" })
+  expect is_allowed(who, state => state.floors.put("hall", renamed)) == (who == "ann")
+  expect is_allowed(who, state => state.seats.put(("hall", "tim"), :planner)) == (who == "ann")
+}
+
+test "a floor keeps a planner" {
+  expect not is_allowed("ann", state => state.seats.remove(("hall", "ann")))
+  expect not is_allowed("ann", state => state.seats.put(("hall", "ann"), :manager))
+}
+
+fn add_managers(edit state: State, count: Int) {
+  for i in 0..count { state.seats.insert(("hall", "{i}"), :manager) }
+}
+
+test "a team has at most 1,000 people" {
+  expect is_allowed("ann", state => add_managers(edit state, 997))
+  expect not is_allowed("ann", state => add_managers(edit state, 998))
 }

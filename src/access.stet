@@ -1,0 +1,43 @@
+// Who may do what. Handlers look inside rows only through these functions.
+import error
+import server/http
+import server/private_rows { Reader }
+import ./state { Floor, Role, State }
+
+pub type Action = view | measure | plan
+
+table may(role: Role, action: Action) -> Bool {
+  :planner    | _        => true
+  :technician | :measure => true
+  _           | :view    => true
+  _           | _        => false
+}
+
+// Someone on a floor's team, whose role allows what they asked to do.
+pub check Viewer { reader: Reader, pub readonly role: Role }
+
+// A floor that the caller isn't on gets 404, as if it didn't exist.
+pub fn viewer_for(
+  state: State,
+  caller: http.SignedIn<Text>,
+  floor_id: Str,
+  action: Action,
+) -> Viewer {
+  claim if succeeds { state.role(result.reader.owner, caller.id) == result.role }
+  claim if succeeds and action is :plan { result.role is :planner }
+  claim if succeeds and action is :measure { result.role is not :manager }
+
+  role = error.found(state.role(floor_id, caller.id))
+  if not may(role, action) {
+    fail error.forbidden("your role doesn't allow that", code: "not_allowed")
+  }
+
+  Viewer { reader: private_rows.read_as(floor_id), role }
+}
+
+pub fn Viewer.floor_id(self) -> Str { @reader.owner }
+
+pub fn floor(state: State, viewer: Viewer) -> Floor {
+  stored = state.floors.get(viewer.floor_id()) else panic("every team has a floor")
+  stored.read(viewer.reader) else panic("a floor owns its own row")
+}
