@@ -4,7 +4,8 @@ import server/http { Created, Reply, Request, Response, SignedIn }
 import server/private_rows { Private }
 import server/verbs { Verbs }
 import ./access
-import ./state { database, Floor, Name, Role }
+import ./layout { Name }
+import ./state { database, Floor, Role }
 
 pub fn add_routes(edit router: http.Router<Text>) {
   router.read("GET /floors", list)

@@ -2,8 +2,7 @@
 import server/private_rows { Private }
 import server/saved_state { Tx }
 import server/store
-
-pub type Name = Text where 1 <= it.char_count() <= 100
+import ./layout { Name }
 
 const max_floors_per_creator = 100
 const max_team_size = 1_000

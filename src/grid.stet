@@ -1,0 +1,33 @@
+// Square cells, and a rectangle that holds a value for each.
+import json { Json }
+
+pub const max_side = 500
+
+pub type Coordinate = Int where 0 <= it < max_side
+
+// x counts columns from the left, and y counts rows from the top.
+pub data Cell is Json { x: Coordinate, y: Coordinate }
+
+// Distances are between the cells' centers, in cells. Squaring keeps them exact.
+pub fn Cell.squared_distance(self, other: Cell) -> Int {
+  (@x - other.x) * (@x - other.x) + (@y - other.y) * (@y - other.y)
+}
+
+pub data Grid<T> { rows: List<List<T>> }
+
+pub fn Grid.height(self) -> Size { @rows.size }
+
+pub fn Grid.width(self) -> Size { @rows.first()?.size else 0 }
+
+pub fn Grid.has(self, cell: Cell) -> Bool { cell.y < @rows.size and cell.x < @rows[cell.y].size }
+
+pub fn Grid.at(self, cell: Cell) -> read T { @rows[cell.y][cell.x] }
+
+pub fn Grid.set(edit self, cell: Cell, take value: T) { @rows[cell.y][cell.x] = value }
+
+// Returns a grid of the same shape, with a new value for each cell.
+pub fn Grid.map_cells<T, U>(self, value_at: fn(Cell) -> U) -> Grid<U> {
+  Grid {
+    rows: List.filled_by(@height(), y => List.filled_by(@width(), x => value_at(Cell { x, y }))),
+  }
+}

@@ -1,0 +1,141 @@
+// What the planner supplies: a floor's grid, antennas and cart routes, and the survey's criteria.
+import error
+import json { Json }
+import server/store
+import ./grid { Cell, Grid, max_side }
+
+// These sizes bound the work of one request.
+const max_cells = 100_000
+const max_route_cells = 20_000
+const max_antennas = 64
+const max_routes = 200
+pub const max_radius_cells = 20
+
+pub type Name = Text where 1 <= it.char_count() <= 100
+pub type Centimeters = Int where 0 <= it <= 100_000
+pub type CellSize = Int where 10 <= it <= 5_000
+pub type Hours = Int where 1 <= it <= 100_000
+pub type TransmitDbm = Int where -60 <= it <= 60
+
+pub const no_signal = -160
+pub type Dbm = Int where no_signal <= it <= 0
+
+// Anything above `no_signal`, so that finding no signal is always a failure.
+pub type Threshold = Int where no_signal < it <= 0
+
+// `loss_db` is what the signal is expected to lose in passing through.
+pub table Ground | symbol: u8 | loss_db: Size | is_solid: Bool {
+  open           | '.'        | 0             | false
+  restricted     | 'X'        | 0             | false
+  shelving       | 'S'        | 6             | true
+  wall           | '#'        | 12            | true
+}
+
+pub data Antenna is Json { name: Name, at: Cell, power_dbm: TransmitDbm }
+pub data Route is Json { name: Name, waypoints: List<Cell> }
+
+pub data Criteria is Json {
+  weak_below_dbm: Threshold,
+  good_within_cm: Centimeters,    // the required distance from a reading
+  current_for_hours: Hours,       // how long a passing reading counts
+  reopen_within_cm: Centimeters,  // how far around a change the survey reopens
+}
+
+// A layout as it's sent, with a character for each cell. Nothing has checked how its parts fit.
+pub data Drawing is Json {
+  cell_cm: CellSize,
+  rows: List<Text>,
+  antennas: List<Antenna>,
+  routes: List<Route>,
+  criteria: Criteria,
+}
+
+pub type Layout {
+  pub readonly cell_cm: CellSize,
+  pub readonly ground: Grid<Ground>,
+  pub readonly antennas: List<Antenna>,
+  pub readonly routes: List<Route>,
+  pub readonly criteria: Criteria,
+}
+
+pub Layout is Equal, store.Row
+
+// Fails with a 400 that says what's wrong with the drawing.
+pub fn Layout.new(drawing: Drawing) -> Layout {
+  Drawing { cell_cm, rows, antennas, routes, criteria } = drawing
+  ground = read_ground(rows)
+  check(antennas.size <= max_antennas, "a floor has at most {max_antennas} antennas")
+  for index, antenna in antennas {
+    check(ground.has(antenna.at), "antennas[{index}] is off the grid")
+  }
+
+  check_routes(ground, routes)
+  check(
+    max(criteria.good_within_cm, criteria.reopen_within_cm) <= max_radius_cells * cell_cm,
+    "the criteria's distances can be at most {max_radius_cells} cells",
+  )
+
+  Layout { cell_cm, ground, antennas, routes, criteria }
+}
+
+fn check(is_fine: Bool, take problem: error.Sentence) {
+  error.check(is_fine, problem, code: "bad_layout")
+}
+
+fn read_ground(rows: [Text]) -> Grid<Ground> {
+  check(1 <= rows.size <= max_side, "a floor has 1 to {max_side} rows")
+  var ground = Grid<Ground> { rows: [] }
+  for y, row in rows {
+    cells = row.bytes.filter_map(symbol => Ground.all.first_where(kind => kind.symbol == symbol))
+    check(cells.size == row.size, "rows[{y}] has a character other than . # S and X")
+    check(1 <= row.size <= max_side, "a row has 1 to {max_side} cells")
+    check(row.size == rows[0].size, "rows[{y}] isn't as long as the first row")
+    ground.rows.push(cells)
+  }
+
+  check(ground.width() * ground.height() <= max_cells, "a floor has at most {max_cells} cells")
+  ground
+}
+
+fn check_routes(ground: Grid<Ground>, routes: [Route]) {
+  check(routes.size <= max_routes, "a floor has at most {max_routes} routes")
+  var total_cells = 0
+  for index, route in routes {
+    check(routes[..index].all(other => other.name != route.name), "routes[{index}] repeats a name")
+    check(route.waypoints.size >= 2, "routes[{index}] needs at least two waypoints")
+    total_cells += 1
+    for leg in 1..route.waypoints.size {
+      (from, to) = (route.waypoints[leg - 1], route.waypoints[leg])
+      check(
+        (from.x == to.x) != (from.y == to.y),
+        "routes[{index}].waypoints[{leg}] must be along a row or a column from the one before",
+      )
+
+      total_cells += (to.x - from.x).abs() + (to.y - from.y).abs()
+    }
+
+    check(total_cells <= max_route_cells, "the routes have at most {max_route_cells} cells in all")
+    for cell in route.cells() {
+      check(ground.has(cell), "routes[{index}] leaves the grid")
+      check(not ground.at(cell).is_solid, "routes[{index}] is blocked at x {cell.x}, y {cell.y}")
+    }
+  }
+}
+
+// Every cell that a cart passes, in order.
+pub fn Route.cells(self) -> List<Cell> {
+  var here = @waypoints[0], cells: List<Cell> = [here]
+  for goal in @waypoints {
+    while here != goal {
+      here = Cell { x: here.x + (goal.x - here.x).sign(), y: here.y + (goal.y - here.y).sign() }
+      cells.push(here)
+    }
+  }
+
+  cells
+}
+
+pub fn Layout.drawing(self) -> Drawing {
+  rows = @ground.rows.map(row => row.map(kind => kind.symbol).into_text() else panic("it's ASCII"))
+  Drawing { cell_cm: @cell_cm, rows, antennas: @antennas, routes: @routes, criteria: @criteria }
+}

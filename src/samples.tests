@@ -1,0 +1,40 @@
+// Small floors for the other tests to share.
+import ./grid { Cell }
+import ./layout { Antenna, Criteria, Drawing, Route }
+
+pub fn cell(x: Int, y: Int) -> Cell { Cell { x, y } }
+
+pub fn antenna(x: Int, y: Int) -> Antenna { Antenna { name: "A", at: cell(x, y), power_dbm: 0 } }
+
+pub fn route(waypoints: [Cell], name: Str = "Main") -> Route { Route { name, waypoints } }
+
+pub const usual_criteria = Criteria {
+  weak_below_dbm: -100,
+  good_within_cm: 300,
+  current_for_hours: 24,
+  reopen_within_cm: 200,
+}
+
+// The cells are one meter wide.
+pub fn draw(rows: [Str], antennas: [Antenna] = [], routes: [Route] = []) -> Drawing {
+  Drawing {
+    cell_cm: 100,
+    rows: rows.map(row => copy row),
+    antennas,
+    routes,
+    criteria: usual_criteria,
+  }
+}
+
+// An empty hall of five rows, with an antenna at its left end and a route along its middle.
+pub fn hall(length: Int) -> Drawing {
+  row = ".".repeat(length)
+  draw([row, row, row, row, row], [antenna(0, 0)], [route([cell(0, 2), cell(length - 1, 2)])])
+}
+
+// Returns the drawing with one cell changed.
+pub fn with_symbol(take drawing: Drawing, at: Cell, symbol: Str) -> Drawing {
+  row = drawing.rows[at.y]
+  drawing.rows[at.y] = "{row[..at.x]}{symbol}{row[at.x + 1..]}"
+  drawing
+}
