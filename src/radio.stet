@@ -1,0 +1,70 @@
+// What the layout alone says about the signal, before anything is measured.
+import ./grid { Cell, Grid }
+import ./layout { Antenna, Dbm, Ground, Layout, no_signal }
+
+// A log-distance model, with usual figures for 3.5 GHz in an industrial hall.
+const loss_at_one_meter_db = 43.0
+const loss_per_decade_db = 28.0
+
+// Adds up the losses of the obstacles on the straight line between two cells, leaving out the two
+// cells themselves. A run of one material counts once, so that a wall's loss doesn't depend on the
+// size of the cells. It stops early once the total reaches `enough`.
+fn obstacle_loss(ground: Grid<Ground>, from: Cell, to: Cell, enough: Int) -> Int {
+  (width, height) = ((to.x - from.x).abs(), (to.y - from.y).abs())
+  (step_x, step_y) = ((to.x - from.x).sign(), (to.y - from.y).sign())
+  var x: Int = from.x, y: Int = from.y, total = 0, previous_loss = 0
+
+  // Positive if the line leaves this cell for the next column, negative if for the next row, and 0
+  // if it leaves through the corner.
+  var lean = width - height
+  while (x != to.x or y != to.y) and total < enough {
+    if lean == 0 {
+      // Nothing slips between two obstacles that meet at a corner, so both sides count.
+      corner_loss = max(ground.rows[y][x + step_x].loss_db, ground.rows[y + step_y][x].loss_db)
+      if corner_loss != previous_loss { total += corner_loss }
+      previous_loss = corner_loss
+    }
+
+    (changes_column, changes_row) = (lean >= 0, lean <= 0)
+    if changes_column {
+      x += step_x
+      lean -= 2 * height
+    }
+
+    if changes_row {
+      y += step_y
+      lean += 2 * width
+    }
+
+    if x == to.x and y == to.y { break }
+
+    loss = ground.rows[y][x].loss_db
+    if loss != previous_loss { total += loss }
+    previous_loss = loss
+  }
+
+  total
+}
+
+// Whether the straight line between two cells touches no wall or shelving.
+pub fn is_in_sight(ground: Grid<Ground>, from: Cell, to: Cell) -> Bool {
+  obstacle_loss(ground, from, to, enough: 1) == 0
+}
+
+fn unobstructed_dbm(layout: Layout, antenna: Antenna, cell: Cell) -> Int {
+  meters = F64(antenna.at.squared_distance(cell)).sqrt() * F64(layout.cell_cm) / 100.0
+  loss = loss_at_one_meter_db + loss_per_decade_db * max(meters, 1.0).log10()
+  antenna.power_dbm - (loss.round().to_int() else panic("a floor's distances are finite"))
+}
+
+// The signal that's expected in a cell from whichever antenna serves it best.
+pub fn modeled_dbm(layout: Layout, cell: Cell) -> Dbm {
+  var best: Int = no_signal
+  for antenna in layout.antennas.sorted_by(antenna => antenna.at.squared_distance(cell)) {
+    clear = unobstructed_dbm(layout, antenna, cell)
+    best = max(best, clear - obstacle_loss(layout.ground, cell, antenna.at, enough: clear - best))
+  }
+
+  // A reading can't be stronger than this either.
+  min(best, 0)
+}
