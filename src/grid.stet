@@ -31,3 +31,15 @@ pub fn Grid.map_cells<T, U>(self, value_at: fn(Cell) -> U) -> Grid<U> {
     rows: List.filled_by(@height(), y => List.filled_by(@width(), x => value_at(Cell { x, y }))),
   }
 }
+
+// The grid's cells that are at most `radius` columns and `radius` rows from the center.
+pub fn Grid.around(self, center: Cell, radius: Size) -> List<Cell> {
+  var cells = List<Cell>()
+  for y in max(center.y - radius, 0)..min(center.y + radius + 1, @height()) {
+    for x in max(center.x - radius, 0)..min(center.x + radius + 1, @rows[y].size) {
+      cells.push(Cell { x, y })
+    }
+  }
+
+  cells
+}

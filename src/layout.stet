@@ -139,3 +139,12 @@ pub fn Layout.drawing(self) -> Drawing {
   rows = @ground.rows.map(row => row.map(kind => kind.symbol).into_text() else panic("it's ASCII"))
   Drawing { cell_cm: @cell_cm, rows, antennas: @antennas, routes: @routes, criteria: @criteria }
 }
+
+pub fn Layout.is_within(self, distance: Centimeters, a: Cell, b: Cell) -> Bool {
+  a.squared_distance(b) * @cell_cm * @cell_cm <= distance * distance
+}
+
+// The cells within a straight-line distance of the center, whatever stands between.
+pub fn Layout.cells_within(self, distance: Centimeters, center: Cell) -> List<Cell> {
+  @ground.around(center, distance / @cell_cm).filter(cell => @is_within(distance, center, cell))
+}

@@ -1,0 +1,72 @@
+import ./layout { Drawing }
+import ./samples { antenna, cell, draw, hall, route, with_symbol }
+
+// Draws an o for each cell that opened in the latest revision.
+fn opened(plan: Plan) -> List<Text> {
+  plan.tiles.rows.map(
+    row => row.map(tile => if tile.opened_in == plan.revision { "o" } else { "." }).join("")
+  )
+}
+
+fn after_change(before: Drawing, after: Drawing) -> Plan {
+  Plan(Layout(before)).revised(Layout(after))
+}
+
+test "shelving reopens the cells near it and in its shadow, whether it comes or goes" {
+  bare = Drawing { ..hall(14), antennas: [antenna(0, 2)], routes: [] }
+  shelved = with_symbol(bare, cell(8, 2), "S")
+  plan = if each(true, false) { after_change(bare, shelved) } else { after_change(shelved, bare) }
+  expect opened(plan) == [
+    "........o.....",
+    ".......ooo....",
+    "......oooooooo",
+    ".......ooo....",
+    "........o.....",
+  ]
+
+  expect plan.revision == 2 and plan.opened_cell_count() == 16
+}
+
+fn corridor(antennas: [Antenna]) -> Drawing { draw([".".repeat(40)], antennas) }
+
+test "a moved antenna reopens both of its places, and not what another one serves" {
+  plan = after_change(
+    corridor([antenna(0, 0), antenna(39, 0)]),
+    corridor([antenna(1, 0), antenna(39, 0)]),
+  )
+
+  // At x 5, the model goes from -63 to -60 dBm, and at x 6 only from -65 to -63.
+  expect opened(plan) == ["o".repeat(6) + ".".repeat(34)]
+}
+
+test "a removed antenna reopens what it served" {
+  plan = after_change(corridor([antenna(0, 0), antenna(39, 0)]), corridor([antenna(39, 0)]))
+
+  // At x 18, the other antenna is only 2 dB weaker.
+  expect opened(plan) == ["o".repeat(18) + ".".repeat(22)]
+}
+
+test "small changes add up" {
+  var plan = Plan(Layout(corridor([antenna(0, 0)])))
+  for lost_db in 1..=3 {
+    plan = plan.revised(Layout(corridor([Antenna { ..antenna(0, 0), power_dbm: -lost_db }])))
+    expect plan.opened_cell_count() == if lost_db < 3 { 3 } else { 40 }
+  }
+}
+
+test "restrictions, routes and names reopen nothing" {
+  var drawing = with_symbol(hall(9), cell(4, 2), "X")
+  drawing.antennas[0].name = "Renamed"
+  drawing.routes.push(route([cell(1, 0), cell(1, 4)], "Spur"))
+  expect after_change(hall(9), drawing).opened_cell_count() == 0
+}
+
+test "the grid keeps its size, since readings refer to its cells" {
+  resized = each(hall(10), Drawing { ..hall(9), cell_cm: 50 }, draw([".".repeat(9)]))
+  expect after_change(hall(9), resized) fails error.Error { status: 400, .. }
+}
+
+test "an area can be reopened by hand" {
+  plan = Plan(Layout(hall(5))).with_area_reopened(cell(0, 2), 100)
+  expect opened(plan) == [".....", "o....", "oo...", "o....", "....."]
+}
