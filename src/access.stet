@@ -2,6 +2,7 @@
 import error
 import server/http
 import server/private_rows { Reader }
+import ./plan { Plan }
 import ./state { Floor, Role, State }
 
 pub type Action = view | measure | plan
@@ -40,4 +41,9 @@ pub fn Viewer.floor_id(self) -> Str { @reader.owner }
 pub fn floor(state: State, viewer: Viewer) -> Floor {
   stored = state.floors.get(viewer.floor_id()) else panic("every team has a floor")
   stored.read(viewer.reader) else panic("a floor owns its own row")
+}
+
+pub fn current_plan(state: State, viewer: Viewer) -> Plan {
+  stored = state.plans.get(viewer.floor_id()) else panic("every floor has a plan")
+  stored.read(viewer.reader) else panic("a floor owns its plan")
 }

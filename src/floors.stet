@@ -1,15 +1,23 @@
-// The routes for floors.
+// The routes for floors and their layouts.
+import error
 import json { Json }
 import server/http { Created, Reply, Request, Response, SignedIn }
 import server/private_rows { Private }
 import server/verbs { Verbs }
 import ./access
-import ./layout { Name }
-import ./state { database, Floor, Role }
+import ./grid { Cell }
+import ./layout { Centimeters, Drawing, Layout, Name }
+import ./plan { Plan, Revision }
+import ./state { database, Floor, Role, State }
 
 pub fn add_routes(edit router: http.Router<Text>) {
   router.read("GET /floors", list)
-  router.write("POST /floors", create)
+  router.read("GET /floors/:id", show)
+  router.with(http.Options { max_body: 2_000_000, cpu: 20s }, group => {
+    group.write("POST /floors", create)
+    group.write("PUT /floors/:id/layout", change_layout)
+    group.write("POST /floors/:id/reopen", reopen)
+  })
 }
 
 data FloorSummary is Json { id: Text, name: Text, role: Role }
@@ -33,13 +41,70 @@ fn list(caller: SignedIn<Text>, request: Request, wanted: Wanted) -> FloorList {
   })
 }
 
-data NewFloor is Json { name: Name }
+data FloorDetails is Json { id: Text, name: Text, revision: Revision, layout: Drawing }
+
+fn show(caller: SignedIn<Text>, request: Request, id: Str) -> FloorDetails {
+  database.read(request, state => {
+    viewer = access.viewer_for(state, caller, id, :view)
+    (floor, plan) = (access.floor(state, viewer), access.current_plan(state, viewer))
+    FloorDetails { id, name: floor.name, revision: plan.revision, layout: plan.layout.drawing() }
+  })
+}
+
+data NewFloor is Json { name: Name, layout: Drawing }
+data CreatedFloor is Json { id: Text, revision: Revision }
 
 fn create(caller: SignedIn<Text>, request: Request, new: NewFloor) -> Response {
+  plan = request.compute(() => Plan(Layout(new.layout)))
   database.write(request, caller, (state, tx) => {
     id = tx.new_id()
     state.floors.insert(id, Private(id, Floor { name: new.name, created_by: tx.user_id }))
+    state.plans.insert(id, Private(id, plan))
     state.seats.insert((id, tx.user_id), :planner)
-    Created(FloorSummary { id, name: new.name, role: :planner }).respond()
+    Created(CreatedFloor { id, revision: plan.revision }).respond()
   })
+}
+
+// `revision` is the one that the planner edited.
+data LayoutChange is Json { revision: Revision, layout: Drawing }
+
+fn change_layout(
+  caller: SignedIn<Text>,
+  request: Request,
+  id: Str,
+  change: LayoutChange,
+) -> Response {
+  // Modeling a large floor takes too long to do while other writers wait.
+  revised = database.read(request, state => {
+    plan = access.current_plan(state, access.viewer_for(state, caller, id, :plan))
+    if plan.revision == change.revision { some(plan.revised(Layout(change.layout))) } else { none }
+  })
+
+  // The conflict is reported inside the write, so that a repeated request gets its first response.
+  database.write(request, caller, (state, _) => {
+    viewer = access.viewer_for(state, caller, id, :plan)
+    if revised is some(plan) and access.current_plan(state, viewer).revision == change.revision {
+      return save_revision(edit state, viewer, plan)
+    }
+
+    fail error.conflict("that isn't the floor's latest revision", code: "stale_revision")
+  })
+}
+
+data Area is Json { at: Cell, within_cm: Centimeters }
+
+fn reopen(caller: SignedIn<Text>, request: Request, id: Str, area: Area) -> Response {
+  database.write(request, caller, (state, _) => {
+    viewer = access.viewer_for(state, caller, id, :plan)
+    plan = access.current_plan(state, viewer)
+    error.check(plan.tiles.has(area.at), "that cell is off the grid", code: "bad_cell")
+    save_revision(edit state, viewer, plan.with_area_reopened(area.at, area.within_cm))
+  })
+}
+
+data Revised is Json { revision: Revision, reopened_cells: Int }
+
+fn save_revision(edit state: State, viewer: access.Viewer, plan: Plan) -> Response {
+  state.plans.put(viewer.floor_id(), Private(viewer.floor_id(), plan))
+  http.json_of(200, Revised { revision: plan.revision, reopened_cells: plan.opened_cell_count() })
 }

@@ -4,6 +4,8 @@ import tasks
 import server/access_test { Customer }
 import server/request_search
 import server/scenarios { Reply, TestClient, anonymous, as_user, kill, start }
+import ./layout { Drawing }
+import ./samples { cell, hall, with_symbol }
 
 with scenarios
 
@@ -13,7 +15,9 @@ fn sign_up(name: Str) -> TestClient {
   as_user(name).with_login(anonymous().post("/join", "name={name}&password={name}+password", :form))
 }
 
-fn new_floor(name: Str) -> Text { json.object().put("name", name).finish() }
+fn new_floor(name: Str, layout: Drawing = hall(20)) -> Text {
+  json.object().put("name", name).put("layout", layout).finish()
+}
 
 // Returns the new floor's path.
 fn create_floor(planner: TestClient, name: Str = "Hall") -> Text {
@@ -22,6 +26,13 @@ fn create_floor(planner: TestClient, name: Str = "Hall") -> Text {
 
 fn give_role(planner: TestClient, floor: Str, name: Str, role: Str) -> Reply {
   planner.post("{floor}/team", json.object().put("name", name).put("role", role).finish())
+}
+
+fn change_layout(planner: TestClient, floor: Str, revision: Int, layout: Drawing) -> Reply {
+  planner.put(
+    "{floor}/layout",
+    json.object().put("revision", revision).put("layout", layout).finish(),
+  )
 }
 
 // Signs someone up, and puts them on the floor's team.
@@ -75,6 +86,49 @@ test "when both planners step down at once, one has to stay" {
   })
 }
 
+test "a layout is checked, saved and changed" {
+  with_server(() => {
+    ann = sign_up("ann")
+    blocked = with_symbol(hall(20), cell(4, 2), "#")
+    refusal = ann.post("/floors", new_floor("Hall", blocked))
+    expect refusal.status() == 400
+      and refusal.text_at("message") == "routes[0] is blocked at x 4, y 2"
+
+    floor = create_floor(ann)
+    expect change_layout(ann, floor, 1, blocked).text_at("error") == "bad_layout"
+    expect ann.get(floor).json_at("layout") == json.encode(hall(20))
+
+    shelved = with_symbol(hall(20), cell(19, 4), "S")
+    for _ in 0..2 {
+      reply = change_layout(ann.with_header("idempotency-key", "k"), floor, 1, shelved)
+      expect reply.body == `{"revision":2,"reopened_cells":6}`
+    }
+
+    expect change_layout(ann, floor, each(1, 3), hall(20)).text_at("error") == "stale_revision"
+    kill()
+    start([])
+    expect ann.get(floor).json_at("layout") == json.encode(shelved)
+    expect ann.post("{floor}/reopen", `{"at":{"x":20,"y":2},"within_cm":100}`).status() == 400
+    expect ann.post("{floor}/reopen", `{"at":{"x":9,"y":2},"within_cm":100}`).body
+      == `{"revision":3,"reopened_cells":5}`
+  })
+}
+
+test "of two edits to the same revision, one is saved and the other is refused" {
+  with_server(() => {
+    ann = sign_up("ann")
+    floor = create_floor(ann)
+    edits = [with_symbol(hall(20), cell(5, 0), "S"), with_symbol(hall(20), cell(15, 0), "S")]
+    statuses = simulate(only: [], () => {
+      tasks.map_index(2, i => change_layout(ann, floor, 1, edits[i]).status())
+    })
+
+    expect statuses.sorted() == [200, 409]
+    expect ann.get(floor).json_at("layout")
+      == json.encode(edits[if statuses[0] == 200 { 0 } else { 1 }])
+  })
+}
+
 // A customer is one floor, with someone in each role.
 fn set_up_customer(name: Str) -> Customer {
   planner = sign_up(name)
@@ -83,6 +137,7 @@ fn set_up_customer(name: Str) -> Customer {
   manager = hire(planner, floor, "{name}-manager", "manager")
   spare = sign_up("{name}-spare")
   spare_id = give_role(planner, floor, spare.name, "planner").text_at("member_id")
+  _ = change_layout(planner, floor, 1, with_symbol(hall(20), cell(5, 0), "S"))
   Customer {
     people: [planner, technician, manager],
     refused: [

@@ -3,6 +3,7 @@ import server/private_rows { Private }
 import server/saved_state { Tx }
 import server/store
 import ./layout { Name }
+import ./plan { Plan }
 
 const max_floors_per_creator = 100
 const max_team_size = 1_000
@@ -26,6 +27,7 @@ SeatIndexes is store.Indexes<(Text, Text), Role> {
 // The owner of each `Private` row is its floor's id.
 pub type State {
   pub floors: store.Table<Text, Private<Floor>, store.InMemory, FloorIndexes> = store.Table(),
+  pub plans: store.Table<Text, Private<Plan>> = store.Table(),  // by floor
 
   // Each floor's team, by floor and member.
   pub seats: store.Table<(Text, Text), Role, store.InMemory, SeatIndexes> = store.Table(),
@@ -53,11 +55,12 @@ pub State is saved_state.Stored {
 
   fn rules(before: State, after: State, edit tx: Tx) {
     // A new table won't compile until it's listed here.
-    State { floors, seats } = after
+    State { floors, plans, seats } = after
 
     by_planner = floors.all_changes(before.floors, (id, _, _) => before.lets_plan(id, tx.user_id))
+      and plans.all_changes(before.plans, (id, _, _) => before.lets_plan(id, tx.user_id))
       and seats.all_changes(before.seats, ((id, _), _, _) => before.lets_plan(id, tx.user_id))
-    tx.guard_rule("only its planners change a floor or its team", by_planner)
+    tx.guard_rule("only its planners change a floor, its plan or its team", by_planner)
 
     tx.guard_rule(
       "a floor keeps a planner",

@@ -1,5 +1,7 @@
 // These tests break each rule in `State.rules` on purpose. The routes never do, so nothing else
 // would notice if a rule were weakened or removed.
+import ./layout { Layout }
+import ./samples
 
 fn add_floor(edit state: State, id: Str, creator: Str) {
   state.floors.insert(id, Private(id, Floor { name: "Hall", created_by: creator }))
@@ -24,10 +26,12 @@ test "a member creates at most 100 floors" {
   expect not is_allowed("ann", state => for i in 1..101 { add_floor(edit state, "{i}", "ann") })
 }
 
-test "only its planners change a floor or its team" {
+test "only its planners change a floor, its plan or its team" {
   who = each("ann", "tim", "meg", "stranger")
   renamed = Private("hall", Floor { name: "Mine", created_by: "ann" })
   expect is_allowed(who, state => state.floors.put("hall", renamed)) == (who == "ann")
+  redrawn = Private("hall", Plan(Layout(samples.hall(3))))
+  expect is_allowed(who, state => state.plans.put("hall", redrawn)) == (who == "ann")
   expect is_allowed(who, state => state.seats.put(("hall", "tim"), :planner)) == (who == "ann")
 }
 

@@ -9,6 +9,11 @@ data Login is Json { name: Text, password: Text }
 data Joined is Json { token: Text }
 data Floor is Json { id: Text }
 
+const small_floor = `
+  {"name":"Hall","layout":{"cell_cm":100,"rows":["..."],"antennas":[],"routes":[],
+  "criteria":{"weak_below_dbm":-100,"good_within_cm":300,"current_for_hours":24,"reopen_within_cm":200}}}
+  `
+
 // Starts the server, and waits until it says that it's ready.
 fn start() -> exec.Child {
   program = settings.program("PROGRAM") else panic("PROGRAM isn't set")
@@ -24,7 +29,7 @@ fn main() {
   login = Login { name: "ann", password: "a long password" }
   token = api.post_json<Joined>("/join", json.encode(login)).token
   api.auth = web.bearer_from_secret(copy token, url)
-  _ = api.post_json<Floor>("/floors", `{"name":"Hall"}`)
+  _ = api.post_json<Floor>("/floors", small_floor)
 
   // On Windows, :term is a kill.
   stopped = exec.stop(server, :term, 10s)
