@@ -1,7 +1,8 @@
 // Who may do what. Handlers look inside rows only through these functions.
 import error
 import server/http
-import server/private_rows { Reader }
+import server/private_rows { Private, Reader }
+import ./evidence { Reading }
 import ./plan { Plan }
 import ./state { Floor, Role, State }
 
@@ -46,4 +47,8 @@ pub fn floor(state: State, viewer: Viewer) -> Floor {
 pub fn current_plan(state: State, viewer: Viewer) -> Plan {
   stored = state.plans.get(viewer.floor_id()) else panic("every floor has a plan")
   stored.read(viewer.reader) else panic("a floor owns its plan")
+}
+
+pub fn reading(viewer: Viewer, stored: Private<Reading>) -> Reading {
+  stored.read(viewer.reader) else panic("a floor owns its readings")
 }

@@ -4,6 +4,7 @@ import tasks
 import server/access_test { Customer }
 import server/request_search
 import server/scenarios { Reply, TestClient, anonymous, as_user, kill, start }
+import ./grid { Cell }
 import ./layout { Drawing }
 import ./samples { cell, hall, with_symbol }
 
@@ -32,6 +33,16 @@ fn change_layout(planner: TestClient, floor: Str, revision: Int, layout: Drawing
   planner.put(
     "{floor}/layout",
     json.object().put("revision", revision).put("layout", layout).finish(),
+  )
+}
+
+data SentReading is json.Json { at: Cell, dbm: Int }
+
+fn record(technician: TestClient, floor: Str, readings: [(Cell, Int)], revision: Int = 1) -> Reply {
+  sent = readings.map(((at, dbm)) => SentReading { at, dbm })
+  technician.post(
+    "{floor}/readings",
+    json.object().put("revision", revision).put("readings", sent).finish(),
   )
 }
 
@@ -129,6 +140,51 @@ test "of two edits to the same revision, one is saved and the other is refused" 
   })
 }
 
+test "an upload is recorded whole or not at all" {
+  with_server(() => {
+    ann = sign_up("ann")
+    floor = create_floor(ann)
+    _ = change_layout(ann, floor, 1, with_symbol(hall(20), cell(5, 0), "S"))
+    fine = (cell(1, 2), -70)
+    for bad in [(cell(20, 2), -70), (cell(5, 0), -70), (cell(2, 2), 1), (cell(2, 2), -161)] {
+      expect record(ann, floor, [fine, bad]).status() == 400
+    }
+
+    expect record(ann, floor, []).status() == 400
+    expect record(ann, floor, [fine], revision: 3).text_at("error") == "bad_revision"
+    expect ann.get("{floor}/readings").int_at("readings.size") == 0
+
+    expect record(ann, floor, [fine, (cell(2, 2), -160)]).body
+      == `{"recorded":2,"latest_revision":2}`
+    first = ann.get("{floor}/readings?limit=1")
+    expect first.int_at("readings.0.dbm") == -70 and first.int_at("readings.0.revision") == 1
+    expect ann.get("{floor}/readings?from={first.text_at("next")}").int_at("readings.0.dbm") == -160
+  })
+}
+
+fn record_numbered(technician: TestClient, floor: Str, number: Int) -> Reply {
+  record(technician.with_header("idempotency-key", "key-{number}"), floor, [
+    (cell(number, 2), -110 - number),
+  ])
+}
+
+// `simulate` tries crashes, power losses, a full disk and failed syncs, at each write in turn.
+test "whatever fails, an acknowledged reading is kept and a retry doesn't record it twice" {
+  with_server(() => {
+    ann = sign_up("ann")
+    floor = create_floor(ann)
+    replies = simulate(() => tasks.map_index(3, i => record_numbered(ann, floor, i)))
+    saved = ann.get("{floor}/readings")
+    for i, reply in replies {
+      if reply.end is :status(201) { expect saved.body.contains("\"dbm\":{-110 - i}") }
+    }
+
+    retries = tasks.map_index(3, i => record_numbered(ann, floor, i))
+    expect retries.all(reply => reply.status() == 201)
+    expect ann.get("{floor}/readings").int_at("readings.size") == 3
+  })
+}
+
 // A customer is one floor, with someone in each role.
 fn set_up_customer(name: Str) -> Customer {
   planner = sign_up(name)
@@ -138,10 +194,11 @@ fn set_up_customer(name: Str) -> Customer {
   spare = sign_up("{name}-spare")
   spare_id = give_role(planner, floor, spare.name, "planner").text_at("member_id")
   _ = change_layout(planner, floor, 1, with_symbol(hall(20), cell(5, 0), "S"))
+  _ = record(technician, floor, [(cell(1, 2), -70), (cell(9, 2), -110)], revision: 2)
   Customer {
     people: [planner, technician, manager],
     refused: [
-      (technician, "POST PUT DELETE /floors/:id/*"),
+      (technician, "POST PUT DELETE /floors/:id/* except /floors/:id/readings"),
       (manager, "POST PUT DELETE /floors/:id/*"),
     ],
     leavers: [(spare, planner.new_request("DELETE", "{floor}/team/{spare_id}", ""))],

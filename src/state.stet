@@ -2,10 +2,12 @@
 import server/private_rows { Private }
 import server/saved_state { Tx }
 import server/store
+import ./evidence { Reading }
 import ./layout { Name }
 import ./plan { Plan }
 
 const max_floors_per_creator = 100
+const max_readings_per_floor = 100_000
 const max_team_size = 1_000
 
 pub data Floor { name: Name, created_by: Text }
@@ -28,6 +30,9 @@ SeatIndexes is store.Indexes<(Text, Text), Role> {
 pub type State {
   pub floors: store.Table<Text, Private<Floor>, store.InMemory, FloorIndexes> = store.Table(),
   pub plans: store.Table<Text, Private<Plan>> = store.Table(),  // by floor
+
+  // By floor, and then numbered from 0 in the order that they arrived.
+  pub readings: store.Table<(Text, Int), Private<Reading>> = store.Table(),
 
   // Each floor's team, by floor and member.
   pub seats: store.Table<(Text, Text), Role, store.InMemory, SeatIndexes> = store.Table(),
@@ -55,7 +60,7 @@ pub State is saved_state.Stored {
 
   fn rules(before: State, after: State, edit tx: Tx) {
     // A new table won't compile until it's listed here.
-    State { floors, plans, seats } = after
+    State { floors, plans, readings, seats } = after
 
     by_planner = floors.all_changes(before.floors, (id, _, _) => before.lets_plan(id, tx.user_id))
       and plans.all_changes(before.plans, (id, _, _) => before.lets_plan(id, tx.user_id))
@@ -75,6 +80,24 @@ pub State is saved_state.Stored {
       "a team has at most 1,000 people",
       seats.all_changes(before.seats, ((id, _), _, _) => seats.count_under(id) <= max_team_size),
       message: "The team is full.",
+    )
+
+    by_surveyor = readings.all_changes(before.readings, ((id, _), _, _) => {
+      before.role(id, tx.user_id) is some(:planner | :technician)
+    })
+
+    tx.guard_rule("only its planners and technicians record a floor's readings", by_surveyor)
+
+    only_added = readings.all_changes(before.readings, (_, earlier, _) => earlier is none)
+    tx.guard_rule("a reading is never altered or removed", only_added)
+
+    tx.guard_rule(
+      "a floor has at most 100,000 readings",
+      readings.all_changes(
+        before.readings,
+        ((id, _), _, _) => readings.count_under(id) <= max_readings_per_floor,
+      ),
+      message: "The floor has too many readings.",
     )
 
     created = floors.count_by(it => it.creator, tx.user_id)

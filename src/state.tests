@@ -8,13 +8,19 @@ fn add_floor(edit state: State, id: Str, creator: Str) {
   state.seats.insert((id, creator), :planner)
 }
 
+fn put_reading(edit state: State, number: Int, dbm: Int = -110) {
+  reading = Reading { at: samples.cell(0, 0), dbm, revision: 1, recorded_at: Moment.epoch() }
+  state.readings.put(("hall", number), Private("hall", reading))
+}
+
 // Returns whether the rules let `user_id` make this edit, where Ann has created the floor "hall".
-// Tim is its technician, and Meg its manager.
+// Tim is its technician, and Meg its manager. It has one reading.
 fn is_allowed(user_id: Str, make_edit: fn(edit State)) -> Bool {
   var before = State {}
   add_floor(edit before, "hall", "ann")
   before.seats.insert(("hall", "tim"), :technician)
   before.seats.insert(("hall", "meg"), :manager)
+  put_reading(edit before, 0)
   var after = copy before, tx = saved_state.fake_tx(user_id, Moment.epoch())
   make_edit(edit after)
   saved_state.run_rules(before, after, edit tx)
@@ -47,4 +53,20 @@ fn add_managers(edit state: State, count: Int) {
 test "a team has at most 1,000 people" {
   expect is_allowed("ann", state => add_managers(edit state, 997))
   expect not is_allowed("ann", state => add_managers(edit state, 998))
+}
+
+test "only its planners and technicians record a floor's readings" {
+  who = each("ann", "tim", "meg", "stranger")
+  expect is_allowed(who, state => put_reading(edit state, 1)) == (who == "ann" or who == "tim")
+}
+
+test "a reading is never altered or removed" {
+  expect not is_allowed("ann", state => put_reading(edit state, 0, dbm: -60))
+  expect not is_allowed("ann", state => state.readings.remove(("hall", 0)))
+}
+
+test "a floor has at most 100,000 readings" {
+  set_time_limit(120s)
+  expect is_allowed("tim", state => for i in 1..100_000 { put_reading(edit state, i) })
+  expect not is_allowed("tim", state => for i in 1..100_001 { put_reading(edit state, i) })
 }
