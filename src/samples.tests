@@ -1,6 +1,8 @@
 // Small floors for the other tests to share.
+import ./evidence { Evidence, Reading, Status }
 import ./grid { Cell }
-import ./layout { Antenna, Criteria, Drawing, Route }
+import ./layout { Antenna, Criteria, Drawing, Layout, Route }
+import ./plan { Plan }
 
 pub fn cell(x: Int, y: Int) -> Cell { Cell { x, y } }
 
@@ -37,4 +39,24 @@ pub fn with_symbol(take drawing: Drawing, at: Cell, symbol: Str) -> Drawing {
   row = drawing.rows[at.y]
   drawing.rows[at.y] = "{row[..at.x]}{symbol}{row[at.x + 1..]}"
   drawing
+}
+
+// A reading that was recorded at the epoch.
+pub fn reading(x: Int, y: Int, dbm: Int, revision: Int = 1) -> Reading {
+  Reading { at: cell(x, y), dbm, revision, recorded_at: Moment.epoch() }
+}
+
+pub fn evidence_for(drawing: Drawing, readings: [Reading]) -> Evidence {
+  Evidence(Plan(Layout(drawing)), readings, Moment.epoch())
+}
+
+// Draws the statuses along the first route: + is good, - is weak and ? is unknown.
+pub fn statuses(evidence: Evidence) -> Text {
+  evidence.plan.layout.routes[0].cells().map(at => symbol(evidence.status(at))).join("")
+}
+
+table symbol(status: Status) -> Str {
+  :good    => "+"
+  :weak    => "-"
+  :unknown => "?"
 }

@@ -1,0 +1,63 @@
+import ./layout { Layout }
+import ./samples { cell, evidence_for, hall, reading, statuses, with_symbol }
+
+const strong = -60
+const faint = -110
+
+fn in_hall(readings: [Reading]) -> Text { statuses(evidence_for(hall(12), readings)) }
+
+test "a pass makes cells good up to the required distance, and no further" {
+  expect in_hall([]) == "????????????"
+  expect in_hall([reading(5, 2, strong)]) == "??+++++++???"
+  expect in_hall([reading(5, 0, strong)]) == "???+++++????"
+}
+
+test "a reading at the threshold passes, and one below it fails" {
+  expect in_hall([reading(0, 2, -100), reading(11, 2, -101)]) == "++++????----"
+}
+
+test "a reading says nothing about the other side of a wall" {
+  walled = with_symbol(hall(12), cell(5, 1), each("#", "S"))
+  expect statuses(evidence_for(walled, [reading(5, 0, each(strong, faint))])) == "????????????"
+}
+
+test "stronger readings all around a failure, and on top of it, leave it weak" {
+  var readings = List.filled_by(60, i => reading(i % 12, i / 12, strong))
+  readings.insert(each(0, 60), reading(5, 2, -101))
+  expect in_hall(readings) == "+++++-++++++"
+}
+
+test "between a failure and a pass nothing is good, and a tie goes to the failure" {
+  expect in_hall([reading(3, 2, faint), reading(7, 2, strong)]) == "------?++++?"
+  expect in_hall([reading(3, 2, faint), reading(4, 2, strong)]) == "----++++????"
+  expect in_hall([reading(5, 1, faint), reading(5, 3, strong)]) == "???-----????"
+}
+
+test "a pass ages out, and a failure doesn't" {
+  plan = Plan(Layout(hall(12)))
+  readings = [reading(0, 2, strong), reading(11, 2, faint)]
+  expect statuses(Evidence(plan, readings, Moment.epoch() + 24h - 1ms)) == "++++????----"
+  expect statuses(Evidence(plan, readings, Moment.epoch() + each(24h, 1_000_000h, -1s)))
+    == "????????----"
+}
+
+// The cells from x 4 to x 6 reopen in revision 2.
+fn after_reopening(readings: [Reading]) -> Text {
+  plan = Plan(Layout(hall(12))).with_area_reopened(cell(5, 2), 100)
+  statuses(Evidence(plan, readings, Moment.epoch()))
+}
+
+test "an earlier reading counts neither for a reopened cell nor from one" {
+  expect after_reopening([reading(3, 2, strong)]) == "++++????????"
+  expect after_reopening([reading(3, 2, faint)]) == "----????????"
+  expect after_reopening([reading(5, 2, each(strong, faint))]) == "????????????"
+  expect after_reopening([reading(3, 2, strong, revision: 2), reading(3, 2, -90)]) == "+++++++?????"
+}
+
+test "a reopened failure is cleared only by a pass on its own cell" {
+  failure = reading(5, 2, faint)
+  beside = [reading(4, 2, strong, revision: 2), reading(6, 2, strong, revision: 2)]
+  expect after_reopening([failure, beside[0], beside[1]]) == "?++++?++++??"
+  expect after_reopening([failure, reading(5, 2, strong, revision: 2)]) == "??+++++++???"
+  expect after_reopening([reading(5, 2, strong, revision: 2), failure]) == "??+++++++???"
+}
