@@ -10,6 +10,8 @@ pub data Cell is Json { x: Coordinate, y: Coordinate }
 
 // Distances are between the cells' centers, in cells. Squaring keeps them exact.
 pub fn Cell.squared_distance(self, other: Cell) -> Int {
+  claim result >= 0 and (result == 0) == (self == other)
+
   (@x - other.x) * (@x - other.x) + (@y - other.y) * (@y - other.y)
 }
 
@@ -34,12 +36,30 @@ pub fn Grid.map_cells<T, U>(self, value_at: fn(Cell) -> U) -> Grid<U> {
 
 // The grid's cells that are at most `radius` columns and `radius` rows from the center.
 pub fn Grid.around(self, center: Cell, radius: Size) -> List<Cell> {
+  claim every cell: Cell { result.has(cell) == @has_in_square(center, radius, cell) }
+
   var cells = List<Cell>()
   for y in max(center.y - radius, 0)..min(center.y + radius + 1, @height()) {
+    invariant every cell: Cell {
+      cells.has(cell) == (@has_in_square(center, radius, cell) and cell.y < y)
+    }
+
     for x in max(center.x - radius, 0)..min(center.x + radius + 1, @rows[y].size) {
+      invariant every cell: Cell {
+        cells.has(cell)
+          == (@has_in_square(center, radius, cell) and (cell.y < y or (cell.y == y and cell.x < x)))
+      }
+
       cells.push(Cell { x, y })
     }
   }
 
   cells
+}
+
+pub spec fn Grid.has_in_square(self, center: Cell, radius: Int, cell: Cell) -> Bool {
+  cell.y < @rows.size
+    and cell.x < @rows[cell.y].size
+    and center.x - radius <= cell.x <= center.x + radius
+    and center.y - radius <= cell.y <= center.y + radius
 }

@@ -146,5 +146,25 @@ pub fn Layout.is_within(self, distance: Centimeters, a: Cell, b: Cell) -> Bool {
 
 // The cells within a straight-line distance of the center, whatever stands between.
 pub fn Layout.cells_within(self, distance: Centimeters, center: Cell) -> List<Cell> {
+  claim every cell: Cell {
+    result.has(cell) == (@ground.has(cell) and @is_within(distance, center, cell))
+  }
+
+  prove every cell: Cell {
+    if @ground.has(cell) and @is_within(distance, center, cell) {
+      @ground.has_in_square(center, distance / @cell_cm, cell)
+    }
+  } by {
+    offset_is_bounded(center.x - cell.x, center.y - cell.y, @cell_cm, distance)
+    offset_is_bounded(center.y - cell.y, center.x - cell.x, @cell_cm, distance)
+  }
+
   @ground.around(center, distance / @cell_cm).filter(cell => @is_within(distance, center, cell))
+}
+
+// A circle fits in the square around it.
+proof fn offset_is_bounded(offset: Int, other: Int, cell_cm: CellSize, distance: Centimeters) {
+  claim if (offset * offset + other * other) * cell_cm * cell_cm <= distance * distance {
+    -(distance / cell_cm) <= offset <= distance / cell_cm
+  }
 }
