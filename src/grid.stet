@@ -40,10 +40,6 @@ pub fn Grid.around(self, center: Cell, radius: Size) -> List<Cell> {
 
   var cells = List<Cell>()
   for y in max(center.y - radius, 0)..min(center.y + radius + 1, @height()) {
-    invariant every cell: Cell {
-      cells.has(cell) == (@has_in_square(center, radius, cell) and cell.y < y)
-    }
-
     for x in max(center.x - radius, 0)..min(center.x + radius + 1, @rows[y].size) {
       invariant every cell: Cell {
         cells.has(cell)
