@@ -2,7 +2,7 @@
 import error
 import server/http
 import server/private_rows { Private, Reader }
-import ./evidence { Reading }
+import ./evidence { Evidence, Reading }
 import ./plan { Plan }
 import ./state { Floor, Role, State }
 
@@ -51,4 +51,13 @@ pub fn current_plan(state: State, viewer: Viewer) -> Plan {
 
 pub fn reading(viewer: Viewer, stored: Private<Reading>) -> Reading {
   stored.read(viewer.reader) else panic("a floor owns its readings")
+}
+
+pub fn evidence_at(state: State, viewer: Viewer, now: Moment) -> Evidence {
+  var readings = List<Reading>()
+  for row in state.readings.all().under(viewer.floor_id()) {
+    readings.push(reading(viewer, row.value()))
+  }
+
+  Evidence(current_plan(state, viewer), readings, now)
 }

@@ -140,6 +140,11 @@ pub fn Layout.drawing(self) -> Drawing {
   Drawing { cell_cm: @cell_cm, rows, antennas: @antennas, routes: @routes, criteria: @criteria }
 }
 
+// Whether the cell is on the grid, and isn't a wall or shelving.
+pub fn Layout.has_space_at(self, cell: Cell) -> Bool {
+  @ground.has(cell) and not @ground.at(cell).is_solid
+}
+
 pub fn Layout.is_within(self, distance: Centimeters, a: Cell, b: Cell) -> Bool {
   a.squared_distance(b) * @cell_cm * @cell_cm <= distance * distance
 }

@@ -12,6 +12,7 @@ import server/private_rows
 import server/saved_state
 import ./access
 import ./accounts
+import ./coverage
 import ./floors
 import ./readings
 import ./state { database }
@@ -25,6 +26,7 @@ fn add_routes(edit router: http.Router<Text>) {
   floors.add_routes(edit router)
   teams.add_routes(edit router)
   readings.add_routes(edit router)
+  coverage.add_routes(edit router)
   router.health("/healthz", () => true)
 }
 

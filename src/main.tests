@@ -3,7 +3,7 @@ import json
 import tasks
 import server/access_test { Customer }
 import server/request_search
-import server/scenarios { Reply, TestClient, anonymous, as_user, kill, start }
+import server/scenarios { Reply, TestClient, anonymous, as_user, kill, start, wait }
 import ./grid { Cell }
 import ./layout { Drawing }
 import ./samples { cell, hall, with_symbol }
@@ -182,6 +182,74 @@ test "whatever fails, an acknowledged reading is kept and a retry doesn't record
     retries = tasks.map_index(3, i => record_numbered(ann, floor, i))
     expect retries.all(reply => reply.status() == 201)
     expect ann.get("{floor}/readings").int_at("readings.size") == 3
+  })
+}
+
+// Lists the first route's stretches, as in "good 0-6, unknown 7-19".
+fn outline(client: TestClient, floor: Str) -> Text {
+  report = client.get("{floor}/coverage")
+  parts = List.filled_by(report.int_at("routes.0.stretches.size"), i => {
+    at = "routes.0.stretches.{i}"
+    "{report.text_at("{at}.status")} {report.int_at("{at}.from.x")}-{report.int_at("{at}.to.x")}"
+  })
+
+  parts.join(", ")
+}
+
+test "the manager gets each route in stretches, and every failure" {
+  with_server(() => {
+    ann = sign_up("ann")
+    floor = create_floor(ann)
+    meg = hire(ann, floor, "meg", "manager")
+    expect outline(meg, floor) == "unknown 0-19"
+
+    _ = record(ann, floor, [(cell(2, 2), -60), (cell(12, 2), -108)])
+    expect outline(meg, floor) == "good 0-5, unknown 6-8, weak 9-15, unknown 16-19"
+    report = meg.get("{floor}/coverage")
+    expect ["good", "weak", "unknown"].map(status => report.int_at("routes.0.{status}_cm"))
+      == [600, 700, 700]
+    expect report.json_at("routes.0.stretches.2")
+      == `{"status":"weak","from":{"x":9,"y":2},"to":{"x":15,"y":2},"start_cm":900,"length_cm":700,"lowest_estimate_dbm":-109}`
+    expect report.int_at("failures.size") == 1 and report.int_at("failures.0.dbm") == -108
+    expect report.json_at("failures.0.is_reopened") == "false"
+
+    expect meg.get("{floor}/estimate?x=13&y=2").body
+      == `{"status":"weak","estimate_dbm":-109,"spread_db":1.9,"modeled_dbm":-74}`
+    expect meg.get("{floor}/estimate?x=20&y=2").text_at("error") == "bad_cell"
+
+    wait(24h)
+    expect outline(meg, floor) == "unknown 0-8, weak 9-15, unknown 16-19"
+  })
+}
+
+test "new shelving reopens a stretch locally, and a late upload from before doesn't close it" {
+  with_server(() => {
+    ann = sign_up("ann")
+    floor = create_floor(ann)
+    _ = record(ann, floor, [3, 9, 16].map(x => (cell(x, 2), -70)))
+    expect outline(ann, floor) == "good 0-19"
+
+    _ = change_layout(ann, floor, 1, with_symbol(hall(20), cell(12, 3), "S"))
+    _ = record(ann, floor, [(cell(12, 2), -70)], revision: 1)
+    expect outline(ann, floor) == "good 0-10, unknown 11-13, good 14-19"
+    _ = record(ann, floor, [(cell(12, 2), -70)], revision: 2)
+    expect outline(ann, floor) == "good 0-19"
+  })
+}
+
+test "a repaired patch is good only once its failure has been measured again" {
+  with_server(() => {
+    ann = sign_up("ann")
+    floor = create_floor(ann)
+    _ = record(ann, floor, [(cell(2, 2), -110), (cell(2, 2), -60)])
+    expect outline(ann, floor) == "weak 0-5, unknown 6-19"
+
+    _ = ann.post("{floor}/reopen", `{"at":{"x":2,"y":2},"within_cm":0}`)
+    expect outline(ann, floor) == "unknown 0-19"
+    expect ann.get("{floor}/coverage").json_at("failures.0.is_reopened") == "true"
+    _ = record(ann, floor, [(cell(2, 2), -60)], revision: 2)
+    expect outline(ann, floor) == "good 0-5, unknown 6-19"
+    expect ann.get("{floor}/coverage").int_at("failures.size") == 0
   })
 }
 

@@ -34,7 +34,7 @@ fn record(caller: SignedIn<Text>, request: Request, id: Str, upload: Upload) -> 
     for index, measurement in upload.readings {
       Measurement { at, dbm } = measurement
       error.check(
-        plan.layout.ground.has(at) and not plan.layout.ground.at(at).is_solid,
+        plan.layout.has_space_at(at),
         "readings[{index}] is off the grid, or inside a wall or shelving",
         code: "bad_cell",
       )
