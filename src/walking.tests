@@ -1,0 +1,52 @@
+import ./layout { Layout }
+import ./samples { cell, draw }
+
+fn walk(rows: [Str], from: Cell, to: Cell) -> List<Cell>? {
+  ground = Layout(draw(rows)).ground
+  distances = try distances_from(ground, from)
+  _ = try distances.steps_to(to)
+  distances.walk_to(ground, to)
+}
+
+test "a walk goes around walls, shelving and restricted cells" {
+  expect walk([".{each("#", "S", "X")}.", "..."], cell(0, 0), cell(2, 0))
+    == [cell(0, 0), cell(0, 1), cell(1, 1), cell(2, 1), cell(2, 0)]
+}
+
+test "there's no walk through a corner, or into or out of a restricted cell" {
+  expect walk([".#", "X."], cell(0, 0), cell(1, 1)) is none
+  expect walk([".X"], cell(0, 0), cell(1, 0)) is none
+  expect walk([".X"], each(cell(1, 0), cell(2, 0), cell(0, 1)), cell(0, 0)) is none
+  expect walk(["."], cell(0, 0), cell(0, 0)) == [cell(0, 0)]
+}
+
+type Index = Int where 0 <= it < 36
+
+// The slow way: keep shortening each cell's distance by its neighbors' until all have settled.
+fn plain_steps(blocked: [Index]) -> List<Int?> {
+  var steps = List.filled_by(36, i => if i == 0 { some(0) } else { none })
+  for _ in 0..36 {
+    for from in 0..36 {
+      for to in 0..36 {
+        is_step = (from % 6 - to % 6).abs() + (from / 6 - to / 6).abs() == 1 and not blocked.has(to)
+        if is_step and steps[from] is some(count) { steps[to] = min(steps[to] else 99, count + 1) }
+      }
+    }
+  }
+
+  steps
+}
+
+test "every cell that can be reached gets a shortest walk" (blocked: List<Index>) {
+  var ground = Layout(draw(List.filled(6, "......"))).ground
+  for index in blocked {
+    if index > 0 { ground.set(cell(index % 6, index / 6), :restricted) }
+  }
+
+  distances = distances_from(ground, cell(0, 0)) else panic("the start is open")
+  for index, expected in plain_steps(blocked) {
+    goal = cell(index % 6, index / 6)
+    expect distances.steps_to(goal) == expected
+    if expected is some(steps) { expect distances.walk_to(ground, goal).size == steps + 1 }
+  }
+}
