@@ -6,7 +6,7 @@ import ./layout { Dbm, no_signal }
 
 // The spread beside a reading, and with none in range. The latter is usual for an industrial hall.
 const least_spread_db = 1.0
-const most_spread_db = 8.0
+pub const most_spread_db = 8.0
 
 // The model counts for a quarter of a reading at half the range, so it takes over as readings fade.
 const model_weight = 0.25

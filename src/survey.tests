@@ -1,0 +1,164 @@
+import ./evidence { Reading }
+import ./layout { Criteria, Drawing, Layout }
+import ./plan { Plan }
+import ./samples {
+  antenna, cell, draw, evidence_for, hall, reading, route, statuses, usual_criteria,
+}
+
+data Trip { spots: List<Cell>, steps: Int, ending: Advice, evidence: Evidence }
+
+// Follows the advice until there's nothing left to measure, and adds what it finds to `readings`.
+fn follow(plan: Plan, edit readings: List<Reading>, start: Cell, signal: fn(Cell) -> Int) -> Trip {
+  var spots = List<Cell>(), steps = 0
+  loop {
+    evidence = Evidence(plan, readings, Moment.epoch())
+    advice =
+      advise(evidence, spots.last() else start) else panic("the technician is on an open cell")
+    :measure(next) = advice else return Trip { spots, steps, ending: advice, evidence }
+    expect not spots.has(next.spot)
+    spots.push(next.spot)
+    steps += next.walk.size - 1
+    readings.push(reading(next.spot.x, next.spot.y, signal(next.spot), plan.revision))
+  }
+}
+
+fn survey(drawing: Drawing, start: Cell, signal: fn(Cell) -> Int) -> Trip {
+  var readings = List<Reading>()
+  follow(Plan(Layout(drawing)), edit readings, start, signal)
+}
+
+fn suggestion(drawing: Drawing, readings: [Reading], position: Cell) -> Suggestion {
+  some(:measure(next)) =
+    advise(evidence_for(drawing, readings), position) else panic("it's not done")
+  next
+}
+
+test "a good route takes one pass, with readings as far apart as they may be" {
+  trip = survey(hall(70), cell(0, 2), _ => -70)
+  expect trip.spots.map(spot => spot.x) == [3, 10, 17, 24, 31, 38, 45, 52, 59, 66]
+  expect trip.ending is :done and statuses(trip.evidence) == "+".repeat(70)
+}
+
+test "the edges of a weak patch are found to the cell, in few readings and little walking" {
+  (first, length) = (each(20..27), each(7, 12, 20))
+  trip = survey(hall(70), cell(0, 2), at => if first <= at.x < first + length { -110 } else { -80 })
+  expect statuses(trip.evidence)
+    == "+".repeat(first) + "-".repeat(length) + "+".repeat(70 - first - length)
+  expect trip.spots.size <= 22 and trip.steps <= 100
+}
+
+test "an edge is closed in on by halves" {
+  drawing = Drawing { ..hall(33), criteria: Criteria { ..usual_criteria, good_within_cm: 2_000 } }
+  var readings: List<Reading> = [reading(0, 2, -110), reading(32, 2, -80)]
+  edge = each(1..=32)
+  trip = follow(Plan(Layout(drawing)), edit readings, cell(32, 2), at => if at.x < edge {
+    -110
+  } else {
+    -80
+  })
+
+  expect statuses(trip.evidence) == "-".repeat(edge) + "+".repeat(33 - edge)
+  expect trip.spots.size <= 6
+}
+
+test "of two like stretches, it picks the one that is nearer on foot" {
+  rows = [".........", "########.", ".........", ".........", ".........", "........."]
+  routes = [route([cell(0, 0), cell(1, 0)], "Behind the wall"), route([cell(0, 5), cell(1, 5)])]
+  expect suggestion(draw(rows, routes: routes), [], cell(0, 2)).spot == cell(0, 5)
+}
+
+test "it walks a little farther, but not much farther, for a stretch whose signal is in doubt" {
+  // The model expects a strong signal at x 10, and one near the threshold at x 100.
+  routes = [
+    route([cell(10, 0), cell(10, 1)], "Strong"),
+    route([cell(100, 0), cell(100, 1)], "Doubtful"),
+  ]
+  drawing = Drawing { ..hall(101), routes }
+  expect suggestion(drawing, [], cell(53, 0)).spot.x == 100
+  expect suggestion(drawing, [], cell(50, 0)).spot.x == 10
+}
+
+test "a restricted stretch is measured from outside, as far as that's possible" {
+  rows = ["....XXXXXXXXXXXX", "....XXXXXXXXXXXX", "..........XXXXXX"]
+  trip = survey(draw(rows, routes: [route([cell(0, 0), cell(15, 0)])]), cell(0, 0), _ => -70)
+  expect trip.ending is :out_of_reach and statuses(trip.evidence) == "++++++++++++????"
+}
+
+test "a reopened failure is rechecked on the spot" {
+  var readings = List<Reading>()
+  plan = Plan(Layout(hall(30)))
+  _ = follow(plan, edit readings, cell(0, 2), at => if at.x == 10 { -110 } else { -80 })
+  reopened = plan.with_area_reopened(cell(10, 2), 0)
+  expect advise(Evidence(reopened, readings, Moment.epoch()), cell(0, 2))
+    is some(:measure(Suggestion { reason: :recheck, .. }))
+
+  trip = follow(reopened, edit readings, cell(0, 2), _ => -80)
+  expect trip.spots == [cell(10, 2)] and statuses(trip.evidence) == "+".repeat(30)
+}
+
+type Index = Int where 0 <= it < 64
+type Reach = Int where 0 <= it <= 400
+type Obstacle = wall | shelving | restricted
+
+// One arrangement of an 8 by 8 floor, and where its signal is really weak.
+data Arrangement {
+  obstacles: List<(Index, Obstacle)>,
+  antenna: Index,
+  weak: List<Index>,
+  reach_cm: Reach,
+}
+
+fn cell_at(index: Index) -> Cell { cell(index % 8, index / 8) }
+
+// The technician starts in the corner, which stays open.
+fn Arrangement.layout(self) -> Layout {
+  loop_route = route([cell(1, 1), cell(6, 1), cell(6, 6), cell(1, 6), cell(1, 1)])
+  at = cell_at(@antenna)
+  var drawing = draw(List.filled(8, "........"), [antenna(at.x, at.y)], [loop_route])
+  drawing.criteria.good_within_cm = @reach_cm
+  for (index, obstacle) in @obstacles {
+    symbol = if obstacle is :restricted or loop_route.cells().has(cell_at(index)) {
+      "X"
+    } else if obstacle is :wall {
+      "#"
+    } else {
+      "S"
+    }
+
+    if index > 0 {
+      drawing = samples.with_symbol(drawing, cell_at(index), symbol)
+    }
+  }
+
+  Layout(drawing)
+}
+
+test "on any floor, and after any changes, a survey ends with all that can be reached settled" (
+  arrangements: [Arrangement; 3],
+) {
+  var plan = Plan(arrangements[0].layout()), readings = List<Reading>()
+  for arrangement in arrangements {
+    plan = plan.revised(arrangement.layout())
+    weak = arrangement.weak.map(index => cell_at(index))
+    trip = follow(plan, edit readings, cell(0, 0), at => if weak.has(at) { -110 } else { -80 })
+
+    distances = walking.distances_from(plan.layout.ground, cell(0, 0)) else panic("it's open")
+    cells = plan.layout.routes[0].cells()
+    expect (trip.ending is :done) == not statuses(trip.evidence).contains("?")
+    for index, at in cells {
+      if distances.steps_to(at) is none { continue }
+      status = trip.evidence.status(at)
+      expect status is not :unknown
+      if trip.spots.has(at) and weak.has(at) { expect status is :weak }
+
+      // Both sides of every border have been measured.
+      beside = [cells[max(index - 1, 0)], cells[min(index + 1, cells.size - 1)]]
+      if beside.any(
+        other => trip.evidence.status(other) is :good | :weak
+          and trip.evidence.status(other) != status
+      ) {
+        expect trip.evidence.findings.has(at)
+      }
+    }
+  }
+}
