@@ -1,4 +1,5 @@
-// The routes that say what's known: the plant manager's report, and the estimate for one cell.
+// The routes that work from the evidence: the plant manager's report, the estimate for one cell,
+// and the technician's next spot.
 import error
 import json { Json }
 import server/http { Request, SignedIn }
@@ -11,11 +12,13 @@ import ./layout { Dbm, Route }
 import ./plan { Revision }
 import ./state { database }
 import ./stretches
+import ./survey { Reason }
 
 pub fn add_routes(edit router: http.Router<Text>) {
   router.with(http.Options { slow: :finish }, group => {
     group.read("GET /floors/:id/coverage", show_report)
     group.read("GET /floors/:id/estimate", show_estimate)
+    group.read("GET /floors/:id/next", show_next_step)
   })
 }
 
@@ -112,6 +115,37 @@ fn show_estimate(caller: SignedIn<Text>, request: Request, id: Str, place: Place
       estimate_dbm: estimate.dbm,
       spread_db: (estimate.spread_db * 10.0).round() / 10.0,
       modeled_dbm: evidence.plan.tiles.at(cell).modeled_dbm,
+    }
+  })
+}
+
+type Outcome = measure | done | out_of_reach
+
+data Spot is Json { at: Cell, reason: Reason, estimate_dbm: Dbm, walk_cm: Int, walk: List<Cell> }
+data NextStep is Json { revision: Revision, outcome: Outcome, spot: Spot? = none }
+
+// `place` is where the technician stands.
+fn show_next_step(caller: SignedIn<Text>, request: Request, id: Str, place: Place) -> NextStep {
+  now = Clock.now()
+  database.read(request, state => {
+    evidence = access.evidence_at(state, access.viewer_for(state, caller, id, :view), now)
+    advice = survey.advise(evidence, Cell { x: place.x, y: place.y })
+      else fail error.bad_request("a walk has to begin on an open cell", code: "bad_cell")
+    revision = evidence.plan.revision
+    match advice {
+      :done => NextStep { revision, outcome: :done }
+      :out_of_reach => NextStep { revision, outcome: :out_of_reach }
+      :measure(suggestion) => {
+        spot = Spot {
+          at: suggestion.spot,
+          reason: suggestion.reason,
+          estimate_dbm: suggestion.estimate.dbm,
+          walk_cm: (suggestion.walk.size - 1) * evidence.plan.layout.cell_cm,
+          walk: suggestion.walk,
+        }
+
+        NextStep { revision, outcome: :measure, spot }
+      }
     }
   })
 }

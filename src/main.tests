@@ -253,6 +253,60 @@ test "a repaired patch is good only once its failure has been measured again" {
   })
 }
 
+// Follows the server's advice to its end, and returns the last outcome.
+fn follow_advice(technician: TestClient, floor: Str, start: Cell, signal: fn(Cell) -> Int) -> Text {
+  var here = start
+  loop {
+    step = technician.get("{floor}/next?x={here.x}&y={here.y}")
+    if step.text_at("outcome") != "measure" { return step.text_at("outcome") }
+    here = cell(step.int_at("spot.at.x"), step.int_at("spot.at.y"))
+    expect record(technician, floor, [(here, signal(here))], step.int_at("revision")).status()
+      == 201
+  }
+}
+
+test "two technicians who work at once outline a weak patch" {
+  with_server(() => {
+    ann = sign_up("ann")
+    floor = create_floor(ann)
+    technicians = ["tim", "tess"].map(name => hire(ann, floor, name, "technician"))
+    outcomes = simulate(only: [], () => tasks.map_index(2, i => {
+      follow_advice(technicians[i], floor, cell(19 * i, 0), at => if 6 <= at.x <= 13 {
+        -110
+      } else {
+        -80
+      })
+    }))
+
+    expect outcomes == ["done", "done"]
+    expect outline(ann, floor) == "good 0-5, weak 6-13, good 14-19"
+  })
+}
+
+test "the walk follows the latest layout" {
+  with_server(() => {
+    ann = sign_up("ann")
+    floor = create_floor(ann)
+    expect ann.get("{floor}/next?x=3&y=0").body
+      == `{"revision":1,"outcome":"measure","spot":{"at":{"x":3,"y":2},"reason":"unknown","estimate_dbm":-59,"walk_cm":200,"walk":[{"x":3,"y":0},{"x":3,"y":1},{"x":3,"y":2}]}}`
+
+    var fenced = hall(20)
+    fenced.rows[1] = "X".repeat(20)
+    fenced.rows[2] = "X".repeat(20)
+    _ = change_layout(ann, floor, 1, fenced)
+    expect ann.get("{floor}/next?x=3&y=1").text_at("error") == "bad_cell"
+    expect follow_advice(ann, floor, cell(3, 0), at => if at.y == 0 {
+      -80
+    } else {
+      panic("it's fenced")
+    }) == "done"
+
+    fenced.rows[1] = "#".repeat(20)
+    _ = change_layout(ann, floor, 2, fenced)
+    expect ann.get("{floor}/next?x=3&y=0").body == `{"revision":3,"outcome":"out_of_reach"}`
+  })
+}
+
 // A customer is one floor, with someone in each role.
 fn set_up_customer(name: Str) -> Customer {
   planner = sign_up(name)
