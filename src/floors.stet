@@ -17,6 +17,7 @@ pub fn add_routes(edit router: http.Router<Text>) {
     group.write("POST /floors", create)
     group.write("PUT /floors/:id/layout", change_layout)
     group.write("POST /floors/:id/reopen", reopen)
+    group.write("DELETE /floors/:id", remove)
   })
 }
 
@@ -107,4 +108,12 @@ data Revised is Json { revision: Revision, reopened_cells: Int }
 fn save_revision(edit state: State, viewer: access.Viewer, plan: Plan) -> Response {
   state.plans.put(viewer.floor_id(), Private(viewer.floor_id(), plan))
   http.json_of(200, Revised { revision: plan.revision, reopened_cells: plan.opened_cell_count() })
+}
+
+fn remove(caller: SignedIn<Text>, request: Request, id: Str) -> Response {
+  database.write(request, caller, (state, _) => {
+    viewer = access.viewer_for(state, caller, id, :plan)
+    state.remove_floor(viewer.floor_id())
+    http.empty(204)
+  })
 }

@@ -307,6 +307,20 @@ test "the walk follows the latest layout" {
   })
 }
 
+test "a deleted floor is gone for its whole team" {
+  with_server(() => {
+    ann = sign_up("ann")
+    floor = create_floor(ann)
+    tim = hire(ann, floor, "tim", "technician")
+    _ = record(tim, floor, [(cell(2, 2), -70)])
+    expect tim.delete(floor).status() == 403
+    expect ann.delete(floor).status() == 204
+    expect ann.get("{floor}/coverage").status() == 404
+      and tim.get("/floors").int_at("floors.size") == 0
+    expect record(tim, floor, [(cell(2, 2), -70)]).status() == 404
+  })
+}
+
 // A customer is one floor, with someone in each role.
 fn set_up_customer(name: Str) -> Customer {
   planner = sign_up(name)

@@ -46,6 +46,14 @@ pub fn State.role(self, floor_id: Str, member_id: Str) -> Role? {
   @seats.get((floor_id, member_id))
 }
 
+pub fn State.remove_floor(edit self, floor_id: Str) {
+  State { floors: _, plans: _, readings: _, seats: _ } = self  // A new table has to be listed here.
+  @floors.remove(floor_id)
+  @plans.remove(floor_id)
+  _ = @readings.remove_range(:under(floor_id))
+  _ = @seats.remove_range(:under(floor_id))
+}
+
 fn State.has_planner(self, floor_id: Str) -> Bool {
   @seats.all().under(floor_id).values().has(:planner)
 }
@@ -82,14 +90,17 @@ pub State is saved_state.Stored {
       message: "The team is full.",
     )
 
-    by_surveyor = readings.all_changes(before.readings, ((id, _), _, _) => {
-      before.role(id, tx.user_id) is some(:planner | :technician)
+    by_surveyor = readings.all_changes(before.readings, ((id, _), _, later) => {
+      later is none or before.role(id, tx.user_id) is some(:planner | :technician)
     })
 
     tx.guard_rule("only its planners and technicians record a floor's readings", by_surveyor)
 
-    only_added = readings.all_changes(before.readings, (_, earlier, _) => earlier is none)
-    tx.guard_rule("a reading is never altered or removed", only_added)
+    are_kept = readings.all_changes(before.readings, ((id, _), earlier, later) => {
+      earlier is none or (later is none and not floors.has(id))
+    })
+
+    tx.guard_rule("a reading is never altered, and only removed with its floor", are_kept)
 
     tx.guard_rule(
       "a floor has at most 100,000 readings",

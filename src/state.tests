@@ -60,13 +60,29 @@ test "only its planners and technicians record a floor's readings" {
   expect is_allowed(who, state => put_reading(edit state, 1)) == (who == "ann" or who == "tim")
 }
 
-test "a reading is never altered or removed" {
+test "a reading is never altered, and only removed with its floor" {
   expect not is_allowed("ann", state => put_reading(edit state, 0, dbm: -60))
   expect not is_allowed("ann", state => state.readings.remove(("hall", 0)))
+  who = each("ann", "tim")
+  expect is_allowed(who, state => state.remove_floor("hall")) == (who == "ann")
 }
 
 test "a floor has at most 100,000 readings" {
   set_time_limit(120s)
   expect is_allowed("tim", state => for i in 1..100_000 { put_reading(edit state, i) })
   expect not is_allowed("tim", state => for i in 1..100_001 { put_reading(edit state, i) })
+}
+
+test "removing a floor leaves none of its rows, and all of another's" {
+  var state = State {}
+  for id in ["hall", "hall 2"] {
+    add_floor(edit state, id, "ann")
+    state.plans.insert(id, Private(id, Plan(Layout(samples.hall(3)))))
+    state.readings.insert((id, 0), Private(id, samples.reading(0, 0, -70)))
+  }
+
+  state.remove_floor("hall")
+  expect state.floors.all().keys() == ["hall 2"] and state.plans.all().keys() == ["hall 2"]
+  expect state.readings.all().keys() == [("hall 2", 0)]
+  expect state.seats.all().keys() == [("hall 2", "ann")]
 }
