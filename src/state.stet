@@ -106,7 +106,7 @@ pub State is saved_state.Stored {
       "a floor has at most 100,000 readings",
       readings.all_changes(
         before.readings,
-        ((id, _), _, _) => readings.count_under(id) <= max_readings_per_floor,
+        ((id, _), _, later) => later is none or readings.count_under(id) <= max_readings_per_floor,
       ),
       message: "The floor has too many readings.",
     )
