@@ -70,3 +70,51 @@ test "an area can be reopened by hand" {
   plan = Plan(Layout(hall(5))).with_area_reopened(cell(0, 2), 100)
   expect opened(plan) == [".....", "o....", "oo...", "o....", "....."]
 }
+
+type Index = Int where 0 <= it < 60
+data Arrangement { shelves: List<Index>, antenna: Index }
+
+fn Arrangement.layout(self) -> Layout {
+  var drawing = Drawing {
+    ..hall(12),
+    antennas: [antenna(@antenna % 12, @antenna / 12)],
+    routes: [],
+  }
+
+  for index in @shelves {
+    drawing = with_symbol(drawing, cell(index % 12, index / 12), "S")
+  }
+
+  Layout(drawing)
+}
+
+test "a cell reopens just when something within 2 m has moved, or its signal has shifted" (
+  before: Arrangement,
+  toggled: Index,
+  antenna_moves_to: Index?,
+) {
+  others = before.shelves.filter(index => index != toggled)
+  after = Arrangement {
+    shelves: if before.shelves.has(toggled) { others } else { others + [toggled] },
+    antenna: antenna_moves_to else before.antenna,
+  }
+
+  var moved: List<Index> = [toggled]
+  if after.antenna != before.antenna { moved.extend([before.antenna, after.antenna]) }
+
+  (first, second) = (before.layout(), after.layout())
+  plan = Plan(first).revised(second)
+  for index in 0..60 {
+    at = cell(index % 12, index / 12)
+    is_near = moved.any(other => (other % 12 - at.x).pow(2) + (other / 12 - at.y).pow(2) <= 4)
+    shift = radio.modeled_dbm(second, at) - radio.modeled_dbm(first, at)
+    expect plan.tiles.at(at).opened_in == if is_near or shift.abs() >= 3 { 2 } else { 1 }
+    expect plan.tiles.at(at).modeled_dbm == radio.modeled_dbm(second, at)
+  }
+}
+
+test "a cell that has reopened stays so through later changes" {
+  plan = Plan(Layout(hall(9))).with_area_reopened(cell(4, 2), 0)
+  later = plan.revised(Layout(hall(9))).with_area_reopened(cell(0, 0), 0)
+  expect later.revision == 4 and later.tiles.at(cell(4, 2)).opened_in == 2
+}
