@@ -6,6 +6,7 @@ SPEC.md is a short brief. These are the places where its owner might have decide
 - **When does a reading stop being current?** A passing reading lasts for a time that the planner sets, or until its cell reopens. A failure never ages out: it stands until its cell reopens.
 - **Does a later, stronger reading on the very same cell clear a failure?** No, since a signal that comes and goes still stops carts. The cell has to reopen first.
 - **Does a reading count through a wall?** No. It has to be within the required distance, with no wall or shelving on the straight line between.
+- **Do routes run diagonally?** Not here. Each leg follows a row or a column, so a diagonal has to be drawn as steps.
 - **May a cart route cross a restricted area?** Yes, since those are often for carts alone. What can't be measured from outside stays unknown.
 
 ## What must always hold
@@ -13,6 +14,22 @@ SPEC.md is a short brief. These are the places where its owner might have decide
 2. A stretch is called good only if each of its cells has a current, passing reading within the required distance.
 3. A measured failure is never smoothed away by stronger readings nearby.
 4. When shelving or an antenna moves, the stretches that it affects reopen, and the others keep their status.
-5. A technician who follows the suggestions finishes, with every stretch that can be measured called good or weak.
+5. A technician who follows the suggestions finishes, with every stretch that they can walk to called good or weak.
 6. A reading that was acknowledged is never lost or altered while its floor exists.
 7. Only a floor's team can see it, and each of them can change only what their role allows.
+
+## Other rules
+- A cell with no reading of its own is weak if a standing failure in range is at least as near as every pass. It's good if a pass is in range, and a pass lies between it and each failure in range. Otherwise it's unknown. So a stretch beside a failure can be weak until it's measured itself.
+- A failure that has reopened still keeps the cells around it from being good, in the same way. It's listed in the report until a pass on its own cell clears it, even if shelving now stands there.
+- When the pass that cleared a failure stops being current, that cell has to be measured again on the spot. A reading nearby won't do.
+- Besides the cells near a change, any cell reopens whose modeled signal has moved by 3 dB since it last opened, as in the shadow of new shelving. A cell that relied on a reopened reading becomes unknown too.
+- Changing restrictions, routes, names or criteria reopens nothing. New criteria apply to the readings that are already there, so a lower threshold can turn a failure into a pass.
+- A floor's grid and its cells can't change size. That takes a new floor.
+- A reading's age counts from when the server recorded it. A pass that seems to be from the future isn't current.
+- A reading may be taken anywhere but in a wall or shelving, and not just where it was suggested. That includes a restricted cell, as from a cart's own modem.
+- The survey looks for a weak patch only where it has to measure anyway, so it can miss one that fits between two passing readings. A shorter required distance finds smaller patches.
+- Edges and reopened failures come before unexplored stretches, unless they're much farther away.
+- For an unknown cell that the technician can't walk to, the only spot that's suggested is the nearest one in range that they can.
+- Spots aren't reserved, so two technicians who are close together may be sent to the same one.
+- Each cell of a route counts for one cell's length, including both ends.
+- Anyone who can reach the server can join. A planner adds people to a team without asking them, and accounts can't be deleted.
