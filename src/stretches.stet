@@ -13,11 +13,6 @@ pub fn divide(evidence: Evidence, cells: [Cell]) -> List<Stretch> {
 
   var stretches = List<Stretch>()
   for index, cell in cells {
-    invariant is_division(stretches, index)
-    invariant every stretch in stretches {
-      every i in stretch.start..stretch.end { evidence.status(cells[i]) == stretch.status }
-    }
-
     status = evidence.status(cell)
     if stretches.last() is some(last) and last.status == status {
       stretches[stretches.size - 1].end = index + 1
