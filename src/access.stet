@@ -2,6 +2,7 @@
 import error
 import server/http
 import server/private_rows { Private, Reader }
+import server/saved_state { Tx }
 import ./evidence { Evidence, Reading }
 import ./plan { Plan }
 import ./state { Floor, Role, State }
@@ -18,18 +19,40 @@ table may(role: Role, action: Action) -> Bool {
 // Someone on a floor's team, whose role allows what they asked to do.
 pub check Viewer { reader: Reader, pub readonly role: Role }
 
-// A floor that the caller isn't on gets 404, as if it didn't exist.
 pub fn viewer_for(
   state: State,
   caller: http.SignedIn<Text>,
   floor_id: Str,
   action: Action,
 ) -> Viewer {
-  claim if succeeds { state.role(result.reader.owner, caller.id) == result.role }
-  claim if succeeds and action is :plan { result.role is :planner }
-  claim if succeeds and action is :measure { result.role is not :manager }
+  admit(state, caller.id, floor_id, action)
+}
 
-  role = error.found(state.role(floor_id, caller.id))
+// In a change, the member comes from `tx`, since that's who `State.rules` judges.
+pub fn writer_for(state: State, tx: Tx, floor_id: Str, action: Action) -> Viewer {
+  admit(state, tx.user_id, floor_id, action)
+}
+
+fn admit(state: State, member_id: Str, floor_id: Str, action: Action) -> Viewer {
+  claim if succeeds {
+    result.reader.owner == floor_id and state.seats.row((floor_id, member_id)) == result.role
+  }
+
+  // It lets in just the team: a planner for anything, a technician to view or measure, and a
+  // manager to view.
+  claim succeeds == match state.seats.row((floor_id, member_id)) {
+    some(:planner) => true
+    some(:technician) => action is not :plan
+    some(:manager) => action is :view
+    none => false
+  }
+
+  // An outsider gets the same 404 whether or not the floor exists.
+  claim if state.seats.row((floor_id, member_id)) is none {
+    fails refusal and identical(refusal, error.not_found())
+  }
+
+  role = state.role(floor_id, member_id) else fail error.not_found()
   if not may(role, action) {
     fail error.forbidden("your role doesn't allow that", code: "not_allowed")
   }

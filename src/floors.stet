@@ -82,8 +82,8 @@ fn change_layout(
   })
 
   // The conflict is reported inside the write, so that a repeated request gets its first response.
-  database.write(request, caller, (state, _) => {
-    viewer = access.viewer_for(state, caller, id, :plan)
+  database.write(request, caller, (state, tx) => {
+    viewer = access.writer_for(state, tx, id, :plan)
     if revised is some(plan) and access.current_plan(state, viewer).revision == change.revision {
       return save_revision(edit state, viewer, plan)
     }
@@ -95,8 +95,8 @@ fn change_layout(
 data Area is Json { at: Cell, within_cm: Centimeters }
 
 fn reopen(caller: SignedIn<Text>, request: Request, id: Str, area: Area) -> Response {
-  database.write(request, caller, (state, _) => {
-    viewer = access.viewer_for(state, caller, id, :plan)
+  database.write(request, caller, (state, tx) => {
+    viewer = access.writer_for(state, tx, id, :plan)
     plan = access.current_plan(state, viewer)
     error.check(plan.tiles.has(area.at), "that cell is off the grid", code: "bad_cell")
     save_revision(edit state, viewer, plan.with_area_reopened(area.at, area.within_cm))
@@ -111,8 +111,8 @@ fn save_revision(edit state: State, viewer: access.Viewer, plan: Plan) -> Respon
 }
 
 fn remove(caller: SignedIn<Text>, request: Request, id: Str) -> Response {
-  database.write(request, caller, (state, _) => {
-    viewer = access.viewer_for(state, caller, id, :plan)
+  database.write(request, caller, (state, tx) => {
+    viewer = access.writer_for(state, tx, id, :plan)
     state.remove_floor(viewer.floor_id())
     http.empty(204)
   })

@@ -19,7 +19,7 @@ import ./state { database }
 import ./teams
 
 // A floor's rows can only be read for someone on its team.
-claim never uses private_rows.read_as except [access.viewer_for]
+claim never uses private_rows.read_as except [access.viewer_for, access.writer_for]
 
 fn add_routes(edit router: http.Router<Text>) {
   accounts.add_routes(edit router)

@@ -28,7 +28,7 @@ data Recorded is Json { recorded: Int, latest_revision: Revision }
 
 fn record(caller: SignedIn<Text>, request: Request, id: Str, upload: Upload) -> Response {
   database.write(request, caller, (state, tx) => {
-    viewer = access.viewer_for(state, caller, id, :measure)
+    viewer = access.writer_for(state, tx, id, :measure)
     plan = access.current_plan(state, viewer)
     error.check(upload.revision <= plan.revision, "there's no such revision", code: "bad_revision")
     for index, measurement in upload.readings {

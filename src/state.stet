@@ -73,7 +73,9 @@ pub State is saved_state.Stored {
     by_planner = floors.all_changes(before.floors, (id, _, _) => before.lets_plan(id, tx.user_id))
       and plans.all_changes(before.plans, (id, _, _) => before.lets_plan(id, tx.user_id))
       and seats.all_changes(before.seats, ((id, _), _, _) => before.lets_plan(id, tx.user_id))
-    tx.guard_rule("only its planners change a floor, its plan or its team", by_planner)
+    kept_by_planner =
+      tx.keeps_rule("only its planners change a floor, its plan or its team", by_planner)
+    proved require kept_by_planner
 
     tx.guard_rule(
       "a floor keeps a planner",
@@ -94,13 +96,17 @@ pub State is saved_state.Stored {
       later is none or before.role(id, tx.user_id) is some(:planner | :technician)
     })
 
-    tx.guard_rule("only its planners and technicians record a floor's readings", by_surveyor)
+    kept_by_surveyor =
+      tx.keeps_rule("only its planners and technicians record a floor's readings", by_surveyor)
+    proved require kept_by_surveyor
 
     are_kept = readings.all_changes(before.readings, ((id, _), earlier, later) => {
       earlier is none or (later is none and not floors.has(id))
     })
 
-    tx.guard_rule("a reading is never altered, and only removed with its floor", are_kept)
+    kept_readings =
+      tx.keeps_rule("a reading is never altered, and only removed with its floor", are_kept)
+    proved require kept_readings
 
     tx.guard_rule(
       "a floor has at most 100,000 readings",

@@ -35,7 +35,7 @@ data NewRole is Json { name: Text, role: Role }
 // Adds someone to the team, or changes the role that they have.
 fn give_role(caller: SignedIn<Text>, request: Request, id: Str, new: NewRole) -> Response {
   database.write(request, caller, (state, tx) => {
-    viewer = access.viewer_for(state, caller, id, :plan)
+    viewer = access.writer_for(state, tx, id, :plan)
     member = tx.members.by_name(new.name)
       else fail error.bad_request("nobody has joined by that name", code: "unknown_member")
     state.seats.put((viewer.floor_id(), member.id), new.role)
@@ -45,7 +45,7 @@ fn give_role(caller: SignedIn<Text>, request: Request, id: Str, new: NewRole) ->
 
 fn remove(caller: SignedIn<Text>, request: Request, id: Str, member_id: Str) -> Response {
   database.write(request, caller, (state, tx) => {
-    viewer = access.viewer_for(state, caller, id, :plan)
+    viewer = access.writer_for(state, tx, id, :plan)
     _ = error.found(state.role(viewer.floor_id(), member_id))
     state.seats.remove((viewer.floor_id(), member_id))
     tx.withhold_stored_responses(member_id)
