@@ -8,8 +8,8 @@ import ./access
 import ./evidence { Reading }
 import ./grid { Cell }
 import ./layout { Dbm }
-import ./plan { Revision }
-import ./state { database }
+import ./plan { Plan, Revision }
+import ./state { database, State }
 
 pub fn add_routes(edit router: http.Router<Text>) {
   router.read("GET /floors/:id/readings", list)
@@ -30,21 +30,56 @@ fn record(caller: SignedIn<Text>, request: Request, id: Str, upload: Upload) -> 
   database.write(request, caller, (state, tx) => {
     viewer = access.writer_for(state, tx, id, :measure)
     plan = access.current_plan(state, viewer)
-    error.check(upload.revision <= plan.revision, "there's no such revision", code: "bad_revision")
-    for index, measurement in upload.readings {
-      Measurement { at, dbm } = measurement
-      error.check(
-        plan.layout.has_space_at(at),
-        "readings[{index}] is off the grid, or inside a wall or shelving",
-        code: "bad_cell",
-      )
-
-      reading = Reading { at, dbm, revision: upload.revision, recorded_at: tx.now }
-      state.readings.insert((id, state.readings.count_under(id)), Private(id, reading))
-    }
-
+    store_upload(edit state, id, plan, upload, tx.now)
     Created(Recorded { recorded: upload.readings.size, latest_revision: plan.revision }).respond()
   })
+}
+
+fn store_upload(edit state: State, floor_id: Str, plan: Plan, upload: Upload, now: Moment) {
+  // It's refused only for a revision that doesn't exist yet, or a cell that nobody could be in.
+  claim succeeds
+    == (upload.revision <= plan.revision and every sent in upload.readings {
+      plan.layout.ground.rows.get(sent.at.y)?.get(sent.at.x) is some(:open | :restricted)
+    })
+
+  // Each reading is stored as it was sent, after those that the floor already had.
+  spec first = (old state).readings.count_in(:under(floor_id))
+  claim if succeeds {
+    every index, sent in upload.readings {
+      state.readings.row((floor_id, first + index)) == row_for(floor_id, sent, upload.revision, now)
+    }
+  }
+
+  error.check(upload.revision <= plan.revision, "there's no such revision", code: "bad_revision")
+  for index, measurement in upload.readings {
+    invariant state.readings.count_in(:under(floor_id)) == first + index
+    invariant every i in 0..index {
+      state.readings.row((floor_id, first + i))
+        == row_for(floor_id, upload.readings[i], upload.revision, now)
+    }
+
+    Measurement { at, dbm } = measurement
+    error.check(
+      plan.layout.has_space_at(at),
+      "readings[{index}] is off the grid, or inside a wall or shelving",
+      code: "bad_cell",
+    )
+
+    reading = Reading { at, dbm, revision: upload.revision, recorded_at: now }
+    state.readings.insert(
+      (floor_id, state.readings.count_under(floor_id)),
+      Private(floor_id, reading),
+    )
+  }
+}
+
+spec fn row_for(
+  floor_id: Str,
+  sent: Measurement,
+  revision: Revision,
+  now: Moment,
+) -> Private<Reading> {
+  Private(floor_id, Reading { at: sent.at, dbm: sent.dbm, revision, recorded_at: now })
 }
 
 type PageSize = Int where 1 <= it <= 1_000
