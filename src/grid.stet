@@ -15,11 +15,25 @@ pub fn Cell.squared_distance(self, other: Cell) -> Int {
   (@x - other.x) * (@x - other.x) + (@y - other.y) * (@y - other.y)
 }
 
+// Along rows and columns, if nothing is in the way.
+pub spec fn Cell.steps_from(self, other: Cell) -> Int {
+  (@x - other.x).abs() + (@y - other.y).abs()
+}
+
+// Whether it's in the rectangle that has these two cells at opposite corners.
+pub spec fn Cell.is_in_box(self, a: Cell, b: Cell) -> Bool {
+  min(a.x, b.x) <= @x <= max(a.x, b.x) and min(a.y, b.y) <= @y <= max(a.y, b.y)
+}
+
 pub data Grid<T> { rows: List<List<T>> }
 
 pub fn Grid.height(self) -> Size { @rows.size }
 
 pub fn Grid.width(self) -> Size { @rows.first()?.size else 0 }
+
+pub spec fn Grid.is_rectangle(self, width: Int, height: Int) -> Bool {
+  @rows.size == height and every row in @rows { row.size == width }
+}
 
 pub fn Grid.has(self, cell: Cell) -> Bool { cell.y < @rows.size and cell.x < @rows[cell.y].size }
 

@@ -57,11 +57,22 @@ pub type Layout {
   pub readonly routes: List<Route>,
   pub readonly criteria: Criteria,
 }
+  claim every row in @ground.rows { row.size == @ground.rows[0].size }
+  claim every route in @routes { route.has_straight_legs() }
 
 pub Layout is Equal, store.Row
 
 // Fails with a 400 that says what's wrong with the drawing.
 pub fn Layout.new(drawing: Drawing) -> Layout {
+  // A layout is what was drawn. In particular, only a `.` becomes a cell that may be walked on.
+  claim if succeeds {
+    is_drawn_by(result.ground, drawing.rows)
+      and result.cell_cm == drawing.cell_cm
+      and result.antennas == drawing.antennas
+      and result.routes == drawing.routes
+      and result.criteria == drawing.criteria
+  }
+
   Drawing { cell_cm, rows, antennas, routes, criteria } = drawing
   ground = read_ground(rows)
   check(antennas.size <= max_antennas, "a floor has at most {max_antennas} antennas")
@@ -78,14 +89,33 @@ pub fn Layout.new(drawing: Drawing) -> Layout {
   Layout { cell_cm, ground, antennas, routes, criteria }
 }
 
+spec fn is_drawn_by(ground: Grid<Ground>, rows: [Text]) -> Bool {
+  ground.rows.size == rows.size and every y, row in ground.rows {
+    row.size == rows[y].size and every x, kind in row {
+      rows[y].bytes[x] == match kind {
+        :open => '.'
+        :restricted => 'X'
+        :shelving => 'S'
+        :wall => '#'
+      }
+    }
+  }
+}
+
 fn check(is_fine: Bool, take problem: error.Sentence) {
   error.check(is_fine, problem, code: "bad_layout")
 }
 
 fn read_ground(rows: [Text]) -> Grid<Ground> {
+  claim if succeeds {
+    is_drawn_by(result, rows) and result.is_rectangle(result.width(), result.height())
+  }
+
   check(1 <= rows.size <= max_side, "a floor has 1 to {max_side} rows")
   var ground = Grid<Ground> { rows: [] }
   for y, row in rows {
+    invariant is_drawn_by(ground, rows[..y]) and ground.is_rectangle(rows[0].size, y)
+
     cells = row.bytes.filter_map(symbol => Ground.all.first_where(kind => kind.symbol == symbol))
     check(cells.size == row.size, "rows[{y}] has a character other than . # S and X")
     check(1 <= row.size <= max_side, "a row has 1 to {max_side} cells")
@@ -98,6 +128,10 @@ fn read_ground(rows: [Text]) -> Grid<Ground> {
 }
 
 fn check_routes(ground: Grid<Ground>, routes: [Route]) {
+  claim if succeeds {
+    every route in routes { route.has_straight_legs() }
+  }
+
   check(routes.size <= max_routes, "a floor has at most {max_routes} routes")
   var total_cells = 0
   for index, route in routes {
@@ -124,15 +158,72 @@ fn check_routes(ground: Grid<Ground>, routes: [Route]) {
 
 // Every cell that a cart passes, in order.
 pub fn Route.cells(self) -> List<Cell> {
+  claim if @has_straight_legs() {
+    every cell: Cell { result.has(cell) == @passes(cell) }
+  }
+
+  // They lead from the first waypoint to the last, one step at a time and with no detour.
+  claim if @has_straight_legs() {
+    result.first() == @waypoints.first()
+      and result.last() == @waypoints.last()
+      and result.size == 1 + length_of(@waypoints)
+      and every i in 1..result.size { result[i - 1].steps_from(result[i]) == 1 }
+  }
+
   var here = @waypoints[0], cells: List<Cell> = [here]
-  for goal in @waypoints {
+  for leg, goal in @waypoints {
+    invariant here == @waypoints[max(leg - 1, 0)]
+      and cells.first() == @waypoints[0]
+      and cells.last() == here
+    invariant if @has_straight_legs() {
+      cells.size == 1 + length_of(@waypoints[..leg])
+        and (every i in 1..cells.size { cells[i - 1].steps_from(cells[i]) == 1 })
+        and every cell: Cell {
+          cells.has(cell)
+            == (cell == @waypoints[0]
+              or any i in 1..leg { cell.is_in_box(@waypoints[i - 1], @waypoints[i]) })
+        }
+    }
+
+    spec from = here
     while here != goal {
+      invariant here.is_in_box(from, goal)
+        and cells.first() == @waypoints[0]
+        and cells.last() == here
+      invariant if @has_straight_legs() {
+        cells.size == 1 + length_of(@waypoints[..leg]) + from.steps_from(here)
+          and (every i in 1..cells.size { cells[i - 1].steps_from(cells[i]) == 1 })
+          and every cell: Cell {
+            cells.has(cell)
+              == (cell == @waypoints[0]
+                or cell.is_in_box(from, here)
+                or any i in 1..leg { cell.is_in_box(@waypoints[i - 1], @waypoints[i]) })
+          }
+      }
+
       here = Cell { x: here.x + (goal.x - here.x).sign(), y: here.y + (goal.y - here.y).sign() }
       cells.push(here)
     }
   }
 
   cells
+}
+
+pub spec fn Route.has_straight_legs(self) -> Bool {
+  @waypoints.size >= 2 and every i in 1..@waypoints.size {
+    @waypoints[i - 1].x == @waypoints[i].x or @waypoints[i - 1].y == @waypoints[i].y
+  }
+}
+
+// A leg follows a row or a column, so its cells are those of the box between its ends.
+pub spec fn Route.passes(self, cell: Cell) -> Bool {
+  any i in 1..@waypoints.size { cell.is_in_box(@waypoints[i - 1], @waypoints[i]) }
+}
+
+spec fn length_of(waypoints: [Cell]) -> Int {
+  if waypoints.size < 2 { return 0 }
+  earlier = waypoints[..waypoints.size - 1]
+  length_of(earlier) + earlier[earlier.size - 1].steps_from(waypoints[earlier.size])
 }
 
 pub fn Layout.drawing(self) -> Drawing {
