@@ -1,4 +1,6 @@
 // What the layout alone says about the signal, before anything is measured.
+part proofs/sight
+
 import ./grid { Cell, Grid }
 import ./layout { Antenna, Dbm, Ground, Layout, no_signal }
 
@@ -10,6 +12,9 @@ const loss_per_decade_db = 28.0
 // cells themselves. A run of one material counts once, so that a wall's loss doesn't depend on the
 // size of the cells. It stops early once the total reaches `enough`.
 fn obstacle_loss(ground: Grid<Ground>, from: Cell, to: Cell, enough: Int) -> Int {
+  claim result >= 0
+  claim if enough > 0 { (result == 0) == has_clear_line(ground, from, to) }
+
   (width, height) = ((to.x - from.x).abs(), (to.y - from.y).abs())
   (step_x, step_y) = ((to.x - from.x).sign(), (to.y - from.y).sign())
   var x: Int = from.x, y: Int = from.y, total = 0, previous_loss = 0
@@ -17,7 +22,19 @@ fn obstacle_loss(ground: Grid<Ground>, from: Cell, to: Cell, enough: Int) -> Int
   // Positive if the line leaves this cell for the next column, negative if for the next row, and 0
   // if it leaves through the corner.
   var lean = width - height
+  proof ends_of_line(ground, from, to)
   while (x != to.x or y != to.y) and total < enough {
+    invariant is_tracing(from, to, x, y, lean)
+    invariant total >= 0 and (total > 0 or previous_loss == 0)
+    invariant if total == 0 {
+      every cell: Cell {
+        if lies_across(from, to, cell) and not is_free(ground, cell) { is_ahead(from, x, y, cell) }
+      }
+    } else {
+      not has_clear_line(ground, from, to)
+    }
+
+    proof next_cells(ground, from, to, x, y, lean)
     if lean == 0 {
       // Nothing slips between two obstacles that meet at a corner, so both sides count.
       corner_loss = max(ground.rows[y][x + step_x].loss_db, ground.rows[y + step_y][x].loss_db)
@@ -48,8 +65,37 @@ fn obstacle_loss(ground: Grid<Ground>, from: Cell, to: Cell, enough: Int) -> Int
 
 // Whether the straight line between two cells touches no wall or shelving.
 pub fn is_in_sight(ground: Grid<Ground>, from: Cell, to: Cell) -> Bool {
+  claim result == has_clear_line(ground, from, to)
+
   obstacle_loss(ground, from, to, enough: 1) == 0
 }
+
+pub spec fn has_clear_line(ground: Grid<Ground>, from: Cell, to: Cell) -> Bool {
+  opaque
+  every cell: Cell {
+    if lies_across(from, to, cell) { is_free(ground, cell) }
+  }
+}
+
+pub spec fn is_free(ground: Grid<Ground>, cell: Cell) -> Bool {
+  ground.rows.get(cell.y)?.get(cell.x) is some(:open | :restricted)
+}
+
+// Whether the segment between two cells' centers touches a third cell's square, if only at a
+// corner.
+pub spec fn lies_across(from: Cell, to: Cell, cell: Cell) -> Bool {
+  opaque
+  (width, height) = ((to.x - from.x).abs(), (to.y - from.y).abs())
+  cell != from
+    and cell != to
+    and cell.is_in_box(from, to)
+    and offset(width, height, (cell.x - from.x).abs(), (cell.y - from.y).abs()).abs()
+      <= width + height
+}
+
+// How far a point is to one side of the line from (0, 0) to (width, height), scaled so that a
+// square's farthest corner is `width + height` from its center.
+spec fn offset(width: Int, height: Int, x: Int, y: Int) -> Int { 2 * (width * y - height * x) }
 
 fn unobstructed_dbm(layout: Layout, antenna: Antenna, cell: Cell) -> Int {
   meters = F64(antenna.at.squared_distance(cell)).sqrt() * F64(layout.cell_cm) / 100.0
