@@ -43,6 +43,8 @@ pub fn Grid.set(edit self, cell: Cell, take value: T) { @rows[cell.y][cell.x] = 
 
 // Returns a grid of the same shape, with a new value for each cell.
 pub fn Grid.map_cells<T, U>(self, value_at: fn(Cell) -> U) -> Grid<U> {
+  claim result.is_rectangle(@width(), @height())
+
   Grid {
     rows: List.filled_by(@height(), y => List.filled_by(@width(), x => value_at(Cell { x, y }))),
   }

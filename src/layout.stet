@@ -237,13 +237,22 @@ pub fn Layout.has_space_at(self, cell: Cell) -> Bool {
 }
 
 pub fn Layout.is_within(self, distance: Centimeters, a: Cell, b: Cell) -> Bool {
+  claim result == are_within(distance, @cell_cm, a, b)
+
   a.squared_distance(b) * @cell_cm * @cell_cm <= distance * distance
+}
+
+// Whether the centers of two cells of that size are at most `distance_cm` apart.
+pub spec fn are_within(distance_cm: Int, cell_cm: Int, a: Cell, b: Cell) -> Bool {
+  opaque
+  (across, down) = ((a.x - b.x) * cell_cm, (a.y - b.y) * cell_cm)
+  across * across + down * down <= distance_cm * distance_cm
 }
 
 // The cells within a straight-line distance of the center, whatever stands between.
 pub fn Layout.cells_within(self, distance: Centimeters, center: Cell) -> List<Cell> {
   claim every cell: Cell {
-    result.has(cell) == (@ground.has(cell) and @is_within(distance, center, cell))
+    result.has(cell) == (@ground.has(cell) and are_within(distance, @cell_cm, center, cell))
   }
 
   prove every cell: Cell {

@@ -4,7 +4,7 @@
 import error
 import server/store
 import ./grid { Cell, Grid }
-import ./layout { Antenna, Centimeters, Dbm, Layout }
+import ./layout { Antenna, Centimeters, Dbm, Ground, Layout, are_within }
 import ./radio
 
 // A cell reopens once its modeled signal has moved this far, which is double or half the power.
@@ -30,10 +30,25 @@ pub type Plan {
   pub readonly layout: Layout,
   pub readonly tiles: Grid<Tile>,
 }
+  // Each cell has a tile.
+  claim @tiles.rows.size == @layout.ground.rows.size
+    and every y, row in @tiles.rows { row.size == @layout.ground.rows[y].size }
+
+  // A reading from the latest revision counts everywhere.
+  claim every row in @tiles.rows {
+    every tile in row { tile.opened_in <= @revision }
+  }
 
 pub Plan is Equal, store.Row
 
 pub fn Plan.new(take layout: Layout) -> Plan {
+  claim result.revision == 1 and result.layout == old layout
+  claim every cell: Cell {
+    if result.tiles.has(cell) {
+      result.tiles.at(cell).modeled_at_opening_dbm == radio.modeled_dbm(old layout, cell)
+    }
+  }
+
   tiles = layout.ground.map_cells(cell => Tile.opened(1, radio.modeled_dbm(layout, cell)))
   Plan { revision: 1, layout, tiles }
 }
@@ -41,6 +56,28 @@ pub fn Plan.new(take layout: Layout) -> Plan {
 // Returns the next revision, in which the cells near each change have reopened, and so have those
 // whose modeled signal has shifted, as in the shadow of new shelving.
 pub fn Plan.revised(self, take layout: Layout) -> Plan {
+  claim succeeds == has_same_grid(@layout, old layout)
+  claim if succeeds {
+    result.revision == @revision + 1 and result.layout == old layout
+  }
+
+  // Just those cells reopen, and every other keeps its record.
+  claim if succeeds {
+    every cell: Cell {
+      if @tiles.has(cell) {
+        result.tiles.at(cell).modeled_dbm == radio.modeled_dbm(old layout, cell)
+          and is_next_tile(
+            self,
+            result,
+            cell,
+            reopens: is_near_a_change(@layout, old layout, cell)
+              or (result.tiles.at(cell).modeled_dbm - @tiles.at(cell).modeled_at_opening_dbm).abs()
+                >= 3,
+          )
+      }
+    }
+  }
+
   error.check(
     layout.cell_cm == @layout.cell_cm
       and layout.ground.width() == @layout.ground.width()
@@ -49,13 +86,7 @@ pub fn Plan.revised(self, take layout: Layout) -> Plan {
     code: "bad_layout",
   )
 
-  var is_near_change = layout.ground.map_cells(_ => false)
-  for change in changed_cells(@layout, layout) {
-    for cell in layout.cells_within(layout.criteria.reopen_within_cm, change) {
-      is_near_change.set(cell, true)
-    }
-  }
-
+  is_near_change = cells_near_changes(@layout, layout)
   revision = @revision + 1
   tiles = @tiles.map_cells(cell => {
     (tile, modeled_dbm) = (@tiles.at(cell), radio.modeled_dbm(layout, cell))
@@ -67,13 +98,113 @@ pub fn Plan.revised(self, take layout: Layout) -> Plan {
   Plan { revision, layout, tiles }
 }
 
+spec fn has_same_grid(a: Layout, b: Layout) -> Bool {
+  a.cell_cm == b.cell_cm
+    and a.ground.width() == b.ground.width()
+    and a.ground.height() == b.ground.height()
+}
+
+spec fn is_next_tile(before: Plan, after: Plan, cell: Cell, reopens: Bool) -> Bool {
+  earlier = before.tiles.rows.get(cell.y)?.get(cell.x) else return false
+  later = after.tiles.rows.get(cell.y)?.get(cell.x) else return false
+  if reopens {
+    later.opened_in == after.revision and later.modeled_at_opening_dbm == later.modeled_dbm
+  } else {
+    later.opened_in == earlier.opened_in
+      and later.modeled_at_opening_dbm == earlier.modeled_at_opening_dbm
+  }
+}
+
+spec fn is_near_a_change(before: Layout, after: Layout, cell: Cell) -> Bool {
+  opaque
+  any place: Cell {
+    has_changed_at(before, after, place)
+      and are_within(after.criteria.reopen_within_cm, after.cell_cm, place, cell)
+  }
+}
+
+spec fn has_changed_at(before: Layout, after: Layout, place: Cell) -> Bool {
+  obstacle_at(before, place) != obstacle_at(after, place)
+    or has_antenna_that_other_lacks(before, after, place)
+    or has_antenna_that_other_lacks(after, before, place)
+}
+
+spec fn obstacle_at(layout: Layout, place: Cell) -> Ground? {
+  ground = layout.ground.rows.get(place.y)?.get(place.x)
+  if ground is some(:wall | :shelving) { ground } else { none }
+}
+
+spec fn has_antenna_that_other_lacks(layout: Layout, other: Layout, place: Cell) -> Bool {
+  any one in layout.antennas {
+    one.at == place and every antenna in other.antennas {
+      antenna.at != place or antenna.power_dbm != one.power_dbm
+    }
+  }
+}
+
+fn cells_near_changes(before: Layout, after: Layout) -> Grid<Bool> {
+  proved require has_same_grid(before, after)
+  claim result.is_rectangle(after.ground.width(), after.ground.height())
+  claim every cell: Cell {
+    if result.has(cell) { result.at(cell) == is_near_a_change(before, after, cell) }
+  }
+
+  var is_near = after.ground.map_cells(_ => false)
+  changes = changed_cells(before, after)
+  for done, change in changes {
+    invariant is_near.is_rectangle(after.ground.width(), after.ground.height())
+    invariant every cell: Cell {
+      if is_near.has(cell) {
+        is_near.at(cell) == any place in changes[..done] {
+          are_within(after.criteria.reopen_within_cm, after.cell_cm, place, cell)
+        }
+      }
+    }
+
+    mark(edit is_near, after.cells_within(after.criteria.reopen_within_cm, change))
+  }
+
+  is_near
+}
+
+fn mark(edit marks: Grid<Bool>, cells: [Cell]) {
+  claim marks.rows.size == old marks.rows.size
+    and every y, row in marks.rows { row.size == (old marks).rows[y].size }
+  claim every cell: Cell {
+    if marks.has(cell) { marks.at(cell) == ((old marks).at(cell) or cells.has(cell)) }
+  }
+
+  for done, marked in cells {
+    invariant marks.rows.size == old marks.rows.size
+      and every y, row in marks.rows { row.size == (old marks).rows[y].size }
+    invariant every cell: Cell {
+      if marks.has(cell) {
+        marks.at(cell) == ((old marks).at(cell) or cells[..done].has(cell))
+      }
+    }
+
+    marks.set(marked, true)
+  }
+}
+
 // Where an obstacle or an antenna has come, gone or changed. A restriction doesn't affect the
 // signal, and nor does an antenna's name.
 fn changed_cells(before: Layout, after: Layout) -> List<Cell> {
+  proved require has_same_grid(before, after)
+  claim every place: Cell { result.has(place) == has_changed_at(before, after, place) }
+
   var cells = places_of_missing(before.antennas, after.antennas)
     + places_of_missing(after.antennas, before.antennas)
   for y, row in after.ground.rows {
     for x, ground in row {
+      invariant every place: Cell {
+        cells.has(place)
+          == (has_antenna_that_other_lacks(before, after, place)
+            or has_antenna_that_other_lacks(after, before, place)
+            or (obstacle_at(before, place) != obstacle_at(after, place)
+              and (place.y < y or (place.y == y and place.x < x))))
+      }
+
       if ground.loss_db != before.ground.rows[y][x].loss_db { cells.push(Cell { x, y }) }
     }
   }
@@ -90,6 +221,19 @@ fn places_of_missing(antennas: [Antenna], others: [Antenna]) -> List<Cell> {
 // Returns the next revision, in which an area has reopened for a reason that the layout doesn't
 // show, such as a repair.
 pub fn Plan.with_area_reopened(self, center: Cell, radius: Centimeters) -> Plan {
+  claim result.revision == @revision + 1 and result.layout == @layout
+  claim every cell: Cell {
+    if @tiles.has(cell) {
+      result.tiles.at(cell).modeled_dbm == @tiles.at(cell).modeled_dbm
+        and is_next_tile(
+          self,
+          result,
+          cell,
+          reopens: are_within(radius, @layout.cell_cm, center, cell),
+        )
+    }
+  }
+
   revision = @revision + 1
   tiles = @tiles.map_cells(cell => {
     tile = @tiles.at(cell)
