@@ -1,7 +1,9 @@
 // Readings, which of them still count, and what they say about each cell.
+part proofs/status
+
 import json { Json }
 import ./grid { Cell }
-import ./layout { Dbm }
+import ./layout { Dbm, are_within }
 import ./plan { Plan, Revision }
 import ./radio
 
@@ -69,10 +71,12 @@ spec fn is_current_pass(plan: Plan, reading: Reading, now: Moment) -> Bool {
 }
 
 spec fn is_within_required_distance(plan: Plan, a: Cell, b: Cell) -> Bool {
-  opaque
-  (across, down) = ((a.x - b.x) * plan.layout.cell_cm, (a.y - b.y) * plan.layout.cell_cm)
-  required = plan.layout.criteria.good_within_cm
-  across * across + down * down <= required * required
+  are_within(plan.layout.criteria.good_within_cm, plan.layout.cell_cm, a, b)
+}
+
+pub spec fn is_near_and_in_sight(plan: Plan, cell: Cell, other: Cell) -> Bool {
+  is_within_required_distance(plan, cell, other)
+    and radio.has_clear_line(plan.layout.ground, cell, other)
 }
 
 spec fn standing_of(plan: Plan, reading: Reading, now: Moment) -> Standing? {
@@ -95,18 +99,24 @@ pub type Evidence {
       and standing_of(@plan, finding.reading, @now) == finding.standing
   }
 
-  // No reading is passed over for one of a lower rank.
+  // No reading is passed over for one of a lower rank, or an earlier one of the same rank.
   claim every reading in @readings {
     if standing_of(@plan, reading, @now) is some(standing) {
-      @findings.get(reading.at) is some(finding) and finding.standing.rank >= standing.rank
+      @findings.get(reading.at) is some(finding)
+        and finding.standing.rank >= standing.rank
+        and (finding.standing != standing or finding.reading.revision >= reading.revision)
     }
   }
+
+  claim every reading in @readings { @plan.layout.ground.has(reading.at) }
 
 pub fn Evidence.new(take plan: Plan, take readings: List<Reading>, now: Moment) -> Evidence {
   claim identical(result.plan, old plan) and result.readings == old readings and result.now == now
 
   var findings = Map<Cell, Finding>()
-  for reading in readings {
+  for done, reading in readings {
+    invariant every earlier in readings[..done] { plan.layout.ground.has(earlier.at) }
+
     finding = finding_of(plan, reading, now) else continue
     if findings.get(reading.at) is some(other) and not finding.outranks(other) { continue }
     findings[reading.at] = finding
@@ -118,6 +128,8 @@ pub fn Evidence.new(take plan: Plan, take readings: List<Reading>, now: Moment) 
 // The cells from which a reading says something about this one: those that are within the required
 // distance, and in sight.
 pub fn Evidence.is_in_range(self, cell: Cell, other: Cell) -> Bool {
+  claim result == is_near_and_in_sight(@plan, cell, other)
+
   layout = @plan.layout
   layout.is_within(layout.criteria.good_within_cm, cell, other)
     and radio.is_in_sight(layout.ground, cell, other)
@@ -126,18 +138,18 @@ pub fn Evidence.is_in_range(self, cell: Cell, other: Cell) -> Bool {
 fn Evidence.findings_in_range(self, cell: Cell) -> List<Finding> {
   claim every finding in result {
     @findings.get(finding.reading.at) == finding
-      and is_within_required_distance(@plan, cell, finding.reading.at)
+      and is_near_and_in_sight(@plan, cell, finding.reading.at)
   }
 
   claim every other, finding in @findings {
-    if @plan.layout.ground.has(other) and @is_in_range(cell, other) { result.has(finding) }
+    if is_near_and_in_sight(@plan, cell, other) { result.has(finding) }
   }
 
   var found = List<Finding>()
   others = @plan.layout.cells_within(@plan.layout.criteria.good_within_cm, cell)
   for done, other in others {
     invariant every earlier in others[..done] {
-      if @findings.get(earlier) is some(finding) and @is_in_range(cell, earlier) {
+      if @findings.get(earlier) is some(finding) and is_near_and_in_sight(@plan, cell, earlier) {
         found.has(finding)
       }
     }
@@ -150,17 +162,91 @@ fn Evidence.findings_in_range(self, cell: Cell) -> List<Finding> {
 
 // Whether a finding can be relied on for a cell, which may have reopened later than its own did.
 pub fn Evidence.speaks_for(self, finding: Finding, cell: Cell) -> Bool {
+  claim result
+    == (finding.standing is not :past_failure
+      and not has_reopened_since(@plan, cell, finding.reading))
+
   finding.standing is not :past_failure
     and finding.reading.revision >= @plan.tiles.at(cell).opened_in
 }
 
+pub spec fn Evidence.has_standing_failure_at(self, cell: Cell) -> Bool {
+  any failure in @readings { failure.at == cell and is_standing_failure(@plan, failure) }
+}
+
+pub spec fn Evidence.has_current_pass_at(self, cell: Cell) -> Bool {
+  any pass in @readings { pass.at == cell and is_current_pass(@plan, pass, @now) }
+}
+
+// A failure is cleared while its cell has reopened, and has a current pass.
+pub spec fn Evidence.is_uncleared_failure(self, reading: Reading) -> Bool {
+  is_standing_failure(@plan, reading)
+    or (is_failure(@plan, reading) and not @has_current_pass_at(reading.at))
+}
+
+spec fn Evidence.vouches_for(self, pass: Reading, cell: Cell) -> Bool {
+  is_current_pass(@plan, pass, @now)
+    and not @has_standing_failure_at(pass.at)
+    and is_near_and_in_sight(@plan, cell, pass.at)
+    and not has_reopened_since(@plan, cell, pass)
+}
+
+spec fn is_closer(cell: Cell, one: Cell, other: Cell) -> Bool {
+  opaque
+  (one.x - cell.x).power(2) + (one.y - cell.y).power(2)
+    < (other.x - cell.x).power(2) + (other.y - cell.y).power(2)
+}
+
+// A standing failure in range is at least as near as every pass.
+spec fn Evidence.is_weak_from_nearby(self, cell: Cell) -> Bool {
+  opaque
+  any failure in @readings {
+    is_standing_failure(@plan, failure)
+      and is_near_and_in_sight(@plan, cell, failure.at)
+      and not has_reopened_since(@plan, cell, failure)
+      and every pass in @readings {
+        not (@vouches_for(pass, cell) and is_closer(cell, pass.at, failure.at))
+      }
+  }
+}
+
+// A pass is in range, and one lies between the cell and each failure in range, reopened or not.
+spec fn Evidence.is_good_from_nearby(self, cell: Cell) -> Bool {
+  opaque
+  (any pass in @readings { @vouches_for(pass, cell) }) and every failure in @readings {
+    if @is_uncleared_failure(failure) and is_near_and_in_sight(@plan, cell, failure.at) {
+      any pass in @readings {
+        @vouches_for(pass, cell)
+          and is_closer(cell, pass.at, failure.at)
+          and is_closer(failure.at, pass.at, cell)
+      }
+    }
+  }
+}
+
+// The status that NOTES.md gives a cell.
+pub spec fn Evidence.due_status(self, cell: Cell) -> Status {
+  opaque
+  if @has_standing_failure_at(cell) { return :weak }
+  if @has_current_pass_at(cell) { return :good }
+  if any failure in @readings { failure.at == cell and is_failure(@plan, failure) } {
+    return :unknown
+  }
+
+  if @is_weak_from_nearby(cell) { return :weak }
+  if @is_good_from_nearby(cell) { :good } else { :unknown }
+}
+
 // Only readings decide a cell's status. No estimate has any part in it.
 pub fn Evidence.status(self, cell: Cell) -> Status {
-  // Good takes a current pass within the required distance, from since the cell last reopened.
+  claim result == @due_status(cell)
+
+  // Good takes a current pass within the required distance and in sight, from since the cell last
+  // reopened.
   claim if result is :good {
     any pass in @readings {
       is_current_pass(@plan, pass, @now)
-        and is_within_required_distance(@plan, cell, pass.at)
+        and is_near_and_in_sight(@plan, cell, pass.at)
         and not has_reopened_since(@plan, cell, pass)
     }
   }
@@ -179,16 +265,14 @@ pub fn Evidence.status(self, cell: Cell) -> Status {
     }
   }
 
-  // A cell in range of a failure is good only if a current pass is nearer, however strong others
-  // are.
+  // A cell in range of a failure that hasn't been cleared is good only if a current pass is nearer,
+  // however strong others are.
   claim every failure in @readings {
     if result is :good
-        and is_standing_failure(@plan, failure)
-        and @plan.layout.ground.has(failure.at)
-        and @is_in_range(cell, failure.at) {
+        and @is_uncleared_failure(failure)
+        and is_near_and_in_sight(@plan, cell, failure.at) {
       any pass in @readings {
-        is_current_pass(@plan, pass, @now)
-          and cell.squared_distance(pass.at) < cell.squared_distance(failure.at)
+        is_current_pass(@plan, pass, @now) and is_closer(cell, pass.at, failure.at)
       }
     }
   }
@@ -206,8 +290,8 @@ pub fn Evidence.status(self, cell: Cell) -> Status {
     }
   }
 
+  proof own_finding(self, cell)
   if @findings.get(cell) is some(own) {
-    prove is_within_required_distance(@plan, cell, cell)
     return match own.standing {
       :failure => :weak
       :pass => :good
@@ -218,47 +302,34 @@ pub fn Evidence.status(self, cell: Cell) -> Status {
   nearby = @findings_in_range(cell)
   passes = nearby.filter(finding => finding.standing is :pass and @speaks_for(finding, cell))
   failures = nearby.filter(finding => finding.standing is not :pass)
-  prove every pass in passes {
-    @readings.has(pass.reading)
-      and is_current_pass(@plan, pass.reading, @now)
-      and is_within_required_distance(@plan, cell, pass.reading.at)
-      and not has_reopened_since(@plan, cell, pass.reading)
-  }
-
-  prove every failure in failures {
-    if failure.standing is :failure {
-      @readings.has(failure.reading)
-        and is_standing_failure(@plan, failure.reading)
-        and is_within_required_distance(@plan, cell, failure.reading.at)
-    }
-  }
-
-  prove every reading in @readings {
-    if is_standing_failure(@plan, reading)
-        and @plan.layout.ground.has(reading.at)
-        and @is_in_range(cell, reading.at) {
-      @findings.get(reading.at) is some(finding)
-        and failures.has(finding)
-        and finding.reading.at == reading.at
-    }
-  }
-
-  prove if passes.first() is some(pass) { passes.has(pass) }
+  prove are_passes_for(self, cell, passes) by { passes_found(self, cell, nearby, passes) }
+  prove are_failures_for(self, cell, failures) by { failures_found(self, cell, nearby, failures) }
   is_weak = failures.any(failure => {
     @speaks_for(failure, cell) and not passes.any(pass => is_nearer(cell, pass, failure))
   })
 
+  prove is_weak == @is_weak_from_nearby(cell) by { weak_by_findings(self, cell, passes, failures) }
   if is_weak { return :weak }
   is_clear = failures.all(failure => passes.any(pass => lies_between(cell, pass, failure)))
+  prove (is_clear and not passes.is_empty()) == @is_good_from_nearby(cell) by {
+    good_by_findings(self, cell, passes, failures)
+  }
+
   if is_clear and not passes.is_empty() { :good } else { :unknown }
 }
 
 fn is_nearer(cell: Cell, one: Finding, other: Finding) -> Bool {
+  claim result == is_closer(cell, one.reading.at, other.reading.at)
+
   cell.squared_distance(one.reading.at) < cell.squared_distance(other.reading.at)
 }
 
 // Whether the pass shows that the failure's weak patch ends before it gets to the cell.
 fn lies_between(cell: Cell, pass: Finding, failure: Finding) -> Bool {
+  claim result
+    == (is_closer(cell, pass.reading.at, failure.reading.at)
+      and is_closer(failure.reading.at, pass.reading.at, cell))
+
   failed_at = failure.reading.at
   is_nearer(cell, pass, failure)
     and pass.reading.at.squared_distance(failed_at) < cell.squared_distance(failed_at)
