@@ -6,6 +6,7 @@ SPEC.md is a short brief. These are the places where its owner might have decide
 - **When does a reading stop being current?** A passing reading lasts for a time that the planner sets, or until its cell reopens. A failure never ages out: it stands until its cell reopens.
 - **Does a later, stronger reading on the very same cell clear a failure?** No, since a signal that comes and goes still stops carts. The cell has to reopen first.
 - **Does a reading count through a wall?** No. It has to be within the required distance, with no wall or shelving on the straight line between.
+- **May less than the required distance reopen around a wall or shelving that changes?** No, even if the planner's `reopen_within_cm` is smaller. The obstacle decides which readings those cells can see, so new shelving could hide a failure and turn a weak stretch good with nothing measured.
 - **Do routes run diagonally?** Not here. Each leg follows a row or a column, so a diagonal has to be drawn as steps.
 - **May a cart route cross a restricted area?** Yes, since those are often for carts alone. What can't be measured from outside stays unknown.
 

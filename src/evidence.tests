@@ -1,5 +1,5 @@
-import ./layout { Layout }
-import ./samples { cell, evidence_for, hall, reading, statuses, with_symbol }
+import ./layout { Drawing, Layout }
+import ./samples { cell, evidence_for, hall, reading, route, statuses, with_symbol }
 
 const strong = -60
 const faint = -110
@@ -60,4 +60,30 @@ test "a reopened failure is cleared only by a pass on its own cell" {
   expect after_reopening([failure, beside[0], beside[1]]) == "?++++?++++??"
   expect after_reopening([failure, reading(5, 2, strong, revision: 2)]) == "??+++++++???"
   expect after_reopening([reading(5, 2, strong, revision: 2), failure]) == "??+++++++???"
+}
+
+// Readings count for 6 m, and the planner asks for only 1 m around a change to reopen.
+fn wide_hall(shelf: Cell?) -> Layout {
+  var drawing = Drawing { ..hall(12), routes: [route([cell(0, 4), cell(11, 4)])] }
+  drawing.criteria.good_within_cm = 600
+  drawing.criteria.reopen_within_cm = 100
+  Layout(if shelf is some(at) { with_symbol(drawing, at, "S") } else { drawing })
+}
+
+fn status_at(at: Cell, plan: Plan, readings: [Reading]) -> Status {
+  Evidence(plan, readings, Moment.epoch()).status(at)
+}
+
+test "new shelving that hides a failure doesn't make the cells behind it good" {
+  readings = [reading(5, 0, faint), reading(0, 4, strong)]
+  plan = Plan(wide_hall(shelf: none))
+  expect status_at(cell(5, 4), plan, readings) is :weak
+  expect status_at(cell(5, 4), plan.revised(wide_hall(shelf: cell(5, 2))), readings) is :unknown
+}
+
+test "a pass from behind shelving doesn't begin to count when the shelving goes" {
+  readings = [reading(5, 0, strong)]
+  plan = Plan(wide_hall(shelf: cell(5, 2)))
+  expect status_at(cell(5, 4), plan, readings) is :unknown
+  expect status_at(cell(5, 4), plan.revised(wide_hall(shelf: none)), readings) is :unknown
 }

@@ -112,7 +112,7 @@ test "a layout is checked, saved and changed" {
     shelved = with_symbol(hall(20), cell(19, 4), "S")
     for _ in 0..2 {
       reply = change_layout(ann.with_header("idempotency-key", "k"), floor, 1, shelved)
-      expect reply.body == `{"revision":2,"reopened_cells":6}`
+      expect reply.body == `{"revision":2,"reopened_cells":11}`
     }
 
     expect change_layout(ann, floor, each(1, 3), hall(20)).text_at("error") == "stale_revision"
@@ -231,7 +231,7 @@ test "new shelving reopens a stretch locally, and a late upload from before does
 
     _ = change_layout(ann, floor, 1, with_symbol(hall(20), cell(12, 3), "S"))
     _ = record(ann, floor, [(cell(12, 2), -70)], revision: 1)
-    expect outline(ann, floor) == "good 0-10, unknown 11-13, good 14-19"
+    expect outline(ann, floor) == "good 0-9, unknown 10-14, good 15-19"
     _ = record(ann, floor, [(cell(12, 2), -70)], revision: 2)
     expect outline(ann, floor) == "good 0-19"
   })

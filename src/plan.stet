@@ -86,12 +86,23 @@ pub fn Plan.revised(self, take layout: Layout) -> Plan {
     code: "bad_layout",
   )
 
-  is_near_change = cells_near_changes(@layout, layout)
+  // An obstacle decides which readings are in sight of each cell within the required distance. If
+  // those didn't all reopen, new shelving could hide a failure and so turn a weak cell good.
+  criteria = layout.criteria
+  is_near_obstacle = cells_near(
+    layout,
+    changed_obstacles(@layout, layout),
+    max(criteria.reopen_within_cm, criteria.good_within_cm),
+  )
+  is_near_antenna = cells_near(layout, changed_antennas(@layout, layout), criteria.reopen_within_cm)
   revision = @revision + 1
   tiles = @tiles.map_cells(cell => {
     (tile, modeled_dbm) = (@tiles.at(cell), radio.modeled_dbm(layout, cell))
     has_shifted = (modeled_dbm - tile.modeled_at_opening_dbm).abs() >= noticeable_shift_db
-    if has_shifted or is_near_change.at(cell) { return Tile.opened(revision, modeled_dbm) }
+    if has_shifted or is_near_obstacle.at(cell) or is_near_antenna.at(cell) {
+      return Tile.opened(revision, modeled_dbm)
+    }
+
     Tile { ..tile, modeled_dbm }
   })
 
@@ -117,15 +128,22 @@ spec fn is_next_tile(before: Plan, after: Plan, cell: Cell, reopens: Bool) -> Bo
 
 spec fn is_near_a_change(before: Layout, after: Layout, cell: Cell) -> Bool {
   opaque
+  criteria = after.criteria
   any place: Cell {
-    has_changed_at(before, after, place)
-      and are_within(after.criteria.reopen_within_cm, after.cell_cm, place, cell)
+    (obstacle_at(before, place) != obstacle_at(after, place)
+        and are_within(
+          max(criteria.reopen_within_cm, criteria.good_within_cm),
+          after.cell_cm,
+          place,
+          cell,
+        ))
+      or (has_antenna_changed_at(before, after, place)
+        and are_within(criteria.reopen_within_cm, after.cell_cm, place, cell))
   }
 }
 
-spec fn has_changed_at(before: Layout, after: Layout, place: Cell) -> Bool {
-  obstacle_at(before, place) != obstacle_at(after, place)
-    or has_antenna_that_other_lacks(before, after, place)
+spec fn has_antenna_changed_at(before: Layout, after: Layout, place: Cell) -> Bool {
+  has_antenna_that_other_lacks(before, after, place)
     or has_antenna_that_other_lacks(after, before, place)
 }
 
@@ -142,26 +160,25 @@ spec fn has_antenna_that_other_lacks(layout: Layout, other: Layout, place: Cell)
   }
 }
 
-fn cells_near_changes(before: Layout, after: Layout) -> Grid<Bool> {
-  proved require has_same_grid(before, after)
-  claim result.is_rectangle(after.ground.width(), after.ground.height())
+fn cells_near(layout: Layout, places: [Cell], distance: Centimeters) -> Grid<Bool> {
+  claim result.is_rectangle(layout.ground.width(), layout.ground.height())
   claim every cell: Cell {
-    if result.has(cell) { result.at(cell) == is_near_a_change(before, after, cell) }
+    if result.has(cell) {
+      result.at(cell) == any place in places { are_within(distance, layout.cell_cm, place, cell) }
+    }
   }
 
-  var is_near = after.ground.map_cells(_ => false)
-  changes = changed_cells(before, after)
-  for done, change in changes {
-    invariant is_near.is_rectangle(after.ground.width(), after.ground.height())
+  var is_near = layout.ground.map_cells(_ => false)
+  for done, center in places {
+    invariant is_near.is_rectangle(layout.ground.width(), layout.ground.height())
     invariant every cell: Cell {
       if is_near.has(cell) {
-        is_near.at(cell) == any place in changes[..done] {
-          are_within(after.criteria.reopen_within_cm, after.cell_cm, place, cell)
-        }
+        is_near.at(cell)
+          == any place in places[..done] { are_within(distance, layout.cell_cm, place, cell) }
       }
     }
 
-    mark(edit is_near, after.cells_within(after.criteria.reopen_within_cm, change))
+    mark(edit is_near, layout.cells_within(distance, center))
   }
 
   is_near
@@ -187,22 +204,20 @@ fn mark(edit marks: Grid<Bool>, cells: [Cell]) {
   }
 }
 
-// Where an obstacle or an antenna has come, gone or changed. A restriction doesn't affect the
-// signal, and nor does an antenna's name.
-fn changed_cells(before: Layout, after: Layout) -> List<Cell> {
+// Where a wall or shelving has come, gone or changed. A restriction doesn't affect the signal.
+fn changed_obstacles(before: Layout, after: Layout) -> List<Cell> {
   proved require has_same_grid(before, after)
-  claim every place: Cell { result.has(place) == has_changed_at(before, after, place) }
+  claim every place: Cell {
+    result.has(place) == (obstacle_at(before, place) != obstacle_at(after, place))
+  }
 
-  var cells = places_of_missing(before.antennas, after.antennas)
-    + places_of_missing(after.antennas, before.antennas)
+  var cells = List<Cell>()
   for y, row in after.ground.rows {
     for x, ground in row {
       invariant every place: Cell {
         cells.has(place)
-          == (has_antenna_that_other_lacks(before, after, place)
-            or has_antenna_that_other_lacks(after, before, place)
-            or (obstacle_at(before, place) != obstacle_at(after, place)
-              and (place.y < y or (place.y == y and place.x < x))))
+          == (obstacle_at(before, place) != obstacle_at(after, place)
+            and (place.y < y or (place.y == y and place.x < x)))
       }
 
       if ground.loss_db != before.ground.rows[y][x].loss_db { cells.push(Cell { x, y }) }
@@ -210,6 +225,16 @@ fn changed_cells(before: Layout, after: Layout) -> List<Cell> {
   }
 
   cells
+}
+
+// Where an antenna has come, gone or changed its power. Its name doesn't affect the signal.
+fn changed_antennas(before: Layout, after: Layout) -> List<Cell> {
+  claim every place: Cell {
+    result.has(place) == has_antenna_changed_at(before, after, place)
+  }
+
+  places_of_missing(before.antennas, after.antennas)
+    + places_of_missing(after.antennas, before.antennas)
 }
 
 fn places_of_missing(antennas: [Antenna], others: [Antenna]) -> List<Cell> {

@@ -17,14 +17,14 @@ test "shelving reopens the cells near it and in its shadow, whether it comes or 
   shelved = with_symbol(bare, cell(8, 2), "S")
   plan = if each(true, false) { after_change(bare, shelved) } else { after_change(shelved, bare) }
   expect opened(plan) == [
-    "........o.....",
-    ".......ooo....",
-    "......oooooooo",
-    ".......ooo....",
-    "........o.....",
+    "......ooooo...",
+    "......ooooo...",
+    ".....ooooooooo",
+    "......ooooo...",
+    "......ooooo...",
   ]
 
-  expect plan.revision == 2 and plan.opened_cell_count() == 16
+  expect plan.revision == 2 and plan.opened_cell_count() == 29
 }
 
 fn corridor(antennas: [Antenna]) -> Drawing { draw([".".repeat(40)], antennas) }
@@ -72,15 +72,17 @@ test "an area can be reopened by hand" {
 }
 
 type Index = Int where 0 <= it < 60
+type Meters = Int where 0 <= it <= 4
 data Arrangement { shelves: List<Index>, antenna: Index }
 
-fn Arrangement.layout(self) -> Layout {
+fn Arrangement.layout(self, reopen_m: Meters) -> Layout {
   var drawing = Drawing {
     ..hall(12),
     antennas: [antenna(@antenna % 12, @antenna / 12)],
     routes: [],
   }
 
+  drawing.criteria.reopen_within_cm = 100 * reopen_m
   for index in @shelves {
     drawing = with_symbol(drawing, cell(index % 12, index / 12), "S")
   }
@@ -88,7 +90,13 @@ fn Arrangement.layout(self) -> Layout {
   Layout(drawing)
 }
 
-test "a cell reopens just when something within 2 m has moved, or its signal has shifted" (
+fn is_within_meters(meters: Int, a: Index, b: Index) -> Bool {
+  (a % 12 - b % 12).pow(2) + (a / 12 - b / 12).pow(2) <= meters * meters
+}
+
+// The required distance is 3 m, so at least that much reopens around a shelf.
+test "a cell reopens just when something near it has moved, or its signal has shifted" (
+  reopen_m: Meters,
   before: Arrangement,
   toggled: Index,
   antenna_moves_to: Index?,
@@ -99,14 +107,18 @@ test "a cell reopens just when something within 2 m has moved, or its signal has
     antenna: antenna_moves_to else before.antenna,
   }
 
-  var moved: List<Index> = [toggled]
-  if after.antenna != before.antenna { moved.extend([before.antenna, after.antenna]) }
+  antenna_ends: List<Index> = if after.antenna == before.antenna {
+    []
+  } else {
+    [before.antenna, after.antenna]
+  }
 
-  (first, second) = (before.layout(), after.layout())
+  (first, second) = (before.layout(reopen_m), after.layout(reopen_m))
   plan = Plan(first).revised(second)
   for index in 0..60 {
     at = cell(index % 12, index / 12)
-    is_near = moved.any(other => (other % 12 - at.x).pow(2) + (other / 12 - at.y).pow(2) <= 4)
+    is_near = is_within_meters(max(reopen_m, 3), toggled, index)
+      or antenna_ends.any(end => is_within_meters(reopen_m, end, index))
     shift = radio.modeled_dbm(second, at) - radio.modeled_dbm(first, at)
     expect plan.tiles.at(at).opened_in == if is_near or shift.abs() >= 3 { 2 } else { 1 }
     expect plan.tiles.at(at).modeled_dbm == radio.modeled_dbm(second, at)
