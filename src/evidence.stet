@@ -1,10 +1,10 @@
 // Readings, which of them still count, and what they say about each cell.
-part proofs/status
+part proofs/reopening, proofs/status
 
 import json { Json }
 import ./grid { Cell }
 import ./layout { Dbm, are_within }
-import ./plan { Plan, Revision }
+import ./plan { Plan, Revision, sight_is_kept }
 import ./radio
 
 // `revision` is that of the layout in which it was measured.

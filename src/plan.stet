@@ -1,6 +1,8 @@
 // A layout over time. Each change makes a new revision, and reopens the cells that it affects.
 // Readings are never touched: one counts for a cell only if it's from the revision in which that
 // cell last reopened, or a later one.
+part proofs/unmoved
+
 import error
 import server/store
 import ./grid { Cell, Grid }
@@ -57,9 +59,7 @@ pub fn Plan.new(take layout: Layout) -> Plan {
 // whose modeled signal has shifted, as in the shadow of new shelving.
 pub fn Plan.revised(self, take layout: Layout) -> Plan {
   claim succeeds == has_same_grid(@layout, old layout)
-  claim if succeeds {
-    result.revision == @revision + 1 and result.layout == old layout
-  }
+  claim if succeeds { @is_followed_by(result) and result.layout == old layout }
 
   // Just those cells reopen, and every other keeps its record.
   claim if succeeds {
@@ -107,6 +107,21 @@ pub fn Plan.revised(self, take layout: Layout) -> Plan {
   })
 
   Plan { revision, layout, tiles }
+}
+
+// What holds of any next revision: a cell either reopens, or keeps its record and is near no
+// change.
+pub spec fn Plan.is_followed_by(self, next: Plan) -> Bool {
+  opaque
+  next.revision == @revision + 1 and has_same_grid(@layout, next.layout) and every cell: Cell {
+    next.opened_in(cell) == next.revision
+      or (next.opened_in(cell) == @opened_in(cell)
+        and (@opened_in(cell) is none or not is_near_a_change(@layout, next.layout, cell)))
+  }
+}
+
+pub spec fn Plan.opened_in(self, cell: Cell) -> Int? {
+  (try (try @tiles.rows.get(cell.y)).get(cell.x)).opened_in
 }
 
 spec fn has_same_grid(a: Layout, b: Layout) -> Bool {
@@ -246,7 +261,7 @@ fn places_of_missing(antennas: [Antenna], others: [Antenna]) -> List<Cell> {
 // Returns the next revision, in which an area has reopened for a reason that the layout doesn't
 // show, such as a repair.
 pub fn Plan.with_area_reopened(self, center: Cell, radius: Centimeters) -> Plan {
-  claim result.revision == @revision + 1 and result.layout == @layout
+  claim @is_followed_by(result) and result.layout == @layout
   claim every cell: Cell {
     if @tiles.has(cell) {
       result.tiles.at(cell).modeled_dbm == @tiles.at(cell).modeled_dbm
