@@ -7,7 +7,7 @@ import server/verbs { Verbs }
 import ./access
 import ./grid { Cell }
 import ./layout { Centimeters, Drawing, Layout, Name }
-import ./plan { Plan, Revision }
+import ./plan { Draft, Plan, Revision }
 import ./state { database, Floor, Role, State }
 
 pub fn add_routes(edit router: http.Router<Text>) {
@@ -78,14 +78,14 @@ fn change_layout(
   // Modeling a large floor takes too long to do while other writers wait.
   revised = database.read(request, state => {
     plan = access.current_plan(state, access.viewer_for(state, caller, id, :plan))
-    if plan.revision == change.revision { some(plan.revised(Layout(change.layout))) } else { none }
+    if plan.revision == change.revision { some(Draft(plan, Layout(change.layout))) } else { none }
   })
 
   // The conflict is reported inside the write, so that a repeated request gets its first response.
   database.write(request, caller, (state, tx) => {
     viewer = access.writer_for(state, tx, id, :plan)
-    if revised is some(plan) and access.current_plan(state, viewer).revision == change.revision {
-      return save_revision(edit state, viewer, plan)
+    if revised is some(draft) and access.current_plan(state, viewer) == draft.before {
+      return save_revision(edit state, viewer, draft.after)
     }
 
     fail error.conflict("that isn't the floor's latest revision", code: "stale_revision")

@@ -18,8 +18,12 @@ import ./readings
 import ./state { database }
 import ./teams
 
-// A floor's rows can only be read for someone on its team.
-claim never uses private_rows.read_as except [access.viewer_for, access.writer_for]
+// A floor's rows can only be read for someone on its team, or by the rules, which show nothing.
+claim never uses private_rows.read_as except [
+  access.viewer_for,
+  access.writer_for,
+  state.State.rules,
+]
 
 fn add_routes(edit router: http.Router<Text>) {
   accounts.add_routes(edit router)

@@ -258,6 +258,15 @@ fn places_of_missing(antennas: [Antenna], others: [Antenna]) -> List<Cell> {
     .map(antenna => antenna.at)
 }
 
+// A revision that has been worked out but not saved. It may only take the place of `before`.
+pub type Draft { pub readonly before: Plan, pub readonly after: Plan }
+  claim @before.is_followed_by(@after)
+
+pub fn Draft.new(take before: Plan, take layout: Layout) -> Draft {
+  after = before.revised(layout)
+  Draft { before, after }
+}
+
 // Returns the next revision, in which an area has reopened for a reason that the layout doesn't
 // show, such as a repair.
 pub fn Plan.with_area_reopened(self, center: Cell, radius: Centimeters) -> Plan {

@@ -50,12 +50,25 @@ fn store_upload(edit state: State, floor_id: Str, plan: Plan, upload: Upload, no
     }
   }
 
+  // No other reading is added or changed.
+  claim every key: (Text, Int) {
+    identical(state.readings.row(key), (old state).readings.row(key))
+      or (key.0 == floor_id
+        and upload.readings.get(key.1 - first) is some(sent)
+        and state.readings.row(key) == row_for(floor_id, sent, upload.revision, now))
+  }
+
   error.check(upload.revision <= plan.revision, "there's no such revision", code: "bad_revision")
   for index, measurement in upload.readings {
     invariant state.readings.count_in(:under(floor_id)) == first + index
     invariant every i in 0..index {
       state.readings.row((floor_id, first + i))
         == row_for(floor_id, upload.readings[i], upload.revision, now)
+    }
+
+    invariant every key: (Text, Int) {
+      identical(state.readings.row(key), (old state).readings.row(key))
+        or (key.0 == floor_id and first <= key.1 < first + index)
     }
 
     Measurement { at, dbm } = measurement

@@ -108,6 +108,51 @@ pub State is saved_state.Stored {
       tx.keeps_rule("a reading is never altered, and only removed with its floor", are_kept)
     proved require kept_readings
 
+    // A reading from a later revision would outlast the next reopening, and one with a later time
+    // would pass for newer than it is.
+    are_dated = readings.all_changes(before.readings, ((id, _), _, later) => {
+      stored = later else return true
+      reader = private_rows.read_as(id)
+      reading = stored.read(reader) else return false
+      reading.recorded_at == tx.now
+        and plans.read(
+          id,
+          row => row.read(reader) is some(plan) and reading.revision <= plan.revision,
+        ) == true
+    })
+
+    kept_dated = tx.keeps_rule(
+      "a reading is stamped with the time, and a revision that its floor has had",
+      are_dated,
+    )
+    proved require kept_dated
+
+    // Going back, or starting again, would bring reopened readings back to life.
+    moves_on = plans.all_changes(before.plans, (id, earlier, later) => {
+      reader = private_rows.read_as(id)
+      replaced = earlier else return true
+      stored = later else return not floors.has(id)
+      replaced.read(reader) is some(plan) and stored.read(reader)?.revision == plan.revision + 1
+    })
+
+    kept_moving_on = tx.keeps_rule(
+      "a plan is only replaced by its next revision, or removed with its floor",
+      moves_on,
+    )
+    proved require kept_moving_on
+
+    // That revision reopens the cells near each change. This is too slow to test as the server
+    // runs.
+    proved require tx.skips_proof or every id: Text {
+      if before.plans.row(id) is some(earlier)
+          and plans.row(id) is some(later)
+          and earlier != later {
+        earlier.read(private_rows.read_as(id)) is some(plan)
+          and later.read(private_rows.read_as(id)) is some(next)
+          and plan.is_followed_by(next)
+      }
+    }
+
     tx.guard_rule(
       "a floor has at most 100,000 readings",
       readings.all_changes(

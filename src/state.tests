@@ -8,18 +8,26 @@ fn add_floor(edit state: State, id: Str, creator: Str) {
   state.seats.insert((id, creator), :planner)
 }
 
+// The hall's plan after that many revisions.
+fn stored_plan(revision: Int) -> Private<Plan> {
+  var plan = Plan(Layout(samples.hall(3)))
+  for _ in 1..revision { plan = plan.with_area_reopened(samples.cell(0, 0), 0) }
+  Private("hall", plan)
+}
+
 fn put_reading(edit state: State, number: Int, dbm: Int = -110) {
   reading = Reading { at: samples.cell(0, 0), dbm, revision: 1, recorded_at: Moment.epoch() }
   state.readings.put(("hall", number), Private("hall", reading))
 }
 
 // Returns whether the rules let `user_id` make this edit, where Ann has created the floor "hall".
-// Tim is its technician, and Meg its manager. It has one reading.
+// Tim is its technician, and Meg its manager. It's in revision 2, and has one reading.
 fn is_allowed(user_id: Str, make_edit: fn(edit State)) -> Bool {
   var before = State {}
   add_floor(edit before, "hall", "ann")
   before.seats.insert(("hall", "tim"), :technician)
   before.seats.insert(("hall", "meg"), :manager)
+  before.plans.insert("hall", stored_plan(2))
   put_reading(edit before, 0)
   var after = copy before, tx = saved_state.fake_tx(user_id, Moment.epoch())
   make_edit(edit after)
@@ -36,8 +44,7 @@ test "only its planners change a floor, its plan or its team" {
   who = each("ann", "tim", "meg", "stranger")
   renamed = Private("hall", Floor { name: "Mine", created_by: "ann" })
   expect is_allowed(who, state => state.floors.put("hall", renamed)) == (who == "ann")
-  redrawn = Private("hall", Plan(Layout(samples.hall(3))))
-  expect is_allowed(who, state => state.plans.put("hall", redrawn)) == (who == "ann")
+  expect is_allowed(who, state => state.plans.put("hall", stored_plan(3))) == (who == "ann")
   expect is_allowed(who, state => state.seats.put(("hall", "tim"), :planner)) == (who == "ann")
 }
 
@@ -65,6 +72,26 @@ test "a reading is never altered, and only removed with its floor" {
   expect not is_allowed("ann", state => state.readings.remove(("hall", 0)))
   who = each("ann", "tim")
   expect is_allowed(who, state => state.remove_floor("hall")) == (who == "ann")
+}
+
+fn may_record(reading: Reading, owner: Str = "hall") -> Bool {
+  is_allowed("tim", state => state.readings.insert(("hall", 1), Private(owner, reading)))
+}
+
+test "a reading is stamped with the time, and a revision that its floor has had" {
+  reading = samples.reading(0, 0, -70, revision: each(1, 2))
+  expect may_record(reading)
+  expect not may_record(Reading { ..reading, revision: 3 })
+  expect not may_record(Reading { ..reading, recorded_at: Moment.epoch() + each(1ms, -1ms) })
+  expect not may_record(reading, owner: "another hall")
+}
+
+test "a plan is only replaced by its next revision, or removed with its floor" {
+  expect is_allowed("ann", state => state.plans.put("hall", stored_plan(3)))
+  expect not is_allowed("ann", state => state.plans.put("hall", stored_plan(each(1, 4))))
+  same_revision = Plan(Layout(samples.hall(3))).with_area_reopened(samples.cell(2, 2), 0)
+  expect not is_allowed("ann", state => state.plans.put("hall", Private("hall", same_revision)))
+  expect not is_allowed("ann", state => state.plans.remove("hall"))
 }
 
 test "a floor has at most 100,000 readings" {
