@@ -68,17 +68,56 @@ pub fn floor(state: State, viewer: Viewer) -> Floor {
 }
 
 pub fn current_plan(state: State, viewer: Viewer) -> Plan {
+  claim state.plans.row(viewer.reader.owner) == Private(viewer.reader.owner, result)
+
   stored = state.plans.get(viewer.floor_id()) else panic("every floor has a plan")
   stored.read(viewer.reader) else panic("a floor owns its plan")
 }
 
 pub fn reading(viewer: Viewer, stored: Private<Reading>) -> Reading {
+  claim stored == Private(viewer.reader.owner, result)
+
   stored.read(viewer.reader) else panic("a floor owns its readings")
 }
 
 pub fn evidence_at(state: State, viewer: Viewer, now: Moment) -> Evidence {
+  spec floor_id = viewer.reader.owner
+  claim state.plans.row(floor_id) == Private(floor_id, result.plan) and result.now == now
+
+  // It has every reading that's stored for the floor, and no others.
+  claim every number: Int {
+    if state.readings.row((floor_id, number)) is some(stored) {
+      any loaded in result.readings { stored == Private(floor_id, loaded) }
+    }
+  }
+
+  claim every loaded in result.readings {
+    any number: Int {
+      state.readings.row((floor_id, number)) == Private(floor_id, loaded)
+    }
+  }
+
   var readings = List<Reading>()
   for row in state.readings.all().under(viewer.floor_id()) {
+    invariant every key: (Text, Int) {
+      if _rest.rows_left().get(key) is some(stored) {
+        key.0 == floor_id and state.readings.row(key) == stored
+      }
+    }
+
+    invariant every number: Int {
+      if state.readings.row((floor_id, number)) is some(stored) {
+        _rest.rows_left().has((floor_id, number))
+          or any loaded in readings { stored == Private(floor_id, loaded) }
+      }
+    }
+
+    invariant every loaded in readings {
+      any number: Int {
+        state.readings.row((floor_id, number)) == Private(floor_id, loaded)
+      }
+    }
+
     readings.push(reading(viewer, row.value()))
   }
 

@@ -22,6 +22,8 @@ pub type Estimator {
 }
 
 pub fn Estimator.new(evidence: Evidence) -> Estimator {
+  claim identical(result.evidence, evidence)
+
   var rows = List.filled(evidence.plan.tiles.height(), List<Sample>())
   for at, finding in evidence.findings {
     model_error_db = finding.reading.dbm - evidence.plan.tiles.at(at).modeled_dbm

@@ -8,7 +8,7 @@ pub data Stretch { status: Status, start: Size, end: Size }
 pub fn divide(evidence: Evidence, cells: [Cell]) -> List<Stretch> {
   claim is_division(result, cells.size)
   claim every stretch in result {
-    every i in stretch.start..stretch.end { evidence.status(cells[i]) == stretch.status }
+    every i in stretch.start..stretch.end { evidence.due_status(cells[i]) == stretch.status }
   }
 
   var stretches = List<Stretch>()
@@ -25,7 +25,7 @@ pub fn divide(evidence: Evidence, cells: [Cell]) -> List<Stretch> {
 }
 
 // The stretches cover that many cells with no gap or overlap, and each differs from the one before.
-spec fn is_division(stretches: [Stretch], cell_count: Int) -> Bool {
+pub spec fn is_division(stretches: [Stretch], cell_count: Int) -> Bool {
   if stretches.size == 0 { return cell_count == 0 }
   stretches[0].start == 0
     and stretches[stretches.size - 1].end == cell_count
