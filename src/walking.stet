@@ -4,10 +4,20 @@ import ./layout { Ground }
 
 // Each step is to an open cell that shares a side, so a walk can't cut a corner either.
 pub spec fn is_safe_walk(ground: Grid<Ground>, walk: [Cell]) -> Bool {
-  (every cell in walk { ground.rows.get(cell.y)?.get(cell.x) == :open })
-    and every i in 1..walk.size {
-      (walk[i].x - walk[i - 1].x).abs() + (walk[i].y - walk[i - 1].y).abs() == 1
-    }
+  (every cell in walk { is_open(ground, cell) }) and every i in 1..walk.size {
+    (walk[i].x - walk[i - 1].x).abs() + (walk[i].y - walk[i - 1].y).abs() == 1
+  }
+}
+
+pub spec fn can_walk(ground: Grid<Ground>, from: Cell, to: Cell) -> Bool {
+  opaque
+  any walk: List<Cell> {
+    is_safe_walk(ground, walk) and walk.first() == from and walk.last() == to
+  }
+}
+
+pub spec fn is_open(ground: Grid<Ground>, cell: Cell) -> Bool {
+  ground.rows.get(cell.y)?.get(cell.x) == :open
 }
 
 fn can_stand_on(ground: Grid<Ground>, cell: Cell) -> Bool {
@@ -15,8 +25,8 @@ fn can_stand_on(ground: Grid<Ground>, cell: Cell) -> Bool {
 }
 
 fn open_neighbors(ground: Grid<Ground>, cell: Cell) -> List<Cell> {
-  claim every other in result {
-    can_stand_on(ground, other) and (other.x - cell.x).abs() + (other.y - cell.y).abs() == 1
+  claim every other: Cell {
+    result.has(other) == (is_open(ground, other) and other.steps_from(cell) == 1)
   }
 
   ground.around(cell, 1).filter(other => {
@@ -29,26 +39,101 @@ pub type Distances { pub readonly start: Cell, steps: Grid<Size?> }
 
 // Returns none if the technician may not be on the starting cell.
 pub fn distances_from(ground: Grid<Ground>, start: Cell) -> Distances? {
-  claim (result is not none) == (ground.rows.get(start.y)?.get(start.x) == :open)
+  claim (result is not none) == is_open(ground, start)
   claim if result is some(distances) { distances.start == start }
+
+  // The search misses no cell that can be walked to, and reaches only open ones.
+  claim if result is some(distances) {
+    every cell: Cell {
+      if distances.reaches(cell) {
+        is_open(ground, cell)
+      } else {
+        not can_walk(ground, start, cell)
+      }
+    }
+  }
 
   if not can_stand_on(ground, start) { return none }
   var steps: Grid<Size?> = ground.map_cells(_ => none), queue = Deque<(Cell, Size)>()
   steps.set(start, 0)
   queue.push_back((start, 0))
   while queue.pop_front() is some((cell, count)) {
-    for neighbor in open_neighbors(ground, cell) {
+    invariant is_reached(steps, start)
+    invariant every seen: Cell {
+      if is_reached(steps, seen) {
+        is_open(ground, seen)
+          and (is_queued(queue.items(), seen) or is_explored(ground, steps, seen))
+      }
+    }
+
+    neighbors = open_neighbors(ground, cell)
+    for done, neighbor in neighbors {
+      invariant is_reached(steps, start)
+        and every other in neighbors[..done] { is_reached(steps, other) }
+      invariant every seen: Cell {
+        if is_reached(steps, seen) {
+          is_open(ground, seen)
+            and (seen == cell or is_queued(queue.items(), seen) or is_explored(ground, steps, seen))
+        }
+      }
+
       if steps.at(neighbor) is not none { continue }
       steps.set(neighbor, count + 1)
       queue.push_back((neighbor, count + 1))
     }
   }
 
+  prove every goal: Cell {
+    if can_walk(ground, start, goal) { is_reached(steps, goal) }
+  } by {
+    search_is_complete(ground, steps, start, goal)
+  }
+
   Distances { start, steps }
 }
 
+pub spec fn Distances.reaches(self, cell: Cell) -> Bool { is_reached(@steps, cell) }
+
+spec fn is_reached(steps: Grid<Size?>, cell: Cell) -> Bool {
+  cell.y < steps.rows.size
+    and cell.x < steps.rows[cell.y].size
+    and steps.rows[cell.y][cell.x] is not none
+}
+
+spec fn is_queued(queue: [(Cell, Size)], cell: Cell) -> Bool {
+  any entry in queue { entry.0 == cell }
+}
+
+spec fn is_explored(ground: Grid<Ground>, steps: Grid<Size?>, cell: Cell) -> Bool {
+  every other: Cell {
+    if is_open(ground, other) and other.steps_from(cell) == 1 { is_reached(steps, other) }
+  }
+}
+
+// No walk can leave a set of cells that has the open neighbors of each of them.
+proof fn search_is_complete(ground: Grid<Ground>, steps: Grid<Size?>, start: Cell, goal: Cell) {
+  require is_reached(steps, start)
+  require every cell: Cell {
+    if is_reached(steps, cell) { is_explored(ground, steps, cell) }
+  }
+
+  claim if can_walk(ground, start, goal) { is_reached(steps, goal) }
+
+  prove every walk: List<Cell> {
+    if is_safe_walk(ground, walk) and walk.first() == start and walk.last() == goal {
+      is_reached(steps, goal)
+    }
+  } by {
+    prove every i in 0..walk.size { is_reached(steps, walk[i]) }
+  }
+}
+
 // Returns none if there's no way there.
-pub fn Distances.steps_to(self, cell: Cell) -> Size? { @steps.at(cell) }
+pub fn Distances.steps_to(self, cell: Cell) -> Size? {
+  claim (result is not none) == @reaches(cell)
+
+  @steps.at(cell)
+}
 
 // Returns every cell of a shortest walk, from the start to a goal that can be reached.
 pub fn Distances.walk_to(self, ground: Grid<Ground>, goal: Cell) -> List<Cell> {
