@@ -49,7 +49,7 @@ Whoever creates a floor is its planner. A planner may use every route, a technic
 | `POST /floors/:id/reopen` | Reopens `{at, within_cm}` by hand, as after a repair or a mistyped reading |
 | `GET`, `POST /floors/:id/team` | Lists the team, or gives `{name, role}` to someone who has joined |
 | `DELETE /floors/:id/team/:member_id` | Takes someone off the team |
-| `GET /floors/:id/next?x=&y=` | Returns the `revision` and an `outcome`: `measure`, with a `spot` and the `walk` there; `done`; or `out_of_reach`, if what's still unknown can't be measured from anywhere that you can walk to |
+| `GET /floors/:id/next?x=&y=` | Returns the `revision` and an `outcome`: `measure`, with a `spot` and the `walk` there; `done`; or `out_of_reach`, if you can't walk to what's still unknown, and measuring at the nearest place in range that you can walk to would add nothing |
 | `POST /floors/:id/readings` | Records `{revision, readings: [{at, dbm}]}`, where `revision` is the one that they were measured in. `dbm` is a whole number from -160, for no signal, to 0 |
 | `GET /floors/:id/readings` | Lists the readings, in pages |
 | `GET /floors/:id/coverage` | Returns each route's `stretches`, and the `failures` that haven't been cleared |

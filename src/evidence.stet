@@ -178,6 +178,23 @@ pub spec fn Evidence.has_current_pass_at(self, cell: Cell) -> Bool {
   any pass in @readings { pass.at == cell and is_current_pass(@plan, pass, @now) }
 }
 
+pub spec fn Evidence.is_measured(self, cell: Cell) -> Bool {
+  @has_standing_failure_at(cell) or @has_current_pass_at(cell)
+}
+
+// Whether the cell has a standing failure or a current pass from that revision or a later one.
+pub spec fn Evidence.is_measured_since(self, cell: Cell, revision: Int) -> Bool {
+  any reading in @readings {
+    reading.at == cell
+      and reading.revision >= revision
+      and (is_standing_failure(@plan, reading) or is_current_pass(@plan, reading, @now))
+  }
+}
+
+pub spec fn Evidence.has_failed_at(self, cell: Cell) -> Bool {
+  any failure in @readings { failure.at == cell and is_failure(@plan, failure) }
+}
+
 // A failure is cleared while its cell has reopened, and has a current pass.
 pub spec fn Evidence.is_uncleared_failure(self, reading: Reading) -> Bool {
   is_standing_failure(@plan, reading)
@@ -191,7 +208,7 @@ spec fn Evidence.vouches_for(self, pass: Reading, cell: Cell) -> Bool {
     and not has_reopened_since(@plan, cell, pass)
 }
 
-spec fn is_closer(cell: Cell, one: Cell, other: Cell) -> Bool {
+pub spec fn is_closer(cell: Cell, one: Cell, other: Cell) -> Bool {
   opaque
   (one.x - cell.x).power(2) + (one.y - cell.y).power(2)
     < (other.x - cell.x).power(2) + (other.y - cell.y).power(2)
@@ -229,10 +246,7 @@ pub spec fn Evidence.due_status(self, cell: Cell) -> Status {
   opaque
   if @has_standing_failure_at(cell) { return :weak }
   if @has_current_pass_at(cell) { return :good }
-  if any failure in @readings { failure.at == cell and is_failure(@plan, failure) } {
-    return :unknown
-  }
-
+  if @has_failed_at(cell) { return :unknown }
   if @is_weak_from_nearby(cell) { return :weak }
   if @is_good_from_nearby(cell) { :good } else { :unknown }
 }

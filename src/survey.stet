@@ -1,8 +1,8 @@
 // Picks the next measuring spot.
 import ./estimate { Estimate, Estimator, most_spread_db }
-import ./evidence { Evidence, Finding, Status }
+import ./evidence { Evidence, Finding, Status, is_closer, is_near_and_in_sight, own_finding }
 import ./grid { Cell, Grid }
-import ./walking { Distances, is_safe_walk }
+import ./walking { Distances, can_walk, is_open, is_safe_walk }
 
 // Why a cell needs a reading. An edge is where a weak stretch ends, and a recheck is a failure that
 // has reopened.
@@ -14,7 +14,7 @@ pub data Suggestion { spot: Cell, reason: Reason, walk: List<Cell>, estimate: Es
 pub type Advice =
   | measure(Suggestion)
   | done
-  | out_of_reach  // What's still unknown can't be settled from anywhere that they can walk to.
+  | out_of_reach  // They can't walk to what's still unknown, or do more for it from nearby.
 
 // Returns none if the technician may not be where they say they are.
 pub fn advise(evidence: Evidence, position: Cell) -> Advice? {
@@ -24,11 +24,55 @@ pub fn advise(evidence: Evidence, position: Cell) -> Advice? {
       and suggestion.walk.last() == suggestion.spot
   }
 
+  claim (result is not none) == is_open(evidence.plan.layout.ground, position)
+
+  // It's done only when no route has an unknown cell, and out of reach only while one has.
+  claim if result is some(:done | :out_of_reach) {
+    (result == :out_of_reach) == any cell: Cell { is_unknown_route_cell(evidence, cell) }
+  }
+
+  // It gives up on an unknown cell only if they can't walk to it, and it either needs a reading on
+  // that very cell or has one already from the nearest place in range that they can walk to.
+  claim if result == :out_of_reach {
+    every cell: Cell {
+      if is_unknown_route_cell(evidence, cell) { is_beyond_help(evidence, position, cell) }
+    }
+  }
+
+  // It doesn't stop until each side of a border between good and weak has been measured, wherever
+  // they can walk.
+  claim if result is some(:done | :out_of_reach) {
+    every route in evidence.plan.layout.routes {
+      every index, cell in route.cells() {
+        if is_at_border(evidence, route.cells(), index)
+            and can_walk(evidence.plan.layout.ground, position, cell) {
+          evidence.is_measured(cell)
+        }
+      }
+    }
+  }
+
+  // Nobody is sent back to a spot whose reading from the latest revision still counts.
+  claim if result is some(:measure(suggestion)) {
+    not evidence.is_measured_since(suggestion.spot, evidence.plan.revision)
+  }
+
   ground = evidence.plan.layout.ground
   distances = try walking.distances_from(ground, position)
   estimator = Estimator(evidence)
   needs = needs_of(evidence)
   (spot, reason) = best_spot(estimator, distances, needs) else {
+    prove every cell, _ in needs.reasons { is_left(evidence, distances, cell) }
+    prove every cell: Cell {
+      if is_unknown_route_cell(evidence, cell) {
+        needs.reasons.has(cell) and is_beyond_help(evidence, position, cell)
+      }
+    }
+
+    prove every cell, _ in needs.reasons {
+      if evidence.due_status(cell) is :unknown { is_unknown_route_cell(evidence, cell) }
+    }
+
     return if needs.reasons.any((cell, _) => evidence.status(cell) is :unknown) {
       :out_of_reach
     } else {
@@ -44,25 +88,153 @@ pub fn advise(evidence: Evidence, position: Cell) -> Advice? {
   })
 }
 
+spec fn is_on_a_route(evidence: Evidence, cell: Cell) -> Bool {
+  any route in evidence.plan.layout.routes { route.passes(cell) }
+}
+
+spec fn is_unknown_route_cell(evidence: Evidence, cell: Cell) -> Bool {
+  is_on_a_route(evidence, cell) and evidence.due_status(cell) is :unknown
+}
+
+spec fn is_at_border(evidence: Evidence, cells: [Cell], index: Int) -> Bool {
+  opaque
+  any other in [index - 1, index + 1] {
+    cells.get(index) is some(cell)
+      and cells.get(other) is some(neighbor)
+      and (evidence.due_status(cell), evidence.due_status(neighbor)) is (:good, :weak)
+        | (:weak, :good)
+  }
+}
+
+spec fn is_beyond_help(evidence: Evidence, position: Cell, cell: Cell) -> Bool {
+  ground = evidence.plan.layout.ground
+  not can_walk(ground, position, cell)
+    and (evidence.has_failed_at(cell) or every place: Cell {
+      if can_walk(ground, position, place) and is_near_and_in_sight(evidence.plan, cell, place) {
+        is_measured_as_near(evidence, cell, place)
+      }
+    })
+}
+
+// A cell in range that's no farther away than `place` has a standing failure, or a pass that counts
+// for this cell.
+spec fn is_measured_as_near(evidence: Evidence, cell: Cell, place: Cell) -> Bool {
+  opaque
+  any spot: Cell {
+    is_near_and_in_sight(evidence.plan, cell, spot)
+      and not is_closer(cell, place, spot)
+      and (evidence.has_standing_failure_at(spot)
+        or evidence.plan.opened_in(cell) is some(revision)
+          and evidence.is_measured_since(spot, revision))
+  }
+}
+
+// What's true of a cell that has no spot.
+spec fn is_left(evidence: Evidence, distances: Distances, cell: Cell) -> Bool {
+  opaque
+  not distances.reaches(cell)
+    and (evidence.due_status(cell) is not :unknown
+      or evidence.has_failed_at(cell)
+      or every place: Cell {
+        if distances.reaches(place)
+            and evidence.plan.layout.ground.has(place)
+            and is_near_and_in_sight(evidence.plan, cell, place) {
+          is_measured_as_near(evidence, cell, place)
+        }
+      })
+}
+
 // The cells on the routes that need a reading, and those of them at which a stretch ends.
 data Needs { reasons: Map<Cell, Reason> = Map(), stretch_ends: Set<Cell> = Set() }
 
 fn needs_of(evidence: Evidence) -> Needs {
-  var needs = Needs {}
-  for route in evidence.plan.layout.routes {
-    cells = route.cells()
-    statuses = cells.map(cell => evidence.status(cell))
-    for index, cell in cells {
-      beside = statuses[max(index - 1, 0)..min(index + 2, cells.size)]
-      reason = reason_to_measure(evidence.findings.get(cell), statuses[index], beside) else continue
+  claim every cell, _ in result.reasons {
+    is_on_a_route(evidence, cell) and not evidence.is_measured(cell)
+  }
 
-      // Where routes cross, a cell may be an edge on just one of them.
-      if needs.reasons.get(cell) != :edge { needs.reasons[cell] = reason }
-      if beside != [:unknown, :unknown, :unknown] { needs.stretch_ends.add(cell) }
+  claim every cell: Cell {
+    if is_unknown_route_cell(evidence, cell) { result.reasons.has(cell) }
+  }
+
+  claim every route in evidence.plan.layout.routes { result.covers(evidence, route.cells()) }
+
+  var needs = Needs {}
+  for done, route in evidence.plan.layout.routes {
+    invariant every cell, _ in needs.reasons {
+      is_on_a_route(evidence, cell) and not evidence.is_measured(cell)
     }
+
+    invariant every earlier in evidence.plan.layout.routes[..done] {
+      every cell: Cell {
+        if earlier.passes(cell) and evidence.due_status(cell) is :unknown {
+          needs.reasons.has(cell)
+        }
+      }
+    }
+
+    invariant every earlier in evidence.plan.layout.routes[..done] {
+      needs.covers(evidence, earlier.cells())
+    }
+
+    needs.add_route(evidence, route.cells())
   }
 
   needs
+}
+
+// It has each of these cells that is unknown or at a border, and hasn't been measured.
+spec fn Needs.covers(self, evidence: Evidence, cells: [Cell]) -> Bool {
+  every index, cell in cells {
+    if evidence.due_status(cell) is :unknown
+        or (is_at_border(evidence, cells, index) and not evidence.is_measured(cell)) {
+      @reasons.has(cell)
+    }
+  }
+}
+
+fn Needs.add_route(edit self, evidence: Evidence, cells: [Cell]) {
+  claim @covers(evidence, cells)
+  claim every cell: Cell {
+    if (old self).reasons.has(cell) { @reasons.has(cell) }
+  }
+
+  claim every cell, _ in @reasons {
+    (old self).reasons.has(cell) or (cells.has(cell) and not evidence.is_measured(cell))
+  }
+
+  statuses = cells.map(cell => evidence.status(cell))
+  for index, cell in cells {
+    invariant every i in 0..index {
+      if evidence.due_status(cells[i]) is :unknown
+          or (is_at_border(evidence, cells, i) and not evidence.is_measured(cells[i])) {
+        @reasons.has(cells[i])
+      }
+    }
+
+    invariant every other: Cell {
+      if (old self).reasons.has(other) { @reasons.has(other) }
+    }
+
+    invariant every other, _ in @reasons {
+      (old self).reasons.has(other) or (cells.has(other) and not evidence.is_measured(other))
+    }
+
+    beside = statuses[max(index - 1, 0)..min(index + 2, cells.size)]
+    proof own_finding(evidence, cell)
+    prove if evidence.is_measured(cell) { statuses[index] is not :unknown }
+    prove if is_at_border(evidence, cells, index) {
+      beside.has(if statuses[index] is :weak { :good } else { :weak })
+    } by {
+      prove if index > 0 { beside[0] == statuses[index - 1] }
+      prove if index + 1 < cells.size { beside[beside.size - 1] == statuses[index + 1] }
+    }
+
+    reason = reason_to_measure(evidence.findings.get(cell), statuses[index], beside) else continue
+
+    // Where routes cross, a cell may be an edge on just one of them.
+    if @reasons.get(cell) != :edge { @reasons[cell] = reason }
+    if beside != [:unknown, :unknown, :unknown] { @stretch_ends.add(cell) }
+  }
 }
 
 // `beside` has the statuses of the cell and its neighbors on the route.
@@ -80,16 +252,52 @@ fn reason_to_measure(own: Finding?, status: Status, beside: [Status]) -> Reason?
 // Where to measure for a cell: on it, or else as near to it as the technician can get. Returns none
 // if another reading there would say nothing new, which is why a survey ends.
 fn spot_for(evidence: Evidence, distances: Distances, cell: Cell) -> Cell? {
+  claim if result is none { is_left(evidence, distances, cell) }
+  claim if result is some(spot) {
+    distances.reaches(spot)
+      and (evidence.is_measured(cell)
+        or not evidence.is_measured_since(spot, evidence.plan.revision))
+  }
+
+  proof own_finding(evidence, cell)
   if distances.steps_to(cell) is not none { return cell }
   if evidence.status(cell) is not :unknown or evidence.findings.has(cell) { return none }
 
-  layout = evidence.plan.layout
-  spot = try layout.cells_within(layout.criteria.good_within_cm, cell)
-    .filter(other => distances.steps_to(other) is not none)
-    .sorted_by(other => other.squared_distance(cell))
-    .first_where(other => evidence.is_in_range(cell, other))
+  spot = try nearest_in_range(evidence, distances, cell)
+  proof own_finding(evidence, spot)
   finding = evidence.findings.get(spot) else return spot
   if finding.standing is :failure or evidence.speaks_for(finding, cell) { none } else { spot }
+}
+
+fn nearest_in_range(evidence: Evidence, distances: Distances, cell: Cell) -> Cell? {
+  claim if result is some(spot) {
+    distances.reaches(spot) and is_near_and_in_sight(evidence.plan, cell, spot)
+  }
+
+  claim every place: Cell {
+    if distances.reaches(place)
+        and evidence.plan.layout.ground.has(place)
+        and is_near_and_in_sight(evidence.plan, cell, place) {
+      result is some(spot) and not is_closer(cell, place, spot)
+    }
+  }
+
+  layout = evidence.plan.layout
+  places = layout.cells_within(layout.criteria.good_within_cm, cell)
+    .filter(other => distances.steps_to(other) is not none)
+    .sorted_by(other => other.squared_distance(cell))
+  prove every j in 0..places.size {
+    every i in 0..=j { not is_closer(cell, places[j], places[i]) }
+  } by {
+    prove places[i].squared_distance(cell) <= places[j].squared_distance(cell)
+    closer_by_squares(cell, places[j], places[i])
+  }
+
+  places.first_where(other => evidence.is_in_range(cell, other))
+}
+
+proof fn closer_by_squares(cell: Cell, one: Cell, other: Cell) {
+  claim is_closer(cell, one, other) == (one.squared_distance(cell) < other.squared_distance(cell))
 }
 
 // From 0 to 1. It's highest far from any reading, where the estimate is near the threshold.
@@ -100,6 +308,16 @@ fn uncertainty(estimate: Estimate, threshold_dbm: Int) -> F64 {
 
 // The spot whose worth best makes up for the walk there.
 fn best_spot(estimator: Estimator, distances: Distances, needs: Needs) -> (Cell, Reason)? {
+  proved require every cell, _ in needs.reasons { not estimator.evidence.is_measured(cell) }
+  claim if result is none {
+    every cell, _ in needs.reasons { is_left(estimator.evidence, distances, cell) }
+  }
+
+  claim if result is some((spot, _)) {
+    distances.reaches(spot)
+      and not estimator.evidence.is_measured_since(spot, estimator.evidence.plan.revision)
+  }
+
   evidence = estimator.evidence
   (layout, criteria) = (evidence.plan.layout, evidence.plan.layout.criteria)
   var uncertainties = layout.ground.map_cells(_ => 0.0)

@@ -138,6 +138,7 @@ pub fn Distances.steps_to(self, cell: Cell) -> Size? {
 // Returns every cell of a shortest walk, from the start to a goal that can be reached.
 pub fn Distances.walk_to(self, ground: Grid<Ground>, goal: Cell) -> List<Cell> {
   require can_stand_on(ground, goal)
+  proved require is_open(ground, goal)
   claim is_safe_walk(ground, result)
   claim result.first() == @start and result.last() == goal
 
