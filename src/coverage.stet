@@ -45,6 +45,8 @@ data Failure is Json { at: Cell, dbm: Dbm, recorded_at: Moment, is_reopened: Boo
 data Report is Json { revision: Revision, routes: List<RouteReport>, failures: List<Failure> }
 
 fn show_report(caller: SignedIn<Text>, request: Request, id: Str) -> Report {
+  claim if succeeds { access.viewer_for(floor_id: id) returned _ }
+
   now = Clock.now()
   database.read(request, state => {
     evidence = access.evidence_at(state, access.viewer_for(state, caller, id, :view), now)
@@ -196,6 +198,8 @@ data Place is http.Query { x: Coordinate, y: Coordinate }
 data CellReport is Json { status: Status, estimate_dbm: Dbm, spread_db: F64, modeled_dbm: Dbm }
 
 fn show_estimate(caller: SignedIn<Text>, request: Request, id: Str, place: Place) -> CellReport {
+  claim if succeeds { access.viewer_for(floor_id: id) returned _ }
+
   (cell, now) = (Cell { x: place.x, y: place.y }, Clock.now())
   database.read(request, state => {
     evidence = access.evidence_at(state, access.viewer_for(state, caller, id, :view), now)
@@ -222,6 +226,8 @@ data NextStep is Json { revision: Revision, outcome: Outcome, spot: Spot? = none
 
 // `place` is where the technician stands.
 fn show_next_step(caller: SignedIn<Text>, request: Request, id: Str, place: Place) -> NextStep {
+  claim if succeeds { access.viewer_for(floor_id: id) returned _ }
+
   now = Clock.now()
   database.read(request, state => {
     evidence = access.evidence_at(state, access.viewer_for(state, caller, id, :view), now)

@@ -45,6 +45,8 @@ fn list(caller: SignedIn<Text>, request: Request, wanted: Wanted) -> FloorList {
 data FloorDetails is Json { id: Text, name: Text, revision: Revision, layout: Drawing }
 
 fn show(caller: SignedIn<Text>, request: Request, id: Str) -> FloorDetails {
+  claim if succeeds { access.viewer_for(floor_id: id) returned _ }
+
   database.read(request, state => {
     viewer = access.viewer_for(state, caller, id, :view)
     (floor, plan) = (access.floor(state, viewer), access.current_plan(state, viewer))

@@ -4,9 +4,10 @@ import tasks
 import server/access_test { Customer }
 import server/request_search
 import server/scenarios { Reply, TestClient, anonymous, as_user, kill, start, wait }
+import server/two_worlds
 import ./grid { Cell }
 import ./layout { Drawing }
-import ./samples { cell, hall, with_symbol }
+import ./samples { cell, draw, hall, route, with_symbol }
 
 with scenarios
 
@@ -350,4 +351,23 @@ test "each route keeps floors and roles apart" {
 
 test "no sequence of requests breaks a rule" (seed: request_search.Seed) {
   request_search.run(with_server, seed, set_up_customer)
+}
+
+// Every word and number in the scene is tried in every input, so its floors are tiny.
+test "someone who has left a team can't tell what happens to its floor" {
+  set_time_limit(5m)
+  is_deleted = each(true, false)
+  two_worlds.run(with_server, worlds => {
+    (ann, bo, _) = (sign_up("ann"), sign_up("bo"), sign_up("meg"))
+    tiny = draw([".."], routes: [route([cell(0, 0), cell(1, 0)])])
+    floor = "/floors/{ann.post("/floors", new_floor("Hall", tiny)).text_at("id")}"
+    bo_id = give_role(ann, floor, "bo", "planner").text_at("member_id")
+    expect ann.delete("{floor}/team/{bo_id}").status() == 204
+    _ = worlds.secretly(owner: ann, outsiders: [bo], () => {
+      if is_deleted { return ann.delete(floor) }
+      expect give_role(ann, floor, "meg", "manager").status() == 200
+      expect change_layout(ann, floor, 1, with_symbol(tiny, cell(1, 0), "X")).status() == 200
+      record(ann, floor, [(cell(1, 0), -110)])
+    })
+  })
 }

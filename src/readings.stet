@@ -102,6 +102,8 @@ data ReadingList { readings: List<Reading>, next: Text? }
 ReadingList is Json { writes_null = true }
 
 fn list(caller: SignedIn<Text>, request: Request, id: Str, wanted: Wanted) -> ReadingList {
+  claim if succeeds { access.viewer_for(floor_id: id) returned _ }
+
   database.read(request, state => {
     viewer = access.viewer_for(state, caller, id, :view)
     rows = state.readings.all().under(viewer.floor_id())

@@ -16,6 +16,8 @@ data Person is Json { member_id: Text, name: Text, role: Role }
 data Team is Json { team: List<Person> }
 
 fn list(caller: SignedIn<Text>, request: Request, id: Str) -> Team {
+  claim if succeeds { access.viewer_for(floor_id: id) returned _ }
+
   seats = database.read(request, state => {
     viewer = access.viewer_for(state, caller, id, :view)
     state.seats.all().under(viewer.floor_id()).to_list()
