@@ -112,12 +112,6 @@ pub fn evidence_at(state: State, viewer: Viewer, now: Moment) -> Evidence {
       }
     }
 
-    invariant every loaded in readings {
-      any number: Int {
-        state.readings.row((floor_id, number)) == Private(floor_id, loaded)
-      }
-    }
-
     readings.push(reading(viewer, row.value()))
   }
 

@@ -6,7 +6,7 @@ import server/http { Request, SignedIn }
 import server/verbs { Verbs }
 import ./access
 import ./estimate { Estimator }
-import ./evidence { Evidence, Status, own_finding }
+import ./evidence { Evidence, Status }
 import ./grid { Cell, Coordinate }
 import ./layout { Dbm, Route }
 import ./plan { Revision }
@@ -147,8 +147,6 @@ fn report_on_stretch(estimator: Estimator, cells: [Cell], stretch: Stretch) -> S
 
   cell_cm = estimator.evidence.plan.layout.cell_cm
   estimates = cells[stretch.start..stretch.end].map(cell => estimator.at(cell).dbm)
-  prove stretch.start * cell_cm / cell_cm == stretch.start
-  prove stretch.end * cell_cm / cell_cm == stretch.end
   StretchReport {
     status: stretch.status,
     from: cells[stretch.start],
@@ -171,16 +169,6 @@ fn failures_in(evidence: Evidence) -> List<Failure> {
   prove every at, finding in evidence.findings {
     (finding.standing is :failure) == evidence.has_standing_failure_at(at)
       and (finding.standing is not :pass) == evidence.is_uncleared_failure(finding.reading)
-  } by {
-    own_finding(evidence, at)
-  }
-
-  prove every reading in evidence.readings {
-    if evidence.is_uncleared_failure(reading) {
-      evidence.findings.get(reading.at) is some(finding) and finding.standing is not :pass
-    }
-  } by {
-    own_finding(evidence, reading.at)
   }
 
   evidence.findings.filter_map((at, finding) => {

@@ -114,9 +114,7 @@ pub fn Evidence.new(take plan: Plan, take readings: List<Reading>, now: Moment) 
   claim identical(result.plan, old plan) and result.readings == old readings and result.now == now
 
   var findings = Map<Cell, Finding>()
-  for done, reading in readings {
-    invariant every earlier in readings[..done] { plan.layout.ground.has(earlier.at) }
-
+  for reading in readings {
     finding = finding_of(plan, reading, now) else continue
     if findings.get(reading.at) is some(other) and not finding.outranks(other) { continue }
     findings[reading.at] = finding
@@ -317,7 +315,7 @@ pub fn Evidence.status(self, cell: Cell) -> Status {
   passes = nearby.filter(finding => finding.standing is :pass and @speaks_for(finding, cell))
   failures = nearby.filter(finding => finding.standing is not :pass)
   prove are_passes_for(self, cell, passes) by { passes_found(self, cell, nearby, passes) }
-  prove are_failures_for(self, cell, failures) by { failures_found(self, cell, nearby, failures) }
+  prove are_failures_for(self, cell, failures)
   is_weak = failures.any(failure => {
     @speaks_for(failure, cell) and not passes.any(pass => is_nearer(cell, pass, failure))
   })

@@ -114,8 +114,6 @@ fn read_ground(rows: [Text]) -> Grid<Ground> {
   check(1 <= rows.size <= max_side, "a floor has 1 to {max_side} rows")
   var ground = Grid<Ground> { rows: [] }
   for y, row in rows {
-    invariant is_drawn_by(ground, rows[..y]) and ground.is_rectangle(rows[0].size, y)
-
     cells = row.bytes.filter_map(symbol => Ground.all.first_where(kind => kind.symbol == symbol))
     check(cells.size == row.size, "rows[{y}] has a character other than . # S and X")
     check(1 <= row.size <= max_side, "a row has 1 to {max_side} cells")

@@ -184,17 +184,7 @@ fn cells_near(layout: Layout, places: [Cell], distance: Centimeters) -> Grid<Boo
   }
 
   var is_near = layout.ground.map_cells(_ => false)
-  for done, center in places {
-    invariant is_near.is_rectangle(layout.ground.width(), layout.ground.height())
-    invariant every cell: Cell {
-      if is_near.has(cell) {
-        is_near.at(cell)
-          == any place in places[..done] { are_within(distance, layout.cell_cm, place, cell) }
-      }
-    }
-
-    mark(edit is_near, layout.cells_within(distance, center))
-  }
+  for center in places { mark(edit is_near, layout.cells_within(distance, center)) }
 
   is_near
 }
@@ -206,17 +196,7 @@ fn mark(edit marks: Grid<Bool>, cells: [Cell]) {
     if marks.has(cell) { marks.at(cell) == ((old marks).at(cell) or cells.has(cell)) }
   }
 
-  for done, marked in cells {
-    invariant marks.rows.size == old marks.rows.size
-      and every y, row in marks.rows { row.size == (old marks).rows[y].size }
-    invariant every cell: Cell {
-      if marks.has(cell) {
-        marks.at(cell) == ((old marks).at(cell) or cells[..done].has(cell))
-      }
-    }
-
-    marks.set(marked, true)
-  }
+  for marked in cells { marks.set(marked, true) }
 }
 
 // Where a wall or shelving has come, gone or changed. A restriction doesn't affect the signal.

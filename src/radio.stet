@@ -22,8 +22,9 @@ fn obstacle_loss(ground: Grid<Ground>, from: Cell, to: Cell, enough: Int) -> Int
   // Positive if the line leaves this cell for the next column, negative if for the next row, and 0
   // if it leaves through the corner.
   var lean = width - height
-  proof ends_of_line(ground, from, to)
+  proof ends_of_line(from, to)
   while (x != to.x or y != to.y) and total < enough {
+    // The walk stays on the line, and has counted any obstacle that it has passed.
     invariant is_tracing(from, to, x, y, lean)
     invariant total >= 0 and (total > 0 or previous_loss == 0)
     invariant if total == 0 {

@@ -61,10 +61,6 @@ fn store_upload(edit state: State, floor_id: Str, plan: Plan, upload: Upload, no
   error.check(upload.revision <= plan.revision, "there's no such revision", code: "bad_revision")
   for index, measurement in upload.readings {
     invariant state.readings.count_in(:under(floor_id)) == first + index
-    invariant every i in 0..index {
-      state.readings.row((floor_id, first + i))
-        == row_for(floor_id, upload.readings[i], upload.revision, now)
-    }
 
     invariant every key: (Text, Int) {
       identical(state.readings.row(key), (old state).readings.row(key))

@@ -63,15 +63,6 @@ pub fn advise(evidence: Evidence, position: Cell) -> Advice? {
   needs = needs_of(evidence)
   (spot, reason) = best_spot(estimator, distances, needs) else {
     prove every cell, _ in needs.reasons { is_left(evidence, distances, cell) }
-    prove every cell: Cell {
-      if is_unknown_route_cell(evidence, cell) {
-        needs.reasons.has(cell) and is_beyond_help(evidence, position, cell)
-      }
-    }
-
-    prove every cell, _ in needs.reasons {
-      if evidence.due_status(cell) is :unknown { is_unknown_route_cell(evidence, cell) }
-    }
 
     return if needs.reasons.any((cell, _) => evidence.status(cell) is :unknown) {
       :out_of_reach
@@ -160,10 +151,6 @@ fn needs_of(evidence: Evidence) -> Needs {
 
   var needs = Needs {}
   for done, route in evidence.plan.layout.routes {
-    invariant every cell, _ in needs.reasons {
-      is_on_a_route(evidence, cell) and not evidence.is_measured(cell)
-    }
-
     invariant every earlier in evidence.plan.layout.routes[..done] {
       every cell: Cell {
         if earlier.passes(cell) and evidence.due_status(cell) is :unknown {
@@ -259,12 +246,10 @@ fn spot_for(evidence: Evidence, distances: Distances, cell: Cell) -> Cell? {
         or not evidence.is_measured_since(spot, evidence.plan.revision))
   }
 
-  proof own_finding(evidence, cell)
   if distances.steps_to(cell) is not none { return cell }
   if evidence.status(cell) is not :unknown or evidence.findings.has(cell) { return none }
 
   spot = try nearest_in_range(evidence, distances, cell)
-  proof own_finding(evidence, spot)
   finding = evidence.findings.get(spot) else return spot
   if finding.standing is :failure or evidence.speaks_for(finding, cell) { none } else { spot }
 }
@@ -289,7 +274,6 @@ fn nearest_in_range(evidence: Evidence, distances: Distances, cell: Cell) -> Cel
   prove every j in 0..places.size {
     every i in 0..=j { not is_closer(cell, places[j], places[i]) }
   } by {
-    prove places[i].squared_distance(cell) <= places[j].squared_distance(cell)
     closer_by_squares(cell, places[j], places[i])
   }
 

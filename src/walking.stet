@@ -58,7 +58,6 @@ pub fn distances_from(ground: Grid<Ground>, start: Cell) -> Distances? {
   steps.set(start, 0)
   queue.push_back((start, 0))
   while queue.pop_front() is some((cell, count)) {
-    invariant is_reached(steps, start)
     invariant every seen: Cell {
       if is_reached(steps, seen) {
         is_open(ground, seen)

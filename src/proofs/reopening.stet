@@ -14,9 +14,6 @@ spec fn is_only_revised(before: Evidence, after: Evidence) -> Bool {
 pub proof fn reopened_cell_is_unknown(before: Evidence, after: Evidence, cell: Cell) {
   require is_only_revised(before, after) and after.plan.opened_in(cell) == after.plan.revision
   claim after.due_status(cell) is :unknown
-
-  prove every reading in after.readings { has_reopened_since(after.plan, cell, reading) }
-  prove not after.is_weak_from_nearby(cell) and not after.is_good_from_nearby(cell)
 }
 
 // A cell keeps its status if nothing within the required distance of it reopens.
@@ -30,7 +27,6 @@ pub proof fn distant_cell_keeps_its_status(before: Evidence, after: Evidence, ce
 
   claim after.due_status(cell) == before.due_status(cell)
 
-  own_finding(after, cell)
   same_readings_in_range(before, after, cell)
   prove every reading in after.readings {
     if is_within_required_distance(after.plan, cell, reading.at) {
@@ -49,13 +45,11 @@ pub proof fn distant_cell_keeps_its_status(before: Evidence, after: Evidence, ce
   }
 
   prove after.has_standing_failure_at(cell) == before.has_standing_failure_at(cell)
-  prove after.has_current_pass_at(cell) == before.has_current_pass_at(cell)
   prove every reading in after.readings {
     after.vouches_for(reading, cell) == before.vouches_for(reading, cell)
   }
 
   prove after.is_weak_from_nearby(cell) == before.is_weak_from_nearby(cell)
-  prove after.is_good_from_nearby(cell) == before.is_good_from_nearby(cell)
 }
 
 // No change of layout, and no reopening by hand, makes a cell good. That takes a reading.
@@ -63,29 +57,24 @@ pub proof fn revision_makes_nothing_good(before: Evidence, after: Evidence, cell
   require is_only_revised(before, after) and after.plan.layout.ground.has(cell)
   claim if after.due_status(cell) is :good { before.due_status(cell) is :good }
 
-  if after.plan.opened_in(cell) == after.plan.revision {
-    reopened_cell_is_unknown(before, after, cell)
-    return
-  }
+  // A cell that has reopened is unknown. Any other sees the same readings, of which a pass can only
+  // have stopped counting, and a failure can't have been cleared.
+  if after.plan.opened_in(cell) == after.plan.revision { return }
 
   same_readings_in_range(before, after, cell)
-  own_readings(before, after, cell)
   prove every pass in after.readings {
     if after.vouches_for(pass, cell) { before.vouches_for(pass, cell) }
   } by {
     record_of(before, after, pass.at)
-    own_readings(before, after, pass.at)
   }
 
   prove every failure in after.readings {
     if before.is_uncleared_failure(failure) { after.is_uncleared_failure(failure) }
   } by {
     record_of(before, after, failure.at)
-    own_readings(before, after, failure.at)
   }
 
   prove if after.is_good_from_nearby(cell) { before.is_good_from_nearby(cell) }
-  prove if before.is_good_from_nearby(cell) { not before.is_weak_from_nearby(cell) }
 }
 
 proof fn record_of(before: Evidence, after: Evidence, cell: Cell) {
@@ -95,16 +84,6 @@ proof fn record_of(before: Evidence, after: Evidence, cell: Cell) {
       == (after.plan.opened_in(cell) == after.plan.revision
         or has_reopened_since(before.plan, cell, reading))
   }
-}
-
-proof fn own_readings(before: Evidence, after: Evidence, cell: Cell) {
-  require is_only_revised(before, after)
-
-  spec is_kept = after.plan.opened_in(cell) != after.plan.revision
-  claim after.has_standing_failure_at(cell) == (is_kept and before.has_standing_failure_at(cell))
-  claim after.has_current_pass_at(cell) == (is_kept and before.has_current_pass_at(cell))
-
-  record_of(before, after, cell)
 }
 
 proof fn same_readings_in_range(before: Evidence, after: Evidence, cell: Cell) {
@@ -117,7 +96,6 @@ proof fn same_readings_in_range(before: Evidence, after: Evidence, cell: Cell) {
         == has_reopened_since(before.plan, cell, reading)
   }
 
-  record_of(before, after, cell)
   prove every reading in after.readings {
     if is_within_required_distance(after.plan, cell, reading.at) {
       radio.has_clear_line(after.plan.layout.ground, cell, reading.at)

@@ -17,7 +17,7 @@ spec fn is_ahead(from: Cell, x: Int, y: Int, cell: Cell) -> Bool {
     and (cell.x != x or cell.y != y)
 }
 
-proof fn ends_of_line(ground: Grid<Ground>, from: Cell, to: Cell) {
+proof fn ends_of_line(from: Cell, to: Cell) {
   claim every cell: Cell {
     if lies_across(from, to, cell) {
       is_ahead(from, from.x, from.y, cell) and not is_ahead(from, to.x, to.y, cell)
@@ -25,7 +25,7 @@ proof fn ends_of_line(ground: Grid<Ground>, from: Cell, to: Cell) {
   }
 }
 
-// If the line touches (x, y), then a clear line needs that cell to be free.
+// The line isn't clear unless the cell at (x, y) is free.
 spec fn has_to_be_free(ground: Grid<Ground>, from: Cell, to: Cell, x: Int, y: Int) -> Bool {
   if has_clear_line(ground, from, to) {
     ground.rows.get(y)?.get(x) is some(:open | :restricted)
@@ -34,6 +34,7 @@ spec fn has_to_be_free(ground: Grid<Ground>, from: Cell, to: Cell, x: Int, y: In
   }
 }
 
+// One step of the walk stays on the line, looks only at cells that it touches, and skips none.
 proof fn next_cells(ground: Grid<Ground>, from: Cell, to: Cell, x: Int, y: Int, lean: Int) {
   require is_tracing(from, to, x, y, lean) and (x != to.x or y != to.y)
 
@@ -61,7 +62,6 @@ proof fn next_cells(ground: Grid<Ground>, from: Cell, to: Cell, x: Int, y: Int, 
   stays_in_box(width, height, i, j, lean)
   prove (next_x - from.x).abs() == (if lean >= 0 { i + 1 } else { i })
   prove (next_y - from.y).abs() == (if lean <= 0 { j + 1 } else { j })
-  prove is_tracing(from, to, next_x, next_y, next_lean)
   prove every cell: Cell {
     if lies_across(from, to, cell) and is_ahead(from, x, y, cell) {
       is_ahead(from, next_x, next_y, cell)

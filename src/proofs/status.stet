@@ -87,27 +87,6 @@ proof fn passes_found(evidence: Evidence, cell: Cell, nearby: [Finding], passes:
   }
 }
 
-proof fn failures_found(evidence: Evidence, cell: Cell, nearby: [Finding], failures: [Finding]) {
-  require are_in_range(evidence, cell, nearby)
-  require failures == nearby.filter(finding => finding.standing is not :pass)
-  claim are_failures_for(evidence, cell, failures)
-
-  prove every failure in failures { evidence.is_uncleared_failure(failure.reading) } by {
-    own_finding(evidence, failure.reading.at)
-  }
-
-  prove every reading in evidence.readings {
-    if evidence.is_uncleared_failure(reading)
-        and is_near_and_in_sight(evidence.plan, cell, reading.at) {
-      evidence.findings.get(reading.at) is some(failure)
-        and failures.has(failure)
-        and failure.reading.at == reading.at
-    }
-  } by {
-    own_finding(evidence, reading.at)
-  }
-}
-
 proof fn weak_by_findings(evidence: Evidence, cell: Cell, passes: [Finding], failures: [Finding]) {
   require are_passes_for(evidence, cell, passes) and are_failures_for(evidence, cell, failures)
   claim evidence.is_weak_from_nearby(cell) == any failure in failures {

@@ -1,6 +1,7 @@
 // Why a cell that doesn't reopen sees the same readings as before.
 part of plan
 
+// Whatever could stand between the two cells is within the required distance, so it hasn't changed.
 pub proof fn sight_is_kept(before: Plan, after: Plan, cell: Cell, other: Cell) {
   spec required_cm = after.layout.criteria.good_within_cm
 
@@ -17,7 +18,6 @@ pub proof fn sight_is_kept(before: Plan, after: Plan, cell: Cell, other: Cell) {
       radio.is_free(after.layout.ground, place) == radio.is_free(before.layout.ground, place)
     }
   } by {
-    prove place.is_in_box(cell, other)
     box_is_within(
       required_cm,
       max(after.layout.criteria.reopen_within_cm, required_cm),
@@ -26,7 +26,6 @@ pub proof fn sight_is_kept(before: Plan, after: Plan, cell: Cell, other: Cell) {
       other,
       place,
     )
-    prove obstacle_at(before.layout, place) == obstacle_at(after.layout, place)
   }
 }
 
