@@ -25,11 +25,27 @@ pub fn viewer_for(
   floor_id: Str,
   action: Action,
 ) -> Viewer {
+  claim if succeeds {
+    admit(member_id: caller.id, floor_id: floor_id, action: action) returned _
+  }
+
+  claim if succeeds {
+    result.reader.owner == floor_id and state.seats.row((floor_id, caller.id)) == result.role
+  }
+
   admit(state, caller.id, floor_id, action)
 }
 
 // In a change, the member comes from `tx`, since that's who `State.rules` judges.
 pub fn writer_for(state: State, tx: Tx, floor_id: Str, action: Action) -> Viewer {
+  claim if succeeds {
+    admit(member_id: tx.user_id, floor_id: floor_id, action: action) returned _
+  }
+
+  claim if succeeds {
+    result.reader.owner == floor_id and state.seats.row((floor_id, tx.user_id)) == result.role
+  }
+
   admit(state, tx.user_id, floor_id, action)
 }
 
