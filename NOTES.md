@@ -14,16 +14,17 @@ SPEC.md is a short brief. These are the places where its owner might have decide
 1. The technician is never sent through a wall, shelving or a restricted cell.
 2. A stretch is called good only if each of its cells has a current, passing reading within the required distance.
 3. A measured failure is never smoothed away by stronger readings nearby.
-4. When shelving or an antenna moves, the stretches that it affects reopen, and the others keep their status.
+4. When shelving or an antenna moves, the stretches that it affects reopen, and the others keep their status. No move makes a stretch good without a new reading.
 5. A technician who follows the suggestions finishes, with every stretch that they can walk to called good or weak.
 6. A reading that was acknowledged is never lost or altered while its floor exists.
 7. Only a floor's team can see it, and each of them can change only what their role allows.
 
 ## Other rules
 - A cell with no reading of its own is weak if a standing failure in range is at least as near as every pass. It's good if a pass is in range, and a pass lies between it and each failure in range. Otherwise it's unknown. So a stretch beside a failure can be weak until it's measured itself.
+- A reading can make a cell good or weak only if it was taken since that cell last reopened. A pass doesn't count while a failure stands on its own cell.
 - A failure that has reopened still keeps the cells around it from being good, in the same way. It's listed in the report until a pass on its own cell clears it, even if shelving now stands there.
 - When the pass that cleared a failure stops being current, that cell has to be measured again on the spot. A reading nearby won't do.
-- Besides the cells near a change, any cell reopens whose modeled signal has moved by 3 dB since it last opened, as in the shadow of new shelving. A cell that relied on a reopened reading becomes unknown too.
+- Besides the cells near a change, any cell reopens whose modeled signal has moved by 3 dB since it last opened, as in the shadow of new shelving. A cell that relied on a reopened reading becomes unknown too, or weak if a standing failure is then the nearest.
 - Changing restrictions, routes, names or criteria reopens nothing. New criteria apply to the readings that are already there, so a lower threshold can turn a failure into a pass.
 - A floor's grid and its cells can't change size. That takes a new floor.
 - A reading's age counts from when the server recorded it. A pass that seems to be from the future isn't current.

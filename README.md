@@ -63,25 +63,58 @@ A floor can have 100,000 cells, 500 on a side, with 64 antennas, 200 routes of 2
 
 ## What's proved
 
-A failure *stands* until its cell reopens.
+A failure *stands* until its cell reopens, and is *cleared* while a later, current pass is on that very cell. A reading is *in range* of a cell if it's within the required distance, and the straight line between them touches no wall or shelving.
 
-- A suggested walk goes from the technician's cell to the spot, one cell at a time with no diagonal steps, and never through a wall, shelving or a restricted cell. That the spot itself is an open cell is checked on every call.
-- A cell is good only with a passing reading within the required distance, which isn't too old, and was taken since both its own cell and that one last reopened.
+**Good, weak and unknown**
+
+- Each cell has exactly the status that NOTES.md gives it. So it's good only with a pass of its own, or else if a pass lies between it and each failure in range that hasn't been cleared, even one that has reopened.
+- A cell is good only with a passing reading in range, which isn't too old, and was taken since both its own cell and that one last reopened.
 - A cell with a measured failure is weak until it reopens, whatever else is measured, and its estimate is a failing one. Even after that, it's good only with a later pass on that very cell.
-- A cell in range of a standing failure is good only if a current pass is nearer to it. What is in range, which takes a line of sight, is only tested.
-- A cell is weak only with a standing failure within the required distance. One with a current pass and no standing failure of its own is good.
-- A route's cells are divided into stretches with no gap or overlap, and every cell has its stretch's status.
-- The check for access to a floor lets in only its team, only planners to plan, and no manager to measure. Nothing else can open a floor's name, layout or readings. That each route asks for the right one of those is only tested.
+- A cell is weak only with a standing failure in range. One with a current pass and no standing failure of its own is good.
 
-These are about the survey's functions, given a stored layout and its readings. Reading the layout, listing a route's cells, loading the readings and writing the replies are only tested.
+**Reopening**
+
+- A new layout reopens exactly the cells that are near a changed wall, shelf or antenna, or whose modeled signal has moved by 3 dB since they last opened. Reopening by hand reopens exactly the area that's asked for. What the model says for a cell is only tested.
+- With the same criteria and readings, and at the same moment, a cell that has just reopened is unknown, and a cell keeps its status if nothing within the required distance of it has reopened. No cell becomes good.
+
+**The next spot**
+
+- A suggested walk goes from the technician's cell to the spot, one cell at a time with no diagonal steps, and never through a wall, shelving or a restricted cell. Advice is refused only if they aren't on an open cell.
+- `done` means that no route has an unknown cell. `out_of_reach` means that one has, and that they can't walk to any such cell. Each of those either has a reopened failure of its own, or has no place in range that they can walk to, or has a reading in range, as near as any such place, that's a standing failure or a pass that counts for it.
+- Neither is given while a cell that they can walk to is unmeasured at a border between good and weak on a route.
+- Nobody is sent to a spot that has a failure or a current pass from the latest revision. So no spot comes twice while the revision stays the same and its pass lasts.
+
+**From the request to the report**
+
+- A layout has the cells, antennas, routes and criteria that were drawn. A route's cells are all those that a cart passes and no others, one step at a time from its first waypoint to its last.
+- An upload's readings pass their check just when its revision exists, and their cells are on the grid and not in a wall or shelving. Each is then stored as it was sent.
+- What's loaded for a report or for advice is the floor's stored plan, and every one of its stored readings and no others.
+- The report has every route, in stretches with no gap or overlap. Every cell has its stretch's status, and the totals add up the stretches.
+- The report lists a failure for each cell that has one which hasn't been cleared, and for no other.
+
+**For every route, including any that's added later**
+
+- A reading is never altered, and only removed with its floor. It's stored with the server's time, and with a revision that the floor has had.
+- Once a floor exists, only its planners change it, its plan or its team, and only they and its technicians record its readings.
+- A stored plan is only replaced by its next revision, in which the cells near each change have reopened and no cell has gone back to an earlier opening.
+- A floor's name, layout and readings can only be opened by the store's rules and its index of creators, or through the check for access. That lets in just the floor's team, each for what their role allows, and gives an outsider the same 404 whether or not the floor exists.
+
+Each of today's reads of a floor, its team included, succeeds only after that check has passed for that floor.
+
+**Where the proofs stop**
+
+They cover calls that return, so they don't rule out a panic or a time limit. They trust Stet's store, and sign-in. The handlers that pass a request's values and the clock's time to these functions, and turn their results into JSON, are only tested.
 
 ## What's checked at run time
 
-Every write is refused if it alters a reading, removes one without its floor, changes what the caller's role doesn't allow, or leaves a floor with no planner.
+A write is refused if it leaves a floor with no planner, or goes over the limits on floors, people or readings. The rules above about readings, roles and a plan's revision number are also checked on every write.
 
 ## What's only tested
 
-- Which cells reopen after a change, and that walks are found and are the shortest, against plain versions on generated floors.
-- That following the suggestions ends with every reachable route cell good or weak, and both sides of each edge measured, on generated floors that change between surveys.
-- The estimates and the choice of spot, on examples. The radio model uses textbook figures, and hasn't been compared with a real factory.
-- That acknowledged readings survive crashes, power failures and a full disk, and that teams and roles are kept apart, in simulations of the whole server.
+- That the replies follow from the acknowledged readings and layouts, on generated histories with waits and crashes.
+- That a valid drawing is accepted and any other refused, on examples.
+- That walks are the shortest, against a plain version on generated floors.
+- That following the suggestions comes to an end, on generated floors that change between surveys.
+- The estimates, a stretch's lowest estimate, and which of the useful spots comes first, on examples. The radio model uses textbook figures, and hasn't been compared with a real factory.
+- That acknowledged readings survive crashes, power failures and a full disk, in simulations of the whole server.
+- That no reply to an outsider, whether a refusal, a list or a write, shows what has happened to a floor. That compares two runs of the server, and doesn't cover timing.

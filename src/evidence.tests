@@ -54,6 +54,12 @@ test "an earlier reading counts neither for a reopened cell nor from one" {
   expect after_reopening([reading(3, 2, strong, revision: 2), reading(3, 2, -90)]) == "+++++++?????"
 }
 
+test "when a pass reopens, the cells that it shielded from a failure are weak again" {
+  readings = [reading(3, 2, faint), reading(4, 2, strong)]
+  plan = Plan(Layout(hall(12))).with_area_reopened(cell(4, 2), 0)
+  expect statuses(Evidence(plan, readings, Moment.epoch())) == "----?--?????"
+}
+
 test "a reopened failure is cleared only by a pass on its own cell" {
   failure = reading(5, 2, faint)
   beside = [reading(4, 2, strong, revision: 2), reading(6, 2, strong, revision: 2)]
