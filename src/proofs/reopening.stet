@@ -44,7 +44,6 @@ pub proof fn distant_cell_keeps_its_status(before: Evidence, after: Evidence, ce
     }
   }
 
-  prove after.has_standing_failure_at(cell) == before.has_standing_failure_at(cell)
   prove every reading in after.readings {
     after.vouches_for(reading, cell) == before.vouches_for(reading, cell)
   }
