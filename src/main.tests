@@ -241,6 +241,20 @@ test "new shelving reopens a stretch locally, and a late upload from before does
   })
 }
 
+test "a late upload is recorded even if shelving now stands on one of its cells" {
+  with_server(() => {
+    ann = sign_up("ann")
+    floor = create_floor(ann)
+    _ = record(ann, floor, [(cell(2, 2), -70)])
+    _ = change_layout(ann, floor, 1, with_symbol(hall(20), cell(18, 3), "S"))
+
+    late = [(cell(18, 3), -70), (cell(0, 2), -120)]
+    expect record(ann, floor, late, revision: 2).text_at("error") == "bad_cell"
+    expect record(ann, floor, late, revision: 1).status() == 201
+    expect outline(ann, floor) == "weak 0-1, good 2-5, unknown 6-19"
+  })
+}
+
 test "a repaired patch is good only once its failure has been measured again" {
   with_server(() => {
     ann = sign_up("ann")
