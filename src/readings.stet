@@ -36,11 +36,7 @@ fn record(caller: SignedIn<Text>, request: Request, id: Str, upload: Upload) -> 
 }
 
 fn store_upload(edit state: State, floor_id: Str, plan: Plan, upload: Upload, now: Moment) {
-  // It's refused only for a revision that doesn't exist yet, or a cell that nobody could be in.
-  claim succeeds
-    == (upload.revision <= plan.revision and every sent in upload.readings {
-      plan.layout.ground.rows.get(sent.at.y)?.get(sent.at.x) is some(:open | :restricted)
-    })
+  claim succeeds == upload.fits(plan)
 
   // Each reading is stored as it was sent, after those that the floor already had.
   spec first = (old state).readings.count_in(:under(floor_id))
@@ -80,6 +76,19 @@ fn store_upload(edit state: State, floor_id: Str, plan: Plan, upload: Upload, no
       Private(floor_id, reading),
     )
   }
+}
+
+// It's refused only for a revision that doesn't exist yet, or a cell that nobody could be in.
+spec fn Upload.fits(self, plan: Plan) -> Bool {
+  @revision <= plan.revision and every sent in @readings {
+    plan.layout.ground.rows.get(sent.at.y)?.get(sent.at.x) is some(:open | :restricted)
+  }
+}
+
+// An upload that would have been accepted at once is accepted however late it comes.
+pub proof fn late_upload_still_fits(upload: Upload, before: Plan, after: Plan) {
+  require before.is_followed_by(after) and upload.fits(before)
+  claim upload.fits(after)
 }
 
 spec fn row_for(
