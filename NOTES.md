@@ -28,7 +28,7 @@ SPEC.md is a short brief. These are the places where its owner might have decide
 - Changing restrictions, routes, names or criteria reopens nothing. New criteria apply to the readings that are already there, so a lower threshold can turn a failure into a pass.
 - A floor's grid and its cells can't change size. That takes a new floor.
 - A reading's age counts from when the server recorded it. A pass that seems to be from the future isn't current.
-- A reading may be taken anywhere but in a wall or shelving, and not just where it was suggested. That includes a restricted cell, as from a cart's own modem.
+- A reading may be taken anywhere but in a wall or shelving, and not just where it was suggested. That includes a restricted cell, as from a cart's own modem. A late upload may include a cell where one now stands, if that cell has reopened since the upload's revision.
 - The survey looks for a weak patch only where it has to measure anyway, so it can miss one that fits between two passing readings. A shorter required distance finds smaller patches.
 - Edges and reopened failures come before unexplored stretches, unless they're much farther away.
 - For an unknown cell that the technician can't walk to, the only spot that's suggested is the nearest one in range that they can.

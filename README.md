@@ -87,7 +87,7 @@ A failure *stands* until its cell reopens, and is *cleared* while a later, curre
 **From the request to the report**
 
 - A layout has the cells, antennas, routes and criteria that were drawn. A route's cells are all those that a cart passes and no others, one step at a time from its first waypoint to its last.
-- An upload's readings pass their check just when its revision exists, and their cells are on the grid and not in a wall or shelving. Each is then stored as it was sent.
+- An upload's readings pass their check just when its revision exists, and their cells are on the grid and not in a wall or shelving, unless that cell has reopened since. So readings that would have passed at once still pass after any change of layout. Each is then stored as it was sent.
 - What's loaded for a report or for advice is the floor's stored plan, and every one of its stored readings and no others.
 - The report has every route, in stretches with no gap or overlap. Every cell has its stretch's status, and the totals add up the stretches.
 - The report lists a failure for each cell that has one which hasn't been cleared, and for no other.

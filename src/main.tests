@@ -151,7 +151,7 @@ test "an upload is recorded whole or not at all" {
     _ = change_layout(ann, floor, 1, with_symbol(hall(20), cell(5, 0), "S"))
     fine = (cell(1, 2), -70)
     for bad in [(cell(20, 2), -70), (cell(5, 0), -70), (cell(2, 2), 1), (cell(2, 2), -161)] {
-      expect record(ann, floor, [fine, bad]).status() == 400
+      expect record(ann, floor, [fine, bad], revision: 2).status() == 400
     }
 
     expect record(ann, floor, []).status() == 400

@@ -276,6 +276,12 @@ pub fn Plan.with_area_reopened(self, center: Cell, radius: Centimeters) -> Plan 
   Plan { revision, layout: @layout, tiles }
 }
 
+// Earlier layouts aren't kept, but a wall or shelving can only have come since that revision if the
+// cell has reopened.
+pub fn Plan.may_have_had_space_at(self, cell: Cell, revision: Revision) -> Bool {
+  @layout.has_space_at(cell) or (@tiles.has(cell) and @tiles.at(cell).opened_in > revision)
+}
+
 // How many cells opened in this revision.
 pub fn Plan.opened_cell_count(self) -> Int {
   @tiles.rows.sum(row => row.count(tile => tile.opened_in == @revision))

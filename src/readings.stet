@@ -65,7 +65,7 @@ fn store_upload(edit state: State, floor_id: Str, plan: Plan, upload: Upload, no
 
     Measurement { at, dbm } = measurement
     error.check(
-      plan.layout.has_space_at(at),
+      plan.may_have_had_space_at(at, upload.revision),
       "readings[{index}] is off the grid, or inside a wall or shelving",
       code: "bad_cell",
     )
@@ -78,10 +78,12 @@ fn store_upload(edit state: State, floor_id: Str, plan: Plan, upload: Upload, no
   }
 }
 
-// It's refused only for a revision that doesn't exist yet, or a cell that nobody could be in.
+// It's refused only for a revision that doesn't exist yet, or a cell that nobody could have been
+// in.
 spec fn Upload.fits(self, plan: Plan) -> Bool {
   @revision <= plan.revision and every sent in @readings {
     plan.layout.ground.rows.get(sent.at.y)?.get(sent.at.x) is some(:open | :restricted)
+      or (plan.opened_in(sent.at) is some(revision) and revision > @revision)
   }
 }
 
