@@ -46,6 +46,12 @@ test "a removed antenna reopens what it served" {
   expect opened(plan) == ["o".repeat(18) + ".".repeat(22)]
 }
 
+test "removing the only antenna reopens the cells behind many racks too" {
+  row = "..S".repeat(18) + "......"
+  plan = after_change(draw([row], [antenna(0, 0)]), draw([row]))
+  expect opened(plan) == ["o".repeat(60)]
+}
+
 test "small changes add up" {
   var plan = Plan(Layout(corridor([antenna(0, 0)])))
   for lost_db in 1..=3 {
