@@ -131,6 +131,23 @@ test "a cell reopens just when something near it has moved, or its signal has sh
   }
 }
 
+type Racks = Int where 0 <= it <= 30
+type Power = Int where -57 <= it <= 60
+
+// This doesn't ask the model, so it holds whatever that makes of the floor.
+test "halving or doubling every antenna's power reopens every cell" (
+  racks: Racks,
+  is_walled: Bool,
+  powers: [Power; 2],
+) {
+  row = (if is_walled { ".#" } else { ".S" }).repeat(racks) + ".."
+  antennas = List.filled_by(2, x => Antenna { ..antenna(x, 0), power_dbm: powers[x] })
+  full = draw([row], antennas)
+  halved = draw([row], antennas.map(one => Antenna { ..one, power_dbm: one.power_dbm - 3 }))
+  expect opened(after_change(full, halved)) == ["o".repeat(row.size)]
+  expect opened(after_change(halved, full)) == ["o".repeat(row.size)]
+}
+
 test "a cell that has reopened stays so through later changes" {
   plan = Plan(Layout(hall(9))).with_area_reopened(cell(4, 2), 0)
   later = plan.revised(Layout(hall(9))).with_area_reopened(cell(0, 0), 0)
