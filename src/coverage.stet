@@ -202,7 +202,7 @@ fn show_estimate(caller: SignedIn<Text>, request: Request, id: Str, place: Place
       status: evidence.status(cell),
       estimate_dbm: estimate.dbm,
       spread_db: (estimate.spread_db * 10.0).round() / 10.0,
-      modeled_dbm: evidence.plan.tiles.at(cell).modeled_dbm,
+      modeled_dbm: evidence.plan.tiles.at(cell).expected_dbm(),
     }
   })
 }

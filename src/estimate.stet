@@ -26,7 +26,7 @@ pub fn Estimator.new(evidence: Evidence) -> Estimator {
 
   var rows = List.filled(evidence.plan.tiles.height(), List<Sample>())
   for at, finding in evidence.findings {
-    model_error_db = finding.reading.dbm - evidence.plan.tiles.at(at).modeled_dbm
+    model_error_db = finding.reading.dbm - evidence.plan.tiles.at(at).expected_dbm()
     rows[at.y].push(Sample { finding, model_error_db })
   }
 
@@ -72,7 +72,7 @@ fn Estimator.interpolated(self, cell: Cell) -> Estimate {
     }
   }
 
-  dbm = F64(@evidence.plan.tiles.at(cell).modeled_dbm) + total_error / total_weight
+  dbm = F64(@evidence.plan.tiles.at(cell).expected_dbm()) + total_error / total_weight
   Estimate {
     dbm: dbm.round().to_int_clamped(no_signal, 0),  // A reading has these limits too.
     spread_db: least_spread_db + (most_spread_db - least_spread_db) * nearest / F64(range),

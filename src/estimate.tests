@@ -16,6 +16,11 @@ test "with no reading in range, the estimate is the model's" {
   expect estimate_at(20, [reading(each(12, 28), 2, -130)]) == estimate_at(20, [])
 }
 
+test "with no antenna, the estimate falls from a reading to no signal" {
+  evidence = evidence_for(samples.draw(["........."]), [reading(0, 0, -80)])
+  expect [0, 4, 8].map(x => Estimator(evidence).at(cell(x, 0)).dbm) == [-80, -96, -160]
+}
+
 test "between two readings, the model's error passes from one to the other" {
   readings = [reading(23, 2, modeled(23) + 10), reading(16, 2, modeled(16) - 20)]
   errors = List.filled_by(8, i => estimate_at(16 + i, readings).dbm - modeled(16 + i))

@@ -6,7 +6,7 @@ part proofs/unmoved
 import error
 import server/store
 import ./grid { Cell, Grid }
-import ./layout { Antenna, Centimeters, Dbm, Ground, Layout, are_within }
+import ./layout { Antenna, Centimeters, Dbm, Ground, Layout, are_within, no_signal }
 import ./radio
 
 // A cell reopens once its modeled signal has moved this far, which is double or half the power.
@@ -15,17 +15,20 @@ const noticeable_shift_db = 3
 pub type Revision = Int where it >= 1
 
 pub data Tile {
-  modeled_dbm: Dbm,
+  modeled_dbm: Int,
   opened_in: Revision,
 
   // What was modeled when the cell last opened. Comparing with this, and not with the previous
   // revision, keeps many small moves from going unnoticed.
-  modeled_at_opening_dbm: Dbm,
+  modeled_at_opening_dbm: Int,
 }
 
-fn Tile.opened(revision: Revision, modeled_dbm: Dbm) -> Tile {
+fn Tile.opened(revision: Revision, modeled_dbm: Int) -> Tile {
   Tile { modeled_dbm, opened_in: revision, modeled_at_opening_dbm: modeled_dbm }
 }
+
+// What a reading would show if the model were right.
+pub fn Tile.expected_dbm(self) -> Dbm { @modeled_dbm.clamp(no_signal, 0) }
 
 pub type Plan {
   pub readonly revision: Revision,

@@ -2,11 +2,14 @@
 part proofs/sight
 
 import ./grid { Cell, Grid }
-import ./layout { Antenna, Dbm, Ground, Layout, no_signal }
+import ./layout { Antenna, Ground, Layout }
 
 // A log-distance model, with usual figures for 3.5 GHz in an industrial hall.
 const loss_at_one_meter_db = 43.0
 const loss_per_decade_db = 28.0
+
+// Less than any antenna gives, even with a wall at every step of the longest line.
+const no_antenna_dbm = -100_000
 
 // Adds up the losses of the obstacles on the straight line between two cells, leaving out the two
 // cells themselves. A run of one material counts once, so that a wall's loss doesn't depend on the
@@ -104,14 +107,14 @@ fn unobstructed_dbm(layout: Layout, antenna: Antenna, cell: Cell) -> Int {
   antenna.power_dbm - (loss.round().to_int() else panic("a floor's distances are finite"))
 }
 
-// The signal that's expected in a cell from whichever antenna serves it best.
-pub fn modeled_dbm(layout: Layout, cell: Cell) -> Dbm {
-  var best: Int = no_signal
+// The signal that's expected in a cell from whichever antenna serves it best. It isn't limited to
+// what a reading can be, since that would hide a shift wherever the model is far too gloomy.
+pub fn modeled_dbm(layout: Layout, cell: Cell) -> Int {
+  var best = no_antenna_dbm
   for antenna in layout.antennas.sorted_by(antenna => antenna.at.squared_distance(cell)) {
     clear = unobstructed_dbm(layout, antenna, cell)
     best = max(best, clear - obstacle_loss(layout.ground, cell, antenna.at, enough: clear - best))
   }
 
-  // A reading can't be stronger than this either.
-  min(best, 0)
+  best
 }

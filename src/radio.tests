@@ -1,6 +1,6 @@
 import ./samples { antenna, cell, draw, hall }
 
-fn modeled_at_end(row: Str) -> Dbm {
+fn modeled_at_end(row: Str) -> Int {
   modeled_dbm(Layout(draw([row], [antenna(0, 0)])), cell(row.size - 1, 0))
 }
 
@@ -19,7 +19,7 @@ test "each obstacle costs its loss once, and an antenna's own wall costs nothing
 test "a cell is served by its best antenna, which needn't be the nearest" {
   layout = Layout(draw(["...........#.#."], [antenna(14, 0), antenna(0, 0)]))
   expect modeled_dbm(layout, cell(10, 0)) == -71
-  expect modeled_dbm(Layout(draw(["."])), cell(0, 0)) == no_signal
+  expect modeled_dbm(Layout(draw(["."])), cell(0, 0)) == no_antenna_dbm
 }
 
 test "there's no sight between two walls that meet at a corner" {
