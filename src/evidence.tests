@@ -68,10 +68,10 @@ test "a reopened failure is cleared only by a pass on its own cell" {
   expect after_reopening([reading(5, 2, strong, revision: 2), failure]) == "??+++++++???"
 }
 
-// Readings count for 6 m, and the planner asks for only 1 m around a change to reopen.
-fn wide_hall(shelf: Cell?) -> Layout {
+// The planner asks for only 1 m around a change to reopen.
+fn wide_hall(shelf: Cell?, required_m: Int = 6) -> Layout {
   var drawing = Drawing { ..hall(12), routes: [route([cell(0, 4), cell(11, 4)])] }
-  drawing.criteria.good_within_cm = 600
+  drawing.criteria.good_within_cm = 100 * required_m
   drawing.criteria.reopen_within_cm = 100
   Layout(if shelf is some(at) { with_symbol(drawing, at, "S") } else { drawing })
 }
@@ -92,4 +92,10 @@ test "a pass from behind shelving doesn't begin to count when the shelving goes"
   plan = Plan(wide_hall(shelf: cell(5, 2)))
   expect status_at(cell(5, 4), plan, readings) is :unknown
   expect status_at(cell(5, 4), plan.revised(wide_hall(shelf: none)), readings) is :unknown
+}
+
+test "shelving that came while the required distance was shorter doesn't hide a failure" {
+  readings = [reading(5, 0, faint), reading(0, 4, strong)]
+  plan = Plan(wide_hall(shelf: none)).revised(wide_hall(shelf: cell(5, 2), required_m: 1))
+  expect status_at(cell(5, 4), plan.revised(wide_hall(shelf: cell(5, 2))), readings) is :unknown
 }
