@@ -74,7 +74,7 @@ A failure *stands* until its cell reopens, and is *cleared* while a later, curre
 
 **Reopening**
 
-- A new layout reopens exactly the cells that are near a changed wall, shelf or antenna, or whose modeled signal has moved by 3 dB since they last opened. Reopening by hand reopens exactly the area that's asked for. What the model says for a cell is only tested.
+- A new layout reopens exactly the cells that are near a changed wall, shelf or antenna, or whose modeled signal has moved by 3 dB since they last opened. If it lengthens the required distance, each other cell reopens as of the last change of a wall or shelf within that distance. Reopening by hand reopens exactly the area that's asked for. What the model says for a cell is only tested.
 - With the same criteria and readings, and at the same moment, a cell that has just reopened is unknown, and a cell keeps its status if nothing within the required distance of it has reopened. No cell becomes good.
 
 **The next spot**

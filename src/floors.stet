@@ -87,7 +87,7 @@ fn change_layout(
   database.write(request, caller, (state, tx) => {
     viewer = access.writer_for(state, tx, id, :plan)
     if revised is some(draft) and access.current_plan(state, viewer) == draft.before {
-      return save_revision(edit state, viewer, draft.after)
+      return save_revision(edit state, viewer, draft.before, draft.after)
     }
 
     fail error.conflict("that isn't the floor's latest revision", code: "stale_revision")
@@ -101,15 +101,16 @@ fn reopen(caller: SignedIn<Text>, request: Request, id: Str, area: Area) -> Resp
     viewer = access.writer_for(state, tx, id, :plan)
     plan = access.current_plan(state, viewer)
     error.check(plan.tiles.has(area.at), "that cell is off the grid", code: "bad_cell")
-    save_revision(edit state, viewer, plan.with_area_reopened(area.at, area.within_cm))
+    save_revision(edit state, viewer, plan, plan.with_area_reopened(area.at, area.within_cm))
   })
 }
 
 data Revised is Json { revision: Revision, reopened_cells: Int }
 
-fn save_revision(edit state: State, viewer: access.Viewer, plan: Plan) -> Response {
-  state.plans.put(viewer.floor_id(), Private(viewer.floor_id(), plan))
-  http.json_of(200, Revised { revision: plan.revision, reopened_cells: plan.opened_cell_count() })
+fn save_revision(edit state: State, viewer: access.Viewer, before: Plan, after: Plan) -> Response {
+  state.plans.put(viewer.floor_id(), Private(viewer.floor_id(), after))
+  reopened_cells = after.count_reopened_since(before)
+  http.json_of(200, Revised { revision: after.revision, reopened_cells })
 }
 
 fn remove(caller: SignedIn<Text>, request: Request, id: Str) -> Response {

@@ -21,10 +21,17 @@ pub data Tile {
   // What was modeled when the cell last opened. Comparing with this, and not with the previous
   // revision, keeps many small moves from going unnoticed.
   modeled_at_opening_dbm: Int,
+
+  // When a wall or shelving last came, went or changed on this very cell.
+  rebuilt_in: Revision = 1,
 }
 
-fn Tile.opened(revision: Revision, modeled_dbm: Int) -> Tile {
-  Tile { modeled_dbm, opened_in: revision, modeled_at_opening_dbm: modeled_dbm }
+fn Tile.new(modeled_dbm: Int) -> Tile {
+  Tile { modeled_dbm, opened_in: 1, modeled_at_opening_dbm: modeled_dbm }
+}
+
+fn Tile.reopened(self, revision: Revision) -> Tile {
+  Tile { ..self, opened_in: revision, modeled_at_opening_dbm: @modeled_dbm }
 }
 
 // What a reading would show if the model were right.
@@ -41,7 +48,7 @@ pub type Plan {
 
   // A reading from the latest revision counts everywhere.
   claim every row in @tiles.rows {
-    every tile in row { tile.opened_in <= @revision }
+    every tile in row { tile.rebuilt_in <= tile.opened_in <= @revision }
   }
 
 pub Plan is Equal, store.Row
@@ -54,7 +61,7 @@ pub fn Plan.new(take layout: Layout) -> Plan {
     }
   }
 
-  tiles = layout.ground.map_cells(cell => Tile.opened(1, radio.modeled_dbm(layout, cell)))
+  tiles = layout.ground.map_cells(cell => Tile(radio.modeled_dbm(layout, cell)))
   Plan { revision: 1, layout, tiles }
 }
 
@@ -64,7 +71,7 @@ pub fn Plan.revised(self, take layout: Layout) -> Plan {
   claim succeeds == has_same_grid(@layout, old layout)
   claim if succeeds { @is_followed_by(result) and result.layout == old layout }
 
-  // Just those cells reopen, and every other keeps its record.
+  // Just those cells reopen in this revision.
   claim if succeeds {
     every cell: Cell {
       if @tiles.has(cell) {
@@ -99,32 +106,68 @@ pub fn Plan.revised(self, take layout: Layout) -> Plan {
   )
   is_near_antenna = cells_near(layout, changed_antennas(@layout, layout), criteria.reopen_within_cm)
   revision = @revision + 1
+
+  // A longer required distance brings earlier changes within reach of more cells. Those reopen as
+  // of the change, so what has been measured since then still counts.
+  rebuilt_nearby = if criteria.good_within_cm > @layout.criteria.good_within_cm {
+    some(@last_rebuilt_within(criteria.good_within_cm))
+  } else {
+    none
+  }
+
   tiles = @tiles.map_cells(cell => {
-    (tile, modeled_dbm) = (@tiles.at(cell), radio.modeled_dbm(layout, cell))
-    has_shifted = (modeled_dbm - tile.modeled_at_opening_dbm).abs() >= noticeable_shift_db
-    if has_shifted or is_near_obstacle.at(cell) or is_near_antenna.at(cell) {
-      return Tile.opened(revision, modeled_dbm)
+    tile = Tile { ..@tiles.at(cell), modeled_dbm: radio.modeled_dbm(layout, cell) }
+    if layout.ground.at(cell).loss_db != @layout.ground.at(cell).loss_db {
+      return Tile { ..tile.reopened(revision), rebuilt_in: revision }
     }
 
-    Tile { ..tile, modeled_dbm }
+    has_shifted = (tile.modeled_dbm - tile.modeled_at_opening_dbm).abs() >= noticeable_shift_db
+    if has_shifted or is_near_obstacle.at(cell) or is_near_antenna.at(cell) {
+      return tile.reopened(revision)
+    }
+
+    rebuilt = rebuilt_nearby else return tile
+    Tile { ..tile, opened_in: max(tile.opened_in, rebuilt.at(cell)) }
   })
 
   Plan { revision, layout, tiles }
 }
 
-// What holds of any next revision: a cell either reopens, or keeps its record and is near no
-// change.
+// What holds of any next revision: a cell either reopens, or is near no change. In that case only a
+// longer required distance moves its opening, and never back.
 pub spec fn Plan.is_followed_by(self, next: Plan) -> Bool {
   opaque
   next.revision == @revision + 1 and has_same_grid(@layout, next.layout) and every cell: Cell {
     next.opened_in(cell) == next.revision
-      or (next.opened_in(cell) == @opened_in(cell)
+      or ((next.opened_in(cell) == @opened_in(cell)
+          or (reaches_farther(self, next)
+            and @opened_in(cell) is some(earlier)
+            and next.opened_in(cell) is some(later)
+            and later > earlier))
         and (@opened_in(cell) is none or not is_near_a_change(@layout, next.layout, cell)))
   }
 }
 
 pub spec fn Plan.opened_in(self, cell: Cell) -> Int? {
   (try (try @tiles.rows.get(cell.y)).get(cell.x)).opened_in
+}
+
+spec fn Plan.rebuilt_in(self, cell: Cell) -> Int {
+  @tiles.rows.get(cell.y)?.get(cell.x)?.rebuilt_in else 1
+}
+
+// Whether a wall or shelving last changed within that distance of the cell in `revision`.
+spec fn Plan.was_last_rebuilt_near(self, cell: Cell, distance: Int, revision: Int) -> Bool {
+  (every place: Cell {
+    if are_within(distance, @layout.cell_cm, place, cell) { @rebuilt_in(place) <= revision }
+  })
+    and (revision == 1 or any place: Cell {
+      are_within(distance, @layout.cell_cm, place, cell) and @rebuilt_in(place) == revision
+    })
+}
+
+spec fn reaches_farther(before: Plan, after: Plan) -> Bool {
+  after.layout.criteria.good_within_cm > before.layout.criteria.good_within_cm
 }
 
 spec fn has_same_grid(a: Layout, b: Layout) -> Bool {
@@ -136,11 +179,20 @@ spec fn has_same_grid(a: Layout, b: Layout) -> Bool {
 spec fn is_next_tile(before: Plan, after: Plan, cell: Cell, reopens: Bool) -> Bool {
   earlier = before.tiles.rows.get(cell.y)?.get(cell.x) else return false
   later = after.tiles.rows.get(cell.y)?.get(cell.x) else return false
+  is_rebuilt = obstacle_at(before.layout, cell) != obstacle_at(after.layout, cell)
+  if later.rebuilt_in != (if is_rebuilt { after.revision } else { earlier.rebuilt_in }) {
+    return false
+  }
+
   if reopens {
-    later.opened_in == after.revision and later.modeled_at_opening_dbm == later.modeled_dbm
-  } else {
-    later.opened_in == earlier.opened_in
-      and later.modeled_at_opening_dbm == earlier.modeled_at_opening_dbm
+    return later.opened_in == after.revision and later.modeled_at_opening_dbm == later.modeled_dbm
+  }
+
+  if later.modeled_at_opening_dbm != earlier.modeled_at_opening_dbm { return false }
+  if not reaches_farther(before, after) { return later.opened_in == earlier.opened_in }
+  any revision: Int {
+    before.was_last_rebuilt_near(cell, after.layout.criteria.good_within_cm, revision)
+      and later.opened_in == max(earlier.opened_in, revision)
   }
 }
 
@@ -200,6 +252,58 @@ fn mark(edit marks: Grid<Bool>, cells: [Cell]) {
   }
 
   for marked in cells { marks.set(marked, true) }
+}
+
+// For each cell, the last revision in which a wall or shelving changed within that distance.
+fn Plan.last_rebuilt_within(self, distance: Centimeters) -> Grid<Revision> {
+  claim result.is_rectangle(@tiles.width(), @tiles.height())
+  claim every cell: Cell {
+    if result.has(cell) {
+      result.at(cell) <= @revision and @was_last_rebuilt_near(cell, distance, result.at(cell))
+    }
+  }
+
+  var latest: Grid<Revision> = @tiles.map_cells(_ => 1)
+  for y, row in @tiles.rows {
+    for x, tile in row {
+      invariant latest.is_rectangle(@tiles.width(), @tiles.height())
+      invariant every cell: Cell {
+        every place: Cell {
+          if latest.has(cell)
+              and are_within(distance, @layout.cell_cm, place, cell)
+              and (place.y < y or (place.y == y and place.x < x)) {
+            @rebuilt_in(place) <= latest.at(cell)
+          }
+        }
+      }
+
+      invariant every cell: Cell {
+        if latest.has(cell) and latest.at(cell) > 1 {
+          any place: Cell {
+            are_within(distance, @layout.cell_cm, place, cell)
+              and @rebuilt_in(place) == latest.at(cell)
+          }
+        }
+      }
+
+      if tile.rebuilt_in == 1 { continue }
+      raise_to(edit latest, @layout.cells_within(distance, Cell { x, y }), tile.rebuilt_in)
+    }
+  }
+
+  latest
+}
+
+fn raise_to(edit revisions: Grid<Revision>, cells: [Cell], least: Revision) {
+  claim revisions.rows.size == old revisions.rows.size
+    and every y, row in revisions.rows { row.size == (old revisions).rows[y].size }
+  claim every cell: Cell {
+    if revisions.has(cell) {
+      revisions.at(cell) == max((old revisions).at(cell), if cells.has(cell) { least } else { 1 })
+    }
+  }
+
+  for raised in cells { revisions.set(raised, max(revisions.at(raised), least)) }
 }
 
 // Where a wall or shelving has come, gone or changed. A restriction doesn't affect the signal.
@@ -269,11 +373,7 @@ pub fn Plan.with_area_reopened(self, center: Cell, radius: Centimeters) -> Plan 
   revision = @revision + 1
   tiles = @tiles.map_cells(cell => {
     tile = @tiles.at(cell)
-    if @layout.is_within(radius, center, cell) {
-      Tile.opened(revision, tile.modeled_dbm)
-    } else {
-      tile
-    }
+    if @layout.is_within(radius, center, cell) { tile.reopened(revision) } else { tile }
   })
 
   Plan { revision, layout: @layout, tiles }
@@ -285,7 +385,9 @@ pub fn Plan.may_have_had_space_at(self, cell: Cell, revision: Revision) -> Bool 
   @layout.has_space_at(cell) or (@tiles.has(cell) and @tiles.at(cell).opened_in > revision)
 }
 
-// How many cells opened in this revision.
-pub fn Plan.opened_cell_count(self) -> Int {
-  @tiles.rows.sum(row => row.count(tile => tile.opened_in == @revision))
+// How many cells have reopened since an earlier revision of this plan.
+pub fn Plan.count_reopened_since(self, before: Plan) -> Int {
+  has_reopened =
+    @tiles.map_cells(cell => @tiles.at(cell).opened_in > before.tiles.at(cell).opened_in)
+  has_reopened.rows.sum(row => row.count(is_reopened => is_reopened))
 }

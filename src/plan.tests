@@ -24,7 +24,7 @@ test "shelving reopens the cells near it and in its shadow, whether it comes or 
     "......ooooo...",
   ]
 
-  expect plan.revision == 2 and plan.opened_cell_count() == 29
+  expect plan.revision == 2 and plan.count_reopened_since(Plan(Layout(bare))) == 29
 }
 
 fn corridor(antennas: [Antenna]) -> Drawing { draw([".".repeat(40)], antennas) }
@@ -55,8 +55,9 @@ test "removing the only antenna reopens the cells behind many racks too" {
 test "small changes add up" {
   var plan = Plan(Layout(corridor([antenna(0, 0)])))
   for lost_db in 1..=3 {
-    plan = plan.revised(Layout(corridor([Antenna { ..antenna(0, 0), power_dbm: -lost_db }])))
-    expect plan.opened_cell_count() == if lost_db < 3 { 3 } else { 40 }
+    next = plan.revised(Layout(corridor([Antenna { ..antenna(0, 0), power_dbm: -lost_db }])))
+    expect next.count_reopened_since(plan) == if lost_db < 3 { 3 } else { 40 }
+    plan = next
   }
 }
 
@@ -64,7 +65,16 @@ test "restrictions, routes and names reopen nothing" {
   var drawing = with_symbol(hall(9), cell(4, 2), "X")
   drawing.antennas[0].name = "Renamed"
   drawing.routes.push(route([cell(1, 0), cell(1, 4)], "Spur"))
-  expect after_change(hall(9), drawing).opened_cell_count() == 0
+  expect after_change(hall(9), drawing).count_reopened_since(Plan(Layout(hall(9)))) == 0
+}
+
+test "a longer required distance reopens more around earlier shelving, as of when that came" {
+  var drawing = draw(["S......#"])
+  shelved = after_change(draw([".......#"]), drawing)
+  drawing.criteria.good_within_cm = 500
+  plan = shelved.revised(Layout(drawing))
+  expect plan.tiles.rows[0].map(tile => tile.opened_in) == [2, 2, 2, 2, 2, 2, 1, 1]
+  expect plan.revision == 3 and plan.count_reopened_since(shelved) == 2
 }
 
 test "the grid keeps its size, since readings refer to its cells" {
