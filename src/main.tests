@@ -226,6 +226,21 @@ test "the manager gets each route in stretches, and every failure" {
   })
 }
 
+test "a milder failure in a later revision doesn't hide one that still stands" {
+  with_server(() => {
+    ann = sign_up("ann")
+    floor = create_floor(ann)
+    _ = record(ann, floor, [(cell(2, 2), -160)])
+    _ = change_layout(ann, floor, 1, with_symbol(hall(20), cell(19, 0), "X"))
+    _ = record(ann, floor, [(cell(2, 2), -101)], revision: 2)
+
+    report = ann.get("{floor}/coverage")
+    expect report.int_at("failures.0.dbm") == -160
+    expect report.int_at("routes.0.stretches.0.lowest_estimate_dbm") == -160
+    expect ann.get("{floor}/estimate?x=2&y=2").int_at("estimate_dbm") == -160
+  })
+}
+
 test "new shelving reopens a stretch locally, and a late upload from before doesn't close it" {
   with_server(() => {
     ann = sign_up("ann")
