@@ -102,7 +102,8 @@ spec fn is_true_stretch(part: StretchReport, evidence: Evidence, cells: [Cell]) 
     and every i in start..end { evidence.due_status(cells[i]) == part.status }
 }
 
-// Each cell that has a failure which hasn't been cleared is listed, with such a failure.
+// Each cell that has a failure which hasn't been cleared is listed, with its worst such failure.
+// Those that stand come before those that have reopened.
 spec fn lists_uncleared_failures(listed: [Failure], evidence: Evidence) -> Bool {
   (every reading in evidence.readings {
     if evidence.is_uncleared_failure(reading) {
@@ -111,6 +112,7 @@ spec fn lists_uncleared_failures(listed: [Failure], evidence: Evidence) -> Bool 
   })
     and every failure in listed {
       failure.is_reopened != evidence.has_standing_failure_at(failure.at)
+        and evidence.hides_no_failure(failure.at, failure.dbm)
         and any reading in evidence.readings {
           evidence.is_uncleared_failure(reading)
             and (reading.at, reading.dbm, reading.recorded_at)

@@ -47,6 +47,8 @@ pub fn Estimator.at(self, cell: Cell) -> Estimate {
     result.dbm == own.reading.dbm and result.dbm < @evidence.plan.layout.criteria.weak_below_dbm
   }
 
+  claim if @evidence.has_standing_failure_at(cell) { @evidence.hides_no_failure(cell, result.dbm) }
+
   if @evidence.findings.get(cell) is some(own) and own.standing is not :past_failure {
     return Estimate { dbm: own.reading.dbm, spread_db: 0.0 }
   }

@@ -199,6 +199,15 @@ pub spec fn Evidence.is_uncleared_failure(self, reading: Reading) -> Bool {
     or (is_failure(@plan, reading) and not @has_current_pass_at(reading.at))
 }
 
+// No failure that stands on the cell is weaker than `dbm`. If none stands, no reopened one is.
+pub spec fn Evidence.hides_no_failure(self, cell: Cell, dbm: Int) -> Bool {
+  every failure in @readings {
+    if failure.at == cell and is_failure(@plan, failure) and failure.dbm < dbm {
+      @has_standing_failure_at(cell) and not is_standing_failure(@plan, failure)
+    }
+  }
+}
+
 spec fn Evidence.vouches_for(self, pass: Reading, cell: Cell) -> Bool {
   is_current_pass(@plan, pass, @now)
     and not @has_standing_failure_at(pass.at)
