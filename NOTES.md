@@ -26,6 +26,7 @@ SPEC.md is a short brief. These are the places where its owner might have decide
 - When the pass that cleared a failure stops being current, that cell has to be measured again on the spot. A reading nearby won't do.
 - Besides the cells near a change, any cell reopens whose modeled signal has moved by 3 dB since it last opened, as in the shadow of new shelving, even where the model expects no signal at all. A cell that relied on a reopened reading becomes unknown too, or weak if a standing failure is then the nearest.
 - Changing restrictions, routes, names or criteria reopens nothing, except that a longer required distance reopens that far around each earlier change of a wall or shelving. Readings from since that change still count. New criteria apply to the readings that are already there, so a lower threshold can turn a failure into a pass.
+- A cell with several current passes and no standing failure is estimated at the weakest of them.
 - A floor's grid and its cells can't change size. That takes a new floor.
 - A reading's age counts from when the server recorded it. A pass that seems to be from the future isn't current.
 - A reading may be taken anywhere but in a wall or shelving, and not just where it was suggested. That includes a restricted cell, as from a cart's own modem. A late upload may include a cell where one now stands, if that cell has reopened since the upload's revision.

@@ -69,7 +69,7 @@ A failure *stands* until its cell reopens, and is *cleared* while a later, curre
 
 - Each cell has exactly the status that NOTES.md gives it. So it's good only with a pass of its own, or else if a pass lies between it and each failure in range that hasn't been cleared, even one that has reopened.
 - A cell is good only with a passing reading in range, which isn't too old, and was taken since both its own cell and that one last reopened.
-- A cell with a measured failure is weak until it reopens, whatever else is measured, and its estimate is a failing one. Even after that, it's good only with a later pass on that very cell.
+- A cell with a measured failure is weak until it reopens, whatever else is measured, and its estimate is the worst failure that stands on it. Even after that, it's good only with a later pass on that very cell.
 - A cell is weak only with a standing failure in range. One with a current pass and no standing failure of its own is good.
 
 **Reopening**
@@ -90,7 +90,7 @@ A failure *stands* until its cell reopens, and is *cleared* while a later, curre
 - An upload's readings pass their check just when its revision exists, and their cells are on the grid and not in a wall or shelving, unless that cell has reopened since. So readings that would have passed at once still pass after any change of layout. Each is then stored as it was sent.
 - What's loaded for a report or for advice is the floor's stored plan, and every one of its stored readings and no others.
 - The report has every route, in stretches with no gap or overlap. Every cell has its stretch's status, and the totals add up the stretches.
-- The report lists a failure for each cell that has one which hasn't been cleared, and for no other.
+- The report lists a failure for each cell that has one which hasn't been cleared, and for no other. It's the worst that stands there, or if none does, the worst that has reopened.
 
 **For every route, including any that's added later**
 

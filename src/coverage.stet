@@ -170,15 +170,15 @@ fn failures_in(evidence: Evidence) -> List<Failure> {
 
   prove every at, finding in evidence.findings {
     (finding.standing is :failure) == evidence.has_standing_failure_at(at)
-      and (finding.standing is not :pass) == evidence.is_uncleared_failure(finding.reading)
+      and (finding.standing is not :pass) == evidence.is_uncleared_failure(finding.weakest)
   }
 
   evidence.findings.filter_map((at, finding) => {
     if finding.standing is :pass { return none }
     Failure {
       at,
-      dbm: finding.reading.dbm,
-      recorded_at: finding.reading.recorded_at,
+      dbm: finding.weakest.dbm,
+      recorded_at: finding.weakest.recorded_at,
       is_reopened: finding.standing is :past_failure,
     }
   })

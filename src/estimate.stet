@@ -26,7 +26,7 @@ pub fn Estimator.new(evidence: Evidence) -> Estimator {
 
   var rows = List.filled(evidence.plan.tiles.height(), List<Sample>())
   for at, finding in evidence.findings {
-    model_error_db = finding.reading.dbm - evidence.plan.tiles.at(at).expected_dbm()
+    model_error_db = finding.weakest.dbm - evidence.plan.tiles.at(at).expected_dbm()
     rows[at.y].push(Sample { finding, model_error_db })
   }
 
@@ -42,15 +42,15 @@ fn Estimator.range(self) -> Int {
 }
 
 pub fn Estimator.at(self, cell: Cell) -> Estimate {
-  // The estimate for a cell that has failed is its failure, however strong its neighbors are.
+  // The estimate for a cell that has failed is its worst failure, whatever else was measured.
   claim if @evidence.findings.get(cell) is some(own) and own.standing is :failure {
-    result.dbm == own.reading.dbm and result.dbm < @evidence.plan.layout.criteria.weak_below_dbm
+    result.dbm == own.weakest.dbm and result.dbm < @evidence.plan.layout.criteria.weak_below_dbm
   }
 
   claim if @evidence.has_standing_failure_at(cell) { @evidence.hides_no_failure(cell, result.dbm) }
 
   if @evidence.findings.get(cell) is some(own) and own.standing is not :past_failure {
-    return Estimate { dbm: own.reading.dbm, spread_db: 0.0 }
+    return Estimate { dbm: own.weakest.dbm, spread_db: 0.0 }
   }
 
   @interpolated(cell)

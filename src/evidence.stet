@@ -20,32 +20,40 @@ pub table Standing | rank: Int {
   failure          | 3
 }
 
-pub data Finding { standing: Standing, reading: Reading }
+// Of a cell's readings with that standing, `reading` is from the latest revision, so it decides
+// which cells they count for. `weakest` is the one to show.
+pub data Finding { standing: Standing, reading: Reading, weakest: Reading }
 
 // Returns none for a pass that is no longer current. A failure doesn't age.
 fn finding_of(plan: Plan, reading: Reading, now: Moment) -> Finding? {
   claim result?.standing == standing_of(plan, reading, now)
-  claim if result is some(finding) { finding.reading == reading }
+  claim if result is some(finding) { finding.reading == reading and finding.weakest == reading }
 
   criteria = plan.layout.criteria
   is_up_to_date = reading.revision >= plan.tiles.at(reading.at).opened_in
   if reading.dbm < criteria.weak_below_dbm {
-    return Finding { standing: if is_up_to_date { :failure } else { :past_failure }, reading }
+    standing: Standing = if is_up_to_date { :failure } else { :past_failure }
+    return Finding { standing, reading, weakest: reading }
   }
 
   // A reading from the future means that the clock has been wrong, so its age isn't known.
   is_fresh = 0s <= now - reading.recorded_at < 1h * criteria.current_for_hours
-  if is_up_to_date and is_fresh { Finding { standing: :pass, reading } } else { none }
+  if is_up_to_date and is_fresh {
+    Finding { standing: :pass, reading, weakest: reading }
+  } else {
+    none
+  }
 }
 
-// Between equal ranks, the later revision decides, and then the weaker signal.
-fn Finding.outranks(self, other: Finding) -> Bool {
-  if @standing != other.standing { return @standing.rank > other.standing.rank }
-  if @reading.revision != other.reading.revision {
-    return @reading.revision > other.reading.revision
+// What two findings on the same cell amount to together.
+fn Finding.merged(self, other: Finding) -> Finding {
+  if @standing.rank > other.standing.rank { return self }
+  if @standing.rank < other.standing.rank { return other }
+  Finding {
+    standing: @standing,
+    reading: if other.reading.revision > @reading.revision { other.reading } else { @reading },
+    weakest: if other.weakest.dbm < @weakest.dbm { other.weakest } else { @weakest },
   }
-
-  @reading.dbm < other.reading.dbm
 }
 
 // The claims below are written in these terms, which share nothing with the code that they judge.
@@ -92,19 +100,26 @@ pub type Evidence {
   pub readonly now: Moment,
   pub readonly findings: Map<Cell, Finding>,  // the one that decides, for each measured cell
 }
-  // Each finding is a real reading of its cell.
+  // Each finding is made of real readings of its cell.
   claim every cell, finding in @findings {
     finding.reading.at == cell
       and @readings.has(finding.reading)
       and standing_of(@plan, finding.reading, @now) == finding.standing
   }
 
-  // No reading is passed over for one of a lower rank, or an earlier one of the same rank.
+  claim every cell, finding in @findings {
+    finding.weakest.at == cell
+      and @readings.has(finding.weakest)
+      and standing_of(@plan, finding.weakest, @now) == finding.standing
+  }
+
+  // No reading is passed over for one of a lower rank, or an earlier or stronger one of its own.
   claim every reading in @readings {
     if standing_of(@plan, reading, @now) is some(standing) {
       @findings.get(reading.at) is some(finding)
         and finding.standing.rank >= standing.rank
-        and (finding.standing != standing or finding.reading.revision >= reading.revision)
+        and (finding.standing != standing
+          or (finding.reading.revision >= reading.revision and finding.weakest.dbm <= reading.dbm))
     }
   }
 
@@ -116,8 +131,7 @@ pub fn Evidence.new(take plan: Plan, take readings: List<Reading>, now: Moment) 
   var findings = Map<Cell, Finding>()
   for reading in readings {
     finding = finding_of(plan, reading, now) else continue
-    if findings.get(reading.at) is some(other) and not finding.outranks(other) { continue }
-    findings[reading.at] = finding
+    findings[reading.at] = findings.get(reading.at)?.merged(finding) else finding
   }
 
   Evidence { plan, readings, now, findings }
