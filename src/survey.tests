@@ -84,6 +84,33 @@ test "a restricted stretch is measured from outside, as far as that's possible" 
   expect trip.ending is :out_of_reach and statuses(trip.evidence) == "++++++++++++????"
 }
 
+// A route of three restricted cells, with open floor all around.
+fn short_lane() -> Plan {
+  Plan(Layout(draw([".....", ".XXX.", ".....", "....."], routes: [
+    route([cell(1, 1), cell(3, 1)]),
+  ])))
+}
+
+test "a reopened failure beside a restricted lane is rechecked, so that the lane can be good" {
+  var readings: List<Reading> = [reading(2, 2, -110)]
+  trip =
+    follow(short_lane().with_area_reopened(cell(2, 2), 500), edit readings, cell(0, 0), _ => -70)
+  expect trip.ending is :done and statuses(trip.evidence) == "+++"
+}
+
+test "a restricted lane is measured on the side that faces a failure" {
+  var readings: List<Reading> = [reading(2, 3, -110), reading(1, 0, -70), reading(3, 0, -70)]
+  trip = follow(short_lane(), edit readings, cell(0, 0), _ => -70)
+  expect trip.ending is :done and statuses(trip.evidence) == "+++"
+}
+
+test "a failure beside a restricted cell is measured again if only that cell has reopened" {
+  var readings = List.filled_by(3, i => reading(1 + i, 0, -110))
+  trip =
+    follow(short_lane().with_area_reopened(cell(2, 1), 0), edit readings, cell(0, 0), _ => -110)
+  expect trip.ending is :done and statuses(trip.evidence) == "---"
+}
+
 test "a reopened failure is rechecked on the spot" {
   var readings = List<Reading>()
   plan = Plan(Layout(hall(30)))
