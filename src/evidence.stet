@@ -203,6 +203,11 @@ pub spec fn Evidence.is_measured_since(self, cell: Cell, revision: Int) -> Bool 
   }
 }
 
+// Whether the place has been measured since the cell last opened.
+pub spec fn Evidence.has_reading_for(self, cell: Cell, place: Cell) -> Bool {
+  @plan.opened_in(cell) is some(revision) and @is_measured_since(place, revision)
+}
+
 pub spec fn Evidence.has_failed_at(self, cell: Cell) -> Bool {
   any failure in @readings { failure.at == cell and is_failure(@plan, failure) }
 }
@@ -260,6 +265,18 @@ spec fn Evidence.is_good_from_nearby(self, cell: Cell) -> Bool {
       }
     }
   }
+}
+
+// The failure keeps the cell from being good, since it's in range and no pass lies between.
+pub spec fn Evidence.is_in_the_way(self, failure: Reading, cell: Cell) -> Bool {
+  opaque
+  @is_uncleared_failure(failure)
+    and is_near_and_in_sight(@plan, cell, failure.at)
+    and every pass in @readings {
+      not (@vouches_for(pass, cell)
+        and is_closer(cell, pass.at, failure.at)
+        and is_closer(failure.at, pass.at, cell))
+    }
 }
 
 // The status that NOTES.md gives a cell.

@@ -32,7 +32,8 @@ pub fn advise(evidence: Evidence, position: Cell) -> Advice? {
   }
 
   // It gives up on an unknown cell only if they can't walk to it, and it either needs a reading on
-  // that very cell or has one already from the nearest place in range that they can walk to.
+  // that very cell or has one already from each useful place in range that they can walk to. Those
+  // are the nearest, and any that could rule out a failure.
   claim if result == :out_of_reach {
     every cell: Cell {
       if is_unknown_route_cell(evidence, cell) { is_beyond_help(evidence, position, cell) }
@@ -103,20 +104,29 @@ spec fn is_beyond_help(evidence: Evidence, position: Cell, cell: Cell) -> Bool {
     and (evidence.has_failed_at(cell) or every place: Cell {
       if can_walk(ground, position, place) and is_near_and_in_sight(evidence.plan, cell, place) {
         is_measured_as_near(evidence, cell, place)
+          and (evidence.has_reading_for(cell, place)
+            or not could_rule_out_a_failure(evidence, cell, place))
       }
     })
 }
 
-// A cell in range that's no farther away than `place` has a standing failure, or a pass that counts
-// for this cell.
+// A cell in range that's no farther away than `place` has a reading for this cell.
 spec fn is_measured_as_near(evidence: Evidence, cell: Cell, place: Cell) -> Bool {
   opaque
   any spot: Cell {
     is_near_and_in_sight(evidence.plan, cell, spot)
       and not is_closer(cell, place, spot)
-      and (evidence.has_standing_failure_at(spot)
-        or evidence.plan.opened_in(cell) is some(revision)
-          and evidence.is_measured_since(spot, revision))
+      and evidence.has_reading_for(cell, spot)
+  }
+}
+
+// The place is on a failure that keeps the cell from being good, or between the two.
+spec fn could_rule_out_a_failure(evidence: Evidence, cell: Cell, place: Cell) -> Bool {
+  opaque
+  any failure in evidence.readings {
+    evidence.is_in_the_way(failure, cell)
+      and (place == failure.at
+        or (is_closer(cell, place, failure.at) and is_closer(failure.at, place, cell)))
   }
 }
 

@@ -172,9 +172,15 @@ test "on any floor, and after any changes, a survey ends with all that can be re
     distances = walking.distances_from(plan.layout.ground, cell(0, 0)) else panic("it's open")
     cells = plan.layout.routes[0].cells()
     expect (trip.ending is :done) == not statuses(trip.evidence).contains("?")
+
+    // What's still unknown would be so even with a pass everywhere that they can walk.
+    walkable = List.filled_by(64, i => cell_at(i)).filter(at => distances.steps_to(at) is not none)
+    passes = walkable.map(at => reading(at.x, at.y, -80, plan.revision))
+    at_best = Evidence(plan, readings + passes, Moment.epoch())
     for index, at in cells {
-      if distances.steps_to(at) is none { continue }
       status = trip.evidence.status(at)
+      if status is :unknown { expect at_best.status(at) is :unknown }
+      if distances.steps_to(at) is none { continue }
       expect status is not :unknown
       if trip.spots.has(at) and weak.has(at) { expect status is :weak }
 
