@@ -49,7 +49,7 @@ Whoever creates a floor is its planner. A planner may use every route, a technic
 | `POST /floors/:id/reopen` | Reopens `{at, within_cm}` by hand, as after a repair or a mistyped reading |
 | `GET`, `POST /floors/:id/team` | Lists the team, or gives `{name, role}` to someone who has joined |
 | `DELETE /floors/:id/team/:member_id` | Takes someone off the team |
-| `GET /floors/:id/next?x=&y=` | Returns the `revision` and an `outcome`: `measure`, with a `spot` and the `walk` there; `done`; or `out_of_reach`, if you can't walk to what's still unknown, and measuring at the nearest place in range that you can walk to would add nothing |
+| `GET /floors/:id/next?x=&y=` | Returns the `revision` and an `outcome`: `measure`, with a `spot` and the `walk` there; `done`; or `out_of_reach`, if you can't walk to what's still unknown, and no pass anywhere that you can walk to would settle it |
 | `POST /floors/:id/readings` | Records `{revision, readings: [{at, dbm}]}`, where `revision` is the one that they were measured in. `dbm` is a whole number from -160, for no signal, to 0 |
 | `GET /floors/:id/readings` | Lists the readings, in pages |
 | `GET /floors/:id/coverage` | Returns each route's `stretches`, and the `failures` that haven't been cleared |
@@ -80,7 +80,7 @@ A failure *stands* until its cell reopens, and is *cleared* while a later, curre
 **The next spot**
 
 - A suggested walk goes from the technician's cell to the spot, one cell at a time with no diagonal steps, and never through a wall, shelving or a restricted cell. Advice is refused only if they aren't on an open cell.
-- `done` means that no route has an unknown cell. `out_of_reach` means that one has, and that they can't walk to any such cell. Each of those either has a reopened failure of its own, or has no place in range that they can walk to, or has a reading in range, as near as any such place, that's a standing failure or a pass that counts for it.
+- `done` means that no route has an unknown cell. `out_of_reach` means that one has, and that they can't walk to any such cell. Each of those either has a reopened failure of its own, or has no place in range that they can walk to, or has been measured from nearby since it last opened: as near as any such place, and at each that's on a failure which keeps it from being good, or between the two.
 - Neither is given while a cell that they can walk to is unmeasured at a border between good and weak on a route.
 - Nobody is sent to a spot that has a failure or a current pass from the latest revision. So no spot comes twice while the revision stays the same and its pass lasts.
 
@@ -114,7 +114,7 @@ A write is refused if it leaves a floor with no planner, or goes over the limits
 - That the replies follow from the acknowledged readings and layouts, on generated histories with waits and crashes.
 - That a valid drawing is accepted and any other refused, on examples.
 - That walks are the shortest, against a plain version on generated floors.
-- That following the suggestions comes to an end, on generated floors that change between surveys.
+- That following the suggestions comes to an end, with nothing unknown that more passes would settle, on generated floors that change between surveys.
 - The estimates, a stretch's lowest estimate, and which of the useful spots comes first, on examples. The radio model uses textbook figures, and hasn't been compared with a real factory.
 - That acknowledged readings survive crashes, power failures and a full disk, in simulations of the whole server.
 - That no reply to an outsider, whether a refusal, a list or a write, shows what has happened to a floor. That compares two runs of the server, and doesn't cover timing.

@@ -78,6 +78,10 @@ spec fn is_current_pass(plan: Plan, reading: Reading, now: Moment) -> Bool {
     and now - reading.recorded_at < 1h * plan.layout.criteria.current_for_hours
 }
 
+spec fn still_counts(plan: Plan, reading: Reading, now: Moment) -> Bool {
+  is_standing_failure(plan, reading) or is_current_pass(plan, reading, now)
+}
+
 spec fn is_within_required_distance(plan: Plan, a: Cell, b: Cell) -> Bool {
   are_within(plan.layout.criteria.good_within_cm, plan.layout.cell_cm, a, b)
 }
@@ -99,6 +103,10 @@ pub type Evidence {
   pub readonly readings: List<Reading>,
   pub readonly now: Moment,
   pub readonly findings: Map<Cell, Finding>,  // the one that decides, for each measured cell
+
+  // Each cell's latest revision with a standing failure or a current pass, even one that a failure
+  // outranks.
+  last_measured_in: Map<Cell, Revision>,
 }
   // Each finding is made of real readings of its cell.
   claim every cell, finding in @findings {
@@ -123,18 +131,32 @@ pub type Evidence {
     }
   }
 
+  claim every cell, revision in @last_measured_in {
+    any reading in @readings {
+      reading.at == cell and reading.revision == revision and still_counts(@plan, reading, @now)
+    }
+  }
+
+  claim every reading in @readings {
+    if still_counts(@plan, reading, @now) {
+      @last_measured_in.get(reading.at) is some(revision) and revision >= reading.revision
+    }
+  }
+
   claim every reading in @readings { @plan.layout.ground.has(reading.at) }
 
 pub fn Evidence.new(take plan: Plan, take readings: List<Reading>, now: Moment) -> Evidence {
   claim identical(result.plan, old plan) and result.readings == old readings and result.now == now
 
-  var findings = Map<Cell, Finding>()
+  var findings = Map<Cell, Finding>(), last_measured_in = Map<Cell, Revision>()
   for reading in readings {
     finding = finding_of(plan, reading, now) else continue
     findings[reading.at] = findings.get(reading.at)?.merged(finding) else finding
+    if finding.standing is :past_failure { continue }
+    last_measured_in[reading.at] = max(last_measured_in.get(reading.at) else 1, reading.revision)
   }
 
-  Evidence { plan, readings, now, findings }
+  Evidence { plan, readings, now, findings, last_measured_in }
 }
 
 // The cells from which a reading says something about this one: those that are within the required
@@ -182,6 +204,13 @@ pub fn Evidence.speaks_for(self, finding: Finding, cell: Cell) -> Bool {
     and finding.reading.revision >= @plan.tiles.at(cell).opened_in
 }
 
+// Whether the place has been measured since the cell last opened.
+pub fn Evidence.was_measured_for(self, cell: Cell, place: Cell) -> Bool {
+  claim result == @has_reading_for(cell, place)
+
+  @last_measured_in.get(place) is some(revision) and revision >= @plan.tiles.at(cell).opened_in
+}
+
 pub spec fn Evidence.has_standing_failure_at(self, cell: Cell) -> Bool {
   any failure in @readings { failure.at == cell and is_standing_failure(@plan, failure) }
 }
@@ -197,13 +226,10 @@ pub spec fn Evidence.is_measured(self, cell: Cell) -> Bool {
 // Whether the cell has a standing failure or a current pass from that revision or a later one.
 pub spec fn Evidence.is_measured_since(self, cell: Cell, revision: Int) -> Bool {
   any reading in @readings {
-    reading.at == cell
-      and reading.revision >= revision
-      and (is_standing_failure(@plan, reading) or is_current_pass(@plan, reading, @now))
+    reading.at == cell and reading.revision >= revision and still_counts(@plan, reading, @now)
   }
 }
 
-// Whether the place has been measured since the cell last opened.
 pub spec fn Evidence.has_reading_for(self, cell: Cell, place: Cell) -> Bool {
   @plan.opened_in(cell) is some(revision) and @is_measured_since(place, revision)
 }
@@ -351,23 +377,45 @@ pub fn Evidence.status(self, cell: Cell) -> Status {
     }
   }
 
-  nearby = @findings_in_range(cell)
-  passes = nearby.filter(finding => finding.standing is :pass and @speaks_for(finding, cell))
-  failures = nearby.filter(finding => finding.standing is not :pass)
-  prove are_passes_for(self, cell, passes) by { passes_found(self, cell, nearby, passes) }
-  prove are_failures_for(self, cell, failures)
+  (passes, failures) = @passes_and_failures_for(cell)
   is_weak = failures.any(failure => {
     @speaks_for(failure, cell) and not passes.any(pass => is_nearer(cell, pass, failure))
   })
 
   prove is_weak == @is_weak_from_nearby(cell) by { weak_by_findings(self, cell, passes, failures) }
   if is_weak { return :weak }
-  is_clear = failures.all(failure => passes.any(pass => lies_between(cell, pass, failure)))
+  is_clear = failures.all(
+    failure => passes.any(pass => lies_between(cell, pass.reading.at, failure.reading.at))
+  )
   prove (is_clear and not passes.is_empty()) == @is_good_from_nearby(cell) by {
     good_by_findings(self, cell, passes, failures)
   }
 
   if is_clear and not passes.is_empty() { :good } else { :unknown }
+}
+
+// Where the failures are that keep a cell from being good.
+pub fn Evidence.failures_in_the_way(self, cell: Cell) -> List<Cell> {
+  claim every failure in @readings {
+    if @is_in_the_way(failure, cell) { result.has(failure.at) }
+  }
+
+  (passes, failures) = @passes_and_failures_for(cell)
+  failures
+    .filter(
+      failure => not passes.any(pass => lies_between(cell, pass.reading.at, failure.reading.at))
+    )
+    .map(failure => failure.reading.at)
+}
+
+// The passes that count for the cell, and the failures in range that haven't been cleared.
+fn Evidence.passes_and_failures_for(self, cell: Cell) -> (List<Finding>, List<Finding>) {
+  claim are_passes_for(self, cell, result.0) and are_failures_for(self, cell, result.1)
+
+  nearby = @findings_in_range(cell)
+  passes = nearby.filter(finding => finding.standing is :pass and @speaks_for(finding, cell))
+  proof passes_found(self, cell, nearby, passes)
+  (passes, nearby.filter(finding => finding.standing is not :pass))
 }
 
 fn is_nearer(cell: Cell, one: Finding, other: Finding) -> Bool {
@@ -376,13 +424,10 @@ fn is_nearer(cell: Cell, one: Finding, other: Finding) -> Bool {
   cell.squared_distance(one.reading.at) < cell.squared_distance(other.reading.at)
 }
 
-// Whether the pass shows that the failure's weak patch ends before it gets to the cell.
-fn lies_between(cell: Cell, pass: Finding, failure: Finding) -> Bool {
-  claim result
-    == (is_closer(cell, pass.reading.at, failure.reading.at)
-      and is_closer(failure.reading.at, pass.reading.at, cell))
+// Whether a pass there shows that the failure's weak patch ends before it gets to the cell.
+pub fn lies_between(cell: Cell, place: Cell, failed_at: Cell) -> Bool {
+  claim result == (is_closer(cell, place, failed_at) and is_closer(failed_at, place, cell))
 
-  failed_at = failure.reading.at
-  is_nearer(cell, pass, failure)
-    and pass.reading.at.squared_distance(failed_at) < cell.squared_distance(failed_at)
+  gap = cell.squared_distance(failed_at)
+  cell.squared_distance(place) < gap and place.squared_distance(failed_at) < gap
 }

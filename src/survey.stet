@@ -1,6 +1,8 @@
 // Picks the next measuring spot.
 import ./estimate { Estimate, Estimator, most_spread_db }
-import ./evidence { Evidence, Finding, Status, is_closer, is_near_and_in_sight, own_finding }
+import ./evidence {
+  Evidence, Finding, Status, is_closer, is_near_and_in_sight, lies_between, own_finding,
+}
 import ./grid { Cell, Grid }
 import ./walking { Distances, can_walk, is_open, is_safe_walk }
 
@@ -141,6 +143,8 @@ spec fn is_left(evidence: Evidence, distances: Distances, cell: Cell) -> Bool {
             and evidence.plan.layout.ground.has(place)
             and is_near_and_in_sight(evidence.plan, cell, place) {
           is_measured_as_near(evidence, cell, place)
+            and (evidence.has_reading_for(cell, place)
+              or not could_rule_out_a_failure(evidence, cell, place))
         }
       })
 }
@@ -246,8 +250,8 @@ fn reason_to_measure(own: Finding?, status: Status, beside: [Status]) -> Reason?
   if status is :unknown { :unknown } else { none }
 }
 
-// Where to measure for a cell: on it, or else as near to it as the technician can get. Returns none
-// if another reading there would say nothing new, which is why a survey ends.
+// Where to measure for a cell: on it, or else as near to it as the technician can get, and then
+// toward each failure that's in the way. No place is tried twice, which is why a survey ends.
 fn spot_for(evidence: Evidence, distances: Distances, cell: Cell) -> Cell? {
   claim if result is none { is_left(evidence, distances, cell) }
   claim if result is some(spot) {
@@ -259,9 +263,34 @@ fn spot_for(evidence: Evidence, distances: Distances, cell: Cell) -> Cell? {
   if distances.steps_to(cell) is not none { return cell }
   if evidence.status(cell) is not :unknown or evidence.findings.has(cell) { return none }
 
-  spot = try nearest_in_range(evidence, distances, cell)
-  finding = evidence.findings.get(spot) else return spot
-  if finding.standing is :failure or evidence.speaks_for(finding, cell) { none } else { spot }
+  nearest = try nearest_in_range(evidence, distances, cell)
+  if not evidence.was_measured_for(cell, nearest) { return nearest }
+  spot_toward_a_failure(evidence, distances, cell)
+}
+
+fn spot_toward_a_failure(evidence: Evidence, distances: Distances, cell: Cell) -> Cell? {
+  claim if result is some(spot) {
+    distances.reaches(spot) and not evidence.has_reading_for(cell, spot)
+  }
+
+  claim every place: Cell {
+    if distances.reaches(place)
+        and evidence.plan.layout.ground.has(place)
+        and is_near_and_in_sight(evidence.plan, cell, place)
+        and could_rule_out_a_failure(evidence, cell, place) {
+      result is not none or evidence.has_reading_for(cell, place)
+    }
+  }
+
+  (layout, failures) = (evidence.plan.layout, evidence.failures_in_the_way(cell))
+  places = layout.cells_within(layout.criteria.good_within_cm, cell).filter(place => {
+    distances.steps_to(place) is not none
+      and not evidence.was_measured_for(cell, place)
+      and failures.any(failed_at => place == failed_at or lies_between(cell, place, failed_at))
+      and evidence.is_in_range(cell, place)
+  })
+
+  places.min_by(place => place.squared_distance(cell))
 }
 
 fn nearest_in_range(evidence: Evidence, distances: Distances, cell: Cell) -> Cell? {
