@@ -84,6 +84,14 @@ test "a restricted stretch is measured from outside, as far as that's possible" 
   expect trip.ending is :out_of_reach and statuses(trip.evidence) == "++++++++++++????"
 }
 
+test "the edges of a weak patch on a restricted lane are found from beside it" {
+  first = each(10..17)
+  drawing = draw(["X".repeat(40), ".".repeat(40)], routes: [route([cell(0, 0), cell(39, 0)])])
+  trip = survey(drawing, cell(0, 1), at => if first <= at.x < first + 12 { -110 } else { -80 })
+  expect statuses(trip.evidence) == "+".repeat(first) + "-".repeat(12) + "+".repeat(28 - first)
+  expect trip.ending is :done
+}
+
 // A route of three restricted cells, with open floor all around.
 fn short_lane() -> Plan {
   Plan(Layout(draw([".....", ".XXX.", ".....", "....."], routes: [
