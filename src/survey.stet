@@ -42,14 +42,13 @@ pub fn advise(evidence: Evidence, position: Cell) -> Advice? {
     }
   }
 
-  // It doesn't stop until each side of a border between good and weak has been measured, wherever
-  // they can walk.
+  // It doesn't stop until each side of a border between good and weak has been measured, on that
+  // cell if they can walk to it, and otherwise from as near as they can get.
   claim if result is some(:done | :out_of_reach) {
     every route in evidence.plan.layout.routes {
       every index, cell in route.cells() {
-        if is_at_border(evidence, route.cells(), index)
-            and can_walk(evidence.plan.layout.ground, position, cell) {
-          evidence.is_measured(cell)
+        if is_at_border(evidence, route.cells(), index) {
+          evidence.is_measured(cell) or is_measured_from_outside(evidence, position, cell)
         }
       }
     }
@@ -110,6 +109,15 @@ spec fn is_beyond_help(evidence: Evidence, position: Cell, cell: Cell) -> Bool {
             or not could_rule_out_a_failure(evidence, cell, place))
       }
     })
+}
+
+spec fn is_measured_from_outside(evidence: Evidence, position: Cell, cell: Cell) -> Bool {
+  ground = evidence.plan.layout.ground
+  not can_walk(ground, position, cell) and every place: Cell {
+    if can_walk(ground, position, place) and is_near_and_in_sight(evidence.plan, cell, place) {
+      is_measured_as_near(evidence, cell, place)
+    }
+  }
 }
 
 // A cell in range that's no farther away than `place` has a reading for this cell.
