@@ -32,7 +32,7 @@ SPEC.md is a short brief. These are the places where its owner might have decide
 - A reading may be taken anywhere but in a wall or shelving, and not just where it was suggested. That includes a restricted cell, as from a cart's own modem. A late upload may include a cell where one now stands, if that cell has reopened since the upload's revision.
 - The survey looks for a weak patch only where it has to measure anyway, so it can miss one that fits between two passing readings. A shorter required distance finds smaller patches.
 - Edges and reopened failures come before unexplored stretches, unless they're much farther away.
-- For an unknown cell that the technician can't walk to, the spot is the nearest one in range that they can. If a failure still keeps the cell from being good, they're then sent between the two, or to the failure itself.
+- For an unknown cell or an edge that the technician can't walk to, the spot is the nearest one in range that they can. If a failure still keeps the cell unknown, they're then sent between the two, or to the failure itself.
 - Spots aren't reserved, so two technicians who are close together may be sent to the same one.
 - Each cell of a route counts for one cell's length, including both ends.
 - Anyone who can reach the server can join. A planner adds people to a team without asking them, and accounts can't be deleted.

@@ -81,7 +81,7 @@ A failure *stands* until its cell reopens, and is *cleared* while a later, curre
 
 - A suggested walk goes from the technician's cell to the spot, one cell at a time with no diagonal steps, and never through a wall, shelving or a restricted cell. Advice is refused only if they aren't on an open cell.
 - `done` means that no route has an unknown cell. `out_of_reach` means that one has, and that they can't walk to any such cell. Each of those either has a reopened failure of its own, or has no place in range that they can walk to, or has been measured from nearby since it last opened: as near as any such place, and at each that's on a failure which keeps it from being good, or between the two.
-- Neither is given while a cell that they can walk to is unmeasured at a border between good and weak on a route.
+- Neither is given while a cell that they can walk to is unmeasured at a border between good and weak on a route. One that they can't walk to has been measured from as near as any place in range that they can.
 - Nobody is sent to a spot that has a failure or a current pass from the latest revision. So no spot comes twice while the revision stays the same and its pass lasts.
 
 **From the request to the report**

@@ -144,17 +144,16 @@ spec fn could_rule_out_a_failure(evidence: Evidence, cell: Cell, place: Cell) ->
 spec fn is_left(evidence: Evidence, distances: Distances, cell: Cell) -> Bool {
   opaque
   not distances.reaches(cell)
-    and (evidence.due_status(cell) is not :unknown
-      or evidence.has_failed_at(cell)
-      or every place: Cell {
-        if distances.reaches(place)
-            and evidence.plan.layout.ground.has(place)
-            and is_near_and_in_sight(evidence.plan, cell, place) {
-          is_measured_as_near(evidence, cell, place)
-            and (evidence.has_reading_for(cell, place)
-              or not could_rule_out_a_failure(evidence, cell, place))
-        }
-      })
+    and (evidence.is_measured(cell) or evidence.has_failed_at(cell) or every place: Cell {
+      if distances.reaches(place)
+          and evidence.plan.layout.ground.has(place)
+          and is_near_and_in_sight(evidence.plan, cell, place) {
+        is_measured_as_near(evidence, cell, place)
+          and (evidence.due_status(cell) is not :unknown
+            or evidence.has_reading_for(cell, place)
+            or not could_rule_out_a_failure(evidence, cell, place))
+      }
+    })
 }
 
 // The cells on the routes that need a reading, and those of them at which a stretch ends.
@@ -269,10 +268,11 @@ fn spot_for(evidence: Evidence, distances: Distances, cell: Cell) -> Cell? {
   }
 
   if distances.steps_to(cell) is not none { return cell }
-  if evidence.status(cell) is not :unknown or evidence.findings.has(cell) { return none }
+  if evidence.findings.has(cell) { return none }
 
   nearest = try nearest_in_range(evidence, distances, cell)
   if not evidence.was_measured_for(cell, nearest) { return nearest }
+  if evidence.status(cell) is not :unknown { return none }
   spot_toward_a_failure(evidence, distances, cell)
 }
 
