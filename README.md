@@ -55,15 +55,15 @@ Whoever creates a floor is its planner. A planner may use every route, a technic
 | `GET /floors/:id/coverage` | Returns each route's `stretches`, and the `failures` that haven't been cleared |
 | `GET /floors/:id/estimate?x=&y=` | Returns one cell's status and estimated signal |
 
-Send an `idempotency-key` header to make a write to a floor safe to retry.
+Send an `idempotency-key` header to make a write to a floor safe to retry. If you've been taken off any team since the first try, a retry gets 409 `already_done` in place of the first reply.
 
 In a layout, an antenna's `power_dbm` is that of its reference signal, and a route runs along rows and columns between its `waypoints`. A reading below `weak_below_dbm` is a failure. `good_within_cm` is the required distance, `current_for_hours` is how long a pass counts, and `reopen_within_cm` is how far around a change the survey reopens. Around a wall or shelving that changes, at least the required distance reopens.
 
-A floor can have 100,000 cells, 500 on a side, with 64 antennas, 200 routes of 20,000 cells in all, and 100,000 readings, sent up to 1,000 at a time. The criteria's distances can be up to 20 cells. With all of those at their limits, a report, a suggestion or a new layout takes up to about 5 s. A member can create 100 floors, and a team can have 1,000 people.
+A floor can have 100,000 cells, 500 on a side, with 64 antennas, 200 routes of 20,000 cells in all, and 100,000 readings, sent up to 1,000 at a time. The criteria's distances can be up to 20 cells. With all of those at their limits, a report, a suggestion or a new layout usually takes up to 5 s, and took 10 s on the hardest floor that was tried. A member can create 100 floors, and a team can have 1,000 people.
 
 ## What's proved
 
-A failure *stands* until its cell reopens, and is *cleared* while a later, current pass is on that very cell. A reading is *in range* of a cell if it's within the required distance, and the straight line between them touches no wall or shelving.
+Readings are judged by today's criteria, so a lower threshold can turn a failure into a pass. A failure *stands* until its cell reopens, and is *cleared* while a later, current pass is on that very cell. A reading is *in range* of a cell if it's within the required distance, and the straight line between them touches no wall or shelving.
 
 **Good, weak and unknown**
 
