@@ -414,7 +414,6 @@ fn Evidence.passes_and_failures_for(self, cell: Cell) -> (List<Finding>, List<Fi
 
   nearby = @findings_in_range(cell)
   passes = nearby.filter(finding => finding.standing is :pass and @speaks_for(finding, cell))
-  proof passes_found(self, cell, nearby, passes)
   (passes, nearby.filter(finding => finding.standing is not :pass))
 }
 

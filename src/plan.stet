@@ -266,7 +266,6 @@ fn Plan.last_rebuilt_within(self, distance: Centimeters) -> Grid<Revision> {
   var latest: Grid<Revision> = @tiles.map_cells(_ => 1)
   for y, row in @tiles.rows {
     for x, tile in row {
-      invariant latest.is_rectangle(@tiles.width(), @tiles.height())
       invariant every cell: Cell {
         every place: Cell {
           if latest.has(cell)

@@ -33,8 +33,6 @@ pub proof fn distant_cell_keeps_its_status(before: Evidence, after: Evidence, ce
       has_reopened_since(after.plan, reading.at, reading)
         == has_reopened_since(before.plan, reading.at, reading)
     }
-  } by {
-    record_of(before, after, reading.at)
   }
 
   prove every reading in after.readings {

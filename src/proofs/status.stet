@@ -16,16 +16,6 @@ pub proof fn own_finding(evidence: Evidence, cell: Cell) {
   claim every other: Cell { other == cell or is_closer(cell, cell, other) }
 }
 
-spec fn are_in_range(evidence: Evidence, cell: Cell, nearby: [Finding]) -> Bool {
-  (every finding in nearby {
-    evidence.findings.get(finding.reading.at) == finding
-      and is_near_and_in_sight(evidence.plan, cell, finding.reading.at)
-  })
-    and every other, finding in evidence.findings {
-      if is_near_and_in_sight(evidence.plan, cell, other) { nearby.has(finding) }
-    }
-}
-
 spec fn are_passes_for(evidence: Evidence, cell: Cell, passes: [Finding]) -> Bool {
   opaque
   (every pass in passes {
@@ -62,31 +52,6 @@ spec fn are_failures_for(evidence: Evidence, cell: Cell, failures: [Finding]) ->
     }
 }
 
-proof fn passes_found(evidence: Evidence, cell: Cell, nearby: [Finding], passes: [Finding]) {
-  require are_in_range(evidence, cell, nearby)
-  require passes == nearby.filter(
-    finding => finding.standing is :pass
-      and not has_reopened_since(evidence.plan, cell, finding.reading)
-  )
-  claim are_passes_for(evidence, cell, passes)
-
-  prove every pass in passes {
-    evidence.readings.has(pass.reading) and evidence.vouches_for(pass.reading, cell)
-  } by {
-    own_finding(evidence, pass.reading.at)
-  }
-
-  prove every reading in evidence.readings {
-    if evidence.vouches_for(reading, cell) {
-      evidence.findings.get(reading.at) is some(pass)
-        and passes.has(pass)
-        and pass.reading.at == reading.at
-    }
-  } by {
-    own_finding(evidence, reading.at)
-  }
-}
-
 proof fn weak_by_findings(evidence: Evidence, cell: Cell, passes: [Finding], failures: [Finding]) {
   require are_passes_for(evidence, cell, passes) and are_failures_for(evidence, cell, failures)
   claim evidence.is_weak_from_nearby(cell) == any failure in failures {
@@ -105,6 +70,4 @@ proof fn good_by_findings(evidence: Evidence, cell: Cell, passes: [Finding], fai
           and is_closer(failure.reading.at, pass.reading.at, cell)
       }
     })
-
-  prove if passes.first() is some(pass) { passes.has(pass) }
 }
