@@ -1,18 +1,12 @@
 # Notes
 
 ## Open questions
-SPEC.md is a short brief. These are the places where its owner might have decided otherwise.
+These are the places where the owner might have meant something else by the ticket on rounds.
 
-- **When does a reading stop being current?** A passing reading lasts for a time that the planner sets, or until its cell reopens. A failure never ages out: it stands until its cell reopens.
-- **Does a later, stronger reading on the very same cell clear a failure?** No, since a signal that comes and goes still stops carts. The cell has to reopen first.
-- **Does a reading count through a wall?** No. It has to be within the required distance, with no wall or shelving on the straight line between.
-- **May less than the required distance reopen around a wall or shelving that changes?** No, even if the planner's `reopen_within_cm` is smaller. The obstacle decides which readings those cells can see, so new shelving could hide a failure and turn a weak stretch good with nothing measured.
-- **Do routes run diagonally?** Not here. Each leg follows a row or a column, so a diagonal has to be drawn as steps.
-- **May a cart route cross a restricted area?** Yes, since those are often for carts alone. What can't be measured from outside stays unknown.
-- **Should a change reopen a distant stretch if the model sees little difference?** Not here: it takes 3 dB since the cell last opened. So a pass at the very threshold outlasts a loss of 2 dB, or of 4 dB if the signal had first risen by 2. It also outlasts a rack being made deeper, or its antenna moving to another place that's as far away. The alternative is more surveying after each change.
-- **How old is a pass that's uploaded late?** Its age counts from when the server recorded it, so it lasts longer by the delay. The alternative is for uploads to say when each reading was taken.
-- **What happens when a floor has 100,000 readings?** No more are accepted, even failures, and the planner has to start a new floor. The alternative is to drop passes that no longer count, which rule 6 forbids.
-- **May anyone who can reach the server join?** Yes, and a planner adds people to a team without asking them. So strangers could fill the store between them, or clutter someone's list of floors. The alternative is invitations.
+- **Does a border count if it's only there once earlier stops have passed?** Yes. A round that comes to a lone failure takes its edges too, so they need no second visit.
+- **Does someone else finish an edge that one round had no room for?** Only if a border is left once the held stops have passed. If the holder has the cells beside the failure, the others get nothing there until those are measured. The alternative is to share out the edge as it stands in the report.
+- **May a manager delete a round under their own id?** No. They can't hold one, so they get 403 like the rest of the team, and not 404.
+- **What does a retry with the same `idempotency-key` get after its round has ended?** The first reply, as for any other write, though those stops may be someone else's by then. It holds nothing, so the list of rounds is what counts.
 
 ## What must always hold
 1. The technician is never sent through a wall, shelving or a restricted cell.
@@ -22,8 +16,21 @@ SPEC.md is a short brief. These are the places where its owner might have decide
 5. A technician who follows the suggestions finishes, with every stretch that they can walk to called good or weak.
 6. A reading that was acknowledged is never lost or altered while its floor exists.
 7. Only a floor's team can see it, and each of them can change only what their role allows.
+8. No spot is held for two people at once, even if they ask at the same moment, and nobody is given a spot that someone else holds.
+9. A planned stop is never taken for a reading. Rounds change nothing in the report or a cell's estimate, and `done` means that no route has an unknown cell.
+10. No round leads through a wall, shelving, a restricted cell or a blocked one.
 
 ## Other rules
+- A passing reading lasts for a time that the planner sets, or until its cell reopens. Its age counts from when the server recorded it, so one that's uploaded late lasts longer by the delay.
+- A failure never ages out: it stands until its cell reopens.
+- A later, stronger reading on the very same cell doesn't clear a failure, since a signal that comes and goes still stops carts. The cell has to reopen first.
+- A reading doesn't count through a wall. It has to be within the required distance, with no wall or shelving on the straight line between.
+- At least the required distance reopens around a wall or shelving that changes, even if the planner's `reopen_within_cm` is smaller. Otherwise new shelving could hide a failure, and turn a weak stretch good with nothing measured.
+- A distant stretch doesn't reopen if the model sees less than 3 dB of difference since the cell last opened. So a pass at the very threshold outlasts a loss of 2 dB, or of 4 dB if the signal had first risen by 2. It also outlasts a rack being made deeper, or its antenna moving to another place that's as far away.
+- Each leg of a route follows a row or a column, so a diagonal has to be drawn as steps.
+- A cart route may cross a restricted area. What can't be measured from outside stays unknown.
+- Once a floor has 100,000 readings, no more are accepted, even failures, and the planner has to start a new floor.
+- Anyone who can reach the server may join, and a planner adds people to a team without asking them.
 - A cell with no reading of its own is weak if a standing failure in range is at least as near as every pass. It's good if a pass is in range, and a pass lies between it and each failure in range. Otherwise it's unknown. So a stretch beside a failure can be weak until it's measured itself.
 - A reading can make a cell good or weak only if it was taken since that cell last reopened. A pass doesn't count while a failure stands on its own cell.
 - A failure that has reopened still keeps the cells around it from being good, in the same way. It's listed in the report until a pass on its own cell clears it, even if shelving now stands there.
@@ -37,6 +44,19 @@ SPEC.md is a short brief. These are the places where its owner might have decide
 - The survey looks for a weak patch only where it has to measure anyway, so it can miss one that fits between two passing readings. A shorter required distance finds smaller patches.
 - Edges and reopened failures come before unexplored stretches, unless they're much farther away.
 - For an unknown cell or an edge that the technician can't walk to, the spot is the nearest one in range that they can. If a failure still keeps the cell unknown, they're then sent between the two, or to the failure itself.
-- Spots aren't reserved, so two technicians who are close together may be sent to the same one.
+- `next` holds nothing, so two technicians who use it close together may be sent to the same spot.
 - Each cell of a route counts for one cell's length, including both ends.
 - Accounts can't be deleted. A floor counts toward its creator's limit until it's deleted, even if they've left its team.
+
+### Rounds
+- A round's stops are chosen for the same reasons as `next`'s spots, supposing that each earlier stop passes. None comes twice, and each has a shortest walk from the one before. Where nothing fails, a round is about as short as following `next`.
+- An edge takes one visit. From each border between good and weak, go along the route both ways, for as many whole cells as fit in the required distance, or until a measured cell or the route's end. Room permitting, each of those cells that the technician can walk to is a stop, in the order that they come to them. Its reason is `edge`, or `recheck` if it has a reopened failure.
+- A blocked open cell counts as restricted, for that round alone.
+- A round has fewer than `max_stops` only if, once its stops and those that others hold have passed, `next` would have nothing more for this technician, given what's blocked.
+- A stop's `estimate_dbm` comes from real readings alone, and so does that of `next`'s spot.
+- A round's stops are held for its taker, also across a restart. Each member has one round on a floor, and a new one replaces it, even if it's empty.
+- Everyone else's rounds and `next` suppose that held stops will pass. `next` ignores the caller's own round.
+- The outcome of a round or of `next` is `measure` if there's a stop, and `held` if there would be one without other people's holds. Otherwise it's `done` or `out_of_reach`, by the real readings.
+- A stop is released once anyone records a reading on its cell for the round's revision.
+- A round ends when no stop is left, its minutes are up, the floor gets a new revision, its holder leaves the team or becomes a manager, or its holder or a planner deletes it. Its readings are accepted just the same afterward.
+- The list of rounds is sorted by name, ignoring case.
