@@ -209,7 +209,7 @@ fn show_estimate(caller: SignedIn<Text>, request: Request, id: Str, place: Place
   })
 }
 
-type Outcome = measure | done | out_of_reach
+type Outcome = measure | held | done | out_of_reach
 
 data Spot is Json { at: Cell, reason: Reason, estimate_dbm: Dbm, walk_cm: Int, walk: List<Cell> }
 data NextStep is Json { revision: Revision, outcome: Outcome, spot: Spot? = none }
@@ -225,6 +225,7 @@ fn show_next_step(caller: SignedIn<Text>, request: Request, id: Str, place: Plac
       else fail error.bad_request("a walk has to begin on an open cell", code: "bad_cell")
     revision = evidence.plan.revision
     match advice {
+      :held => NextStep { revision, outcome: :held }
       :done => NextStep { revision, outcome: :done }
       :out_of_reach => NextStep { revision, outcome: :out_of_reach }
       :measure(suggestion) => {

@@ -148,15 +148,38 @@ pub type Evidence {
 pub fn Evidence.new(take plan: Plan, take readings: List<Reading>, now: Moment) -> Evidence {
   claim identical(result.plan, old plan) and result.readings == old readings and result.now == now
 
-  var findings = Map<Cell, Finding>(), last_measured_in = Map<Cell, Revision>()
-  for reading in readings {
-    finding = finding_of(plan, reading, now) else continue
-    findings[reading.at] = findings.get(reading.at)?.merged(finding) else finding
-    if finding.standing is :past_failure { continue }
-    last_measured_in[reading.at] = max(last_measured_in.get(reading.at) else 1, reading.revision)
+  var evidence = Evidence { plan, readings: [], now, findings: Map(), last_measured_in: Map() }
+  for reading in readings { evidence.add(reading) }
+
+  evidence
+}
+
+fn Evidence.add(edit self, reading: Reading) {
+  claim identical(@plan, old @plan) and @readings == old @readings + [reading] and @now == old @now
+
+  if finding_of(@plan, reading, @now) is some(finding) {
+    @findings[reading.at] = @findings.get(reading.at)?.merged(finding) else finding
+    if finding.standing is not :past_failure {
+      @last_measured_in[reading.at] =
+        max(@last_measured_in.get(reading.at) else 1, reading.revision)
+    }
   }
 
-  Evidence { plan, readings, now, findings, last_measured_in }
+  @readings.push(reading)
+}
+
+// Goes on as if the cell had just passed, as strongly as the model expects. This is only for
+// choosing where to go. Nothing that's reported may come from such evidence.
+pub fn Evidence.suppose_pass(edit self, at: Cell) {
+  dbm = max(@plan.tiles.at(at).expected_dbm(), @plan.layout.criteria.weak_below_dbm)
+  @add(Reading { at, dbm, revision: @plan.revision, recorded_at: @now })
+}
+
+pub fn Evidence.supposing_passes(self, cells: [Cell]) -> Evidence {
+  var supposed = copy self
+  for cell in cells { supposed.suppose_pass(cell) }
+
+  supposed
 }
 
 // The cells from which a reading says something about this one: those that are within the required

@@ -15,8 +15,21 @@ pub data Suggestion { spot: Cell, reason: Reason, walk: List<Cell>, estimate: Es
 
 pub type Advice =
   | measure(Suggestion)
+  | held  // What's left for them is in other people's rounds.
   | done
   | out_of_reach  // They can't walk to what's still unknown, or do more for it from nearby.
+
+// The advice for someone who leaves the `held` cells to others, and supposes that they'll pass.
+// Only the choice of a spot rests on that.
+pub fn advise_around(evidence: Evidence, held: [Cell], position: Cell) -> Advice? {
+  if held.is_empty() { return advise(evidence, position) }
+  if advise(evidence.supposing_passes(held), position) is some(:measure(suggestion)) {
+    return :measure(Suggestion { ..suggestion, estimate: Estimator(evidence).at(suggestion.spot) })
+  }
+
+  advice = try advise(evidence, position)
+  if advice is :measure(_) { :held } else { advice }
+}
 
 // Returns none if the technician may not be where they say they are.
 pub fn advise(evidence: Evidence, position: Cell) -> Advice? {

@@ -131,6 +131,30 @@ test "a reopened failure is rechecked on the spot" {
   expect trip.spots == [cell(10, 2)] and statuses(trip.evidence) == "+".repeat(30)
 }
 
+test "advice supposes that held spots will pass, but doesn't estimate from them" {
+  evidence = evidence_for(hall(21), [reading(5, 0, -95)])
+  some(:measure(next)) =
+    advise_around(evidence, [cell(3, 2), cell(17, 2)], cell(0, 2)) else panic("the middle is left")
+  expect next.spot == cell(10, 2) and next.estimate == Estimator(evidence).at(cell(10, 2))
+}
+
+test "a held spot is supposed to pass even where the model expects no signal" {
+  evidence = evidence_for(Drawing { ..hall(7), antennas: [] }, [])
+  expect statuses(evidence.supposing_passes([cell(3, 2)])) == "+++++++"
+}
+
+test "advice is held only if there would be a spot without the holds" {
+  held = [cell(3, 2)]
+  expect advise_around(evidence_for(hall(7), []), held, cell(0, 2)) is some(:held)
+  expect advise_around(evidence_for(hall(7), [reading(3, 2, -70)]), held, cell(0, 2)) is some(:done)
+
+  // Someone behind the wall holds the only spot, and the route is unknown until they measure it.
+  var walled = hall(7)
+  walled.rows[1] = "#######"
+  expect advise_around(evidence_for(walled, []), held, cell(0, 0)) is some(:out_of_reach)
+  expect advise_around(evidence_for(walled, []), held, cell(0, 1)) is none
+}
+
 type Index = Int where 0 <= it < 64
 type Reach = Int where 0 <= it <= 400
 type Obstacle = wall | shelving | restricted
