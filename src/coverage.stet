@@ -8,6 +8,7 @@ import ./access
 import ./estimate { Estimator }
 import ./evidence { Evidence, Status }
 import ./grid { Cell, Coordinate }
+import ./itinerary { Outcome }
 import ./layout { Dbm, Route }
 import ./plan { Revision }
 import ./state { database }
@@ -208,8 +209,6 @@ fn show_estimate(caller: SignedIn<Text>, request: Request, id: Str, place: Place
     }
   })
 }
-
-type Outcome = measure | held | done | out_of_reach
 
 data Spot is Json { at: Cell, reason: Reason, estimate_dbm: Dbm, walk_cm: Int, walk: List<Cell> }
 data NextStep is Json { revision: Revision, outcome: Outcome, spot: Spot? = none }

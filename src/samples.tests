@@ -60,3 +60,38 @@ table symbol(status: Status) -> Str {
   :weak    => "-"
   :unknown => "?"
 }
+
+pub type Index = Int where 0 <= it < 64
+pub type Reach = Int where 0 <= it <= 400
+pub type Obstacle = wall | shelving | restricted
+
+// One arrangement of an 8 by 8 floor, and where its signal is really weak.
+pub data Arrangement {
+  obstacles: List<(Index, Obstacle)>,
+  antenna: Index,
+  weak: List<Index>,
+  reach_cm: Reach,
+}
+
+pub fn cell_at(index: Index) -> Cell { cell(index % 8, index / 8) }
+
+// The technician starts in the corner, which stays open.
+pub fn Arrangement.layout(self) -> Layout {
+  loop_route = route([cell(1, 1), cell(6, 1), cell(6, 6), cell(1, 6), cell(1, 1)])
+  at = cell_at(@antenna)
+  var drawing = draw(List.filled(8, "........"), [antenna(at.x, at.y)], [loop_route])
+  drawing.criteria.good_within_cm = @reach_cm
+  for (index, obstacle) in @obstacles {
+    symbol = if obstacle is :restricted or loop_route.cells().has(cell_at(index)) {
+      "X"
+    } else if obstacle is :wall {
+      "#"
+    } else {
+      "S"
+    }
+
+    if index > 0 { drawing = with_symbol(drawing, cell_at(index), symbol) }
+  }
+
+  Layout(drawing)
+}

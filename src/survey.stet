@@ -4,6 +4,7 @@ import ./evidence {
   Evidence, Finding, Status, is_closer, is_near_and_in_sight, lies_between, own_finding,
 }
 import ./grid { Cell, Grid }
+import ./layout { Layout }
 import ./walking { Distances, can_walk, is_open, is_safe_walk }
 
 // Why a cell needs a reading. An edge is where a weak stretch ends, and a recheck is a failure that
@@ -170,9 +171,9 @@ spec fn is_left(evidence: Evidence, distances: Distances, cell: Cell) -> Bool {
 }
 
 // The cells on the routes that need a reading, and those of them at which a stretch ends.
-data Needs { reasons: Map<Cell, Reason> = Map(), stretch_ends: Set<Cell> = Set() }
+pub data Needs { reasons: Map<Cell, Reason> = Map(), stretch_ends: Set<Cell> = Set() }
 
-fn needs_of(evidence: Evidence) -> Needs {
+pub fn needs_of(evidence: Evidence) -> Needs {
   claim every cell, _ in result.reasons {
     is_on_a_route(evidence, cell) and not evidence.is_measured(cell)
   }
@@ -197,7 +198,8 @@ fn needs_of(evidence: Evidence) -> Needs {
       needs.covers(evidence, earlier.cells())
     }
 
-    needs.add_route(evidence, route.cells())
+    cells = route.cells()
+    needs.add_route(evidence, cells, cells.map(cell => evidence.status(cell)))
   }
 
   needs
@@ -213,7 +215,7 @@ spec fn Needs.covers(self, evidence: Evidence, cells: [Cell]) -> Bool {
   }
 }
 
-fn Needs.add_route(edit self, evidence: Evidence, cells: [Cell]) {
+pub fn Needs.add_route(edit self, evidence: Evidence, cells: [Cell], statuses: [Status]) {
   claim @covers(evidence, cells)
   claim every cell: Cell {
     if (old self).reasons.has(cell) { @reasons.has(cell) }
@@ -223,7 +225,6 @@ fn Needs.add_route(edit self, evidence: Evidence, cells: [Cell]) {
     (old self).reasons.has(cell) or (cells.has(cell) and not evidence.is_measured(cell))
   }
 
-  statuses = cells.map(cell => evidence.status(cell))
   for index, cell in cells {
     invariant every i in 0..index {
       if evidence.due_status(cells[i]) is :unknown
@@ -272,7 +273,7 @@ fn reason_to_measure(own: Finding?, status: Status, beside: [Status]) -> Reason?
 
 // Where to measure for a cell: on it, or else as near to it as the technician can get, and then
 // toward each failure that's in the way. No place is tried twice, which is why a survey ends.
-fn spot_for(evidence: Evidence, distances: Distances, cell: Cell) -> Cell? {
+pub fn spot_for(evidence: Evidence, distances: Distances, cell: Cell) -> Cell? {
   claim if result is none { is_left(evidence, distances, cell) }
   claim if result is some(spot) {
     distances.reaches(spot)
@@ -345,7 +346,7 @@ proof fn closer_by_squares(cell: Cell, one: Cell, other: Cell) {
 }
 
 // From 0 to 1. It's highest far from any reading, where the estimate is near the threshold.
-fn uncertainty(estimate: Estimate, threshold_dbm: Int) -> F64 {
+pub fn uncertainty(estimate: Estimate, threshold_dbm: Int) -> F64 {
   margin = F64(estimate.dbm - threshold_dbm) / estimate.spread_db
   estimate.spread_db / most_spread_db * (1.0 + (-margin * margin / 2.0).exp()) / 2.0
 }
@@ -369,38 +370,51 @@ fn best_spot(estimator: Estimator, distances: Distances, needs: Needs) -> (Cell,
     uncertainties.set(cell, uncertainty(estimator.at(cell), criteria.weak_below_dbm))
   }
 
-  // How many cells of a straight route one reading can settle.
-  span = F64(2 * (criteria.good_within_cm / layout.cell_cm) + 1)
-
   candidates =
     needs.reasons.filter_map((cell, reason) => (try spot_for(evidence, distances, cell), reason))
   candidates.max_by(((spot, reason)) => {
-    // An edge or a recheck settles few cells, but is worth more than a full span. Otherwise the
-    // technician would leave each patch half outlined, and have to come back.
-    worth = if reason is :unknown {
-      worth_of_exploring(evidence, needs, uncertainties, spot)
+    gain = if reason is :unknown {
+      some(gain_at(evidence, needs, uncertainties, spot))
     } else {
-      2.0 * span
+      none
     }
 
-    // A spot that's worth twice as much may be one span farther away.
-    steps = distances.steps_to(spot) else panic("a spot can be reached")
-    worth.log2() - F64(steps) / span
+    appeal(layout, gain, distances.steps_to(spot) else panic("a spot can be reached"))
   })
 }
 
-// The uncertainty that a reading would settle.
-fn worth_of_exploring(
-  evidence: Evidence,
-  needs: Needs,
-  uncertainties: Grid<F64>,
-  spot: Cell,
-) -> F64 {
+// How many cells of a straight route one reading can settle.
+pub fn span_of(layout: Layout) -> Int { 2 * (layout.criteria.good_within_cm / layout.cell_cm) + 1 }
+
+// How well a spot's worth makes up for the walk there. Only one that explores has a gain.
+pub fn appeal(layout: Layout, gain: Gain?, steps: Int) -> F64 {
+  span = F64(span_of(layout))
+  worth = match gain {
+    // A reading in the middle of an unknown stretch leaves a piece to come back for.
+    some(Gain { uncertainty: total, stretch_ends }) => if stretch_ends > 0 {
+      total
+    } else {
+      total / 2.0
+    }
+
+    // An edge or a recheck settles few cells, but is worth more than a full span. Otherwise the
+    // technician would leave each patch half outlined, and have to come back.
+    none => 2.0 * span
+  }
+
+  // A spot that's worth twice as much may be one span farther away.
+  worth.log2() - F64(steps) / span
+}
+
+// What a reading would settle, added up over the cells in range that need one.
+pub data Gain { uncertainty: F64, stretch_ends: Int }
+
+pub fn gain_at(evidence: Evidence, needs: Needs, uncertainties: Grid<F64>, spot: Cell) -> Gain {
   layout = evidence.plan.layout
   settled = layout.cells_within(layout.criteria.good_within_cm, spot)
     .filter(cell => uncertainties.at(cell) > 0.0 and evidence.is_in_range(cell, spot))
-  total = settled.sum(cell => uncertainties.at(cell))
-
-  // A reading in the middle of an unknown stretch leaves a piece to come back for.
-  if settled.any(cell => needs.stretch_ends.has(cell)) { total } else { total / 2.0 }
+  Gain {
+    uncertainty: settled.sum(cell => uncertainties.at(cell)),
+    stretch_ends: settled.count(cell => needs.stretch_ends.has(cell)),
+  }
 }

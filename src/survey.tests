@@ -2,7 +2,7 @@ import ./evidence { Reading }
 import ./layout { Criteria, Drawing, Layout }
 import ./plan { Plan }
 import ./samples {
-  antenna, cell, draw, evidence_for, hall, reading, route, statuses, usual_criteria,
+  Arrangement, cell, cell_at, draw, evidence_for, hall, reading, route, statuses, usual_criteria,
 }
 
 data Trip { spots: List<Cell>, steps: Int, ending: Advice, evidence: Evidence }
@@ -153,43 +153,6 @@ test "advice is held only if there would be a spot without the holds" {
   walled.rows[1] = "#######"
   expect advise_around(evidence_for(walled, []), held, cell(0, 0)) is some(:out_of_reach)
   expect advise_around(evidence_for(walled, []), held, cell(0, 1)) is none
-}
-
-type Index = Int where 0 <= it < 64
-type Reach = Int where 0 <= it <= 400
-type Obstacle = wall | shelving | restricted
-
-// One arrangement of an 8 by 8 floor, and where its signal is really weak.
-data Arrangement {
-  obstacles: List<(Index, Obstacle)>,
-  antenna: Index,
-  weak: List<Index>,
-  reach_cm: Reach,
-}
-
-fn cell_at(index: Index) -> Cell { cell(index % 8, index / 8) }
-
-// The technician starts in the corner, which stays open.
-fn Arrangement.layout(self) -> Layout {
-  loop_route = route([cell(1, 1), cell(6, 1), cell(6, 6), cell(1, 6), cell(1, 1)])
-  at = cell_at(@antenna)
-  var drawing = draw(List.filled(8, "........"), [antenna(at.x, at.y)], [loop_route])
-  drawing.criteria.good_within_cm = @reach_cm
-  for (index, obstacle) in @obstacles {
-    symbol = if obstacle is :restricted or loop_route.cells().has(cell_at(index)) {
-      "X"
-    } else if obstacle is :wall {
-      "#"
-    } else {
-      "S"
-    }
-
-    if index > 0 {
-      drawing = samples.with_symbol(drawing, cell_at(index), symbol)
-    }
-  }
-
-  Layout(drawing)
 }
 
 test "on any floor, and after any changes, a survey ends with all that can be reached settled" (

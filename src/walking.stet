@@ -20,6 +20,16 @@ pub spec fn is_open(ground: Grid<Ground>, cell: Cell) -> Bool {
   ground.rows.get(cell.y)?.get(cell.x) == :open
 }
 
+// Returns the ground with each of those cells restricted, if it was open.
+pub fn with_blocked(ground: Grid<Ground>, blocked: [Cell]) -> Grid<Ground> {
+  var left = copy ground
+  for cell in blocked {
+    if can_stand_on(left, cell) { left.set(cell, :restricted) }
+  }
+
+  left
+}
+
 fn can_stand_on(ground: Grid<Ground>, cell: Cell) -> Bool {
   ground.has(cell) and ground.at(cell) is :open
 }
