@@ -3,8 +3,8 @@
 ## Open questions
 These are the places where the owner might have meant something else by the ticket on rounds.
 
-- **Does a border count if it's only there once earlier stops have passed?** Yes. A round that comes to a lone failure takes its edges too, so they need no second visit.
-- **Does someone else finish an edge that one round had no room for?** Only if a border is left once the held stops have passed. If the holder has the cells beside the failure, the others get nothing there until those are measured. The alternative is to share out the edge as it stands in the report.
+- **Which borders does a round measure around?** Those in the report, and any that would be there once held or earlier stops have passed. Where an unknown cell lies between good and weak there's no border, so that edge can take a second visit.
+- **Does someone else finish an edge that one round had no room for?** Yes. Their round gets the cells that aren't held, even if passes at the held ones would leave no border, since those may well fail. So a round can have stops where `next` says `held`. The alternative is to wait for the holder's readings.
 - **May a manager delete a round under their own id?** No. They can't hold one, so they get 403 like the rest of the team, and not 404.
 - **What does a retry with the same `idempotency-key` get after its round has ended?** The first reply, as for any other write, though those stops may be someone else's by then. It holds nothing, so the list of rounds is what counts.
 
@@ -50,7 +50,7 @@ These are the places where the owner might have meant something else by the tick
 
 ### Rounds
 - A round's stops are chosen for the same reasons as `next`'s spots, supposing that each earlier stop passes. None comes twice, and each has a shortest walk from the one before. Where nothing fails, a round is about as short as following `next`.
-- An edge takes one visit. From each border between good and weak, go along the route both ways, for as many whole cells as fit in the required distance, or until a measured cell or the route's end. Room permitting, each of those cells that the technician can walk to is a stop, in the order that they come to them. Its reason is `edge`, or `recheck` if it has a reopened failure.
+- An edge takes one visit. From each border between good and weak, go along the route both ways, for as many whole cells as fit in the required distance, or until a measured cell or the route's end. Room permitting, each of those cells that the technician can walk to and nobody else holds is a stop, in the order that they come to them. Its reason is `edge`, or `recheck` if it has a reopened failure.
 - A blocked open cell counts as restricted, for that round alone.
 - A round has fewer than `max_stops` only if, once its stops and those that others hold have passed, `next` would have nothing more for this technician, given what's blocked.
 - A stop's `estimate_dbm` comes from real readings alone, and so does that of `next`'s spot.

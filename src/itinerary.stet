@@ -48,15 +48,18 @@ fn choose_stops(
   start: Distances,
   max_stops: Size,
 ) -> List<Suggestion> {
-  estimator = Estimator(evidence)
-  var outlook = Outlook(evidence.supposing_passes(held))
+  (layout, estimator) = (evidence.plan.layout, Estimator(evidence))
+  var outlook = Outlook(evidence, held)
   var distances = copy start, stops = List<Suggestion>()
   while stops.size < max_stops {
     outlook.update_needs(estimator)
-    (spot, reason) = outlook.best_spot(distances) else break
+    (goal, goal_reason) = outlook.best_spot(distances, stops.last()?.reason == :edge) else break
+
+    // They measure a cell of an edge as they come to it, and don't walk over it and return.
+    (spot, reason) = outlook.first_edge_on(distances.walk_to(ground, goal)) else (goal, goal_reason)
     walk = distances.walk_to(ground, spot)
     stops.push(Suggestion { spot, reason, walk, estimate: estimator.at(spot) })
-    outlook.suppose_pass(spot)
+    outlook.suppose_passes([spot], layout.cells_within(layout.criteria.good_within_cm, spot))
     distances = walking.distances_from(ground, spot) else panic("a stop is on an open cell")
   }
 
@@ -71,35 +74,92 @@ type Outlook {
   needs: Needs = Needs {},
   uncertainties: Grid<F64>,  // by the real readings, and 0 for a cell that needs none
 
+  // The unmeasured cells around each border that there has been. A supposed pass may move a border
+  // or remove it, but the real edge could still be at any of these.
+  edges: Set<Cell> = Set(),
+
   // These are filled in as they're asked for.
   spots: Map<Cell, Cell?> = Map(),  // where to measure for a cell
   gains: Map<Cell, Gain> = Map(),   // what a reading at a spot would settle
 }
 
-fn Outlook.new(take supposed: Evidence) -> Outlook {
-  cells = supposed.plan.layout.routes.flat_map(route => route.cells())
-  statuses = Map.of(cells, cell => (cell, supposed.status(cell)))
-  uncertainties = supposed.plan.layout.ground.map_cells(_ => 0.0)
-  Outlook { supposed, statuses, uncertainties }
+fn Outlook.new(evidence: Evidence, held: [Cell]) -> Outlook {
+  layout = evidence.plan.layout
+  cells = layout.routes.flat_map(route => route.cells())
+  var outlook = Outlook {
+    supposed: evidence,
+    statuses: Map.of(cells, cell => (cell, evidence.status(cell))),
+    uncertainties: layout.ground.map_cells(_ => 0.0),
+  }
+
+  // The edges are found first, so that holding part of one doesn't hide the rest.
+  outlook.add_edges()
+  if not held.is_empty() { outlook.suppose_passes(held, may_change: cells) }
+
+  outlook
 }
 
-fn Outlook.suppose_pass(edit self, spot: Cell) {
-  @supposed.suppose_pass(spot)
-  layout = @supposed.plan.layout
-  for cell in layout.cells_within(layout.criteria.good_within_cm, spot) {
+fn Outlook.suppose_passes(edit self, spots: [Cell], may_change: [Cell]) {
+  for spot in spots {
+    @supposed.suppose_pass(spot)
+    _ = @edges.swap_remove(spot)
+  }
+
+  for cell in may_change {
     _ = @spots.swap_remove(cell)
 
-    // One more pass leaves a good cell good.
+    // More passes leave a good cell good.
     if @statuses.get(cell) is some(:weak | :unknown) { @statuses[cell] = @supposed.status(cell) }
   }
+
+  @add_edges()
+}
+
+fn Outlook.statuses_of(self, cells: [Cell]) -> List<Status> {
+  cells.map(cell => @statuses.get(cell) else panic("a route's cell has a status"))
+}
+
+fn Outlook.add_edges(edit self) {
+  var found = List<Cell>()
+  for route in @supposed.plan.layout.routes {
+    cells = route.cells()
+    found.append(cells_around_borders(@supposed, cells, @statuses_of(cells)))
+  }
+
+  @edges.extend(found)
+}
+
+// Goes along a route both ways from each border between good and weak, for the required distance or
+// until a measured cell.
+fn cells_around_borders(evidence: Evidence, cells: [Cell], statuses: [Status]) -> List<Cell> {
+  layout = evidence.plan.layout
+  reach = layout.criteria.good_within_cm / layout.cell_cm
+  var found = List<Cell>()
+  for border in 1..cells.size {
+    if (statuses[border - 1], statuses[border]) is not (:good, :weak) | (:weak, :good) { continue }
+    for cell in reverse cells[..border].last_items(reach) {
+      if not is_unmeasured(evidence, cell) { break }
+      found.push(cell)
+    }
+
+    for cell in cells[border..].first_items(reach) {
+      if not is_unmeasured(evidence, cell) { break }
+      found.push(cell)
+    }
+  }
+
+  found
+}
+
+fn is_unmeasured(evidence: Evidence, cell: Cell) -> Bool {
+  evidence.findings.get(cell)?.standing is none | some(:past_failure)
 }
 
 fn Outlook.update_needs(edit self, estimator: Estimator) {
   var needs = Needs {}
   for route in @supposed.plan.layout.routes {
     cells = route.cells()
-    statuses = cells.map(cell => @statuses.get(cell) else panic("a route's cell has a status"))
-    needs.add_route(@supposed, cells, statuses)
+    needs.add_route(@supposed, cells, @statuses_of(cells))
   }
 
   threshold_dbm = @supposed.plan.layout.criteria.weak_below_dbm
@@ -137,9 +197,18 @@ fn Outlook.add_to_gains(edit self, cell: Cell, uncertainty: F64, stretch_ends: I
 }
 
 // Every stop can be walked to from every other, so a cell's spot doesn't depend on `distances`.
-fn Outlook.best_spot(edit self, distances: Distances) -> (Cell, Reason)? {
-  var candidates = List<(Cell, Reason)>()
+fn Outlook.best_spot(edit self, distances: Distances, is_at_an_edge: Bool) -> (Cell, Reason)? {
+  var candidates = List<(Cell, Reason)>(), is_edge_unfinished = false
+  span = survey.span_of(@supposed.plan.layout)
+  for cell in @edges {
+    steps = distances.steps_to(cell) else continue
+    candidates.push((cell, @reason_on_edge(cell)))
+    if is_at_an_edge and steps <= span { is_edge_unfinished = true }
+  }
+
   for cell, reason in @needs.reasons {
+    // Where routes are close together, exploring could otherwise draw them away from an edge.
+    if reason is :unknown and is_edge_unfinished { continue }
     found = @spots.get_or_insert_by(cell, () => survey.spot_for(@supposed, distances, cell))
     spot = found else continue
     candidates.push((spot, reason))
@@ -153,4 +222,13 @@ fn Outlook.best_spot(edit self, distances: Distances) -> (Cell, Reason)? {
     steps = distances.steps_to(spot) else panic("a spot can be reached")
     survey.appeal(@supposed.plan.layout, gain, steps)
   })
+}
+
+fn Outlook.first_edge_on(self, walk: [Cell]) -> (Cell, Reason)? {
+  cell = try walk.first_where(passed => @edges.has(passed))
+  (cell, @reason_on_edge(cell))
+}
+
+fn Outlook.reason_on_edge(self, cell: Cell) -> Reason {
+  if @needs.reasons.get(cell) == :recheck { :recheck } else { :edge }
 }

@@ -42,6 +42,50 @@ test "a reading counts across a blocked cell, but a blocked wall is still a wall
   expect round_from(evidence, cell(0, 0), blocked: [cell(2, 0)]).outcome == expected
 }
 
+// 7 to 10 are weak, and the rest is good.
+fn patch_readings() -> List<Reading> {
+  [reading(3, 2, -70), reading(10, 2, -120), reading(11, 2, -70), reading(17, 2, -70)]
+}
+
+test "an edge is measured in one visit, in the order that its cells come" {
+  evidence = evidence_for(hall(21), patch_readings())
+  expect round_from(evidence, cell(0, 2)).columns() == [4, 5, 6, 7, 8, 9]
+  expect round_from(evidence, cell(20, 2)).columns() == [9, 8, 7, 6, 5, 4]
+  expect round_from(evidence, cell(20, 2), max_stops: 2).columns() == [9, 8]
+  expect round_from(evidence, cell(0, 2), blocked: [cell(5, 2)]).columns() == [4, 6, 7, 8, 9]
+}
+
+test "the rest of an edge is offered while someone else holds part of it" {
+  evidence = evidence_for(hall(21), patch_readings())
+  expect round_from(evidence, cell(0, 2), held: [cell(4, 2), cell(5, 2)]).columns() == [6, 7, 8, 9]
+  expect round_from(evidence, cell(0, 2), held: [cell(9, 2)]).columns() == [4, 5, 6, 7, 8]
+}
+
+test "an edge reaches only the required distance from its border" {
+  // 7 to 9 are weak and 10 to 15 good, by readings beside the route.
+  evidence = evidence_for(hall(21), [reading(9, 0, -120), reading(10, 0, -70), reading(13, 0, -70)])
+  cells = evidence.plan.layout.routes[0].cells()
+  around = cells_around_borders(evidence, cells, cells.map(at => evidence.status(at)))
+  expect around.map(at => at.x) == [9, 8, 7, 10, 11, 12]
+}
+
+test "a border that a supposed pass would make is measured too" {
+  round = round_from(evidence_for(hall(14), [reading(10, 2, -120)]), cell(0, 2), held: [cell(3, 2)])
+  expect round.columns() == [4, 5, 6, 7, 8, 9] and round.stops.all(stop => stop.reason is :edge)
+}
+
+test "an edge is finished before exploring, however much there is to explore" {
+  // Beyond the wall, every row is a route whose signal is in doubt.
+  rows = [".".repeat(21), "#########.###########"] + List.filled(12, ".".repeat(21))
+  routes = List.filled_by(12, i => route([cell(0, 2 + i), cell(20, 2 + i)], "{i}"))
+    + [route([cell(0, 0), cell(20, 0)])]
+  var drawing = draw(rows.map(row => row[..]), routes: routes)
+  drawing.criteria.weak_below_dbm = -159
+  readings = [reading(3, 0, -70), reading(10, 0, -160), reading(11, 0, -70), reading(17, 0, -70)]
+  round = round_from(evidence_for(drawing, readings), cell(20, 0), max_stops: 6)
+  expect round.spots() == [9, 8, 7, 6, 5, 4].map(x => cell(x, 0))
+}
+
 // Aisles between racks, with a route along each, and one across each end.
 fn warehouse(reach_cm: Int) -> Drawing {
   rows = List.filled_by(25, y => "..." + (if y % 6 == 3 { "S" } else { "." }).repeat(44) + "...")
@@ -90,6 +134,26 @@ fn Model.candidates(self, distances: Distances) -> List<(Cell, Reason)> {
     .filter_map((at, reason) => (try survey.spot_for(evidence, distances, at), reason))
 }
 
+// The route's cells that they can walk to, and that are at most the required distance from a border
+// with no measured cell on the way.
+fn Model.edge_cells(self, distances: Distances) -> List<Cell> {
+  (evidence, layout) = (@evidence(), @plan.layout)
+  cells = layout.routes[0].cells()
+  var found = List<Cell>()
+  for border in 1..cells.size {
+    sides = [evidence.status(cells[border - 1]), evidence.status(cells[border])]
+    if not (sides.has(:good) and sides.has(:weak)) { continue }
+    for index, at in cells {
+      way = cells[min(index, border)..max(index + 1, border)]
+      is_open =
+        way.all(other => evidence.findings.get(other)?.standing is not some(:pass | :failure))
+      if is_open and way.size * layout.cell_cm <= layout.criteria.good_within_cm { found.push(at) }
+    }
+  }
+
+  found.filter(at => distances.steps_to(at) is not none)
+}
+
 data Scene {
   arrangement: Arrangement,
   passes: List<Index>,
@@ -111,11 +175,22 @@ test "on any floor, each stop has a reason, and a round only ends early with not
   round = round_from(evidence, cell(0, 0), held, blocked, scene.max_stops + 1)
 
   var model = Model(plan, readings, blocked), here = cell(0, 0), taken = Set.of(held)
-  alone = survey.advise(model.evidence(), here) else panic("the corner is open")
+  start = walking.distances_from(model.plan.layout.ground, here) else panic("the corner is open")
+  empty_outcome: Outcome = match survey.advise(model.evidence(), here) {
+    _ if not model.edge_cells(start).is_empty() => :held
+    some(:done) => :done
+    some(:out_of_reach) => :out_of_reach
+    else => :held
+  }
+
+  var edges = Set.of(model.edge_cells(start))
   for at in held { model.pass(at) }
   for stop in round.stops {
     distances = walking.distances_from(model.plan.layout.ground, here) else panic("it's open")
+    edges.extend(model.edge_cells(distances))
     expect model.candidates(distances).has((stop.spot, stop.reason))
+      or (edges.has(stop.spot) and stop.reason is :edge)
+    expect stop.walk.all(at => at == stop.spot or taken.has(at) or not edges.has(at))
     expect stop.walk == distances.walk_to(model.plan.layout.ground, stop.spot)
     expect stop.estimate == Estimator(evidence).at(stop.spot)
     expect taken.add(stop.spot)
@@ -123,12 +198,10 @@ test "on any floor, each stop has a reason, and a round only ends early with not
     here = stop.spot
   }
 
-  expect round.stops.size == scene.max_stops + 1
-    or survey.advise(model.evidence(), here) is some(:done | :out_of_reach)
-  expect round.outcome == match alone {
-    _ if not round.stops.is_empty() => :measure
-    :measure(_) | :held => :held
-    :done => :done
-    :out_of_reach => :out_of_reach
+  if round.stops.size != scene.max_stops + 1 {
+    expect survey.advise(model.evidence(), here) is some(:done | :out_of_reach)
+    expect taken.has_all(edges) and model.edge_cells(start).is_empty()
   }
+
+  expect round.outcome == if round.stops.is_empty() { empty_outcome } else { :measure }
 }
