@@ -4,8 +4,9 @@ import server/http
 import server/private_rows { Private, Reader }
 import server/saved_state { Tx }
 import ./evidence { Evidence, Reading }
+import ./grid { Cell }
 import ./plan { Plan }
-import ./state { Floor, Role, State }
+import ./state { Floor, Role, Round, State }
 
 pub type Action = view | measure | plan
 
@@ -132,4 +133,17 @@ pub fn evidence_at(state: State, viewer: Viewer, now: Moment) -> Evidence {
   }
 
   Evidence(current_plan(state, viewer), readings, now)
+}
+
+// Each of the floor's rounds with its holder's id, even if it has run out.
+pub fn rounds(state: State, viewer: Viewer) -> List<(Text, Round)> {
+  state.rounds.all().under(viewer.floor_id()).to_list().map((((_, holder), stored)) => {
+    (holder, stored.read(viewer.reader) else panic("a floor owns its rounds"))
+  })
+}
+
+pub fn held_by_others(state: State, viewer: Viewer, member_id: Str, now: Moment) -> List<Cell> {
+  rounds(state, viewer)
+    .filter(((holder, round)) => holder != member_id and not round.has_run_out(now))
+    .flat_map(((_, round)) => round.stops)
 }

@@ -9,11 +9,11 @@ import ./estimate { Estimator }
 import ./evidence { Evidence, Status }
 import ./grid { Cell, Coordinate }
 import ./itinerary { Outcome }
-import ./layout { Dbm, Route }
+import ./layout { CellSize, Dbm, Route }
 import ./plan { Revision }
 import ./state { database }
 import ./stretches { Stretch }
-import ./survey { Reason }
+import ./survey { Reason, Suggestion }
 
 pub fn add_routes(edit router: http.Router<Text>) {
   router.with(http.Options { slow: :finish }, group => {
@@ -210,7 +210,24 @@ fn show_estimate(caller: SignedIn<Text>, request: Request, id: Str, place: Place
   })
 }
 
-data Spot is Json { at: Cell, reason: Reason, estimate_dbm: Dbm, walk_cm: Int, walk: List<Cell> }
+pub data Spot is Json {
+  at: Cell,
+  reason: Reason,
+  estimate_dbm: Dbm,
+  walk_cm: Int,
+  walk: List<Cell>,
+}
+
+pub fn Spot.new(suggestion: Suggestion, cell_cm: CellSize) -> Spot {
+  Spot {
+    at: suggestion.spot,
+    reason: suggestion.reason,
+    estimate_dbm: suggestion.estimate.dbm,
+    walk_cm: (suggestion.walk.size - 1) * cell_cm,
+    walk: suggestion.walk,
+  }
+}
+
 data NextStep is Json { revision: Revision, outcome: Outcome, spot: Spot? = none }
 
 // `place` is where the technician stands.
@@ -219,8 +236,10 @@ fn show_next_step(caller: SignedIn<Text>, request: Request, id: Str, place: Plac
 
   now = Clock.now()
   database.read(request, state => {
-    evidence = access.evidence_at(state, access.viewer_for(state, caller, id, :view), now)
-    advice = survey.advise(evidence, Cell { x: place.x, y: place.y })
+    viewer = access.viewer_for(state, caller, id, :view)
+    evidence = access.evidence_at(state, viewer, now)
+    held = access.held_by_others(state, viewer, caller.id, now)
+    advice = survey.advise_around(evidence, held, Cell { x: place.x, y: place.y })
       else fail error.bad_request("a walk has to begin on an open cell", code: "bad_cell")
     revision = evidence.plan.revision
     match advice {
@@ -228,14 +247,7 @@ fn show_next_step(caller: SignedIn<Text>, request: Request, id: Str, place: Plac
       :done => NextStep { revision, outcome: :done }
       :out_of_reach => NextStep { revision, outcome: :out_of_reach }
       :measure(suggestion) => {
-        spot = Spot {
-          at: suggestion.spot,
-          reason: suggestion.reason,
-          estimate_dbm: suggestion.estimate.dbm,
-          walk_cm: (suggestion.walk.size - 1) * evidence.plan.layout.cell_cm,
-          walk: suggestion.walk,
-        }
-
+        spot = Spot(suggestion, evidence.plan.layout.cell_cm)
         NextStep { revision, outcome: :measure, spot }
       }
     }

@@ -10,11 +10,13 @@ import server/http
 import server/members
 import server/private_rows
 import server/saved_state
+import server/slots { SlotTable, Slots }
 import ./access
 import ./accounts
 import ./coverage
 import ./floors
 import ./readings
+import ./rounds
 import ./state { database }
 import ./teams
 
@@ -31,6 +33,7 @@ fn add_routes(edit router: http.Router<Text>) {
   teams.add_routes(edit router)
   readings.add_routes(edit router)
   coverage.add_routes(edit router)
+  rounds.add_routes(edit router)
   router.health("/healthz", () => true)
 }
 
@@ -47,7 +50,7 @@ fn main() {
 
   // Check the settings first, since opening the data may upgrade it, and that can't be undone.
   http_config.validate(host)
-  with saved_state.Store = database.open() {
+  with saved_state.Store = database.open(), Slots = SlotTable.new() {
     cores.each(config.core_count(port), _ => {
       http.serve(
         host,

@@ -9,7 +9,7 @@ import ./evidence { Evidence, Reading }
 import ./grid { Cell }
 import ./layout { Drawing, Layout }
 import ./plan { Plan }
-import ./samples { cell, draw, hall, route, with_symbol }
+import ./samples { antenna, cell, draw, hall, route, with_symbol }
 import ./survey
 
 with scenarios
@@ -354,6 +354,174 @@ test "a deleted floor is gone for its whole team" {
   })
 }
 
+// One row of 21 open cells, with a route along it.
+fn corridor() -> Drawing {
+  var drawing = draw([".".repeat(21)], [antenna(0, 0)], [route([cell(0, 0), cell(20, 0)])])
+  drawing.criteria.reopen_within_cm = 300
+  drawing
+}
+
+// Ann is the planner, Bob and Cyd are technicians, and Dee is a manager.
+data Crew { floor: Text, ann: TestClient, bob: TestClient, cyd: TestClient, dee: TestClient }
+
+fn with_crew(scenario: fn(Crew)) {
+  with_server(() => {
+    ann = sign_up("ann")
+    floor = "/floors/{ann.post("/floors", new_floor("Corridor", corridor())).text_at("id")}"
+    (cyd, bob) = (hire(ann, floor, "Cyd", "technician"), hire(ann, floor, "bob", "technician"))
+    scenario(Crew { floor, ann, bob, cyd, dee: hire(ann, floor, "dee", "manager") })
+  })
+}
+
+// Cells are given by their x, in the first row.
+fn take_round(
+  taker: TestClient,
+  floor: Str,
+  from: Int,
+  max_stops: Int = 200,
+  minutes: Int = 60,
+  blocked: [Int] = [],
+) -> Reply {
+  var body =
+    json.object().put("from", cell(from, 0)).put("max_stops", max_stops).put("minutes", minutes)
+  if not blocked.is_empty() { body = body.put("blocked", blocked.map(x => cell(x, 0))) }
+  taker.post("{floor}/rounds", body.finish())
+}
+
+fn record_at(
+  technician: TestClient,
+  floor: Str,
+  columns: [Int],
+  dbm: Int = -70,
+  revision: Int = 1,
+) {
+  expect record(technician, floor, columns.map(x => (cell(x, 0), dbm)), revision).status() == 201
+}
+
+// One field of each of a round's stops.
+fn stops_of(round: Reply, field: Str = "at.x") -> List<Int> {
+  List.filled_by(round.int_at("stops.size"), i => round.int_at("stops.{i}.{field}"))
+}
+
+fn has_only_reason(round: Reply, reason: Str) -> Bool {
+  List
+    .filled_by(round.int_at("stops.size"), i => round.text_at("stops.{i}.reason"))
+    .all(given => given == reason)
+}
+
+// Lists the rounds as the manager sees them, as in "bob 3, Cyd 17 10".
+fn Crew.holds(self) -> Text {
+  listed = @dee.get("{@floor}/rounds")
+  rounds = List.filled_by(listed.int_at("rounds.size"), i => {
+    stops = List.filled_by(listed.int_at("rounds.{i}.stops.size"), j => {
+      listed.text_at("rounds.{i}.stops.{j}.x")
+    })
+
+    "{listed.text_at("rounds.{i}.name")} {stops.join(" ")}"
+  })
+
+  rounds.join(", ")
+}
+
+fn next_from(client: TestClient, floor: Str, x: Int) -> Reply {
+  client.get("{floor}/next?x={x}&y=0")
+}
+
+test "a round's stops are left out of everyone else's, even after a restart" {
+  with_crew(crew => {
+    Crew { floor, ann, bob, cyd, dee: _ } = crew
+    expect stops_of(take_round(bob, floor, 0, max_stops: 1)) == [3]
+    expect stops_of(take_round(cyd, floor, 20)) == [17, 10]
+    expect take_round(ann, floor, 0).body
+      == `{"revision":1,"outcome":"held","stops":[],"walk_cm":0}`
+    expect next_from(ann, floor, 0).body == `{"revision":1,"outcome":"held"}`
+    expect 0 <= next_from(bob, floor, 0).int_at("spot.at.x") <= 6
+
+    kill()
+    start([])
+    expect crew.holds() == "bob 3, Cyd 17 10"
+  })
+}
+
+test "one round outlines an edge" {
+  with_crew(crew => {
+    Crew { floor, bob, .. } = crew
+    record_at(bob, floor, [3, 11, 17])
+    record_at(bob, floor, [10], dbm: -120)
+    expect outline(bob, floor) == "good 0-6, weak 7-10, good 11-20"
+
+    round = take_round(bob, floor, 0)
+    expect stops_of(round) == [4, 5, 6, 7, 8, 9] and round.int_at("walk_cm") == 900
+    expect has_only_reason(round, "edge")
+    record_at(bob, floor, [4, 5])
+    record_at(bob, floor, [6, 7, 8, 9], dbm: -120)
+    expect outline(bob, floor) == "good 0-5, weak 6-10, good 11-20"
+    expect next_from(bob, floor, 9).text_at("outcome") == "done"
+  })
+}
+
+test "a blocked cell holds up just the round that names it" {
+  with_crew(crew => {
+    Crew { floor, bob, .. } = crew
+    round = take_round(bob, floor, 0, blocked: [5])
+    expect stops_of(round).has(4) and stops_of(round).all(x => x <= 4)
+    expect not round.body.contains(`"x":5`)
+    record_at(bob, floor, stops_of(round))
+    expect outline(bob, floor) == "good 0-7, unknown 8-20"
+
+    expect take_round(bob, floor, 0, blocked: [5]).text_at("outcome") == "out_of_reach"
+    expect take_round(bob, floor, 0).text_at("outcome") == "measure"
+    expect bob.get(floor).int_at("revision") == 1
+  })
+}
+
+test "a new round replaces its taker's last one, even if it's empty" {
+  with_crew(crew => {
+    Crew { floor, bob, .. } = crew
+    record_at(bob, floor, [0])
+    _ = take_round(bob, floor, 0)
+    _ = take_round(bob, floor, 20, max_stops: 1)
+    expect crew.holds() == "bob 17"
+    expect take_round(bob, floor, 0, blocked: [1]).text_at("outcome") == "out_of_reach"
+    expect crew.holds() == ""
+  })
+}
+
+test "a round is held for its minutes, and then its stops are free" {
+  with_crew(crew => {
+    Crew { floor, bob, cyd, .. } = crew
+    (before, round, after) = (Clock.now(), take_round(bob, floor, 0), Clock.now())
+    held_until = json.decode<Moment>(round.json_at("held_until"))
+    expect before - 1ms <= held_until - 60m <= after
+    expect cyd.get("{floor}/rounds").json_at("rounds.0.held_until") == round.json_at("held_until")
+
+    wait(59m)
+    expect take_round(cyd, floor, 20).text_at("outcome") == "held"
+    wait(1m)
+    expect stops_of(take_round(cyd, floor, 20)) == [17, 10, 3] and crew.holds() == "Cyd 17 10 3"
+  })
+}
+
+test "people who ask at the same moment share the stops" {
+  with_crew(crew => {
+    takers = [crew.ann, crew.bob, crew.cyd]
+    rounds = simulate(only: [], () => {
+      tasks.map_index(3, i => take_round(takers[i], crew.floor, 0, max_stops: 2))
+    })
+
+    expect rounds.map(round => stops_of(round)).sorted() == [[], [3, 10], [17]]
+  })
+}
+
+test "a repeated request for a round gets the first reply, even if it couldn't begin there now" {
+  with_crew(crew => {
+    bob = crew.bob.with_header("idempotency-key", "k")
+    first = take_round(bob, crew.floor, 0)
+    _ = change_layout(crew.ann, crew.floor, 1, with_symbol(corridor(), cell(0, 0), "X"))
+    expect take_round(bob, crew.floor, 0).body == first.body
+  })
+}
+
 // A customer is one floor, with someone in each role.
 fn set_up_customer(name: Str) -> Customer {
   planner = sign_up(name)
@@ -364,10 +532,11 @@ fn set_up_customer(name: Str) -> Customer {
   spare_id = give_role(planner, floor, spare.name, "planner").text_at("member_id")
   _ = change_layout(planner, floor, 1, with_symbol(hall(20), cell(5, 0), "S"))
   _ = record(technician, floor, [(cell(1, 2), -70), (cell(9, 2), -110)], revision: 2)
+  _ = take_round(technician, floor, 0, max_stops: 2)
   Customer {
     people: [planner, technician, manager],
     refused: [
-      (technician, "POST PUT DELETE /floors/:id/* except /floors/:id/readings"),
+      (technician, "POST PUT DELETE /floors/:id/* except /floors/:id/readings /floors/:id/rounds"),
       (manager, "POST PUT DELETE /floors/:id/*"),
     ],
     leavers: [(spare, planner.new_request("DELETE", "{floor}/team/{spare_id}", ""))],

@@ -3,8 +3,9 @@ import server/private_rows { Private }
 import server/saved_state { Tx }
 import server/store
 import ./evidence { Reading }
+import ./grid { Cell }
 import ./layout { Name }
-import ./plan { Plan }
+import ./plan { Plan, Revision }
 
 const max_floors_per_creator = 100
 const max_readings_per_floor = 100_000
@@ -26,6 +27,20 @@ SeatIndexes is store.Indexes<(Text, Text), Role> {
   fn add_keys(edit self, key: (Text, Text), _role: Role) { @member.add(key.1) }
 }
 
+// The stops that are still held for someone, in their order.
+pub data Round { revision: Revision, held_until: Moment, stops: List<Cell> }
+
+pub fn Round.has_run_out(self, now: Moment) -> Bool { now >= @held_until }
+
+pub data RoundIndexes { spot: store.Index<(Text, Int, Int)> }
+
+// The store refuses any change that would leave a spot in two rounds.
+RoundIndexes is store.Indexes<(Text, Text), Private<Round>> {
+  fn add_keys(edit self, key: (Text, Text), stored: Private<Round>) {
+    for stop in stored.read_for_index(@spot).stops { @spot.add_unique((key.0, stop.x, stop.y)) }
+  }
+}
+
 // The owner of each `Private` row is its floor's id.
 pub type State {
   pub floors: store.Table<Text, Private<Floor>, store.InMemory, FloorIndexes> = store.Table(),
@@ -36,6 +51,10 @@ pub type State {
 
   // Each floor's team, by floor and member.
   pub seats: store.Table<(Text, Text), Role, store.InMemory, SeatIndexes> = store.Table(),
+
+  // By floor and holder. One that has run out stays until the floor's next round is taken.
+  pub rounds: store.Table<(Text, Text), Private<Round>, store.InMemory, RoundIndexes> =
+    store.Table(),
 }
 
 pub State is store.Tables
@@ -47,11 +66,13 @@ pub fn State.role(self, floor_id: Str, member_id: Str) -> Role? {
 }
 
 pub fn State.remove_floor(edit self, floor_id: Str) {
-  State { floors: _, plans: _, readings: _, seats: _ } = self  // A new table has to be listed here.
+  // A new table has to be listed here.
+  State { floors: _, plans: _, readings: _, seats: _, rounds: _ } = self
   @floors.remove(floor_id)
   @plans.remove(floor_id)
   _ = @readings.remove_range(:under(floor_id))
   _ = @seats.remove_range(:under(floor_id))
+  _ = @rounds.remove_range(:under(floor_id))
 }
 
 fn State.has_planner(self, floor_id: Str) -> Bool {
@@ -68,7 +89,7 @@ pub State is saved_state.Stored {
 
   fn rules(before: State, after: State, edit tx: Tx) {
     // A new table won't compile until it's listed here.
-    State { floors, plans, readings, seats } = after
+    State { floors, plans, readings, seats, rounds: _ } = after
 
     by_planner = floors.all_changes(before.floors, (id, _, _) => before.lets_plan(id, tx.user_id))
       and plans.all_changes(before.plans, (id, _, _) => before.lets_plan(id, tx.user_id))

@@ -1,0 +1,150 @@
+// The routes for taking a round of spots, and for the rounds that are held.
+import error
+import json { Json }
+import unicode
+import server/http { Request, Response, SignedIn }
+import server/private_rows { Private }
+import server/slots
+import server/verbs { Verbs }
+import ./access { Viewer }
+import ./coverage { Spot }
+import ./grid { Cell }
+import ./itinerary { Outcome }
+import ./plan { Revision }
+import ./state { database, Round, State }
+
+pub fn add_routes(edit router: http.Router<Text>) {
+  router.read("GET /floors/:id/rounds", list)
+
+  // A round can take seconds to plan, and may have to wait for others on its floor.
+  router.with(http.Options { max_body: 500_000, cpu: 20s, time_limit: 5m }, group => {
+    group.write("POST /floors/:id/rounds", take_round)
+  })
+}
+
+type StopCount = Int where 1 <= it <= 200
+type Minutes = Int where 1 <= it <= 720
+type Blocked = List<Cell> where it.size <= 1_000, "can have at most 1,000 cells"
+
+data Wanted is Json { from: Cell, max_stops: StopCount, minutes: Minutes, blocked: Blocked = [] }
+
+data TakenRound is Json {
+  revision: Revision,
+  outcome: Outcome,
+  stops: List<Spot>,
+  walk_cm: Int,
+  held_until: Moment? = none,
+}
+
+// A round that has been planned but isn't held yet, and what it was planned around.
+data Proposal { round: TakenRound, held_by_others: Set<Cell> }
+
+fn take_round(caller: SignedIn<Text>, request: Request, id: Str, wanted: Wanted) -> Response {
+  // Rounds that were planned at once would want the same spots, and all but one would have to start
+  // again. So a floor's team takes turns, and nobody else may wait among them.
+  _ = database.read(request, state => access.viewer_for(state, caller, id, :measure).role)
+  response = slots.run_when_free("rounds on {id}", () => 1, forever, () => {
+    loop {
+      if try_to_take(caller, request, id, wanted) is some(response) { return response }
+    }
+  })
+
+  response else fail error.unavailable("the floor's earlier rounds took too long", code: "busy")
+}
+
+// Returns none if the floor changed too much while the round was being planned.
+fn try_to_take(caller: SignedIn<Text>, request: Request, id: Str, wanted: Wanted) -> Response? {
+  // Planning takes too long to do while other writers wait.
+  now = Clock.now()
+  proposed = database.read(request, state => {
+    propose(state, access.viewer_for(state, caller, id, :measure), caller.id, wanted, now)
+  })
+
+  // A bad cell is reported inside the write, so that a repeated request gets its first response.
+  database.write(request, caller, (state, tx) => {
+    viewer = access.writer_for(state, tx, id, :measure)
+    proposal = proposed else fail error.bad_request(
+      "a round has to begin on an open cell that isn't blocked, and its cells have to be on the grid",
+      code: "bad_cell",
+    )
+
+    if proposal.is_outdated(state, viewer, tx.user_id, tx.now) {
+      tx.rollback()  // This lets the request write again.
+      fail error.conflict(code: "outdated")
+    }
+
+    held_until = tx.now + 1m * wanted.minutes
+    round = proposal.round
+    hold(edit state, viewer, tx.user_id, tx.now, Round {
+      revision: round.revision,
+      held_until,
+      stops: round.stops.map(stop => stop.at),
+    })
+
+    http.json_of(200, TakenRound {
+      ..round,
+      held_until: if round.stops.is_empty() { none } else { held_until },
+    })
+  }) catch error.Error { code: "outdated", .. } {
+    return none
+  }
+}
+
+// Returns none if a cell is off the grid, or they may not be where they say they are.
+fn propose(state: State, viewer: Viewer, member_id: Str, wanted: Wanted, now: Moment) -> Proposal? {
+  evidence = access.evidence_at(state, viewer, now)
+  layout = evidence.plan.layout
+  if not wanted.blocked.all(cell => layout.ground.has(cell)) { return none }
+
+  held = access.held_by_others(state, viewer, member_id, now)
+  planned = try itinerary.plan_round(evidence, held, wanted.from, wanted.blocked, wanted.max_stops)
+  stops = planned.stops.map(stop => Spot(stop, layout.cell_cm))
+  round = TakenRound {
+    revision: evidence.plan.revision,
+    outcome: planned.outcome,
+    walk_cm: stops.sum(stop => stop.walk_cm),
+    stops,
+  }
+
+  Proposal { round, held_by_others: Set.of(held) }
+}
+
+fn Proposal.is_outdated(self, state: State, viewer: Viewer, member_id: Str, now: Moment) -> Bool {
+  access.current_plan(state, viewer).revision != @round.revision
+    or access.held_by_others(state, viewer, member_id, now)
+      .any(cell => not @held_by_others.has(cell))
+}
+
+// Replaces the member's round. Those that have run out go too, since their spots may be in this
+// one.
+fn hold(edit state: State, viewer: Viewer, member_id: Str, now: Moment, round: Round) {
+  floor_id = viewer.floor_id()
+  for (holder, earlier) in access.rounds(state, viewer) {
+    if holder == member_id or earlier.has_run_out(now) { state.rounds.remove((floor_id, holder)) }
+  }
+
+  if not round.stops.is_empty() {
+    state.rounds.put((floor_id, member_id), Private(floor_id, round))
+  }
+}
+
+data HeldRound is Json { member_id: Text, name: Text, held_until: Moment, stops: List<Cell> }
+data RoundList is Json { rounds: List<HeldRound> }
+
+fn list(caller: SignedIn<Text>, request: Request, id: Str) -> RoundList {
+  claim if succeeds { access.viewer_for(floor_id: id) returned _ }
+
+  now = Clock.now()
+  stored = database.read(request, state => {
+    access.rounds(state, access.viewer_for(state, caller, id, :view))
+  })
+
+  accounts = database.members()
+  rounds = stored.filter_map(((member_id, round)) => {
+    if round.has_run_out(now) { return none }
+    member = accounts.get(member_id) else panic("accounts are never removed")
+    HeldRound { member_id, name: member.name, held_until: round.held_until, stops: round.stops }
+  })
+
+  RoundList { rounds: rounds.sorted_by(round => unicode.name_key(round.name)) }
+}
