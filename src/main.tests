@@ -427,6 +427,66 @@ fn next_from(client: TestClient, floor: Str, x: Int) -> Reply {
   client.get("{floor}/next?x={x}&y=0")
 }
 
+test "a round is no reading, and its stops are released as they're measured" {
+  with_crew(crew => {
+    Crew { floor, bob, dee, .. } = crew
+    (report, estimate) = (dee.get("{floor}/coverage").body, dee.get("{floor}/estimate?x=10&y=0"))
+    round = take_round(bob, floor, 0)
+    expect round.text_at("outcome") == "measure" and has_only_reason(round, "unknown")
+    expect stops_of(round) == [3, 10, 17] and stops_of(round, "walk_cm") == [300, 700, 700]
+    expect stops_of(round, "walk.0.x") == [0, 3, 10] and round.int_at("walk_cm") == 1_700
+    expect round.json_at("stops.0") == next_from(bob, floor, 0).json_at("spot")
+    expect round.int_at("stops.1.estimate_dbm") == estimate.int_at("estimate_dbm")
+    expect outline(dee, floor) == "unknown 0-20" and dee.get("{floor}/coverage").body == report
+    expect dee.get("{floor}/estimate?x=10&y=0").body == estimate.body
+
+    record_at(bob, floor, [3])
+    expect crew.holds() == "bob 10 17"
+    record_at(bob, floor, [10, 17])
+    expect outline(dee, floor) == "good 0-20" and crew.holds() == ""
+    expect take_round(bob, floor, 0).body
+      == `{"revision":1,"outcome":"done","stops":[],"walk_cm":0}`
+  })
+}
+
+fn reopen_the_end(crew: Crew) -> Reply {
+  crew.ann.post("{crew.floor}/reopen", `{"at":{"x":20,"y":0},"within_cm":0}`)
+}
+
+test "anyone's reading releases a stop, but only if it's for the round's revision" {
+  with_crew(crew => {
+    Crew { floor, bob, cyd, .. } = crew
+    expect reopen_the_end(crew).int_at("revision") == 2
+    expect stops_of(take_round(bob, floor, 0)) == [3, 10, 17]
+    record_at(cyd, floor, [10], revision: 1)
+    expect crew.holds() == "bob 3 10 17"
+    record_at(cyd, floor, [17], dbm: -120, revision: 2)
+    expect crew.holds() == "bob 3 10"
+  })
+}
+
+test "a pass from before the round, which is too old to count, releases nothing" {
+  with_crew(crew => {
+    record_at(crew.bob, crew.floor, [3, 10, 17])
+    wait(24h)
+    _ = take_round(crew.bob, crew.floor, 0)
+    record_at(crew.bob, crew.floor, [10])
+    expect crew.holds() == "bob 3 17"
+  })
+}
+
+test "a cell that's measured while a round is being planned isn't held" {
+  with_crew(crew => {
+    _ = simulate(only: [], () => tasks.map_index(2, i => if i == 0 {
+      take_round(crew.bob, crew.floor, 0)
+    } else {
+      record(crew.cyd, crew.floor, [(cell(10, 0), -70)])
+    }))
+
+    expect crew.holds() == "bob 3 17"
+  })
+}
+
 test "a round's stops are left out of everyone else's, even after a restart" {
   with_crew(crew => {
     Crew { floor, ann, bob, cyd, dee: _ } = crew

@@ -9,6 +9,7 @@ import ./evidence { Reading }
 import ./grid { Cell }
 import ./layout { Dbm }
 import ./plan { Plan, Revision }
+import ./rounds
 import ./state { database, State }
 
 pub fn add_routes(edit router: http.Router<Text>) {
@@ -30,7 +31,9 @@ fn record(caller: SignedIn<Text>, request: Request, id: Str, upload: Upload) -> 
   database.write(request, caller, (state, tx) => {
     viewer = access.writer_for(state, tx, id, :measure)
     plan = access.current_plan(state, viewer)
+    first_reading = state.readings.count_under(id)
     store_upload(edit state, id, plan, upload, tx.now)
+    rounds.release(edit state, viewer, first_reading)
     Created(Recorded { recorded: upload.readings.size, latest_revision: plan.revision }).respond()
   })
 }

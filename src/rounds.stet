@@ -37,7 +37,7 @@ data TakenRound is Json {
 }
 
 // A round that has been planned but isn't held yet, and what it was planned around.
-data Proposal { round: TakenRound, held_by_others: Set<Cell> }
+data Proposal { round: TakenRound, held_by_others: Set<Cell>, reading_count: Int }
 
 fn take_round(caller: SignedIn<Text>, request: Request, id: Str, wanted: Wanted) -> Response {
   // Rounds that were planned at once would want the same spots, and all but one would have to start
@@ -81,6 +81,8 @@ fn try_to_take(caller: SignedIn<Text>, request: Request, id: Str, wanted: Wanted
       stops: round.stops.map(stop => stop.at),
     })
 
+    // A stop that was measured while the round was being planned is released at once.
+    release(edit state, viewer, proposal.reading_count)
     http.json_of(200, TakenRound {
       ..round,
       held_until: if round.stops.is_empty() { none } else { held_until },
@@ -106,7 +108,7 @@ fn propose(state: State, viewer: Viewer, member_id: Str, wanted: Wanted, now: Mo
     stops,
   }
 
-  Proposal { round, held_by_others: Set.of(held) }
+  Proposal { round, held_by_others: Set.of(held), reading_count: evidence.readings.size }
 }
 
 fn Proposal.is_outdated(self, state: State, viewer: Viewer, member_id: Str, now: Moment) -> Bool {
@@ -120,11 +122,37 @@ fn Proposal.is_outdated(self, state: State, viewer: Viewer, member_id: Str, now:
 fn hold(edit state: State, viewer: Viewer, member_id: Str, now: Moment, round: Round) {
   floor_id = viewer.floor_id()
   for (holder, earlier) in access.rounds(state, viewer) {
-    if holder == member_id or earlier.has_run_out(now) { state.rounds.remove((floor_id, holder)) }
+    if earlier.has_run_out(now) { state.rounds.remove((floor_id, holder)) }
   }
 
-  if not round.stops.is_empty() {
-    state.rounds.put((floor_id, member_id), Private(floor_id, round))
+  save(edit state, floor_id, member_id, round)
+}
+
+// Releases each stop that has a reading for its round's revision, among the floor's readings from
+// that number on.
+pub fn release(edit state: State, viewer: Viewer, first_reading: Int) {
+  floor_id = viewer.floor_id()
+  measured = Set.of(
+    state.readings.all().under(floor_id).from((floor_id, first_reading)).values().map(stored => {
+      reading = access.reading(viewer, stored)
+      (reading.at, reading.revision)
+    })
+  )
+
+  for (holder, round) in access.rounds(state, viewer) {
+    stops = round.stops.filter(stop => not measured.has((stop, round.revision)))
+    if stops.size < round.stops.size {
+      save(edit state, floor_id, holder, Round { ..round, stops })
+    }
+  }
+}
+
+// A round ends when it has no stop.
+fn save(edit state: State, floor_id: Str, holder: Str, round: Round) {
+  if round.stops.is_empty() {
+    state.rounds.remove((floor_id, holder))
+  } else {
+    state.rounds.put((floor_id, holder), Private(floor_id, round))
   }
 }
 
