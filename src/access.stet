@@ -17,6 +17,11 @@ table may(role: Role, action: Action) -> Bool {
   _           | _        => false
 }
 
+// Ending someone else's round takes a planner.
+pub fn to_end_round_of(holder: Str, tx: Tx) -> Action {
+  if holder == tx.user_id { :measure } else { :plan }
+}
+
 // Someone on a floor's team, whose role allows what they asked to do.
 pub check Viewer { reader: Reader, pub readonly role: Role }
 

@@ -109,6 +109,7 @@ data Revised is Json { revision: Revision, reopened_cells: Int }
 
 fn save_revision(edit state: State, viewer: access.Viewer, before: Plan, after: Plan) -> Response {
   state.plans.put(viewer.floor_id(), Private(viewer.floor_id(), after))
+  _ = state.rounds.remove_range(:under(viewer.floor_id()))
   reopened_cells = after.count_reopened_since(before)
   http.json_of(200, Revised { revision: after.revision, reopened_cells })
 }

@@ -562,6 +562,99 @@ test "a round is held for its minutes, and then its stops are free" {
   })
 }
 
+fn Crew.id_of(self, name: Str) -> Text {
+  team = @ann.get("{@floor}/team")
+  ids = List.filled_by(
+    team.int_at("team.size"),
+    i => (team.text_at("team.{i}.name"), team.text_at("team.{i}.member_id")),
+  )
+  (ids.first_where(((other, _)) => other == name) else panic("they're on the team")).1
+}
+
+type Ending =
+  | time_up
+  | holder_deletes
+  | planner_deletes
+  | reopening
+  | new_layout
+  | demotion
+  | removal
+
+test "each way that a round ends frees its stops for good" {
+  ending = each(Ending.all)
+  with_crew(crew => {
+    Crew { floor, ann, bob, cyd, dee: _ } = crew
+    bob_id = crew.id_of("bob")
+    _ = take_round(bob, floor, 0)
+    expect give_role(ann, floor, "bob", "planner").status() == 200
+    expect next_from(cyd, floor, 20).text_at("outcome") == "held"
+    expect give_role(ann, floor, "bob", "technician").status() == 200
+    expect crew.holds() == "bob 3 10 17"
+    match ending {
+      :time_up => wait(60m)
+      :holder_deletes => expect bob.delete("{floor}/rounds/{bob_id}").status() == 204
+      :planner_deletes => expect ann.delete("{floor}/rounds/{bob_id}").status() == 204
+      :reopening => expect reopen_the_end(crew).status() == 200
+      :new_layout => expect change_layout(ann, floor, 1, corridor()).status() == 200
+      :demotion => expect give_role(ann, floor, "bob", "manager").status() == 200
+      :removal => expect ann.delete("{floor}/team/{bob_id}").status() == 204
+    }
+
+    expect crew.holds() == "" and next_from(cyd, floor, 20).text_at("outcome") == "measure"
+    expect give_role(ann, floor, "bob", "technician").status() == 200
+    expect crew.holds() == "" and ann.delete("{floor}/rounds/{bob_id}").status() == 404
+
+    record_at(bob, floor, [3])
+    expect outline(ann, floor) == "good 0-6, unknown 7-20"
+  })
+}
+
+test "a request that's refused leaves a round as it was" {
+  with_crew(crew => {
+    Crew { floor, ann, bob, cyd, dee } = crew
+    _ = take_round(bob, floor, 0)
+    before = dee.get("{floor}/rounds").body
+    refusals = [
+      take_round(bob, floor, 0, max_stops: 0),
+      take_round(bob, floor, 0, max_stops: 201),
+      take_round(bob, floor, 0, minutes: 0),
+      take_round(bob, floor, 0, minutes: 721),
+      take_round(bob, floor, 0, blocked: [21]),
+      take_round(bob, floor, 0, blocked: [0]),
+      take_round(bob, floor, 0, blocked: List.filled(1_001, 5)),
+      take_round(bob, floor, 21),
+    ]
+
+    expect refusals.all(reply => reply.status() == 400)
+    bobs_round = "{floor}/rounds/{crew.id_of("bob")}"
+    expect take_round(dee, floor, 0).status() == 403
+    expect cyd.delete(bobs_round).status() == 403 and dee.delete(bobs_round).status() == 403
+    expect ann.delete("{floor}/rounds/{crew.id_of("Cyd")}").status() == 404
+
+    eve = sign_up("eve")
+    for reply in [take_round(eve, floor, 0), eve.get("{floor}/rounds"), eve.delete(bobs_round)] {
+      expect reply.status() == 404 and reply.body == eve.get(floor).body
+    }
+
+    expect dee.get("{floor}/rounds").body == before and crew.holds() == "bob 3 10 17"
+  })
+}
+
+test "a round that's asked for as a wall goes up is never held across it" {
+  with_crew(crew => {
+    var walled = with_symbol(corridor(), cell(5, 0), "#")
+    walled.routes = [route([cell(6, 0), cell(20, 0)])]
+    replies = simulate(only: [], () => tasks.map_index(2, i => if i == 0 {
+      take_round(crew.bob, crew.floor, 0)
+    } else {
+      change_layout(crew.ann, crew.floor, 1, walled)
+    }))
+
+    expect replies.all(reply => reply.status() == 200) and crew.holds() == ""
+    expect stops_of(replies[0]).is_empty() == (replies[0].int_at("revision") == 2)
+  })
+}
+
 test "people who ask at the same moment share the stops" {
   with_crew(crew => {
     takers = [crew.ann, crew.bob, crew.cyd]
@@ -592,11 +685,16 @@ fn set_up_customer(name: Str) -> Customer {
   spare_id = give_role(planner, floor, spare.name, "planner").text_at("member_id")
   _ = change_layout(planner, floor, 1, with_symbol(hall(20), cell(5, 0), "S"))
   _ = record(technician, floor, [(cell(1, 2), -70), (cell(9, 2), -110)], revision: 2)
+  _ = take_round(spare, floor, 19, max_stops: 1)
+  _ = planner.delete("{floor}/rounds/{spare_id}")
   _ = take_round(technician, floor, 0, max_stops: 2)
   Customer {
     people: [planner, technician, manager],
     refused: [
-      (technician, "POST PUT DELETE /floors/:id/* except /floors/:id/readings /floors/:id/rounds"),
+      (
+        technician,
+        "POST PUT DELETE /floors/:id/* except /floors/:id/readings /floors/:id/rounds/*",
+      ),
       (manager, "POST PUT DELETE /floors/:id/*"),
     ],
     leavers: [(spare, planner.new_request("DELETE", "{floor}/team/{spare_id}", ""))],

@@ -15,6 +15,7 @@ import ./state { database, Round, State }
 
 pub fn add_routes(edit router: http.Router<Text>) {
   router.read("GET /floors/:id/rounds", list)
+  router.write("DELETE /floors/:id/rounds/:member_id", remove)
 
   // A round can take seconds to plan, and may have to wait for others on its floor.
   router.with(http.Options { max_body: 500_000, cpu: 20s, time_limit: 5m }, group => {
@@ -154,6 +155,17 @@ fn save(edit state: State, floor_id: Str, holder: Str, round: Round) {
   } else {
     state.rounds.put((floor_id, holder), Private(floor_id, round))
   }
+}
+
+fn remove(caller: SignedIn<Text>, request: Request, id: Str, member_id: Str) -> Response {
+  database.write(request, caller, (state, tx) => {
+    viewer = access.writer_for(state, tx, id, access.to_end_round_of(member_id, tx))
+    is_held = access.rounds(state, viewer)
+      .any(((holder, round)) => holder == member_id and not round.has_run_out(tx.now))
+    if not is_held { fail error.not_found() }
+    state.rounds.remove((viewer.floor_id(), member_id))
+    http.empty(204)
+  })
 }
 
 data HeldRound is Json { member_id: Text, name: Text, held_until: Moment, stops: List<Cell> }

@@ -41,6 +41,7 @@ fn give_role(caller: SignedIn<Text>, request: Request, id: Str, new: NewRole) ->
     member = tx.members.by_name(new.name)
       else fail error.bad_request("nobody has joined by that name", code: "unknown_member")
     state.seats.put((viewer.floor_id(), member.id), new.role)
+    if new.role is :manager { state.rounds.remove((viewer.floor_id(), member.id)) }
     http.json_of(200, Person { member_id: member.id, name: member.name, role: new.role })
   })
 }
@@ -50,6 +51,7 @@ fn remove(caller: SignedIn<Text>, request: Request, id: Str, member_id: Str) -> 
     viewer = access.writer_for(state, tx, id, :plan)
     _ = error.found(state.role(viewer.floor_id(), member_id))
     state.seats.remove((viewer.floor_id(), member_id))
+    state.rounds.remove((viewer.floor_id(), member_id))
     tx.withhold_stored_responses(member_id)
     http.empty(204)
   })
