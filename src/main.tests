@@ -666,6 +666,23 @@ test "people who ask at the same moment share the stops" {
   })
 }
 
+test "whatever fails, an acknowledged round is held, and no spot is held twice" {
+  with_crew(crew => {
+    takers = [crew.bob, crew.cyd].map(taker => taker.with_header("idempotency-key", "k"))
+    replies =
+      simulate(() => tasks.map_index(2, i => take_round(takers[i], crew.floor, 0, max_stops: 2)))
+    held = crew.holds()
+    for i, reply in replies {
+      if reply.end is not :status(200) { continue }
+      expect held.contains("{takers[i].name} {stops_of(reply).map(x => "{x}").join(" ")}")
+    }
+
+    retries = takers.map(taker => stops_of(take_round(taker, crew.floor, 0, max_stops: 2)))
+    expect retries.sorted() == [[3, 10], [17]]
+    expect crew.holds() == if retries[0] == [17] { "bob 17, Cyd 3 10" } else { "bob 3 10, Cyd 17" }
+  })
+}
+
 test "a repeated request for a round gets the first reply, even if it couldn't begin there now" {
   with_crew(crew => {
     bob = crew.bob.with_header("idempotency-key", "k")

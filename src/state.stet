@@ -32,6 +32,10 @@ pub data Round { revision: Revision, held_until: Moment, stops: List<Cell> }
 
 pub fn Round.has_run_out(self, now: Moment) -> Bool { now >= @held_until }
 
+fn Round.is_part_of(self, whole: Round) -> Bool {
+  @held_until == whole.held_until and @stops.all(stop => whole.stops.has(stop))
+}
+
 pub data RoundIndexes { spot: store.Index<(Text, Int, Int)> }
 
 // The store refuses any change that would leave a spot in two rounds.
@@ -84,12 +88,17 @@ fn State.lets_plan(self, floor_id: Str, member_id: Str) -> Bool {
   not @floors.has(floor_id) or @role(floor_id, member_id) == :planner
 }
 
+// `key` is a floor and a member.
+fn State.may_have_its_round(self, key: (Text, Text)) -> Bool {
+  not @rounds.has(key) or @seats.get(key) is some(:planner | :technician)
+}
+
 pub State is saved_state.Stored {
   keeps_members = true
 
   fn rules(before: State, after: State, edit tx: Tx) {
     // A new table won't compile until it's listed here.
-    State { floors, plans, readings, seats, rounds: _ } = after
+    State { floors, plans, readings, seats, rounds } = after
 
     by_planner = floors.all_changes(before.floors, (id, _, _) => before.lets_plan(id, tx.user_id))
       and plans.all_changes(before.plans, (id, _, _) => before.lets_plan(id, tx.user_id))
@@ -173,6 +182,34 @@ pub State is saved_state.Stored {
           and plan.is_followed_by(next)
       }
     }
+
+    by_holder = rounds.all_changes(before.rounds, ((id, holder), earlier, later) => {
+      reader = private_rows.read_as(id)
+      stored = later else return true
+      round = stored.read(reader) else return false
+      holder == tx.user_id
+        or (earlier is some(replaced)
+          and replaced.read(reader) is some(whole)
+          and round.is_part_of(whole))
+    })
+
+    tx.guard_rule("only its holder takes a round, or adds to it", by_holder)
+
+    have_holders = rounds.all_changes(before.rounds, (key, _, _) => after.may_have_its_round(key))
+      and seats.all_changes(before.seats, (key, _, _) => after.may_have_its_round(key))
+    tx.guard_rule("only a floor's planners and technicians hold its rounds", have_holders)
+
+    // A walk from an earlier revision might lead through a wall.
+    are_current = rounds.all_changes(before.rounds, ((id, _), earlier, later) => {
+      reader = private_rows.read_as(id)
+      stored = later else return true
+      revision = stored.read(reader)?.revision
+      (earlier is some(replaced) and replaced.read(reader)?.revision == revision)
+        or plans.read(id, row => row.read(reader) is some(plan) and plan.revision == revision)
+          == true
+    }) and plans.all_changes(before.plans, (id, _, _) => rounds.count_under(id) == 0)
+
+    tx.guard_rule("a round is for its floor's latest revision, and ends with it", are_current)
 
     tx.guard_rule(
       "a floor has at most 100,000 readings",

@@ -23,12 +23,17 @@ fn put_reading(edit state: State, number: Int, dbm: Int = -110) {
 // Returns whether the rules let `user_id` make this edit, where Ann has created the floor "hall".
 // Tim is its technician, and Meg its manager. It's in revision 2, and has one reading.
 fn is_allowed(user_id: Str, make_edit: fn(edit State)) -> Bool {
+  is_allowed_after(_ => {}, user_id, make_edit)
+}
+
+fn is_allowed_after(prepare: fn(edit State), user_id: Str, make_edit: fn(edit State)) -> Bool {
   var before = State {}
   add_floor(edit before, "hall", "ann")
   before.seats.insert(("hall", "tim"), :technician)
   before.seats.insert(("hall", "meg"), :manager)
   before.plans.insert("hall", stored_plan(2))
   put_reading(edit before, 0)
+  prepare(edit before)
   var after = copy before, tx = saved_state.fake_tx(user_id, Moment.epoch())
   make_edit(edit after)
   saved_state.run_rules(before, after, edit tx)
@@ -94,6 +99,58 @@ test "a plan is only replaced by its next revision, or removed with its floor" {
   expect not is_allowed("ann", state => state.plans.remove("hall"))
 }
 
+fn stored_round(
+  columns: [Int],
+  revision: Int = 2,
+  lasts: Duration = 1h,
+  floor_id: Str = "hall",
+) -> Private<Round> {
+  stops = columns.map(x => samples.cell(x, 0))
+  Private(floor_id, Round { revision, held_until: Moment.epoch() + lasts, stops })
+}
+
+// The same as `is_allowed`, while Tim holds the cells 0 and 1.
+fn is_allowed_in_round(user_id: Str, make_edit: fn(edit State)) -> Bool {
+  is_allowed_after(
+    state => state.rounds.put(("hall", "tim"), stored_round([0, 1])),
+    user_id,
+    make_edit,
+  )
+}
+
+test "only its holder takes a round, or adds to it" {
+  who = each("ann", "tim")
+  key = ("hall", "tim")
+  more = each(stored_round([0, 2]), stored_round([0, 1], lasts: 2h))
+  expect is_allowed(who, state => state.rounds.put(key, more)) == (who == "tim")
+  expect is_allowed_in_round(who, state => state.rounds.put(key, more)) == (who == "tim")
+  expect is_allowed_in_round(who, state => state.rounds.put(key, stored_round([1])))
+}
+
+test "only a floor's planners and technicians hold its rounds" {
+  who = each("ann", "tim", "meg", "stranger")
+  expect is_allowed(who, state => state.rounds.put(("hall", who), stored_round([0])))
+    == (who == "ann" or who == "tim")
+  expect is_allowed_in_round("ann", state => state.seats.put(("hall", "tim"), :planner))
+  expect not is_allowed_in_round("ann", state => state.seats.put(("hall", "tim"), :manager))
+  expect not is_allowed_in_round("ann", state => state.seats.remove(("hall", "tim")))
+}
+
+test "a round is for its floor's latest revision, and ends with it" {
+  other = stored_round([0], revision: each(1, 3))
+  expect not is_allowed("tim", state => state.rounds.put(("hall", "tim"), other))
+  expect not is_allowed_in_round("tim", state => state.rounds.put(("hall", "tim"), other))
+  expect not is_allowed_in_round("ann", state => state.plans.put("hall", stored_plan(3)))
+}
+
+test "a spot can't be in two rounds of one floor" {
+  var state = State {}
+  state.rounds.put(("hall", "tim"), stored_round([0, 1]))
+  expect state.rounds.has_conflict(("hall", "ann"), stored_round([2, 1]))
+  expect not state.rounds.has_conflict(("hall", "ann"), stored_round([2]))
+  expect not state.rounds.has_conflict(("yard", "ann"), stored_round([1], floor_id: "yard"))
+}
+
 test "a floor has at most 100,000 readings" {
   set_time_limit(120s)
   expect is_allowed("tim", state => for i in 1..100_000 { put_reading(edit state, i) })
@@ -106,10 +163,12 @@ test "removing a floor leaves none of its rows, and all of another's" {
     add_floor(edit state, id, "ann")
     state.plans.insert(id, Private(id, Plan(Layout(samples.hall(3)))))
     state.readings.insert((id, 0), Private(id, samples.reading(0, 0, -70)))
+    state.rounds.insert((id, "ann"), stored_round([0], floor_id: id))
   }
 
   state.remove_floor("hall")
   expect state.floors.all().keys() == ["hall 2"] and state.plans.all().keys() == ["hall 2"]
   expect state.readings.all().keys() == [("hall 2", 0)]
   expect state.seats.all().keys() == [("hall 2", "ann")]
+  expect state.rounds.all().keys() == [("hall 2", "ann")]
 }
