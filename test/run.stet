@@ -1,8 +1,10 @@
 // Runs the largest floor that the limits allow through each route of the built server, with real
-// sockets and files: 100,000 cells, 64 antennas, 20,000 cells of route and 100,000 readings.
+// sockets and files: 100,000 cells, 64 antennas, 20,000 cells of route, 100,000 readings and
+// rounds of 200 stops.
 import exec
 import json { Json }
 import settings
+import tasks
 import unix
 import web
 
@@ -19,6 +21,11 @@ data Upload is Json { revision: Int, readings: List<Measurement> }
 data RouteReport is Json { good_cm: Int, weak_cm: Int, unknown_cm: Int }
 data Report is Json { routes: List<RouteReport> }
 data NextStep is Json { outcome: Text }
+data Wanted is Json { from: Cell, max_stops: Int, minutes: Int, blocked: List<Cell> }
+data Stop is Json { at: Cell }
+data Round is Json { stops: List<Stop> }
+data HeldRound is Json { stops: List<Cell> }
+data RoundList is Json { rounds: List<HeldRound> }
 data CellReport is Json { status: Text, estimate_dbm: Int }
 
 // Starts the server, and waits until it says that it's ready.
@@ -83,21 +90,53 @@ fn expect_outcome(api: web.Client, floor_id: Str, expected: Str) {
   if step.outcome != expected { panic("the advice is wrong") }
 }
 
+fn join(url: Url, name: Str) -> web.Client {
+  var api = web.Client { site: web.site(url), timeout: 60s }
+  account = json.object().put("name", name).put("password", "a long password").finish()
+  api.auth = web.bearer_from_secret(copy api.post_json<Joined>("/join", account).token, url)
+  api
+}
+
+// Two people ask at the same moment, one for the longest round, with the last two rows blocked.
+fn take_rounds(takers: [web.Client], floor_id: Str) -> List<List<Cell>> {
+  blocked = List.filled_by(1_000, i => Cell { x: i % width, y: height - 1 - i / width })
+  sizes = [200, 5]
+  rounds = tasks.map_index(2, i => {
+    wanted = Wanted { from: Cell { x: 0, y: 0 }, max_stops: sizes[i], minutes: 720, blocked }
+    round = takers[i].post_json<Round>("/floors/{floor_id}/rounds", json.encode(wanted))
+    round.stops.map(stop => stop.at)
+  })
+
+  if Set.of(rounds[0] + rounds[1]).size != sizes.sum() {
+    panic("a round is short, or has a spot that's taken")
+  }
+
+  rounds
+}
+
+fn expect_rounds(api: web.Client, floor_id: Str, expected: [List<Cell>]) {
+  listed = api.get_json<RoundList>("/floors/{floor_id}/rounds")
+  if listed.rounds.map(round => round.stops) != expected { panic("the list of rounds is wrong") }
+}
+
 fn main() {
   url = settings.url("URL") else panic("URL isn't set")
-  var api = web.Client { site: web.site(url), timeout: 60s }, server = start()
-  token = api.post_json<Joined>("/join", `{"name":"ann","password":"a long password"}`).token
-  api.auth = web.bearer_from_secret(copy token, url)
+  var server = start()
+  team = [join(url, "ann"), join(url, "bob")]
+  api = team[0]
   id = api.post_json<Floor>(
     "/floors",
     json.object().put("name", "Hall").put("layout", layout(".")).finish(),
   ).id
   expect_outcome(api, id, "measure")
   upload_readings(api, id)
+  _ = api.post_json<json.RawJson>("/floors/{id}/team", `{"name":"bob","role":"technician"}`)
+  rounds = take_rounds(team, id)
 
-  // The readings are really on the disk.
+  // The readings and the rounds are really on the disk.
   _ = exec.stop(server, :kill, 0s)
   server = start()
+  expect_rounds(api, id, rounds)
   expect_every_route(api, id, RouteReport { good_cm: 37_500, weak_cm: 12_500, unknown_cm: 0 })
   expect_outcome(api, id, "measure")
   if api.get_json<CellReport>("/floors/{id}/estimate?x=0&y=1")
@@ -108,6 +147,7 @@ fn main() {
   shelved = json.object().put("revision", 1).put("layout", layout("S")).finish()
   _ = api.request("/floors/{id}/layout", web.Request { method: "PUT", body: :json(shelved) })
   expect_every_route(api, id, RouteReport { good_cm: 0, weak_cm: 0, unknown_cm: 50_000 })
+  expect_rounds(api, id, [])
   _ = api.post_json<json.RawJson>("/floors/{id}/reopen", `{"at":{"x":0,"y":0},"within_cm":100000}`)
   if api.get_json<Floor>("/floors/{id}").revision != 3 { panic("a revision is missing") }
   _ = api.request("/floors/{id}", web.Request { method: "DELETE" })
