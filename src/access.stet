@@ -140,15 +140,59 @@ pub fn evidence_at(state: State, viewer: Viewer, now: Moment) -> Evidence {
   Evidence(current_plan(state, viewer), readings, now)
 }
 
-// Each of the floor's rounds with its holder's id, even if it has run out.
-pub fn rounds(state: State, viewer: Viewer) -> List<(Text, Round)> {
-  state.rounds.all().under(viewer.floor_id()).to_list().map((((_, holder), stored)) => {
-    (holder, stored.read(viewer.reader) else panic("a floor owns its rounds"))
-  })
+// The ids of those who have a round on the floor, even one that has run out.
+pub fn holders(state: State, viewer: Viewer) -> List<Text> {
+  claim every holder: Text {
+    if state.rounds.row((viewer.reader.owner, holder)) is not none { result.has(holder) }
+  }
+
+  state.rounds.all().under(viewer.floor_id()).keys().map(key => key.1)
+}
+
+// Returns none if the member has no round on the floor, or it has run out.
+pub fn round_of(state: State, viewer: Viewer, holder: Str, now: Moment) -> Round? {
+  spec row = state.rounds.row((viewer.reader.owner, holder))
+  claim if result is some(round) {
+    row == Private(viewer.reader.owner, round) and now < round.held_until
+  }
+
+  claim if result is none and row is some(stored) {
+    stored.read(viewer.reader) is some(round) and round.held_until <= now
+  }
+
+  stored = try state.rounds.get((viewer.floor_id(), holder))
+  round = stored.read(viewer.reader) else panic("a floor owns its rounds")
+  if now < round.held_until { round } else { none }
 }
 
 pub fn held_by_others(state: State, viewer: Viewer, member_id: Str, now: Moment) -> List<Cell> {
-  rounds(state, viewer)
-    .filter(((holder, round)) => holder != member_id and not round.has_run_out(now))
-    .flat_map(((_, round)) => round.stops)
+  claim every holder: Text {
+    holder == member_id or has_all_held_by(result, state, viewer, holder, now)
+  }
+
+  var held = List<Cell>()
+  everyone = holders(state, viewer)
+  for done, holder in everyone {
+    invariant every earlier in everyone[..done] {
+      earlier == member_id or has_all_held_by(held, state, viewer, earlier, now)
+    }
+
+    if holder != member_id and round_of(state, viewer, holder, now) is some(round) {
+      held.extend(round.stops)
+    }
+  }
+
+  held
+}
+
+spec fn has_all_held_by(
+  cells: [Cell],
+  state: State,
+  viewer: Viewer,
+  holder: Str,
+  now: Moment,
+) -> Bool {
+  stored = state.rounds.row((viewer.reader.owner, holder)) else return true
+  round = stored.read(viewer.reader) else return true
+  round.held_until <= now or every stop in round.stops { cells.has(stop) }
 }

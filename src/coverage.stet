@@ -47,6 +47,7 @@ data Report is Json { revision: Revision, routes: List<RouteReport>, failures: L
 
 fn show_report(caller: SignedIn<Text>, request: Request, id: Str) -> Report {
   claim if succeeds { access.viewer_for(floor_id: id) returned _ }
+  claim Evidence.suppose_pass never called
 
   now = Clock.now()
   database.read(request, state => {
@@ -190,6 +191,7 @@ data CellReport is Json { status: Status, estimate_dbm: Dbm, spread_db: F64, mod
 
 fn show_estimate(caller: SignedIn<Text>, request: Request, id: Str, place: Place) -> CellReport {
   claim if succeeds { access.viewer_for(floor_id: id) returned _ }
+  claim Evidence.suppose_pass never called
 
   (cell, now) = (Cell { x: place.x, y: place.y }, Clock.now())
   database.read(request, state => {

@@ -171,11 +171,21 @@ fn Evidence.add(edit self, reading: Reading) {
 // Goes on as if the cell had just passed, as strongly as the model expects. This is only for
 // choosing where to go. Nothing that's reported may come from such evidence.
 pub fn Evidence.suppose_pass(edit self, at: Cell) {
+  claim identical(@plan, old @plan)
+  claim every cell: Cell {
+    @is_freshly_measured(cell) == (cell == at or (old self).is_freshly_measured(cell))
+  }
+
   dbm = max(@plan.tiles.at(at).expected_dbm(), @plan.layout.criteria.weak_below_dbm)
   @add(Reading { at, dbm, revision: @plan.revision, recorded_at: @now })
 }
 
 pub fn Evidence.supposing_passes(self, cells: [Cell]) -> Evidence {
+  claim identical(result.plan, @plan)
+  claim every cell: Cell {
+    result.is_freshly_measured(cell) == (cells.has(cell) or @is_freshly_measured(cell))
+  }
+
   var supposed = copy self
   for cell in cells { supposed.suppose_pass(cell) }
 
@@ -251,6 +261,11 @@ pub spec fn Evidence.is_measured_since(self, cell: Cell, revision: Int) -> Bool 
   any reading in @readings {
     reading.at == cell and reading.revision >= revision and still_counts(@plan, reading, @now)
   }
+}
+
+pub spec fn Evidence.is_freshly_measured(self, cell: Cell) -> Bool {
+  opaque
+  @is_measured_since(cell, @plan.revision)
 }
 
 pub spec fn Evidence.has_reading_for(self, cell: Cell, place: Cell) -> Bool {

@@ -2,9 +2,9 @@
 import ./estimate { Estimator }
 import ./evidence { Evidence, Status }
 import ./grid { Cell, Grid }
-import ./layout { Ground }
+import ./layout { Ground, Layout, are_within }
 import ./survey { Gain, Needs, Reason, Suggestion }
-import ./walking { Distances }
+import ./walking { Distances, is_open }
 
 pub type Outcome = measure | held | done | out_of_reach
 
@@ -19,6 +19,31 @@ pub fn plan_round(
   blocked: [Cell],
   max_stops: Size,
 ) -> Itinerary? {
+  spec floor = evidence.plan.layout.ground
+  claim (result is not none) == (is_open(floor, from) and not blocked.has(from))
+
+  // The walks join up, and lead through no wall, shelving, restricted cell or blocked one.
+  claim if result is some(round) {
+    is_safe_round(floor, from, round.stops) and every stop in round.stops {
+      every cell in stop.walk { not blocked.has(cell) }
+    }
+  }
+
+  claim if result is some(round) {
+    round.stops.size <= max_stops and has_only_new_spots(evidence, held, round.stops)
+  }
+
+  // Only the real readings say whether the survey is done.
+  claim if result is some(round) {
+    has_unknown = any cell: Cell { survey.is_unknown_route_cell(evidence, cell) }
+    (round.outcome is :measure) == (round.stops.size > 0) and match round.outcome {
+      :measure => true
+      :held => held.size > 0
+      :done => not has_unknown
+      :out_of_reach => has_unknown
+    }
+  }
+
   ground = walking.with_blocked(evidence.plan.layout.ground, blocked)
   start = try walking.distances_from(ground, from)
   stops = choose_stops(evidence, held, ground, start, max_stops)
@@ -35,7 +60,24 @@ pub fn plan_round(
   Itinerary { outcome, stops }
 }
 
+spec fn is_safe_round(ground: Grid<Ground>, from: Cell, stops: [Suggestion]) -> Bool {
+  every i, stop in stops {
+    stop.leads_safely_from(if i == 0 { from } else { stops[i - 1].spot }, ground)
+  }
+}
+
+// None comes twice, is held by someone else, or has a reading from this revision that still counts.
+spec fn has_only_new_spots(evidence: Evidence, held: [Cell], stops: [Suggestion]) -> Bool {
+  every i, stop in stops {
+    not held.has(stop.spot)
+      and not evidence.is_freshly_measured(stop.spot)
+      and every earlier in 0..i { stops[earlier].spot != stop.spot }
+  }
+}
+
 fn has_unknown_route_cell(evidence: Evidence) -> Bool {
+  claim result == any cell: Cell { survey.is_unknown_route_cell(evidence, cell) }
+
   evidence.plan.layout.routes.any(
     route => route.cells().any(cell => evidence.status(cell) is :unknown)
   )
@@ -48,10 +90,29 @@ fn choose_stops(
   start: Distances,
   max_stops: Size,
 ) -> List<Suggestion> {
+  proved require every cell: Cell {
+    if start.reaches(cell) { is_open(ground, cell) }
+  }
+
+  claim is_safe_round(ground, start.start, result)
+  claim result.size <= max_stops and has_only_new_spots(evidence, held, result)
+
   (layout, estimator) = (evidence.plan.layout, Estimator(evidence))
   var outlook = Outlook(evidence, held)
   var distances = copy start, stops = List<Suggestion>()
   while stops.size < max_stops {
+    invariant distances.start == (stops.last()?.spot else start.start) and every cell: Cell {
+      if distances.reaches(cell) { is_open(ground, cell) }
+    }
+
+    invariant identical(outlook.supposed.plan, evidence.plan) and every cell: Cell {
+      if held.has(cell) or evidence.is_freshly_measured(cell) {
+        outlook.supposed.is_freshly_measured(cell)
+      }
+    }
+
+    invariant every stop in stops { outlook.supposed.is_freshly_measured(stop.spot) }
+
     outlook.update_needs(estimator)
     (goal, goal_reason) = outlook.best_spot(distances, stops.last()?.reason == :edge) else break
 
@@ -82,8 +143,24 @@ type Outlook {
   spots: Map<Cell, Cell?> = Map(),  // where to measure for a cell
   gains: Map<Cell, Gain> = Map(),   // what a reading at a spot would settle
 }
+  // What it has kept never leads back to a spot that's measured, or supposed to be.
+  claim every cell in @edges { not @supposed.is_freshly_measured(cell) }
+  claim every cell, found in @spots {
+    if found is some(spot) {
+      is_within_reach(@supposed.plan.layout, spot, cell) and not @supposed.is_freshly_measured(spot)
+    }
+  }
+
+spec fn is_within_reach(layout: Layout, spot: Cell, cell: Cell) -> Bool {
+  layout.ground.has(cell) and are_within(layout.criteria.good_within_cm, layout.cell_cm, spot, cell)
+}
 
 fn Outlook.new(evidence: Evidence, held: [Cell]) -> Outlook {
+  claim identical(result.supposed.plan, evidence.plan) and every cell: Cell {
+    result.supposed.is_freshly_measured(cell)
+      == (held.has(cell) or evidence.is_freshly_measured(cell))
+  }
+
   layout = evidence.plan.layout
   cells = layout.routes.flat_map(route => route.cells())
   var outlook = Outlook {
@@ -100,14 +177,42 @@ fn Outlook.new(evidence: Evidence, held: [Cell]) -> Outlook {
 }
 
 fn Outlook.suppose_passes(edit self, spots: [Cell], may_change: [Cell]) {
-  for spot in spots {
+  proved require every cell, _ in @spots {
+    every spot in spots {
+      if is_within_reach(@supposed.plan.layout, spot, cell) { may_change.has(cell) }
+    }
+  }
+
+  claim identical(@supposed.plan, old @supposed.plan) and every cell: Cell {
+    @supposed.is_freshly_measured(cell)
+      == (spots.has(cell) or (old self).supposed.is_freshly_measured(cell))
+  }
+
+  for done, cell in may_change {
+    invariant every other, found in @spots {
+      (old self).spots.get(other) == some(found) and not may_change[..done].has(other)
+    }
+
+    _ = @spots.swap_remove(cell)
+  }
+
+  prove every _, found in @spots {
+    if found is some(kept) { not spots.has(kept) }
+  }
+
+  for done, spot in spots {
+    invariant identical(@supposed.plan, old @supposed.plan) and every cell: Cell {
+      @supposed.is_freshly_measured(cell)
+        == (spots[..done].has(cell) or (old self).supposed.is_freshly_measured(cell))
+    }
+
+    invariant every cell in @edges { not @supposed.is_freshly_measured(cell) }
+
     @supposed.suppose_pass(spot)
     _ = @edges.swap_remove(spot)
   }
 
   for cell in may_change {
-    _ = @spots.swap_remove(cell)
-
     // More passes leave a good cell good.
     if @statuses.get(cell) is some(:weak | :unknown) { @statuses[cell] = @supposed.status(cell) }
   }
@@ -132,6 +237,8 @@ fn Outlook.add_edges(edit self) {
 // Goes along a route both ways from each border between good and weak, for the required distance or
 // until a measured cell.
 fn cells_around_borders(evidence: Evidence, cells: [Cell], statuses: [Status]) -> List<Cell> {
+  claim every cell in result { not evidence.is_measured(cell) }
+
   layout = evidence.plan.layout
   reach = layout.criteria.good_within_cm / layout.cell_cm
   var found = List<Cell>()
@@ -152,10 +259,14 @@ fn cells_around_borders(evidence: Evidence, cells: [Cell], statuses: [Status]) -
 }
 
 fn is_unmeasured(evidence: Evidence, cell: Cell) -> Bool {
+  claim result != evidence.is_measured(cell)
+
   evidence.findings.get(cell)?.standing is none | some(:past_failure)
 }
 
 fn Outlook.update_needs(edit self, estimator: Estimator) {
+  claim identical(@supposed, old @supposed) and @needs_only_unmeasured_cells()
+
   var needs = Needs {}
   for route in @supposed.plan.layout.routes {
     cells = route.cells()
@@ -179,6 +290,10 @@ fn Outlook.update_needs(edit self, estimator: Estimator) {
   @needs = needs
 }
 
+spec fn Outlook.needs_only_unmeasured_cells(self) -> Bool {
+  every cell, _ in @needs.reasons { not @supposed.is_measured(cell) }
+}
+
 fn Outlook.set_uncertainty(edit self, cell: Cell, uncertainty: F64) {
   @add_to_gains(cell, uncertainty - @uncertainties.at(cell), 0)
   @uncertainties.set(cell, uncertainty)
@@ -196,32 +311,53 @@ fn Outlook.add_to_gains(edit self, cell: Cell, uncertainty: F64, stretch_ends: I
   }
 }
 
+data Candidate { spot: Cell, reason: Reason, steps: Size }
+
 // Every stop can be walked to from every other, so a cell's spot doesn't depend on `distances`.
 fn Outlook.best_spot(edit self, distances: Distances, is_at_an_edge: Bool) -> (Cell, Reason)? {
-  var candidates = List<(Cell, Reason)>(), is_edge_unfinished = false
+  proved require @needs_only_unmeasured_cells()
+  claim identical(@supposed, old @supposed)
+  claim if result is some((spot, _)) {
+    distances.reaches(spot) and not @supposed.is_freshly_measured(spot)
+  }
+
+  var candidates = List<Candidate>(), is_edge_unfinished = false
   span = survey.span_of(@supposed.plan.layout)
   for cell in @edges {
     steps = distances.steps_to(cell) else continue
-    candidates.push((cell, @reason_on_edge(cell)))
+    candidates.push(Candidate { spot: cell, reason: @reason_on_edge(cell), steps })
     if is_at_an_edge and steps <= span { is_edge_unfinished = true }
   }
 
   for cell, reason in @needs.reasons {
+    invariant every candidate in candidates {
+      distances.reaches(candidate.spot) and not @supposed.is_freshly_measured(candidate.spot)
+    }
+
+    invariant every other, found in @spots {
+      if found is some(spot) {
+        is_within_reach(@supposed.plan.layout, spot, other)
+          and not @supposed.is_freshly_measured(spot)
+      }
+    }
+
     // Where routes are close together, exploring could otherwise draw them away from an edge.
     if reason is :unknown and is_edge_unfinished { continue }
     found = @spots.get_or_insert_by(cell, () => survey.spot_for(@supposed, distances, cell))
     spot = found else continue
-    candidates.push((spot, reason))
+    steps = distances.steps_to(spot) else panic("a spot can be reached")
+    candidates.push(Candidate { spot, reason, steps })
     if reason is :unknown and not @gains.has(spot) {
       @gains[spot] = survey.gain_at(@supposed, @needs, @uncertainties, spot)
     }
   }
 
-  candidates.max_by(((spot, reason)) => {
-    gain = if reason is :unknown { @gains.get(spot) } else { none }
-    steps = distances.steps_to(spot) else panic("a spot can be reached")
-    survey.appeal(@supposed.plan.layout, gain, steps)
+  best = try candidates.max_by(candidate => {
+    gain = if candidate.reason is :unknown { @gains.get(candidate.spot) } else { none }
+    survey.appeal(@supposed.plan.layout, gain, candidate.steps)
   })
+
+  (best.spot, best.reason)
 }
 
 fn Outlook.first_edge_on(self, walk: [Cell]) -> (Cell, Reason)? {

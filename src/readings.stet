@@ -33,7 +33,7 @@ fn record(caller: SignedIn<Text>, request: Request, id: Str, upload: Upload) -> 
     plan = access.current_plan(state, viewer)
     first_reading = state.readings.count_under(id)
     store_upload(edit state, id, plan, upload, tx.now)
-    rounds.release(edit state, viewer, first_reading)
+    rounds.release(edit state, viewer, first_reading, tx.now)
     Created(Recorded { recorded: upload.readings.size, latest_revision: plan.revision }).respond()
   })
 }

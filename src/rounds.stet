@@ -11,7 +11,7 @@ import ./coverage { Spot }
 import ./grid { Cell }
 import ./itinerary { Outcome }
 import ./plan { Revision }
-import ./state { database, Round, State }
+import ./state { database, Round, State, is_rest_of }
 
 pub fn add_routes(edit router: http.Router<Text>) {
   router.read("GET /floors/:id/rounds", list)
@@ -83,7 +83,7 @@ fn try_to_take(caller: SignedIn<Text>, request: Request, id: Str, wanted: Wanted
     })
 
     // A stop that was measured while the round was being planned is released at once.
-    release(edit state, viewer, proposal.reading_count)
+    release(edit state, viewer, proposal.reading_count, tx.now)
     http.json_of(200, TakenRound {
       ..round,
       held_until: if round.stops.is_empty() { none } else { held_until },
@@ -122,8 +122,10 @@ fn Proposal.is_outdated(self, state: State, viewer: Viewer, member_id: Str, now:
 // one.
 fn hold(edit state: State, viewer: Viewer, member_id: Str, now: Moment, round: Round) {
   floor_id = viewer.floor_id()
-  for (holder, earlier) in access.rounds(state, viewer) {
-    if earlier.has_run_out(now) { state.rounds.remove((floor_id, holder)) }
+  for holder in access.holders(state, viewer) {
+    if access.round_of(state, viewer, holder, now) is none {
+      state.rounds.remove((floor_id, holder))
+    }
   }
 
   save(edit state, floor_id, member_id, round)
@@ -131,7 +133,9 @@ fn hold(edit state: State, viewer: Viewer, member_id: Str, now: Moment, round: R
 
 // Releases each stop that has a reading for its round's revision, among the floor's readings from
 // that number on.
-pub fn release(edit state: State, viewer: Viewer, first_reading: Int) {
+pub fn release(edit state: State, viewer: Viewer, first_reading: Int, now: Moment) {
+  claim has_only_lost_stops(old state, state)
+
   floor_id = viewer.floor_id()
   measured = Set.of(
     state.readings.all().under(floor_id).from((floor_id, first_reading)).values().map(stored => {
@@ -140,10 +144,21 @@ pub fn release(edit state: State, viewer: Viewer, first_reading: Int) {
     })
   )
 
-  for (holder, round) in access.rounds(state, viewer) {
+  for holder in access.holders(state, viewer) {
+    invariant has_only_lost_stops(old state, state)
+
+    round = access.round_of(state, viewer, holder, now) else continue
     stops = round.stops.filter(stop => not measured.has((stop, round.revision)))
     if stops.size < round.stops.size {
       save(edit state, floor_id, holder, Round { ..round, stops })
+    }
+  }
+}
+
+spec fn has_only_lost_stops(before: State, after: State) -> Bool {
+  every key: (Text, Text) {
+    if after.rounds.row(key) is some(later) {
+      before.rounds.row(key) == later or is_rest_of(key.0, later, before.rounds.row(key))
     }
   }
 }
@@ -160,9 +175,7 @@ fn save(edit state: State, floor_id: Str, holder: Str, round: Round) {
 fn remove(caller: SignedIn<Text>, request: Request, id: Str, member_id: Str) -> Response {
   database.write(request, caller, (state, tx) => {
     viewer = access.writer_for(state, tx, id, access.to_end_round_of(member_id, tx))
-    is_held = access.rounds(state, viewer)
-      .any(((holder, round)) => holder == member_id and not round.has_run_out(tx.now))
-    if not is_held { fail error.not_found() }
+    _ = error.found(access.round_of(state, viewer, member_id, tx.now))
     state.rounds.remove((viewer.floor_id(), member_id))
     http.empty(204)
   })
@@ -175,13 +188,14 @@ fn list(caller: SignedIn<Text>, request: Request, id: Str) -> RoundList {
   claim if succeeds { access.viewer_for(floor_id: id) returned _ }
 
   now = Clock.now()
-  stored = database.read(request, state => {
-    access.rounds(state, access.viewer_for(state, caller, id, :view))
+  held = database.read(request, state => {
+    viewer = access.viewer_for(state, caller, id, :view)
+    access.holders(state, viewer)
+      .filter_map(holder => (copy holder, try access.round_of(state, viewer, holder, now)))
   })
 
   accounts = database.members()
-  rounds = stored.filter_map(((member_id, round)) => {
-    if round.has_run_out(now) { return none }
+  rounds = held.map(((member_id, round)) => {
     member = accounts.get(member_id) else panic("accounts are never removed")
     HeldRound { member_id, name: member.name, held_until: round.held_until, stops: round.stops }
   })

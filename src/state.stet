@@ -30,10 +30,14 @@ SeatIndexes is store.Indexes<(Text, Text), Role> {
 // The stops that are still held for someone, in their order.
 pub data Round { revision: Revision, held_until: Moment, stops: List<Cell> }
 
-pub fn Round.has_run_out(self, now: Moment) -> Bool { now >= @held_until }
-
-fn Round.is_part_of(self, whole: Round) -> Bool {
-  @held_until == whole.held_until and @stops.all(stop => whole.stops.has(stop))
+// Whether a round of that floor is the same one as before, with some or all of its stops.
+pub fn is_rest_of(floor_id: Str, later: Private<Round>, earlier: Private<Round>?) -> Bool {
+  reader = private_rows.read_as(floor_id)
+  stored = earlier else return false
+  whole = stored.read(reader) else return false
+  rest = later.read(reader) else return false
+  (rest.revision, rest.held_until) == (whole.revision, whole.held_until)
+    and rest.stops.all(stop => whole.stops.has(stop))
 }
 
 pub data RoundIndexes { spot: store.Index<(Text, Int, Int)> }
@@ -184,32 +188,37 @@ pub State is saved_state.Stored {
     }
 
     by_holder = rounds.all_changes(before.rounds, ((id, holder), earlier, later) => {
-      reader = private_rows.read_as(id)
       stored = later else return true
-      round = stored.read(reader) else return false
-      holder == tx.user_id
-        or (earlier is some(replaced)
-          and replaced.read(reader) is some(whole)
-          and round.is_part_of(whole))
+      holder == tx.user_id or is_rest_of(id, stored, earlier)
     })
 
-    tx.guard_rule("only its holder takes a round, or adds to it", by_holder)
+    kept_by_holder = tx.keeps_rule("only its holder takes a round, or adds to it", by_holder)
+    proved require kept_by_holder
 
-    have_holders = rounds.all_changes(before.rounds, (key, _, _) => after.may_have_its_round(key))
-      and seats.all_changes(before.seats, (key, _, _) => after.may_have_its_round(key))
-    tx.guard_rule("only a floor's planners and technicians hold its rounds", have_holders)
+    have_holders = rounds.all_changes(
+      before.rounds,
+      (key, earlier, _) => earlier is not none or after.may_have_its_round(key),
+    ) and seats.all_changes(before.seats, (key, _, _) => after.may_have_its_round(key))
+    kept_have_holders =
+      tx.keeps_rule("only a floor's planners and technicians hold its rounds", have_holders)
+    proved require kept_have_holders
 
     // A walk from an earlier revision might lead through a wall.
     are_current = rounds.all_changes(before.rounds, ((id, _), earlier, later) => {
       reader = private_rows.read_as(id)
       stored = later else return true
-      revision = stored.read(reader)?.revision
-      (earlier is some(replaced) and replaced.read(reader)?.revision == revision)
-        or plans.read(id, row => row.read(reader) is some(plan) and plan.revision == revision)
-          == true
-    }) and plans.all_changes(before.plans, (id, _, _) => rounds.count_under(id) == 0)
+      if is_rest_of(id, stored, earlier) { return true }
+      round = stored.read(reader) else return false
+      plans.read(id, row => row.read(reader)?.revision == round.revision) == true
+    })
+      and plans.all_changes(
+        before.plans,
+        (id, earlier, _) => earlier is none or rounds.count_under(id) == 0,
+      )
 
-    tx.guard_rule("a round is for its floor's latest revision, and ends with it", are_current)
+    kept_are_current =
+      tx.keeps_rule("a round is for its floor's latest revision, and ends with it", are_current)
+    proved require kept_are_current
 
     tx.guard_rule(
       "a floor has at most 100,000 readings",

@@ -4,7 +4,7 @@ import ./evidence {
   Evidence, Finding, Status, is_closer, is_near_and_in_sight, lies_between, own_finding,
 }
 import ./grid { Cell, Grid }
-import ./layout { Layout }
+import ./layout { Ground, Layout }
 import ./walking { Distances, can_walk, is_open, is_safe_walk }
 
 // Why a cell needs a reading. An edge is where a weak stretch ends, and a recheck is a failure that
@@ -13,6 +13,10 @@ pub type Reason = unknown | edge | recheck
 
 // `walk` begins where the technician stands, and ends at the spot.
 pub data Suggestion { spot: Cell, reason: Reason, walk: List<Cell>, estimate: Estimate }
+
+pub spec fn Suggestion.leads_safely_from(self, position: Cell, ground: Grid<Ground>) -> Bool {
+  is_safe_walk(ground, @walk) and @walk.first() == position and @walk.last() == @spot
+}
 
 pub type Advice =
   | measure(Suggestion)
@@ -23,6 +27,22 @@ pub type Advice =
 // The advice for someone who leaves the `held` cells to others, and supposes that they'll pass.
 // Only the choice of a spot rests on that.
 pub fn advise_around(evidence: Evidence, held: [Cell], position: Cell) -> Advice? {
+  claim if held.is_empty() { identical(result, advise(evidence, position)) }
+  claim (result is not none) == is_open(evidence.plan.layout.ground, position)
+
+  // A spot is nobody else's, and is as safe and as new as it would be with nothing held.
+  claim if result is some(:measure(suggestion)) {
+    not held.has(suggestion.spot)
+      and not evidence.is_freshly_measured(suggestion.spot)
+      and suggestion.leads_safely_from(position, evidence.plan.layout.ground)
+  }
+
+  // No supposed pass ends a survey, or keeps it from ending.
+  claim if result is some(:done | :out_of_reach) { identical(result, advise(evidence, position)) }
+  claim if result is some(:held) {
+    not held.is_empty() and advise(evidence, position) is some(:measure(_))
+  }
+
   if held.is_empty() { return advise(evidence, position) }
   if advise(evidence.supposing_passes(held), position) is some(:measure(suggestion)) {
     return :measure(Suggestion { ..suggestion, estimate: Estimator(evidence).at(suggestion.spot) })
@@ -35,12 +55,11 @@ pub fn advise_around(evidence: Evidence, held: [Cell], position: Cell) -> Advice
 // Returns none if the technician may not be where they say they are.
 pub fn advise(evidence: Evidence, position: Cell) -> Advice? {
   claim if result is some(:measure(suggestion)) {
-    is_safe_walk(evidence.plan.layout.ground, suggestion.walk)
-      and suggestion.walk.first() == position
-      and suggestion.walk.last() == suggestion.spot
+    suggestion.leads_safely_from(position, evidence.plan.layout.ground)
   }
 
   claim (result is not none) == is_open(evidence.plan.layout.ground, position)
+  claim result is not some(:held)
 
   // It's done only when no route has an unknown cell, and out of reach only while one has.
   claim if result is some(:done | :out_of_reach) {
@@ -99,7 +118,7 @@ spec fn is_on_a_route(evidence: Evidence, cell: Cell) -> Bool {
   any route in evidence.plan.layout.routes { route.passes(cell) }
 }
 
-spec fn is_unknown_route_cell(evidence: Evidence, cell: Cell) -> Bool {
+pub spec fn is_unknown_route_cell(evidence: Evidence, cell: Cell) -> Bool {
   is_on_a_route(evidence, cell) and evidence.due_status(cell) is :unknown
 }
 
@@ -216,7 +235,9 @@ spec fn Needs.covers(self, evidence: Evidence, cells: [Cell]) -> Bool {
 }
 
 pub fn Needs.add_route(edit self, evidence: Evidence, cells: [Cell], statuses: [Status]) {
-  claim @covers(evidence, cells)
+  spec are_due = statuses.size == cells.size
+    and every i, cell in cells { statuses[i] == evidence.due_status(cell) }
+  claim if are_due { @covers(evidence, cells) }
   claim every cell: Cell {
     if (old self).reasons.has(cell) { @reasons.has(cell) }
   }
@@ -227,8 +248,9 @@ pub fn Needs.add_route(edit self, evidence: Evidence, cells: [Cell], statuses: [
 
   for index, cell in cells {
     invariant every i in 0..index {
-      if evidence.due_status(cells[i]) is :unknown
-          or (is_at_border(evidence, cells, i) and not evidence.is_measured(cells[i])) {
+      if are_due
+          and (evidence.due_status(cells[i]) is :unknown
+            or (is_at_border(evidence, cells, i) and not evidence.is_measured(cells[i]))) {
         @reasons.has(cells[i])
       }
     }
@@ -243,8 +265,8 @@ pub fn Needs.add_route(edit self, evidence: Evidence, cells: [Cell], statuses: [
 
     beside = statuses[max(index - 1, 0)..min(index + 2, cells.size)]
     proof own_finding(evidence, cell)
-    prove if evidence.is_measured(cell) { statuses[index] is not :unknown }
-    prove if is_at_border(evidence, cells, index) {
+    prove if are_due and evidence.is_measured(cell) { statuses[index] is not :unknown }
+    prove if are_due and is_at_border(evidence, cells, index) {
       beside.has(if statuses[index] is :weak { :good } else { :weak })
     } by {
       prove if index > 0 { beside[0] == statuses[index - 1] }
@@ -274,9 +296,11 @@ fn reason_to_measure(own: Finding?, status: Status, beside: [Status]) -> Reason?
 // Where to measure for a cell: on it, or else as near to it as the technician can get, and then
 // toward each failure that's in the way. No place is tried twice, which is why a survey ends.
 pub fn spot_for(evidence: Evidence, distances: Distances, cell: Cell) -> Cell? {
+  require evidence.plan.layout.ground.has(cell)
   claim if result is none { is_left(evidence, distances, cell) }
   claim if result is some(spot) {
     distances.reaches(spot)
+      and is_near_and_in_sight(evidence.plan, cell, spot)
       and (evidence.is_measured(cell)
         or not evidence.is_measured_since(spot, evidence.plan.revision))
   }
@@ -292,7 +316,9 @@ pub fn spot_for(evidence: Evidence, distances: Distances, cell: Cell) -> Cell? {
 
 fn spot_toward_a_failure(evidence: Evidence, distances: Distances, cell: Cell) -> Cell? {
   claim if result is some(spot) {
-    distances.reaches(spot) and not evidence.has_reading_for(cell, spot)
+    distances.reaches(spot)
+      and is_near_and_in_sight(evidence.plan, cell, spot)
+      and not evidence.has_reading_for(cell, spot)
   }
 
   claim every place: Cell {

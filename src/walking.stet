@@ -22,6 +22,10 @@ pub spec fn is_open(ground: Grid<Ground>, cell: Cell) -> Bool {
 
 // Returns the ground with each of those cells restricted, if it was open.
 pub fn with_blocked(ground: Grid<Ground>, blocked: [Cell]) -> Grid<Ground> {
+  claim every cell: Cell {
+    is_open(result, cell) == (is_open(ground, cell) and not blocked.has(cell))
+  }
+
   var left = copy ground
   for cell in blocked {
     if can_stand_on(left, cell) { left.set(cell, :restricted) }
