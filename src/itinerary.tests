@@ -74,16 +74,16 @@ test "a border that a supposed pass would make is measured too" {
   expect round.columns() == [4, 5, 6, 7, 8, 9] and round.stops.all(stop => stop.reason is :edge)
 }
 
-test "an edge is finished before exploring, however much there is to explore" {
+test "an edge that's on the way is finished before exploring, however much there is to explore" {
   // Beyond the wall, every row is a route whose signal is in doubt.
-  rows = [".".repeat(21), "#########.###########"] + List.filled(12, ".".repeat(21))
-  routes = List.filled_by(12, i => route([cell(0, 2 + i), cell(20, 2 + i)], "{i}"))
+  rows = [".".repeat(21), "#########.###########"] + List.filled(18, ".".repeat(21))
+  routes = List.filled_by(18, i => route([cell(0, 2 + i), cell(20, 2 + i)], "{i}"))
     + [route([cell(0, 0), cell(20, 0)])]
   var drawing = draw(rows.map(row => row[..]), routes: routes)
-  drawing.criteria.weak_below_dbm = -159
-  readings = [reading(3, 0, -70), reading(10, 0, -160), reading(11, 0, -70), reading(17, 0, -70)]
-  round = round_from(evidence_for(drawing, readings), cell(20, 0), max_stops: 6)
-  expect round.spots() == [9, 8, 7, 6, 5, 4].map(x => cell(x, 0))
+  drawing.criteria = Criteria { ..usual_criteria, weak_below_dbm: -159, good_within_cm: 800 }
+  readings = [reading(0, 0, -159), reading(17, 0, -160), reading(18, 0, -159)]
+  round = round_from(evidence_for(drawing, readings), cell(17, 0), max_stops: 16)
+  expect round.spots() == List.filled_by(16, i => cell(16 - i, 0))
 }
 
 // Aisles between racks, with a route along each, and one across each end.
@@ -108,6 +108,25 @@ test "where nothing fails, a round is about as short as following the advice" {
   round = round_from(evidence_for(drawing, []), from)
   expect round.stops.size * 10 <= readings.size * 11
   expect round.stops.sum(stop => stop.walk.size - 1) * 10 <= steps * 11
+}
+
+test "what's kept from stop to stop is what would be worked out afresh" {
+  evidence = evidence_for(warehouse(800), [reading(20, 6, -110), reading(30, 13, -70)])
+  (layout, estimator) = (evidence.plan.layout, Estimator(evidence))
+  distances = walking.distances_from(layout.ground, cell(0, 0)) else panic("the corner is open")
+  var outlook = Outlook(evidence, [cell(10, 12)])
+  loop {
+    outlook.update_needs(estimator)
+    expect outlook.needs == survey.needs_of(outlook.supposed)
+    for spot, kept in outlook.gains {
+      fresh = survey.gain_at(outlook.supposed, outlook.needs, outlook.uncertainties, spot)
+      expect kept.stretch_ends == fresh.stretch_ends
+      expect (kept.uncertainty - fresh.uncertainty).abs() < 1e-9
+    }
+
+    (spot, _) = outlook.best_spot(distances, is_at_an_edge: false) else break
+    outlook.suppose_passes([spot], layout.cells_within(800, spot))
+  }
 }
 
 // The slow way to judge a round: draw the blocked cells as restricted, record a pass at each stop
