@@ -227,6 +227,8 @@ fn Outlook.statuses_of(self, cells: [Cell]) -> List<Status> {
 fn Outlook.add_edges(edit self) {
   var found = List<Cell>()
   for route in @supposed.plan.layout.routes {
+    invariant every cell in found { not @supposed.is_freshly_measured(cell) }
+
     cells = route.cells()
     found.append(cells_around_borders(@supposed, cells, @statuses_of(cells)))
   }
@@ -237,7 +239,7 @@ fn Outlook.add_edges(edit self) {
 // Goes along a route both ways from each border between good and weak, for the required distance or
 // until a measured cell.
 fn cells_around_borders(evidence: Evidence, cells: [Cell], statuses: [Status]) -> List<Cell> {
-  claim every cell in result { not evidence.is_measured(cell) }
+  claim every cell in result { not evidence.is_freshly_measured(cell) }
 
   layout = evidence.plan.layout
   reach = layout.criteria.good_within_cm / layout.cell_cm
