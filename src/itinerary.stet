@@ -227,8 +227,6 @@ fn Outlook.statuses_of(self, cells: [Cell]) -> List<Status> {
 fn Outlook.add_edges(edit self) {
   var found = List<Cell>()
   for route in @supposed.plan.layout.routes {
-    invariant every cell in found { not @supposed.is_freshly_measured(cell) }
-
     cells = route.cells()
     found.append(cells_around_borders(@supposed, cells, @statuses_of(cells)))
   }

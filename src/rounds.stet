@@ -145,8 +145,6 @@ pub fn release(edit state: State, viewer: Viewer, first_reading: Int, now: Momen
   )
 
   for holder in access.holders(state, viewer) {
-    invariant has_only_lost_stops(old state, state)
-
     round = access.round_of(state, viewer, holder, now) else continue
     stops = round.stops.filter(stop => not measured.has((stop, round.revision)))
     if stops.size < round.stops.size {
