@@ -1,12 +1,11 @@
 # Notes
 
 ## Open questions
-These are the places where the owner might have meant something else by the ticket on rounds.
+These are the places where the owner might have meant something else by the ticket on picking up a round.
 
-- **Which borders does a round measure around?** Those in the report, and any that would be there once held or earlier stops have passed. Where an unknown cell lies between good and weak there's no border, so that edge can take a second visit.
-- **Does someone else finish an edge that one round had no room for?** Yes. Their round gets the cells that aren't held, even if passes at the held ones would leave no border, since those may well fail. So a round can have stops where `next` says `held`. The alternative is to wait for the holder's readings.
-- **May a manager delete a round under their own id?** No. They can't hold one, so they get 403 like the rest of the team, and not 404.
-- **What does a retry with the same `idempotency-key` get after its round has ended?** The first reply, as for any other write, though those stops may be someone else's by then. It holds nothing, so the list of rounds is what counts.
+- **Do a round's blocked cells still count when it's picked up?** Yes. The ticket doesn't mention them, but rule 10 does. So the walks go around them, and it's 400 from a blocked cell, or from one that they cut off from the stops. If the way has been cleared since, it takes a new round to use it.
+- **Can a round from before this upgrade be picked up?** No, it gets 409 `round_too_old`. Its blocked cells weren't saved, so no walk for it is sure to keep rule 10. It's still listed, held and released as before, and runs out within 12 hours. The alternative is to suppose that it had none.
+- **Which comes first, 404 or 400?** A missing `x` or `y`, or one that isn't a whole number, gets 400 before anything is looked up, as for `next`. A whole number such as -1 or 500 is just off the grid, so it gets 404 if there's no round.
 
 ## What must always hold
 1. The technician is never sent through a wall, shelving or a restricted cell.
@@ -19,6 +18,8 @@ These are the places where the owner might have meant something else by the tick
 8. No spot is held for two people at once, even if they ask at the same moment, and nobody is given a spot that someone else holds.
 9. A planned stop is never taken for a reading. Rounds change nothing in the report or a cell's estimate, and `done` means that no route has an unknown cell.
 10. No round leads through a wall, shelving, a restricted cell or a blocked one.
+11. Picking up a round changes nothing. Its stops, their order and its time stay as they were, and so does everyone else's round.
+12. Picking up a round gives exactly the stops that the list of rounds shows for that member.
 
 ## Other rules
 - A passing reading lasts for a time that the planner sets, or until its cell reopens. Its age counts from when the server recorded it, so one that's uploaded late lasts longer by the delay.
@@ -51,7 +52,9 @@ These are the places where the owner might have meant something else by the tick
 ### Rounds
 - A round's stops are chosen for the same reasons as `next`'s spots, supposing that each earlier stop passes. None comes twice, and each has a shortest walk from the one before. Where nothing fails, a round is about as short as following `next`.
 - An edge takes one visit. From each border between good and weak, go along the route both ways, for as many whole cells as fit in the required distance, or until a measured cell or the route's end. Room permitting, each of those cells that the technician can walk to and nobody else holds is a stop, in the order that they come to them. Its reason is `edge`, or `recheck` if it has a reopened failure.
-- A blocked open cell counts as restricted, for that round alone.
+- The borders that a round measures around are those in the report, and any that would be there once held or earlier stops have passed. Where an unknown cell lies between good and weak there's no border, so that edge can take a second visit.
+- If one round had no room for all of an edge, someone else's gets the cells that aren't held, even if passes at the held ones would leave no border. So a round can have stops where `next` says `held`.
+- A blocked open cell counts as restricted, for that round alone, and for as long as it lasts.
 - A round has fewer than `max_stops` only if, once its stops and those that others hold have passed, `next` would have nothing more for this technician, given what's blocked.
 - A stop's `estimate_dbm` comes from real readings alone, and so does that of `next`'s spot.
 - A round's stops are held for its taker, also across a restart. Each member has one round on a floor, and a new one replaces it, even if it's empty.
@@ -59,4 +62,8 @@ These are the places where the owner might have meant something else by the tick
 - The outcome of a round or of `next` is `measure` if there's a stop, and `held` if there would be one without other people's holds. Otherwise it's `done` or `out_of_reach`, by the real readings.
 - A stop is released once anyone records a reading on its cell for the round's revision.
 - A round ends when no stop is left, its minutes are up, the floor gets a new revision, its holder leaves the team or becomes a manager, or its holder or a planner deletes it. Its readings are accepted just the same afterward.
+- A manager can't hold a round, so deleting one under their own id gets 403, and not 404.
+- A retry with the same `idempotency-key` gets the first reply even after its round has ended, though those stops may be someone else's by then. It holds nothing, so the list of rounds is what counts.
 - The list of rounds is sorted by name, ignoring case.
+- Anyone on the team may pick up a member's round, from any cell that its stops can be walked to from. They get the stops that haven't been released, in their original order even if a later one is nearer. Each has a shortest walk from the one before, or for the first, from that cell.
+- Picking up is 404 if that member has no round, or it has ended. Otherwise it's 400 if the cell is off the grid or isn't open, or there's no walk from it to the stops.
