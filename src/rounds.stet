@@ -80,6 +80,7 @@ fn try_to_take(caller: SignedIn<Text>, request: Request, id: Str, wanted: Wanted
       revision: round.revision,
       held_until,
       stops: round.stops.map(stop => stop.at),
+      blocked: wanted.blocked,
     })
 
     // A stop that was measured while the round was being planned is released at once.

@@ -27,8 +27,12 @@ SeatIndexes is store.Indexes<(Text, Text), Role> {
   fn add_keys(edit self, key: (Text, Text), _role: Role) { @member.add(key.1) }
 }
 
-// The stops that are still held for someone, in their order.
-pub data Round { revision: Revision, held_until: Moment, stops: List<Cell> }
+pub data Round {
+  revision: Revision,
+  held_until: Moment,
+  stops: List<Cell>,            // those that are still held, in their order
+  blocked: List<Cell>? = none,  // none in a round that was taken before these were saved
+}
 
 // Whether a round of that floor is the same one as before, with some or all of its stops.
 pub fn is_rest_of(floor_id: Str, later: Private<Round>, earlier: Private<Round>?) -> Bool {
@@ -37,6 +41,7 @@ pub fn is_rest_of(floor_id: Str, later: Private<Round>, earlier: Private<Round>?
   whole = stored.read(reader) else return false
   rest = later.read(reader) else return false
   (rest.revision, rest.held_until) == (whole.revision, whole.held_until)
+    and rest.blocked == whole.blocked
     and rest.stops.all(stop => whole.stops.has(stop))
 }
 

@@ -104,9 +104,10 @@ fn stored_round(
   revision: Int = 2,
   lasts: Duration = 1h,
   floor_id: Str = "hall",
+  blocked: List<Cell>? = [samples.cell(1, 1)],
 ) -> Private<Round> {
   stops = columns.map(x => samples.cell(x, 0))
-  Private(floor_id, Round { revision, held_until: Moment.epoch() + lasts, stops })
+  Private(floor_id, Round { revision, held_until: Moment.epoch() + lasts, stops, blocked })
 }
 
 // The same as `is_allowed`, while Tim holds the cells 0 and 1.
@@ -125,6 +126,11 @@ test "only its holder takes a round, or adds to it" {
   expect is_allowed(who, state => state.rounds.put(key, more)) == (who == "tim")
   expect is_allowed_in_round(who, state => state.rounds.put(key, more)) == (who == "tim")
   expect is_allowed_in_round(who, state => state.rounds.put(key, stored_round([1])))
+}
+
+test "releasing someone's stop leaves their blocked cells as they were" {
+  rest = each(stored_round([1], blocked: []), stored_round([1], blocked: none))
+  expect not is_allowed_in_round("ann", state => state.rounds.put(("hall", "tim"), rest))
 }
 
 test "only a floor's planners and technicians hold its rounds" {
