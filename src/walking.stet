@@ -169,3 +169,35 @@ pub fn Distances.walk_to(self, ground: Grid<Ground>, goal: Cell) -> List<Cell> {
 
   backward.reversed()
 }
+
+// Returns a shortest walk to each stop from the one before, or none if there's no way to one.
+pub fn walks_through(ground: Grid<Ground>, start: Cell, stops: [Cell]) -> List<List<Cell>>? {
+  claim if result is some(walks) {
+    walks.size == stops.size and every i, walk in walks {
+      is_safe_walk(ground, walk)
+        and walk.first() == cell_before(start, stops, i)
+        and walk.last() == stops[i]
+    }
+  }
+
+  claim if result is none { is_cut_off(ground, start, stops) }
+
+  var walks = List<List<Cell>>(), here = start
+  for stop in stops {
+    distances = try distances_from(ground, here)
+    if distances.steps_to(stop) is none { return none }
+    walks.push(distances.walk_to(ground, stop))
+    here = stop
+  }
+
+  walks
+}
+
+pub spec fn cell_before(start: Cell, stops: [Cell], index: Int) -> Cell {
+  stops.get(index - 1) else start
+}
+
+pub spec fn is_cut_off(ground: Grid<Ground>, start: Cell, stops: [Cell]) -> Bool {
+  not is_open(ground, start)
+    or any i, stop in stops { not can_walk(ground, cell_before(start, stops, i), stop) }
+}

@@ -23,8 +23,8 @@ test "there's no walk through a corner, or into or out of a restricted cell" {
 type Index = Int where 0 <= it < 36
 
 // The slow way: keep shortening each cell's distance by its neighbors' until all have settled.
-fn plain_steps(blocked: [Index]) -> List<Int?> {
-  var steps = List.filled_by(36, i => if i == 0 { some(0) } else { none })
+fn plain_steps(blocked: [Index], start: Index = 0) -> List<Int?> {
+  var steps = List.filled_by(36, i => if i == start { some(0) } else { none })
   for _ in 0..36 {
     for from in 0..36 {
       for to in 0..36 {
@@ -48,5 +48,28 @@ test "every cell that can be reached gets a shortest walk" (blocked: List<Index>
     goal = cell(index % 6, index / 6)
     expect distances.steps_to(goal) == expected
     if expected is some(steps) { expect distances.walk_to(ground, goal).size == steps + 1 }
+  }
+}
+
+test "walks go through the stops in the order that they're given, or there are none" {
+  ground = Layout(draw(["...#."])).ground
+  expect walks_through(ground, cell(0, 0), [cell(0, 0), cell(2, 0), cell(1, 0)])
+    == [[cell(0, 0)], [cell(0, 0), cell(1, 0), cell(2, 0)], [cell(2, 0), cell(1, 0)]]
+
+  apart = each(cell(3, 0), cell(4, 0))
+  expect walks_through(ground, apart, [cell(1, 0)]) is none
+  expect walks_through(ground, cell(0, 0), [cell(1, 0), apart]) is none
+}
+
+fn cell_at(index: Index) -> Cell { cell(index % 6, index / 6) }
+
+test "each walk through the stops is a shortest one" (blocked: List<Index>, places: [Index; 4]) {
+  ground = with_blocked(Layout(draw(List.filled(6, "......"))).ground, blocked.map(i => cell_at(i)))
+  walks = walks_through(ground, cell_at(places[0]), places[1..].map(i => cell_at(i)))
+  steps = List.filled_by(3, i => plain_steps(blocked, places[i])[places[i + 1]])
+  if blocked.has(places[0]) or steps.has(none) {
+    expect walks is none
+  } else {
+    expect walks is some(found) and found.map(walk => some(walk.size - 1)) == steps
   }
 }
