@@ -8,14 +8,19 @@ import server/slots
 import server/verbs { Verbs }
 import ./access { Viewer }
 import ./coverage { Spot }
-import ./grid { Cell }
+import ./grid { Cell, Coordinate }
 import ./itinerary { Outcome }
+import ./layout { Layout }
 import ./plan { Revision }
 import ./state { database, Round, State, is_rest_of }
+import ./walking
 
 pub fn add_routes(edit router: http.Router<Text>) {
   router.read("GET /floors/:id/rounds", list)
   router.write("DELETE /floors/:id/rounds/:member_id", remove)
+  router.with(http.Options { slow: :finish }, group => {
+    group.read("GET /floors/:id/rounds/:member_id", pick_up)
+  })
 
   // A round can take seconds to plan, and may have to wait for others on its floor.
   router.with(http.Options { max_body: 500_000, cpu: 20s, time_limit: 5m }, group => {
@@ -200,4 +205,71 @@ fn list(caller: SignedIn<Text>, request: Request, id: Str) -> RoundList {
   })
 
   RoundList { rounds: rounds.sorted_by(round => unicode.name_key(round.name)) }
+}
+
+// Where someone stands. Any whole number is read, since a cell that's off the grid is only refused
+// once the round has been found.
+data Position is http.Query { x: Int, y: Int }
+
+fn Position.cell(self) -> Cell? { Cell { x: try Coordinate.of(@x), y: try Coordinate.of(@y) } }
+
+data RemainingStop is Json { at: Cell, walk_cm: Int, walk: List<Cell> }
+
+data RestOfRound is Json {
+  revision: Revision,
+  stops: List<RemainingStop>,
+  walk_cm: Int,
+  held_until: Moment,
+}
+
+fn pick_up(
+  caller: SignedIn<Text>,
+  request: Request,
+  id: Str,
+  member_id: Str,
+  position: Position,
+) -> RestOfRound {
+  claim if succeeds { access.viewer_for(floor_id: id) returned _ }
+
+  now = Clock.now()
+  database.read(request, state => {
+    viewer = access.viewer_for(state, caller, id, :view)
+    round = error.found(access.round_of(state, viewer, member_id, now))
+    rest_of(round, access.current_plan(state, viewer).layout, position.cell() else fail bad_start())
+  })
+}
+
+fn rest_of(round: Round, layout: Layout, from: Cell) -> RestOfRound {
+  ground = walking.with_blocked(layout.ground, round.blocked else [])
+  walks = walking.walks_through(ground, from, round.stops) else fail bad_start()
+
+  // Without its blocked cells, any of these walks might lead through one.
+  if round.blocked is none {
+    fail error.conflict(
+      "this round's blocked cells weren't saved, so take a new one",
+      code: "round_too_old",
+    )
+  }
+
+  stops = List.filled_by(walks.size, i => {
+    RemainingStop {
+      at: round.stops[i],
+      walk_cm: (walks[i].size - 1) * layout.cell_cm,
+      walk: walks[i],
+    }
+  })
+
+  RestOfRound {
+    revision: round.revision,
+    walk_cm: stops.sum(stop => stop.walk_cm),
+    stops,
+    held_until: round.held_until,
+  }
+}
+
+fn bad_start() -> error.Error {
+  error.bad_request(
+    "a round has to be picked up on an open cell that isn't blocked, with a way to its stops",
+    code: "bad_cell",
+  )
 }
