@@ -51,18 +51,20 @@ fn open_neighbors(ground: Grid<Ground>, cell: Cell) -> List<Cell> {
 // The walking distances from one cell.
 pub type Distances { pub readonly start: Cell, steps: Grid<Size?> }
 
-// Returns none if the technician may not be on the starting cell.
-pub fn distances_from(ground: Grid<Ground>, start: Cell) -> Distances? {
+// Returns none if the technician may not be on the starting cell. Given a cell as `until`, the
+// search stops when it gets there, and may leave out those that are farther.
+pub fn distances_from(ground: Grid<Ground>, start: Cell, until: Cell? = none) -> Distances? {
   claim (result is not none) == is_open(ground, start)
   claim if result is some(distances) { distances.start == start }
 
-  // The search misses no cell that can be walked to, and reaches only open ones.
+  // The search reaches only open cells. Unless it stops early, it misses none that can be walked
+  // to.
   claim if result is some(distances) {
     every cell: Cell {
       if distances.reaches(cell) {
         is_open(ground, cell)
       } else {
-        not can_walk(ground, start, cell)
+        not can_walk(ground, start, cell) or (until is some(last) and distances.reaches(last))
       }
     }
   }
@@ -79,6 +81,7 @@ pub fn distances_from(ground: Grid<Ground>, start: Cell) -> Distances? {
       }
     }
 
+    if until is some(last) and steps.at(last) is not none { return Distances { start, steps } }
     neighbors = open_neighbors(ground, cell)
     for done, neighbor in neighbors {
       invariant is_reached(steps, start)
@@ -184,7 +187,7 @@ pub fn walks_through(ground: Grid<Ground>, start: Cell, stops: [Cell]) -> List<L
 
   var walks = List<List<Cell>>(), here = start
   for stop in stops {
-    distances = try distances_from(ground, here)
+    distances = try distances_from(ground, here, until: stop)
     if distances.steps_to(stop) is none { return none }
     walks.push(distances.walk_to(ground, stop))
     here = stop

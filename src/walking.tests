@@ -48,6 +48,10 @@ test "every cell that can be reached gets a shortest walk" (blocked: List<Index>
     goal = cell(index % 6, index / 6)
     expect distances.steps_to(goal) == expected
     if expected is some(steps) { expect distances.walk_to(ground, goal).size == steps + 1 }
+
+    // A search that stops at the goal finds the very same walk.
+    expect walks_through(ground, cell(0, 0), [goal])?.first()
+      == expected.map(_ => distances.walk_to(ground, goal))
   }
 }
 

@@ -22,9 +22,9 @@ data RouteReport is Json { good_cm: Int, weak_cm: Int, unknown_cm: Int }
 data Report is Json { routes: List<RouteReport> }
 data NextStep is Json { outcome: Text }
 data Wanted is Json { from: Cell, max_stops: Int, minutes: Int, blocked: List<Cell> }
-data Stop is Json { at: Cell }
+data Stop is Json { at: Cell, walk: List<Cell> }
 data Round is Json { stops: List<Stop> }
-data HeldRound is Json { stops: List<Cell> }
+data HeldRound is Json { member_id: Text, stops: List<Cell> }
 data RoundList is Json { rounds: List<HeldRound> }
 data CellReport is Json { status: Text, estimate_dbm: Int }
 
@@ -97,26 +97,36 @@ fn join(url: Url, name: Str) -> web.Client {
   api
 }
 
+fn Round.cells(self) -> List<Cell> { @stops.map(stop => stop.at) }
+
 // Two people ask at the same moment, one for the longest round, with the last two rows blocked.
-fn take_rounds(takers: [web.Client], floor_id: Str) -> List<List<Cell>> {
+fn take_rounds(takers: [web.Client], floor_id: Str) -> List<Round> {
   blocked = List.filled_by(1_000, i => Cell { x: i % width, y: height - 1 - i / width })
   sizes = [200, 5]
   rounds = tasks.map_index(2, i => {
     wanted = Wanted { from: Cell { x: 0, y: 0 }, max_stops: sizes[i], minutes: 720, blocked }
-    round = takers[i].post_json<Round>("/floors/{floor_id}/rounds", json.encode(wanted))
-    round.stops.map(stop => stop.at)
+    takers[i].post_json<Round>("/floors/{floor_id}/rounds", json.encode(wanted))
   })
 
-  if Set.of(rounds[0] + rounds[1]).size != sizes.sum() {
+  if Set.of(rounds[0].cells() + rounds[1].cells()).size != sizes.sum() {
     panic("a round is short, or has a spot that's taken")
   }
 
   rounds
 }
 
-fn expect_rounds(api: web.Client, floor_id: Str, expected: [List<Cell>]) {
+fn expect_rounds(api: web.Client, floor_id: Str, expected: [Round]) {
   listed = api.get_json<RoundList>("/floors/{floor_id}/rounds")
-  if listed.rounds.map(round => round.stops) != expected { panic("the list of rounds is wrong") }
+  if listed.rounds.map(round => round.stops) != expected.map(round => round.cells()) {
+    panic("the list of rounds is wrong")
+  }
+
+  for i, held in listed.rounds {
+    rest = api.get_json<Round>("/floors/{floor_id}/rounds/{held.member_id}?x=0&y=0")
+    if rest != expected[i] {
+      panic("a round that's picked up isn't the one that was taken")
+    }
+  }
 }
 
 fn main() {
