@@ -13,7 +13,7 @@ import ./itinerary { Outcome }
 import ./layout { Layout }
 import ./plan { Revision }
 import ./state { database, Round, State, is_rest_of }
-import ./walking
+import ./walking { cell_before, is_cut_off, is_safe_walk }
 
 pub fn add_routes(edit router: http.Router<Text>) {
   router.read("GET /floors/:id/rounds", list)
@@ -240,6 +240,28 @@ fn pick_up(
 }
 
 fn rest_of(round: Round, layout: Layout, from: Cell) -> RestOfRound {
+  // It's the stored round, with no stop added, dropped or moved.
+  claim if succeeds {
+    (result.revision, result.held_until) == (round.revision, round.held_until)
+      and result.stops.size == round.stops.size
+      and every i, stop in result.stops { stop.at == round.stops[i] }
+  }
+
+  // The walks join up, and lead through no wall, shelving, restricted cell or blocked one.
+  claim if succeeds {
+    round.blocked is some(blocked) and every i, stop in result.stops {
+      is_safe_walk(layout.ground, stop.walk)
+        and stop.walk.first() == cell_before(from, round.stops, i)
+        and stop.walk.last() == stop.at
+        and every cell in stop.walk { not blocked.has(cell) }
+    }
+  }
+
+  // A round whose blocked cells are known is refused only if there are no such walks.
+  claim if fails and round.blocked is some(blocked) {
+    is_cut_off(walking.with_blocked(layout.ground, blocked), from, round.stops)
+  }
+
   ground = walking.with_blocked(layout.ground, round.blocked else [])
   walks = walking.walks_through(ground, from, round.stops) else fail bad_start()
 
