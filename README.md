@@ -41,6 +41,13 @@ Or take a whole round of spots at once, passing over any cells that are blocked 
 api /floors/$FLOOR/rounds --json '{"from":{"x":3,"y":2},"max_stops":50,"minutes":60,"blocked":[{"x":5,"y":2}]}'
 ```
 
+If you're called away, pick up the rest of it from wherever you stand.
+
+```sh
+ME=$(api /floors/$FLOOR/rounds | field member_id)
+api "/floors/$FLOOR/rounds/$ME?x=0&y=0"
+```
+
 ## Routes
 
 Whoever creates a floor is its planner. A planner may use every route, a technician may read, record readings and take rounds, and a manager may read.
@@ -58,6 +65,7 @@ Whoever creates a floor is its planner. A planner may use every route, a technic
 | `GET /floors/:id/next?x=&y=` | Returns the `revision` and an `outcome`: `measure`, with a `spot` and the `walk` there; `held`, if what's left for you is in other people's rounds; `done`; or `out_of_reach`, if you can't walk to what's still unknown, and no pass anywhere that you can walk to would settle it |
 | `POST /floors/:id/rounds` | Takes `{from, max_stops, minutes, blocked}`, for up to 200 stops, 720 minutes and 1,000 blocked cells, which are optional. Returns the `revision`, an `outcome` as `next` does, the `stops` in the form of its `spot`, their total `walk_cm` and, if there are any, `held_until`. It replaces your last round on the floor |
 | `GET /floors/:id/rounds` | Lists the `rounds` that haven't ended, each with `member_id`, `name`, `held_until` and the cells of its remaining `stops` |
+| `GET /floors/:id/rounds/:member_id?x=&y=` | Returns the rest of that member's round, for someone who stands there: its `revision`, `held_until`, the remaining `stops` in their order, each with `at`, `walk` and `walk_cm`, and their total `walk_cm`. The walks still go around the round's blocked cells. It's 404 if there's no such round, 400 if they can't walk to it from there, and 409 for one that an earlier version saved without its blocked cells |
 | `DELETE /floors/:id/rounds/:member_id` | Ends a round, for its holder or a planner |
 | `POST /floors/:id/readings` | Records `{revision, readings: [{at, dbm}]}`, where `revision` is the one that they were measured in. `dbm` is a whole number from -160, for no signal, to 0 |
 | `GET /floors/:id/readings` | Lists the readings, in pages |
@@ -68,7 +76,7 @@ Send an `idempotency-key` header to make a write to a floor safe to retry. If yo
 
 In a layout, an antenna's `power_dbm` is that of its reference signal, and a route runs along rows and columns between its `waypoints`. A reading below `weak_below_dbm` is a failure. `good_within_cm` is the required distance, `current_for_hours` is how long a pass counts, and `reopen_within_cm` is how far around a change the survey reopens. Around a wall or shelving that changes, at least the required distance reopens.
 
-A floor can have 100,000 cells, 500 on a side, with 64 antennas, 200 routes of 20,000 cells in all, and 100,000 readings, sent up to 1,000 at a time. The criteria's distances can be up to 20 cells. With all of those at their limits, a report, a suggestion or a new layout usually takes up to 5 s, and took 10 s on the hardest floor that was tried. A round of 200 stops usually takes 2 to 7 s there, and took 20 s on the hardest. A floor's rounds are planned one at a time, and a request that has waited 5 minutes gets 503. A member can create 100 floors, and a team can have 1,000 people.
+A floor can have 100,000 cells, 500 on a side, with 64 antennas, 200 routes of 20,000 cells in all, and 100,000 readings, sent up to 1,000 at a time. The criteria's distances can be up to 20 cells. With all of those at their limits, a report, a suggestion or a new layout usually takes up to 5 s, and took 10 s on the hardest floor that was tried. A round of 200 stops usually takes 2 to 7 s there, and took 20 s on the hardest. Picking one up took under 0.1 s on each floor that was tried. A floor's rounds are planned one at a time, and a request that has waited 5 minutes gets 503. A member can create 100 floors, and a team can have 1,000 people.
 
 ## What's proved
 
@@ -99,6 +107,7 @@ Readings are judged by today's criteria, so a lower threshold can turn a failure
 - A round's walks join up, from the technician's cell through each stop, one cell at a time with no diagonal steps. They never lead through a wall, shelving, a restricted cell or a blocked one. The planning refuses a round only if it doesn't begin on an open cell that isn't blocked.
 - A round has at most `max_stops`. None of them comes twice, has a failure or a current pass from the latest revision, or was in someone else's round when it was planned. That it has all the stops that it should is only tested.
 - A round is `measure` just when it has a stop. `done` means that no route has an unknown cell by the real readings, and `out_of_reach` that one has.
+- A round that's picked up has the stored round's revision and time, and exactly its stops, in their order. Its walks join up from the given cell, and never lead through a wall, shelving, a restricted cell or one of the blocked cells that were saved with it. If those were saved, a round that's been found is refused only when there are no such walks. Saving them is only tested. The compiler checks that picking up writes nothing.
 - The report and a cell's estimate never suppose that a stop will pass.
 
 **From the request to the report**
@@ -114,7 +123,7 @@ Readings are judged by today's criteria, so a lower threshold can turn a failure
 - A reading is never altered, and only removed with its floor. It's stored with the server's time, and with a revision that the floor has had.
 - Once a floor exists, only its planners change it, its plan or its team, and only they and its technicians record its readings.
 - A stored plan is only replaced by its next revision, in which the cells near each change have reopened and no cell has gone back to an earlier opening.
-- Only its holder takes a round, adds a stop to it or changes its time. They're a planner or technician of the floor for as long as it's stored. It's taken in the floor's latest revision, and no round outlasts a new one.
+- Only its holder takes a round, adds a stop to it, or changes its time or its blocked cells. They're a planner or technician of the floor for as long as it's stored. It's taken in the floor's latest revision, and no round outlasts a new one.
 - A floor's name, layout, readings and rounds can only be opened by the store's rules and its indexes of creators and held spots, or through the check for access. That lets in just the floor's team, each for what their role allows, and gives an outsider the same 404 whether or not the floor exists.
 
 Each of today's reads of a floor, its team included, succeeds only after that check has passed for that floor.
@@ -135,6 +144,7 @@ A write is refused if it leaves a spot in two rounds or a floor with no planner,
 - That following the suggestions comes to an end, with nothing unknown that more passes would settle, on generated floors that change between surveys.
 - That each stop of a round has a reason and a shortest walk, that an edge's cells are all taken as they come, and that a round ends early only with nothing left, against a plain version on generated floors.
 - That a round is within a tenth of the stops and the walking of following `next` where nothing fails, on a sample warehouse.
+- That a round that's picked up agrees with the list of rounds, has the right lengths, and gets 404 once it has ended, on examples.
 - That stops are released and rounds end when they should, who may delete one, and that people who ask at once get different stops, on examples.
 - The estimates, a stretch's lowest estimate, and which of the useful spots comes first, on examples. The radio model uses textbook figures, and hasn't been compared with a real factory.
 - That acknowledged readings and rounds survive crashes, power failures and a full disk, in simulations of the whole server.
