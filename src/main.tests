@@ -864,6 +864,7 @@ fn set_up_customer(name: Str) -> Customer {
   _ = change_layout(planner, floor, 1, with_symbol(hall(20), cell(5, 0), "S"))
   _ = record(technician, floor, [(cell(1, 2), -70), (cell(9, 2), -110)], revision: 2)
   _ = take_round(spare, floor, 19, max_stops: 1)
+  expect manager.get("{floor}/rounds/{spare_id}?x=0&y=0").status() == 200
   _ = planner.delete("{floor}/rounds/{spare_id}")
   _ = take_round(technician, floor, 0, max_stops: 2)
   Customer {
