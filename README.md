@@ -80,7 +80,7 @@ A floor can have 100,000 cells, 500 on a side, with 64 antennas, 200 routes of 2
 
 ## What's proved
 
-Readings are judged by today's criteria, so a lower threshold can turn a failure into a pass. A failure *stands* until its cell reopens, and is *cleared* while a later, current pass is on that very cell. A reading is *in range* of a cell if it's within the required distance, and the straight line between them touches no wall or shelving.
+Readings are judged by today's criteria, so a lower threshold can turn a failure into a pass. A failure *stands* until its cell reopens, and no pass changes that. Once it has reopened, it's *cleared* for as long as that very cell has a current pass. A reading is *in range* of a cell if it's within the required distance, and the straight line between them touches no wall or shelving. A place is *between* two cells if it's nearer to each than they are to each other.
 
 **Good, weak and unknown**
 
@@ -97,17 +97,19 @@ Readings are judged by today's criteria, so a lower threshold can turn a failure
 **The next spot**
 
 - A suggested walk goes from the technician's cell to the spot, one cell at a time with no diagonal steps, and never through a wall, shelving or a restricted cell. Advice is refused only if they aren't on an open cell.
-- `done` means that no route has an unknown cell. `out_of_reach` means that one has, and that they can't walk to any such cell. Each of those either has a reopened failure of its own, or has no place in range that they can walk to, or has been measured from nearby since it last opened: as near as any such place, and at each that's on a failure which keeps it from being good, or between the two.
-- Neither is given while a cell that they can walk to is unmeasured at a border between good and weak on a route. One that they can't walk to has been measured from as near as any place in range that they can.
-- Nobody is sent to a spot that has a failure or a current pass from the latest revision. So no spot comes twice while the revision stays the same and its pass lasts.
-- Nobody is sent to a spot that's in someone else's round. `held` is given only if there would be a spot without those rounds, and `done` and `out_of_reach` are what they would be without them.
+- `done` means that no route has an unknown cell. `out_of_reach` means that one has, and that they can't walk to any such cell.
+- Before `out_of_reach`, each unknown cell has been measured from the useful places in range that they can walk to. Those are the nearest, each failure that keeps the cell from being good, and the places between it and that failure. The exception is a cell with a reopened failure of its own, which only a reading on the spot can settle.
+- Before `done` or `out_of_reach`, the cells on both sides of each border between good and weak have been measured. If they can't walk to one, it has been measured from as near as they can get, if that's in range.
+- Nobody is sent to a spot that has a failure or a current pass from the latest revision.
+- Nobody is sent to a spot that's in someone else's round. `held` is given only if there would be a spot without those rounds, and `done` and `out_of_reach` are what they would be without them. That `held` leaves them nothing else to do is only tested.
 
 **Rounds**
 
-- A round's walks join up, from the technician's cell through each stop, one cell at a time with no diagonal steps. They never lead through a wall, shelving, a restricted cell or a blocked one. The planning refuses a round only if it doesn't begin on an open cell that isn't blocked.
+- A round's walks join up, from the technician's cell through each stop, one cell at a time with no diagonal steps. They never lead through a wall, shelving, a restricted cell or a blocked one. Planning succeeds from any open cell that isn't blocked.
 - A round has at most `max_stops`. None of them comes twice, has a failure or a current pass from the latest revision, or was in someone else's round when it was planned. That it has all the stops that it should is only tested.
 - A round is `measure` just when it has a stop. `done` means that no route has an unknown cell by the real readings, and `out_of_reach` that one has.
-- A round that's picked up has the stored round's revision and time, and exactly its stops, in their order. Its walks join up from the given cell, and never lead through a wall, shelving, a restricted cell or one of the blocked cells that were saved with it. If those were saved, a round that's been found is refused only when there are no such walks. Saving them is only tested. The compiler checks that picking up writes nothing.
+- Picking up a round gives its revision, time and stops exactly as they're stored, and changes nothing. It's only tested that a round and its blocked cells are stored as they were given, and that releasing a stop leaves the rest in their order.
+- The walks of a round that's picked up join up from the given cell, and never lead through a wall, shelving, a restricted cell or one of its stored blocked cells. A round that hasn't ended is refused only if there are no such walks, or an earlier version didn't store those cells.
 - The report and a cell's estimate never suppose that a stop will pass.
 
 **From the request to the report**
@@ -118,7 +120,7 @@ Readings are judged by today's criteria, so a lower threshold can turn a failure
 - The report has every route, in stretches with no gap or overlap. Every cell has its stretch's status, and the totals add up the stretches.
 - The report lists a failure for each cell that has one which hasn't been cleared, and for no other. It's the worst that stands there, or if none does, the worst that has reopened.
 
-**For every route, including any that's added later**
+**For every request, including any kind that's added later**
 
 - A reading is never altered, and only removed with its floor. It's stored with the server's time, and with a revision that the floor has had.
 - Once a floor exists, only its planners change it, its plan or its team, and only they and its technicians record its readings.
@@ -131,6 +133,10 @@ Each of today's reads of a floor, its team included, succeeds only after that ch
 **Where the proofs stop**
 
 They cover calls that return, so they don't rule out a panic or a time limit. They trust Stet's store, and sign-in. The handlers that pass a request's values and the clock's time to these functions, and turn their results into JSON, are only tested.
+
+- A walk is safe, and a spot is nobody else's, as of when it's worked out. A retry with the same `idempotency-key` gets a round's first reply even after the round has ended, so its walks may cross a new wall or restricted cell. Picking up a round always uses the latest layout.
+- The server doesn't know when a reading was taken. It trusts the upload's `revision` to say whether that was before a cell reopened, and counts a pass's age from the upload.
+- Reopening relies on what's stored about a floor's past, of which the earliest versions kept less. On a floor that they saved, a longer required distance can miss shelving that moved back then, and so turn a weak cell good. Such a floor's next layout can also reopen cells that it doesn't affect. REVIEWS.md has both cases.
 
 ## What's checked at run time
 
