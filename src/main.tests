@@ -695,6 +695,80 @@ test "a repeated request for a round gets the first reply, even if it couldn't b
   })
 }
 
+// The corridor, with a second row beside it.
+fn wide_corridor() -> Drawing {
+  var drawing = corridor()
+  drawing.rows.push(".".repeat(21))
+  drawing
+}
+
+fn has_ended(retry: Reply) -> Bool {
+  retry.status() == 409 and retry.text_at("error") == "round_ended"
+}
+
+test "a retried round is repeated while it's held, and not once its way is restricted" {
+  with_crew_on(wide_corridor(), crew => {
+    (floor, bob) = (crew.floor, crew.bob.with_header("idempotency-key", "k"))
+    first = take_round(bob, floor, 0)
+    expect stops_of(first) == [3, 10, 17] and take_round(bob, floor, 0).body == first.body
+    kill()
+    start([])
+    expect take_round(bob, floor, 0).body == first.body
+    record_at(crew.bob, floor, [3])
+    expect take_round(bob, floor, 0).body == first.body and crew.holds() == "bob 10 17"
+
+    var fenced = wide_corridor()
+    fenced.rows[0] = ".....XXX............."
+    _ = change_layout(crew.ann, floor, 1, fenced)
+    expect has_ended(take_round(bob, floor, 0)) and crew.holds() == ""
+  })
+}
+
+test "a retried round is refused once it has run out, or been deleted, measured or replaced" {
+  ending = each("time", "deletion", "readings", "replacement")
+  with_crew_on(wide_corridor(), crew => {
+    (floor, bob) = (crew.floor, crew.bob.with_header("idempotency-key", "k"))
+    _ = take_round(bob, floor, 0)
+    match ending {
+      "time" => wait(61m)
+      "deletion" => expect crew.bob.delete("{floor}/rounds/{crew.id_of("bob")}").status() == 204
+      "readings" => record_at(crew.bob, floor, [3, 10, 17])
+      else => {
+        wait(1m)
+        _ = take_round(crew.bob.with_header("idempotency-key", "other"), floor, 0, max_stops: 1)
+      }
+    }
+
+    expect has_ended(take_round(bob, floor, 0))
+    expect crew.holds() == if ending == "replacement" { "bob 3" } else { "" }
+  })
+}
+
+test "a first reply with no stops is repeated, even if a round couldn't begin there now" {
+  with_crew_on(wide_corridor(), crew => {
+    (floor, bob) = (crew.floor, crew.bob.with_header("idempotency-key", "k"))
+    record_at(crew.bob, floor, [3, 10, 17])
+    done = `{"revision":1,"outcome":"done","stops":[],"walk_cm":0}`
+    for _ in 0..2 { expect take_round(bob, floor, 0).body == done }
+    _ = change_layout(crew.ann, floor, 1, with_symbol(wide_corridor(), cell(0, 0), "X"))
+    expect take_round(bob, floor, 0).body == done
+  })
+}
+
+test "a retried round is refused if it differs, or they may no longer take one" {
+  with_crew(crew => {
+    (floor, bob) = (crew.floor, crew.bob.with_header("idempotency-key", "k"))
+    _ = take_round(bob, floor, 0)
+    expect take_round(bob, floor, 1).text_at("error") == "key_reused"
+    _ = give_role(crew.ann, floor, "bob", "manager")
+    expect take_round(bob, floor, 0).status() == 403
+    _ = crew.ann.delete("{floor}/team/{crew.id_of("bob")}")
+    expect take_round(bob, floor, 0).status() == 404
+    _ = give_role(crew.ann, floor, "bob", "technician")
+    expect take_round(bob, floor, 0).text_at("error") == "already_done"
+  })
+}
+
 // `asker` picks up the round of the member who has that name.
 fn Crew.pick_up(self, asker: TestClient, name: Str, x: Int, y: Int = 0) -> Reply {
   asker.get("{@floor}/rounds/{@id_of(name)}?x={x}&y={y}")
@@ -808,9 +882,7 @@ test "a round is picked up from any cell with a way to its stops, and from no ot
 }
 
 test "a round that's picked up still goes around its own blocked cells, and nobody else's" {
-  var drawing = corridor()
-  drawing.rows.push(".".repeat(21))
-  with_crew_on(drawing, crew => {
+  with_crew_on(wide_corridor(), crew => {
     Crew { floor, bob, cyd, dee, .. } = crew
     taken = take_round(bob, floor, 0, max_stops: 2, blocked: [5])
     expect legs_of(taken) == "3 in 300, 10 in 900, 1200 in all"
