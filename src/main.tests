@@ -9,7 +9,7 @@ import ./evidence { Evidence, Reading }
 import ./grid { Cell }
 import ./layout { Drawing, Layout }
 import ./plan { Plan }
-import ./samples { antenna, cell, draw, hall, route, with_symbol }
+import ./samples { Obstacle, antenna, cell, draw, hall, route, with_symbol }
 import ./survey
 
 with scenarios
@@ -766,6 +766,77 @@ test "a retried round is refused if it differs, or they may no longer take one" 
     expect take_round(bob, floor, 0).status() == 404
     _ = give_role(crew.ann, floor, "bob", "technician")
     expect take_round(bob, floor, 0).text_at("error") == "already_done"
+  })
+}
+
+type RoundKey = Int where 0 <= it < 3
+
+type RoundStep =
+  | ask(RoundKey)
+  | ask_without_key
+  | measure_stop(RoundKey)
+  | redraw(Column, Obstacle)
+  | reopen
+  | delete
+  | half_hour
+  | crash
+
+type RoundSteps = List<RoundStep> where it.size <= 8
+
+// Every key that has been used is tried again after each step.
+test "a retry gets its round just while that's held, and never a walk that's closed now" (
+  steps: RoundSteps,
+) {
+  set_time_limit(120s)
+
+  // The route is in the second row, so the first may be built on.
+  bare = Drawing { ..wide_corridor(), routes: [route([cell(0, 1), cell(20, 1)])] }
+  with_crew_on(bare, crew => {
+    Crew { floor, ann, bob, .. } = crew
+    var drawing = copy bare
+    var firsts = Map<RoundKey, Reply>(), latest: RoundKey? = none, revision = 1
+    for step in [RoundStep.ask(0)] + steps {
+      match step {
+        :ask(key) => if not firsts.has(key) {
+          firsts[key] = take_round(bob.with_header("idempotency-key", "{key}"), floor, 0)
+          latest = key
+        }
+        :ask_without_key => {
+          expect take_round(bob, floor, 0).status() == 200
+          latest = none
+        }
+        :measure_stop(i) => _ = record(bob, floor, [(cell(3 + 7 * i, 1), -70)], revision)
+        :redraw(x, obstacle) => {
+          drawing = with_symbol(drawing, cell(1 + x, 0), match obstacle {
+            :wall => "#"
+            :shelving => "S"
+            :restricted => "X"
+          })
+
+          revision = change_layout(ann, floor, revision, drawing).int_at("revision")
+        }
+        :reopen => revision = reopen_the_end(crew).int_at("revision")
+        :delete => _ = bob.delete("{floor}/rounds/{crew.id_of("bob")}")
+        :half_hour => wait(31m)
+        :crash => {
+          kill()
+          start([])
+        }
+      }
+
+      held = crew.holds()
+      for key, first in firsts {
+        retry = take_round(bob.with_header("idempotency-key", "{key}"), floor, 0)
+        if retry.status() == 200 {
+          expect walks_of(retry).all(walk => walk.all(at => drawing.rows[at.y][at.x] == '.'))
+        }
+
+        is_due = stops_of(first).is_empty() or (latest == key and held != "")
+        expect if is_due { retry.body == first.body } else { has_ended(retry) }
+      }
+
+      expect crew.holds() == held
+    }
   })
 }
 
