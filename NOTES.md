@@ -20,6 +20,7 @@ These are the places where the owner might have meant something else by the tick
 10. No round leads through a wall, shelving, a restricted cell or a blocked one.
 11. Picking up a round changes nothing. Its stops, their order and its time stay as they were, and so does everyone else's round.
 12. Picking up a round gives exactly the stops that the list of rounds shows for that member.
+13. A retry never sends anyone through what's now a wall, shelving or a restricted cell.
 
 ## Other rules
 - A passing reading lasts for a time that the planner sets, or until its cell reopens. Its age counts from when the server recorded it, so one that's uploaded late lasts longer by the delay.
@@ -63,7 +64,7 @@ These are the places where the owner might have meant something else by the tick
 - A stop is released once anyone records a reading on its cell for the round's revision.
 - A round ends when no stop is left, its minutes are up, the floor gets a new revision, its holder leaves the team or becomes a manager, or its holder or a planner deletes it. Its readings are accepted just the same afterward.
 - A manager can't hold a round, so deleting one under their own id gets 403, and not 404.
-- A retry with the same `idempotency-key` gets the first reply even after its round has ended, though those stops may be someone else's by then. It holds nothing, so the list of rounds is what counts.
+- A retry with the same `idempotency-key` gets the first reply, with any stops that have been released since, only while that very round is still held. Once it has ended or been replaced, the retry gets 409 `round_ended` and changes nothing. A first reply with no stops is repeated whatever has changed.
 - The list of rounds is sorted by name, ignoring case.
 - Anyone on the team may pick up a member's round, from any cell that its stops can be walked to from. They get the stops that haven't been released, in their original order even if a later one is nearer. Each has a shortest walk from the one before, or for the first, from that cell.
 - Picking up is 404 if that member has no round, or it has ended. Otherwise it's 400 if the cell is off the grid or isn't open, or there's no walk from it to the stops.

@@ -686,12 +686,12 @@ test "whatever fails, an acknowledged round is held, and no spot is held twice" 
   })
 }
 
-test "a repeated request for a round gets the first reply, even if it couldn't begin there now" {
+test "a retried round is said to have ended, even if it couldn't begin there now" {
   with_crew(crew => {
     bob = crew.bob.with_header("idempotency-key", "k")
-    first = take_round(bob, crew.floor, 0)
+    _ = take_round(bob, crew.floor, 0)
     _ = change_layout(crew.ann, crew.floor, 1, with_symbol(corridor(), cell(0, 0), "X"))
-    expect take_round(bob, crew.floor, 0).body == first.body
+    expect has_ended(take_round(bob, crew.floor, 0))
   })
 }
 

@@ -32,6 +32,10 @@ pub data Round {
   held_until: Moment,
   stops: List<Cell>,            // those that are still held, in their order
   blocked: List<Cell>? = none,  // none in a round that was taken before these were saved
+
+  // The idempotency key that it was taken with, or "" if there was none. It's none in a round that
+  // was taken before this was saved.
+  key: Text? = none,
 }
 
 // Whether a round of that floor is the same one as before, with some or all of its stops.
@@ -42,6 +46,7 @@ pub fn is_rest_of(floor_id: Str, later: Private<Round>, earlier: Private<Round>?
   rest = later.read(reader) else return false
   (rest.revision, rest.held_until) == (whole.revision, whole.held_until)
     and rest.blocked == whole.blocked
+    and rest.key == whole.key
     and rest.stops.all(stop => whole.stops.has(stop))
 }
 

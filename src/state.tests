@@ -105,9 +105,10 @@ fn stored_round(
   lasts: Duration = 1h,
   floor_id: Str = "hall",
   blocked: List<Cell>? = [samples.cell(1, 1)],
+  key: Str = "k",
 ) -> Private<Round> {
   stops = columns.map(x => samples.cell(x, 0))
-  Private(floor_id, Round { revision, held_until: Moment.epoch() + lasts, stops, blocked })
+  Private(floor_id, Round { revision, held_until: Moment.epoch() + lasts, stops, blocked, key })
 }
 
 // The same as `is_allowed`, while Tim holds the cells 0 and 1.
@@ -130,6 +131,11 @@ test "only its holder takes a round, or adds to it" {
 
 test "releasing someone's stop leaves their blocked cells as they were" {
   rest = each(stored_round([1], blocked: []), stored_round([1], blocked: none))
+  expect not is_allowed_in_round("ann", state => state.rounds.put(("hall", "tim"), rest))
+}
+
+test "releasing someone's stop leaves the key that their round was taken with" {
+  rest = stored_round([1], key: each("other", ""))
   expect not is_allowed_in_round("ann", state => state.rounds.put(("hall", "tim"), rest))
 }
 
