@@ -840,6 +840,39 @@ test "a retry gets its round just while that's held, and never a walk that's clo
   })
 }
 
+test "an upload that's repeated within 30 days doesn't make an aged route good" {
+  with_crew(crew => {
+    (floor, bob) = (crew.floor, crew.bob.with_header("idempotency-key", "k"))
+    passes = [3, 10, 17].map(x => (cell(x, 0), -70))
+    first = record(bob, floor, passes)
+    for i, later in [25h, 24h * 29 - 25h] {
+      wait(later)
+      if i == 1 {
+        kill()
+        start([])
+      }
+
+      retry = record(bob, floor, passes)
+      expect retry.status() == 201 and retry.body == first.body
+      expect bob.get("{floor}/readings").int_at("readings.size") == 3
+      expect outline(bob, floor) == "unknown 0-20"
+    }
+  })
+}
+
+test "a reopening that's repeated after a day doesn't reopen a newer failure" {
+  with_crew(crew => {
+    (floor, ann) = (crew.floor, crew.ann.with_header("idempotency-key", "k"))
+    area = `{"at":{"x":10,"y":0},"within_cm":300}`
+    first = ann.post("{floor}/reopen", area)
+    record_at(crew.bob, floor, [10], dbm: -120, revision: 2)
+    wait(25h)
+    expect ann.post("{floor}/reopen", area).body == first.body
+    expect ann.get(floor).int_at("revision") == 2
+    expect outline(ann, floor) == "unknown 0-6, weak 7-13, unknown 14-20"
+  })
+}
+
 // `asker` picks up the round of the member who has that name.
 fn Crew.pick_up(self, asker: TestClient, name: Str, x: Int, y: Int = 0) -> Reply {
   asker.get("{@floor}/rounds/{@id_of(name)}?x={x}&y={y}")
