@@ -3,7 +3,9 @@ import json
 import tasks
 import server/access_test { Customer }
 import server/request_search
-import server/scenarios { Reply, TestClient, anonymous, as_user, kill, start, wait }
+import server/scenarios {
+  Reply, TestClient, anonymous, as_user, kill, served_routes, start, stored_rows, wait,
+}
 import server/two_worlds
 import ./evidence { Evidence, Reading }
 import ./grid { Cell }
@@ -871,6 +873,53 @@ test "a reopening that's repeated after a day doesn't reopen a newer failure" {
     expect ann.get(floor).int_at("revision") == 2
     expect outline(ann, floor) == "unknown 0-6, weak 7-13, unknown 14-20"
   })
+}
+
+// A new kind of write to a floor fails this test until it's listed here.
+test "no write to a floor is done again within 30 days, even after a restart" {
+  with_crew(crew => {
+    Crew { floor, ann, bob, .. } = crew
+    (spare, bob_id) = (create_floor(ann), crew.id_of("bob"))
+    _ = take_round(bob, floor, 0, max_stops: 1)
+    redrawn = json.object().put("revision", 1).put("layout", corridor()).finish()
+    writes = [
+      ("POST", "/floors", new_floor("Yard")),
+      ("DELETE", "{floor}/rounds/{bob_id}", ""),
+      ("PUT", "{floor}/layout", redrawn),
+      ("POST", "{floor}/reopen", `{"at":{"x":10,"y":0},"within_cm":300}`),
+      ("POST", "{floor}/readings", `{"revision":3,"readings":[{"at":{"x":3,"y":0},"dbm":-70}]}`),
+      ("POST", "{floor}/rounds", `{"from":{"x":0,"y":0},"max_stops":1,"minutes":1}`),
+      ("POST", "{floor}/team", `{"name":"bob","role":"planner"}`),
+      ("DELETE", "{floor}/team/{bob_id}", ""),
+      ("DELETE", spare, ""),
+    ]
+
+    expect writes.size
+      == served_routes().count(((method, path)) => method != "GET" and path.starts_with("/floors"))
+    firsts = writes.map(write => send_with_key(ann, write))
+    expect firsts.all(reply => 200 <= reply.status() < 300)
+    tables = ["floors", "plans", "readings", "seats", "rounds"]
+    saved = tables.map(name => stored_rows(name))
+
+    wait(24h * 30 - 1m)
+    kill()
+    start([])
+    for i, write in writes {
+      retry = send_with_key(ann, write)
+      if write.1 == "{floor}/rounds" {
+        expect has_ended(retry)
+      } else {
+        expect retry.status() == firsts[i].status() and retry.body == firsts[i].body
+      }
+
+      expect tables.map(name => stored_rows(name)) == saved
+    }
+  })
+}
+
+// `write` is a method, a path and a body.
+fn send_with_key(client: TestClient, write: (Str, Text, Text)) -> Reply {
+  client.with_header("idempotency-key", "{write.0}{write.1}").call(write.0, write.1, write.2)
 }
 
 // `asker` picks up the round of the member who has that name.
