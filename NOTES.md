@@ -21,6 +21,7 @@ These are the places where the owner might have meant something else by the tick
 11. Picking up a round changes nothing. Its stops, their order and its time stay as they were, and so does everyone else's round.
 12. Picking up a round gives exactly the stops that the list of rounds shows for that member.
 13. A retry never sends anyone through what's now a wall, shelving or a restricted cell.
+14. Within 30 days, a retry never records a reading or reopens a cell a second time.
 
 ## Other rules
 - A passing reading lasts for a time that the planner sets, or until its cell reopens. Its age counts from when the server recorded it, so one that's uploaded late lasts longer by the delay.

@@ -72,7 +72,7 @@ Whoever creates a floor is its planner. A planner may use every route, a technic
 | `GET /floors/:id/coverage` | Returns each route's `stretches`, and the `failures` that haven't been cleared |
 | `GET /floors/:id/estimate?x=&y=` | Returns one cell's status and estimated signal |
 
-Send an `idempotency-key` header to make a write to a floor safe to retry. If you've been taken off any team since the first try, a retry gets 409 `already_done` in place of the first reply. So does a retry of a round whose reply was over 1 MiB. A retry of a round that had stops gets 409 `round_ended` once that round has ended or been replaced.
+Send an `idempotency-key` header to make a write to a floor safe to retry for 30 days from the first try, also across restarts. After that it's done again. A key that an earlier version saved keeps the one day that it was given. A member can have 3,000,000 keys, and their replies are kept in memory for those 30 days, even if the floor is deleted. If you've been taken off any team since the first try, a retry gets 409 `already_done` in place of the first reply. So does a retry of a round whose reply was over 1 MiB. A retry of a round that had stops gets 409 `round_ended` once that round has ended or been replaced.
 
 In a layout, an antenna's `power_dbm` is that of its reference signal, and a route runs along rows and columns between its `waypoints`. A reading below `weak_below_dbm` is a failure. `good_within_cm` is the required distance, `current_for_hours` is how long a pass counts, and `reopen_within_cm` is how far around a change the survey reopens. Around a wall or shelving that changes, at least the required distance reopens.
 
@@ -151,6 +151,7 @@ A write is refused if it leaves a spot in two rounds or a floor with no planner,
 - That each stop of a round has a reason and a shortest walk, that an edge's cells are all taken as they come, and that a round ends early only with nothing left, against a plain version on generated floors.
 - That a round is within a tenth of the stops and the walking of following `next` where nothing fails, on a sample warehouse.
 - That a round that's picked up agrees with the list of rounds, has the right lengths, and gets 404 once it has ended, on examples.
+- That no write to a floor is done again within 30 days, on an example of each.
 - That a retry gets its round just while that's held, and never a walk through a cell that's closed now, on generated histories.
 - That stops are released and rounds end when they should, who may delete one, and that people who ask at once get different stops, on examples.
 - The estimates, a stretch's lowest estimate, and which of the useful spots comes first, on examples. The radio model uses textbook figures, and hasn't been compared with a real factory.

@@ -27,6 +27,15 @@ claim never uses private_rows.read_as except [
   state.State.rules,
 ]
 
+// A tablet that was switched off may retry weeks later, so a key lasts that long. Each member has
+// room for 100,000 keys a day.
+const key_days = 30
+
+const store_options = saved_state.Options {
+  idempotency_key_ttl: 24h * key_days,
+  max_idempotency_keys_per_caller: 100_000 * key_days,
+}
+
 fn add_routes(edit router: http.Router<Text>) {
   accounts.add_routes(edit router)
   floors.add_routes(edit router)
@@ -50,7 +59,7 @@ fn main() {
 
   // Check the settings first, since opening the data may upgrade it, and that can't be undone.
   http_config.validate(host)
-  with saved_state.Store = database.open(), Slots = SlotTable.new() {
+  with saved_state.Store = database.open(store_options), Slots = SlotTable.new() {
     cores.each(config.core_count(port), _ => {
       http.serve(
         host,
