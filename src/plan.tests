@@ -1,5 +1,7 @@
+import bytes
+import ./evidence { Evidence }
 import ./layout { Drawing }
-import ./samples { antenna, cell, draw, hall, route, with_symbol }
+import ./samples { antenna, cell, draw, hall, reading, route, statuses, with_symbol }
 
 // Draws an o for each cell that opened in the latest revision.
 fn opened(plan: Plan) -> List<Text> {
@@ -162,4 +164,39 @@ test "a cell that has reopened stays so through later changes" {
   plan = Plan(Layout(hall(9))).with_area_reopened(cell(4, 2), 0)
   later = plan.revised(Layout(hall(9))).with_area_reopened(cell(0, 0), 0)
   expect later.revision == 4 and later.tiles.at(cell(4, 2)).opened_in == 2
+}
+
+// A plan as the earliest versions saved it.
+data EarliestTile { modeled_dbm: Int, opened_in: Revision, modeled_at_opening_dbm: Int }
+data EarliestPlan { revision: Revision, layout: Layout, tiles: Grid<EarliestTile> }
+
+fn saved_and_read<T: store.Row>(row: T) -> Plan {
+  var saved = List<u8>()
+  bytes.write_row(row, edit saved)
+  bytes.read_row<Plan>(saved) else panic("a saved plan can be read")
+}
+
+fn upgraded(plan: Plan) -> Plan {
+  tiles = plan.tiles.map_cells(at => {
+    Tile { modeled_dbm, opened_in, modeled_at_opening_dbm, .. } = plan.tiles.at(at)
+    EarliestTile { modeled_dbm, opened_in, modeled_at_opening_dbm }
+  })
+
+  saved_and_read(EarliestPlan { revision: plan.revision, layout: plan.layout, tiles })
+}
+
+test "shelving that the earliest versions saved doesn't hide a failure from a longer distance" {
+  row = ".".repeat(21)
+  var drawing = draw([row, row, row, row], [antenna(0, 0)], [route([cell(10, 0), cell(11, 0)])])
+  drawing.criteria.reopen_within_cm = 0
+  (first, readings) = (Plan(Layout(drawing)), [reading(10, 3, -120), reading(13, 0, -70)])
+  expect statuses(Evidence(first, readings, Moment.epoch())) == "-+"
+
+  drawing = with_symbol(drawing, cell(10, 2), "S")
+  drawing.criteria.good_within_cm = 0
+  shelved = first.revised(Layout(drawing))
+  drawing.criteria.good_within_cm = 300
+  for plan in [shelved, upgraded(shelved)] {
+    expect statuses(Evidence(plan.revised(Layout(drawing)), readings, Moment.epoch())) == "??"
+  }
 }
