@@ -200,3 +200,48 @@ test "shelving that the earliest versions saved doesn't hide a failure from a lo
     expect statuses(Evidence(plan.revised(Layout(drawing)), readings, Moment.epoch())) == "??"
   }
 }
+
+type Arrangements = List<Arrangement> where it.size <= 3
+
+fn Arrangement.requiring(self, meters: Meters) -> Layout {
+  var drawing = @layout(reopen_m: 0).drawing()
+  drawing.criteria.good_within_cm = 100 * meters
+  Layout(drawing)
+}
+
+test "whichever version saved a floor, a longer distance reopens around each move of shelving" (
+  is_from_earliest: Bool,
+  earlier: Arrangements,
+  when_saved: Arrangement,
+  later: Arrangements,
+  meters: Meters,
+) {
+  var last = Arrangement { shelves: [], antenna: 0 }, plan = Plan(last.requiring(0))
+  var moved_in = List.filled(60, 1), may_have_moved_in = List.filled(60, 1)
+  for turn, arrangement in earlier + [when_saved] + later {
+    plan = plan.revised(arrangement.requiring(0))
+    for index in 0..60 {
+      if arrangement.shelves.has(index) == last.shelves.has(index) { continue }
+      moved_in[index] = plan.revision
+      may_have_moved_in[index] = plan.revision
+    }
+
+    last = arrangement
+    if turn != earlier.size { continue }
+    if is_from_earliest { may_have_moved_in = openings(plan) }
+    loaded = if is_from_earliest { upgraded(plan) } else { saved_and_read(plan) }
+    expect openings(loaded) == openings(plan)
+    plan = loaded
+  }
+
+  (before, after) = (openings(plan), openings(saved_and_read(plan).revised(last.requiring(meters))))
+  for index in 0..60 {
+    nearby = List.filled_by(60, i => i).filter(place => is_within_meters(meters, place, index))
+    expect nearby.all(place => after[index] >= moved_in[place])
+    expect after[index] == ([before[index]] + nearby.map(place => may_have_moved_in[place])).max()
+  }
+}
+
+fn openings(plan: Plan) -> List<Int> {
+  List.filled_by(60, index => plan.tiles.at(cell(index % 12, index / 12)).opened_in)
+}
