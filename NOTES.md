@@ -40,6 +40,7 @@ These are the places where the owner might have meant something else by the tick
 - When the pass that cleared a failure stops being current, that cell has to be measured again on the spot. A reading nearby won't do.
 - Besides the cells near a change, any cell reopens whose modeled signal has moved by 3 dB since it last opened, as in the shadow of new shelving, even where the model expects no signal at all. A cell that relied on a reopened reading becomes unknown too, or weak if a standing failure is then the nearest.
 - Changing restrictions, routes, names or criteria reopens nothing, except that a longer required distance reopens that far around each earlier change of a wall or shelving. Readings from since that change still count. New criteria apply to the readings that are already there, so a lower threshold can turn a failure into a pass.
+- On a floor from before the upgrade that added this rule, shelving is supposed to have changed on each cell when it last reopened before that upgrade. So a longer required distance reopens around all of those. The earliest versions didn't save the time of such a change, and their floors can't be told from the others. The upgrade itself reopens nothing, and nothing is supposed of a floor that's created since.
 - A cell with several current passes and no standing failure is estimated at the weakest of them.
 - A floor's grid and its cells can't change size. That takes a new floor.
 - A pass that seems to be from the future isn't current.

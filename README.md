@@ -7,7 +7,7 @@ An HTTP service that sends a technician to the next most useful measuring spot, 
     stet build
     tmp/main
 
-It listens on 127.0.0.1:8080 and keeps its data in data/. Set `HOST`, `PORT` and `DATA` to change those, and `HOSTS` to the names that it's called by.
+It listens on 127.0.0.1:8080 and keeps its data in data/. Set `HOST`, `PORT` and `DATA` to change those, and `HOSTS` to the names that it's called by. It upgrades an earlier version's data as it starts, so going back to that version takes a backup.
 
 Join, and draw a floor. In `rows`, `.` is open floor, `#` a wall, `S` shelving and `X` a restricted cell. `x` counts columns and `y` rows, from 0 at the top left.
 
@@ -136,7 +136,7 @@ They cover calls that return, so they don't rule out a panic or a time limit. Th
 
 - A walk is safe, and a spot is nobody else's, as of when it's worked out. That a retry gets a round's walks again only while that round is held is only tested. Picking up a round always uses the latest layout.
 - The server doesn't know when a reading was taken. It trusts the upload's `revision` to say whether that was before a cell reopened, and counts a pass's age from the upload.
-- Reopening relies on what's stored about a floor's past, of which the earliest versions kept less. On a floor that they saved, a longer required distance can miss shelving that moved back then, and so turn a weak cell good. Such a floor's next layout can also reopen cells that it doesn't affect. REVIEWS.md has both cases.
+- Reopening relies on what's stored about a floor's past, of which the earliest versions kept less. So on a floor that any earlier version saved, a longer required distance supposes that shelving changed on each cell when it had last reopened, and may reopen more than it needs to. That's only tested. A cell that the earliest versions had already turned good keeps that status, and their floor's next layout can reopen cells that it doesn't affect, as REVIEWS.md shows.
 
 ## What's checked at run time
 
@@ -146,6 +146,7 @@ A write is refused if it leaves a spot in two rounds or a floor with no planner,
 
 - That the replies follow from the acknowledged readings and layouts, on generated histories with waits and crashes.
 - That a valid drawing is accepted and any other refused, on examples.
+- That after an upgrade a longer required distance reopens around each earlier move of shelving, on generated histories.
 - That walks are the shortest, against a plain version on generated floors.
 - That following the suggestions comes to an end, with nothing unknown that more passes would settle, on generated floors that change between surveys.
 - That each stop of a round has a reason and a shortest walk, that an edge's cells are all taken as they come, and that a round ends early only with nothing left, against a plain version on generated floors.

@@ -22,9 +22,33 @@ pub data Tile {
   // revision, keeps many small moves from going unnoticed.
   modeled_at_opening_dbm: Int,
 
-  // When a wall or shelving last came, went or changed on this very cell.
+  // When a wall or shelving last came, went or changed on this very cell, or may have.
   rebuilt_in: Revision = 1,
 }
+
+pub Tile is store.Row {
+  version = 2
+  fn upgrade(take old: TileV1) -> Tile {
+    // The earliest versions didn't save this, and their floors can't be told from later ones. But a
+    // cell has always reopened when it was rebuilt, so that was no later than its opening.
+    _ = old.rebuilt_in
+    Tile {
+      modeled_dbm: old.modeled_dbm,
+      opened_in: old.opened_in,
+      modeled_at_opening_dbm: old.modeled_at_opening_dbm,
+      rebuilt_in: old.opened_in,
+    }
+  }
+}
+
+data TileV1 {
+  modeled_dbm: Int,
+  opened_in: Revision,
+  modeled_at_opening_dbm: Int,
+  rebuilt_in: Revision = 1,
+}
+
+pub TileV1 is store.Row
 
 fn Tile.new(modeled_dbm: Int) -> Tile {
   Tile { modeled_dbm, opened_in: 1, modeled_at_opening_dbm: modeled_dbm }
