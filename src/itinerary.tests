@@ -2,8 +2,8 @@ import ./evidence { Reading }
 import ./layout { Criteria, Drawing, Layout }
 import ./plan { Plan }
 import ./samples {
-  Arrangement, Index, antenna, cell, cell_at, draw, evidence_for, hall, reading, route,
-  usual_criteria, with_symbol,
+  Arrangement, Index, antenna, beside_a_lane, cell, cell_at, draw, evidence_for, hall, reading,
+  route, usual_criteria, with_symbol,
 }
 
 fn round_from(
@@ -40,6 +40,14 @@ test "a reading counts across a blocked cell, but a blocked wall is still a wall
   (middle, expected) = each((".", Outcome.done), ("#", Outcome.out_of_reach))
   evidence = evidence_for(draw(["..{middle}.."], routes: routes), [reading(1, 0, -70)])
   expect round_from(evidence, cell(0, 0), blocked: [cell(2, 0)]).outcome == expected
+}
+
+test "a round has no stop toward a failure if no reading could settle the lane" {
+  drawing = beside_a_lane(41, [route([cell(20, 1), cell(21, 1)])])
+  readings = [reading(20, 0, -70), reading(21, 0, -70), reading(20, 10, -120)]
+  hopeless = evidence_for(drawing, readings + [reading(20, 4, -120), reading(21, 4, -120)])
+  expect round_from(hopeless, cell(0, 0)).outcome is :out_of_reach
+  expect round_from(evidence_for(drawing, readings), cell(0, 0)).spots() == [cell(20, 4)]
 }
 
 // 7 to 10 are weak, and the rest is good.

@@ -34,6 +34,15 @@ pub fn hall(length: Int) -> Drawing {
   draw([row, row, row, row, row], [antenna(0, 0)], [route([cell(0, 2), cell(length - 1, 2)])])
 }
 
+// 22 rows, of which 1 to 3 are restricted from x 1 on. The required distance is 10 m.
+pub fn beside_a_lane(width: Int, routes: [Route]) -> Drawing {
+  (open, lane) = (".".repeat(width), "." + "X".repeat(width - 1))
+  rows = List.filled_by(22, y => if 1 <= y <= 3 { lane[..] } else { open[..] })
+  var drawing = draw(rows, [antenna(0, 0)], routes)
+  drawing.criteria.good_within_cm = 1_000
+  drawing
+}
+
 // Returns the drawing with one cell changed.
 pub fn with_symbol(take drawing: Drawing, at: Cell, symbol: Str) -> Drawing {
   row = drawing.rows[at.y]

@@ -2,7 +2,8 @@ import ./evidence { Reading }
 import ./layout { Criteria, Drawing, Layout }
 import ./plan { Plan }
 import ./samples {
-  Arrangement, cell, cell_at, draw, evidence_for, hall, reading, route, statuses, usual_criteria,
+  Arrangement, beside_a_lane, cell, cell_at, draw, evidence_for, hall, reading, route, statuses,
+  usual_criteria,
 }
 
 data Trip { spots: List<Cell>, steps: Int, ending: Advice, evidence: Evidence }
@@ -117,6 +118,26 @@ test "a failure beside a restricted cell is measured again if only that cell has
   trip =
     follow(short_lane().with_area_reopened(cell(2, 1), 0), edit readings, cell(0, 0), _ => -110)
   expect trip.ending is :done and statuses(trip.evidence) == "---"
+}
+
+test "nobody is sent toward a failure if no reading could settle the lane" {
+  plan = Plan(Layout(beside_a_lane(41, [route([cell(20, 1), cell(21, 1)])])))
+  var readings: List<Reading> = [reading(20, 0, -70), reading(21, 0, -70), reading(20, 10, -120)]
+  var hopeless = readings + [reading(20, 4, -120), reading(21, 4, -120)]
+  trip = follow(plan, edit hopeless, cell(0, 0), at => if at.y < 3 { -70 } else { -120 })
+  expect trip.spots.size == 0 and trip.ending is :out_of_reach and statuses(trip.evidence) == "??"
+
+  hopeful = follow(plan, edit readings, cell(0, 0), _ => -70)
+  expect hopeful.spots == [cell(20, 4)]
+  expect hopeful.ending is :done and statuses(hopeful.evidence) == "++"
+}
+
+test "a survey beside a lane that can't be settled ends soon" {
+  routes = [1, 11].map(y => route([cell(1, y), cell(60, y)], "{y}"))
+  trip = survey(beside_a_lane(61, routes), cell(0, 0), at => -98 - at.y)
+  expect trip.spots.size <= 160 and trip.ending is :out_of_reach
+  expect statuses(trip.evidence) == "?".repeat(60)
+  expect routes[1].cells().all(at => trip.evidence.status(at) is :weak)
 }
 
 test "a reopened failure is rechecked on the spot" {
