@@ -22,6 +22,7 @@ These are the places where the owner might have meant something else by the tick
 12. Picking up a round gives exactly the stops that the list of rounds shows for that member.
 13. A retry never sends anyone through what's now a wall, shelving or a restricted cell.
 14. Within 30 days, a retry never records a reading or reopens a cell a second time.
+15. `out_of_reach` leaves no cell that passes within the technician's reach would make good.
 
 ## Other rules
 - A passing reading lasts for a time that the planner sets, or until its cell reopens. Its age counts from when the server recorded it, so one that's uploaded late lasts longer by the delay.
@@ -47,7 +48,7 @@ These are the places where the owner might have meant something else by the tick
 - A reading may be taken anywhere but in a wall or shelving, and not just where it was suggested. That includes a restricted cell, as from a cart's own modem. A late upload may include a cell where one now stands, if that cell has reopened since the upload's revision.
 - The survey looks for a weak patch only where it has to measure anyway, so it can miss one that fits between two passing readings. A shorter required distance finds smaller patches.
 - Edges and reopened failures come before unexplored stretches, unless they're much farther away.
-- For an unknown cell or an edge that the technician can't walk to, the spot is the nearest one in range that they can. If a failure still keeps the cell unknown, they're then sent between the two, or to the failure itself.
+- For an unknown cell or an edge that the technician can't walk to, the spot is the nearest one in range that they can. If a failure still keeps the cell unknown, they're then sent between the two, or to the failure itself, but only if a failure there would make the cell weak, or passes at places that they can walk to could still make it good. Otherwise it's out of reach, for rounds too.
 - `next` holds nothing, so two technicians who use it close together may be sent to the same spot.
 - Each cell of a route counts for one cell's length, including both ends.
 - Accounts can't be deleted. A floor counts toward its creator's limit until it's deleted, even if they've left its team.

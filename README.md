@@ -98,7 +98,8 @@ Readings are judged by today's criteria, so a lower threshold can turn a failure
 
 - A suggested walk goes from the technician's cell to the spot, one cell at a time with no diagonal steps, and never through a wall, shelving or a restricted cell. Advice is refused only if they aren't on an open cell.
 - `done` means that no route has an unknown cell. `out_of_reach` means that one has, and that they can't walk to any such cell.
-- Before `out_of_reach`, each unknown cell has been measured from the useful places in range that they can walk to. Those are the nearest, each failure that keeps the cell from being good, and the places between it and that failure. The exception is a cell with a reopened failure of its own, which only a reading on the spot can settle.
+- Before `out_of_reach`, each unknown cell has been measured from the useful places in range that they can walk to. Those are the nearest, each failure that keeps the cell from being good, and the places between it and that failure. A place other than the nearest is left out only if a failure there wouldn't make the cell weak, and there's a failure that no pass within their reach would rule out. The exception is a cell with a reopened failure of its own, which only a reading on the spot can settle.
+- The spot that's found for a cell that they can't walk to is the nearest in range, or a failure there would make the cell weak, or passes within their reach could rule out each failure in its way. That `next` and rounds give no other spot for it is only tested.
 - Before `done` or `out_of_reach`, the cells on both sides of each border between good and weak have been measured. If they can't walk to one, it has been measured from as near as they can get, if that's in range.
 - Nobody is sent to a spot that has a failure or a current pass from the latest revision.
 - Nobody is sent to a spot that's in someone else's round. `held` is given only if there would be a spot without those rounds, and `done` and `out_of_reach` are what they would be without them. That `held` leaves them nothing else to do is only tested.
@@ -149,6 +150,7 @@ A write is refused if it leaves a spot in two rounds or a floor with no planner,
 - That after an upgrade a longer required distance reopens around each earlier move of shelving, on generated histories.
 - That walks are the shortest, against a plain version on generated floors.
 - That following the suggestions comes to an end, with nothing unknown that more passes would settle, on generated floors that change between surveys.
+- That a spot for a cell that can't be walked to could really change its status, unless it's the nearest, on generated floors.
 - That each stop of a round has a reason and a shortest walk, that an edge's cells are all taken as they come, and that a round ends early only with nothing left, against a plain version on generated floors.
 - That a round is within a tenth of the stops and the walking of following `next` where nothing fails, on a sample warehouse.
 - That a round that's picked up agrees with the list of rounds, has the right lengths, and gets 404 once it has ended, on examples.

@@ -244,6 +244,12 @@ pub fn Evidence.was_measured_for(self, cell: Cell, place: Cell) -> Bool {
   @last_measured_in.get(place) is some(revision) and revision >= @plan.tiles.at(cell).opened_in
 }
 
+pub fn Evidence.fails_at(self, cell: Cell) -> Bool {
+  claim result == @has_standing_failure_at(cell)
+
+  @findings.get(cell)?.standing == :failure
+}
+
 pub spec fn Evidence.has_standing_failure_at(self, cell: Cell) -> Bool {
   any failure in @readings { failure.at == cell and is_standing_failure(@plan, failure) }
 }
@@ -291,7 +297,7 @@ pub spec fn Evidence.hides_no_failure(self, cell: Cell, dbm: Int) -> Bool {
   }
 }
 
-spec fn Evidence.vouches_for(self, pass: Reading, cell: Cell) -> Bool {
+pub spec fn Evidence.vouches_for(self, pass: Reading, cell: Cell) -> Bool {
   is_current_pass(@plan, pass, @now)
     and not @has_standing_failure_at(pass.at)
     and is_near_and_in_sight(@plan, cell, pass.at)
@@ -340,6 +346,15 @@ pub spec fn Evidence.is_in_the_way(self, failure: Reading, cell: Cell) -> Bool {
       not (@vouches_for(pass, cell)
         and is_closer(cell, pass.at, failure.at)
         and is_closer(failure.at, pass.at, cell))
+    }
+}
+
+pub spec fn Evidence.are_in_the_way(self, places: [Cell], cell: Cell) -> Bool {
+  (every failure in @readings {
+    if @is_in_the_way(failure, cell) { places.has(failure.at) }
+  })
+    and every place in places {
+      any failure in @readings { failure.at == place and @is_in_the_way(failure, cell) }
     }
 }
 
@@ -417,7 +432,8 @@ pub fn Evidence.status(self, cell: Cell) -> Status {
 
   (passes, failures) = @passes_and_failures_for(cell)
   is_weak = failures.any(failure => {
-    @speaks_for(failure, cell) and not passes.any(pass => is_nearer(cell, pass, failure))
+    @speaks_for(failure, cell)
+      and not passes.any(pass => is_nearer(cell, pass.reading.at, failure.reading.at))
   })
 
   prove is_weak == @is_weak_from_nearby(cell) by { weak_by_findings(self, cell, passes, failures) }
@@ -432,18 +448,31 @@ pub fn Evidence.status(self, cell: Cell) -> Status {
   if is_clear and not passes.is_empty() { :good } else { :unknown }
 }
 
-// Where the failures are that keep a cell from being good.
-pub fn Evidence.failures_in_the_way(self, cell: Cell) -> List<Cell> {
-  claim every failure in @readings {
-    if @is_in_the_way(failure, cell) { result.has(failure.at) }
+// Where the passes are that count for a cell, and the failures that keep it from being good.
+pub data Doubt { passes: List<Cell>, failures: List<Cell> }
+
+pub fn Evidence.doubt_about(self, cell: Cell) -> Doubt {
+  claim every pass in @readings {
+    if @vouches_for(pass, cell) { result.passes.has(pass.at) }
   }
 
+  claim every place in result.passes {
+    any pass in @readings { pass.at == place and @vouches_for(pass, cell) }
+  }
+
+  claim @are_in_the_way(result.failures, cell)
+
   (passes, failures) = @passes_and_failures_for(cell)
-  failures
-    .filter(
-      failure => not passes.any(pass => lies_between(cell, pass.reading.at, failure.reading.at))
-    )
-    .map(failure => failure.reading.at)
+  in_the_way = failures.filter(
+    failure => not passes.any(pass => lies_between(cell, pass.reading.at, failure.reading.at))
+  )
+
+  prove every failure in in_the_way { @is_in_the_way(failure.reading, cell) }
+
+  Doubt {
+    passes: passes.map(pass => pass.reading.at),
+    failures: in_the_way.map(failure => failure.reading.at),
+  }
 }
 
 // The passes that count for the cell, and the failures in range that haven't been cleared.
@@ -455,10 +484,10 @@ fn Evidence.passes_and_failures_for(self, cell: Cell) -> (List<Finding>, List<Fi
   (passes, nearby.filter(finding => finding.standing is not :pass))
 }
 
-fn is_nearer(cell: Cell, one: Finding, other: Finding) -> Bool {
-  claim result == is_closer(cell, one.reading.at, other.reading.at)
+pub fn is_nearer(cell: Cell, one: Cell, other: Cell) -> Bool {
+  claim result == is_closer(cell, one, other)
 
-  cell.squared_distance(one.reading.at) < cell.squared_distance(other.reading.at)
+  cell.squared_distance(one) < cell.squared_distance(other)
 }
 
 // Whether a pass there shows that the failure's weak patch ends before it gets to the cell.

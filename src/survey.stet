@@ -1,7 +1,10 @@
 // Picks the next measuring spot.
+part proofs/settling
+
 import ./estimate { Estimate, Estimator, most_spread_db }
 import ./evidence {
-  Evidence, Finding, Status, is_closer, is_near_and_in_sight, lies_between, own_finding,
+  Doubt, Evidence, Finding, Reading, Status, is_closer, is_near_and_in_sight, is_nearer,
+  lies_between, measured_place_rules_nothing_out, own_finding,
 }
 import ./grid { Cell, Grid }
 import ./layout { Ground, Layout }
@@ -68,7 +71,8 @@ pub fn advise(evidence: Evidence, position: Cell) -> Advice? {
 
   // It gives up on an unknown cell only if they can't walk to it, and it either needs a reading on
   // that very cell or has one already from each useful place in range that they can walk to. Those
-  // are the nearest, and any that could rule out a failure.
+  // are the nearest, and any that could rule out a failure, unless a failure there wouldn't make
+  // the cell weak and passes can't make it good.
   claim if result == :out_of_reach {
     every cell: Cell {
       if is_unknown_route_cell(evidence, cell) { is_beyond_help(evidence, position, cell) }
@@ -139,9 +143,21 @@ spec fn is_beyond_help(evidence: Evidence, position: Cell, cell: Cell) -> Bool {
       if can_walk(ground, position, place) and is_near_and_in_sight(evidence.plan, cell, place) {
         is_measured_as_near(evidence, cell, place)
           and (evidence.has_reading_for(cell, place)
-            or not could_rule_out_a_failure(evidence, cell, place))
+            or not could_rule_out_a_failure(evidence, cell, place)
+            or (has_nearer_pass(evidence, cell, place)
+              and has_a_lasting_failure(evidence, position, cell)))
       }
     })
+}
+
+// A failure keeps the cell from being good, and no pass that they can walk to would rule it out.
+spec fn has_a_lasting_failure(evidence: Evidence, position: Cell, cell: Cell) -> Bool {
+  any failure in evidence.readings {
+    evidence.is_in_the_way(failure, cell) and every place: Cell {
+      not (can_walk(evidence.plan.layout.ground, position, place)
+        and would_pass_rule_out(evidence, cell, place, failure.at))
+    }
+  }
 }
 
 spec fn is_measured_from_outside(evidence: Evidence, position: Cell, cell: Cell) -> Bool {
@@ -167,9 +183,40 @@ spec fn is_measured_as_near(evidence: Evidence, cell: Cell, place: Cell) -> Bool
 spec fn could_rule_out_a_failure(evidence: Evidence, cell: Cell, place: Cell) -> Bool {
   opaque
   any failure in evidence.readings {
-    evidence.is_in_the_way(failure, cell)
-      and (place == failure.at
-        or (is_closer(cell, place, failure.at) and is_closer(failure.at, place, cell)))
+    evidence.is_in_the_way(failure, cell) and is_on_or_between(cell, place, failure.at)
+  }
+}
+
+spec fn is_on_or_between(cell: Cell, place: Cell, failed_at: Cell) -> Bool {
+  place == failed_at or (is_closer(cell, place, failed_at) and is_closer(failed_at, place, cell))
+}
+
+// A pass doesn't count where a failure stands.
+spec fn would_pass_rule_out(evidence: Evidence, cell: Cell, place: Cell, failed_at: Cell) -> Bool {
+  opaque
+  evidence.plan.layout.ground.has(place)
+    and is_near_and_in_sight(evidence.plan, cell, place)
+    and not evidence.has_standing_failure_at(place)
+    and is_on_or_between(cell, place, failed_at)
+}
+
+// Each failure that keeps the cell from being good would be ruled out by a pass within reach.
+spec fn could_passes_make_good(evidence: Evidence, distances: Distances, cell: Cell) -> Bool {
+  opaque
+  every failure in evidence.readings {
+    if evidence.is_in_the_way(failure, cell) {
+      any place: Cell {
+        distances.reaches(place) and would_pass_rule_out(evidence, cell, place, failure.at)
+      }
+    }
+  }
+}
+
+// If so, a failure at the place wouldn't make the cell weak.
+spec fn has_nearer_pass(evidence: Evidence, cell: Cell, place: Cell) -> Bool {
+  opaque
+  any pass in evidence.readings {
+    evidence.vouches_for(pass, cell) and is_closer(cell, pass.at, place)
   }
 }
 
@@ -184,7 +231,9 @@ spec fn is_left(evidence: Evidence, distances: Distances, cell: Cell) -> Bool {
         is_measured_as_near(evidence, cell, place)
           and (evidence.due_status(cell) is not :unknown
             or evidence.has_reading_for(cell, place)
-            or not could_rule_out_a_failure(evidence, cell, place))
+            or not could_rule_out_a_failure(evidence, cell, place)
+            or (has_nearer_pass(evidence, cell, place)
+              and not could_passes_make_good(evidence, distances, cell)))
       }
     })
 }
@@ -294,7 +343,8 @@ fn reason_to_measure(own: Finding?, status: Status, beside: [Status]) -> Reason?
 }
 
 // Where to measure for a cell: on it, or else as near to it as the technician can get, and then
-// toward each failure that's in the way. No place is tried twice, which is why a survey ends.
+// toward each failure that's in the way, while that could settle it. No place is tried twice, which
+// is why a survey ends.
 pub fn spot_for(evidence: Evidence, distances: Distances, cell: Cell) -> Cell? {
   require evidence.plan.layout.ground.has(cell)
   claim if result is none { is_left(evidence, distances, cell) }
@@ -303,6 +353,20 @@ pub fn spot_for(evidence: Evidence, distances: Distances, cell: Cell) -> Cell? {
       and is_near_and_in_sight(evidence.plan, cell, spot)
       and (evidence.is_measured(cell)
         or not evidence.is_measured_since(spot, evidence.plan.revision))
+  }
+
+  // After the nearest, a failure at the spot would make the cell weak, or passes could make it
+  // good.
+  claim if result is some(spot) and not distances.reaches(cell) {
+    not has_nearer_pass(evidence, cell, spot)
+      or could_passes_make_good(evidence, distances, cell)
+      or every place: Cell {
+        if distances.reaches(place)
+            and evidence.plan.layout.ground.has(place)
+            and is_near_and_in_sight(evidence.plan, cell, place) {
+          not is_closer(cell, place, spot)
+        }
+      }
   }
 
   if distances.steps_to(cell) is not none { return cell }
@@ -319,6 +383,8 @@ fn spot_toward_a_failure(evidence: Evidence, distances: Distances, cell: Cell) -
     distances.reaches(spot)
       and is_near_and_in_sight(evidence.plan, cell, spot)
       and not evidence.has_reading_for(cell, spot)
+      and (not has_nearer_pass(evidence, cell, spot)
+        or could_passes_make_good(evidence, distances, cell))
   }
 
   claim every place: Cell {
@@ -326,17 +392,50 @@ fn spot_toward_a_failure(evidence: Evidence, distances: Distances, cell: Cell) -
         and evidence.plan.layout.ground.has(place)
         and is_near_and_in_sight(evidence.plan, cell, place)
         and could_rule_out_a_failure(evidence, cell, place) {
-      result is not none or evidence.has_reading_for(cell, place)
+      result is not none
+        or evidence.has_reading_for(cell, place)
+        or (has_nearer_pass(evidence, cell, place)
+          and not could_passes_make_good(evidence, distances, cell))
     }
   }
 
-  (layout, failures) = (evidence.plan.layout, evidence.failures_in_the_way(cell))
+  (layout, doubt) = (evidence.plan.layout, evidence.doubt_about(cell))
   places = layout.cells_within(layout.criteria.good_within_cm, cell).filter(place => {
     distances.steps_to(place) is not none
       and not evidence.was_measured_for(cell, place)
-      and failures.any(failed_at => place == failed_at or lies_between(cell, place, failed_at))
+      and doubt.failures.any(failed_at => is_toward(cell, place, failed_at))
       and evidence.is_in_range(cell, place)
   })
+
+  prove are_left_to_try(evidence, distances, cell, places)
+
+  // A failure makes the cell weak only if no pass is nearer.
+  nearest = try nearest_of(places, cell)
+  if not doubt.passes.any(pass => is_nearer(cell, pass, nearest)) { return nearest }
+  prove has_nearer_pass(evidence, cell, nearest)
+  prove every place in places { has_nearer_pass(evidence, cell, place) }
+
+  // Otherwise it takes a pass toward each failure, and none counts where a failure stands.
+  for_passes = places.filter(place => not evidence.fails_at(place))
+  proof passes_by_places(evidence, distances, cell, doubt, places, for_passes)
+  if doubt.failures.all(failed_at => for_passes.any(place => is_toward(cell, place, failed_at))) {
+    nearest_of(for_passes, cell)
+  } else {
+    none
+  }
+}
+
+fn is_toward(cell: Cell, place: Cell, failed_at: Cell) -> Bool {
+  claim result == is_on_or_between(cell, place, failed_at)
+
+  place == failed_at or lies_between(cell, place, failed_at)
+}
+
+fn nearest_of(places: [Cell], cell: Cell) -> Cell? {
+  claim (result is none) == places.is_empty()
+  claim if result is some(nearest) {
+    places.has(nearest) and every place in places { not is_closer(cell, place, nearest) }
+  }
 
   places.min_by(place => place.squared_distance(cell))
 }

@@ -71,3 +71,20 @@ proof fn good_by_findings(evidence: Evidence, cell: Cell, passes: [Finding], fai
       }
     })
 }
+
+// A reading that counts for the cell, where no failure stands, is a pass that vouches for it.
+pub proof fn measured_place_rules_nothing_out(
+  evidence: Evidence,
+  cell: Cell,
+  place: Cell,
+  failure: Reading,
+) {
+  claim if evidence.readings.has(failure)
+      and evidence.is_in_the_way(failure, cell)
+      and is_near_and_in_sight(evidence.plan, cell, place)
+      and evidence.has_reading_for(cell, place)
+      and not evidence.has_standing_failure_at(place) {
+    place != failure.at
+      and not (is_closer(cell, place, failure.at) and is_closer(failure.at, place, cell))
+  }
+}
