@@ -99,6 +99,7 @@ Readings are judged by today's criteria, so a lower threshold can turn a failure
 - A suggested walk goes from the technician's cell to the spot, one cell at a time with no diagonal steps, and never through a wall, shelving or a restricted cell. Advice is refused only if they aren't on an open cell.
 - `done` means that no route has an unknown cell. `out_of_reach` means that one has, and that they can't walk to any such cell.
 - Before `out_of_reach`, each unknown cell has been measured from the useful places in range that they can walk to. Those are the nearest, each failure that keeps the cell from being good, and the places between it and that failure. A place other than the nearest is left out only if a failure there wouldn't make the cell weak, and there's a failure that no pass within their reach would rule out. The exception is a cell with a reopened failure of its own, which only a reading on the spot can settle.
+- So after `out_of_reach`, no readings at places that they can walk to would make an unknown cell good at that moment. For a round, that's only tested.
 - The spot that's found for a cell that they can't walk to is the nearest in range, or a failure there would make the cell weak, or passes within their reach could rule out each failure in its way. That `next` and rounds give no other spot for it is only tested.
 - Before `done` or `out_of_reach`, the cells on both sides of each border between good and weak have been measured. If they can't walk to one, it has been measured from as near as they can get, if that's in range.
 - Nobody is sent to a spot that has a failure or a current pass from the latest revision.

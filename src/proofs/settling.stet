@@ -47,3 +47,38 @@ proof fn passes_by_places(
     measured_place_rules_nothing_out(evidence, cell, place, failure)
   }
 }
+
+// After `out_of_reach`, no readings at places that they can walk to make an unknown cell good.
+pub proof fn no_reading_within_reach_helps(
+  before: Evidence,
+  after: Evidence,
+  position: Cell,
+  cell: Cell,
+) {
+  spec ground = before.plan.layout.ground
+
+  require before.due_status(cell) is :unknown and is_beyond_help(before, position, cell)
+  require after.adds_to(before) and ground.has(cell)
+  require every reading in after.readings {
+    before.readings.has(reading) or can_walk(ground, position, reading.at)
+  }
+
+  claim after.due_status(cell) is not :good
+
+  prove every failure in before.readings {
+    every place: Cell {
+      if before.is_in_the_way(failure, cell) and before.has_reading_for(cell, place) {
+        not would_pass_rule_out(before, cell, place, failure.at)
+      }
+    }
+  } by {
+    measured_place_rules_nothing_out(before, cell, place, failure)
+  }
+
+  good_takes_a_new_pass(before, after, cell)
+  if before.has_failed_at(cell) { return }
+  unknown_has_a_failure(before, cell)
+  prove if any failure in before.readings { before.is_in_the_way(failure, cell) } {
+    has_a_lasting_failure(before, position, cell)
+  }
+}

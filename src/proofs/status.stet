@@ -88,3 +88,100 @@ pub proof fn measured_place_rules_nothing_out(
       and not (is_closer(cell, place, failure.at) and is_closer(failure.at, place, cell))
   }
 }
+
+// Only readings have been added.
+pub spec fn Evidence.adds_to(self, before: Evidence) -> Bool {
+  identical(@plan, before.plan)
+    and @now == before.now
+    and every reading in before.readings { @readings.has(reading) }
+}
+
+// What it takes for an unknown cell to become good, with nothing measured on it.
+pub proof fn good_takes_a_new_pass(before: Evidence, after: Evidence, cell: Cell) {
+  require after.adds_to(before) and before.due_status(cell) is :unknown
+  require every reading in after.readings { reading.at != cell or before.readings.has(reading) }
+
+  spec is_good = after.due_status(cell) is :good
+
+  claim if is_good { not before.has_failed_at(cell) }
+
+  claim if is_good {
+    any pass in after.readings {
+      not before.readings.has(pass) and is_near_and_in_sight(before.plan, cell, pass.at)
+    }
+  }
+
+  claim every failure in before.readings {
+    if is_good and before.is_in_the_way(failure, cell) {
+      any pass in after.readings { is_new_pass_toward(before, pass, cell, failure.at) }
+    }
+  }
+
+  if not is_good { return }
+  prove after.is_good_from_nearby(cell)
+  prove every pass in before.readings {
+    if after.vouches_for(pass, cell) { before.vouches_for(pass, cell) }
+  }
+
+  prove every failure in before.readings {
+    if before.is_in_the_way(failure, cell) {
+      any pass in after.readings { is_new_pass_toward(before, pass, cell, failure.at) }
+    }
+  } by {
+    failure_takes_a_new_pass(before, after, cell, failure)
+  }
+}
+
+pub spec fn is_new_pass_toward(
+  before: Evidence,
+  pass: Reading,
+  cell: Cell,
+  failed_at: Cell,
+) -> Bool {
+  not before.readings.has(pass)
+    and is_near_and_in_sight(before.plan, cell, pass.at)
+    and not before.has_standing_failure_at(pass.at)
+    and (pass.at == failed_at
+      or (is_closer(cell, pass.at, failed_at) and is_closer(failed_at, pass.at, cell)))
+}
+
+proof fn failure_takes_a_new_pass(before: Evidence, after: Evidence, cell: Cell, failure: Reading) {
+  require after.adds_to(before) and after.is_good_from_nearby(cell)
+  require before.readings.has(failure) and before.is_in_the_way(failure, cell)
+  claim any pass in after.readings { is_new_pass_toward(before, pass, cell, failure.at) }
+
+  // Either its own cell has passed, or a pass lies between.
+  if not before.has_standing_failure_at(failure.at) and after.has_current_pass_at(failure.at) {
+    prove not before.has_current_pass_at(failure.at)
+    return
+  }
+
+  prove any other in after.readings { other.at == failure.at and after.is_uncleared_failure(other) }
+  prove any pass in after.readings {
+    after.vouches_for(pass, cell)
+      and is_closer(cell, pass.at, failure.at)
+      and is_closer(failure.at, pass.at, cell)
+  }
+
+  prove every pass in after.readings {
+    if after.vouches_for(pass, cell) { before.vouches_for(pass, cell) }
+  }
+}
+
+// A cell that has a reading in range is only unknown because of a failure.
+pub proof fn unknown_has_a_failure(evidence: Evidence, cell: Cell) {
+  require evidence.due_status(cell) is :unknown and not evidence.has_failed_at(cell)
+  claim every place: Cell {
+    if is_near_and_in_sight(evidence.plan, cell, place) and evidence.has_reading_for(cell, place) {
+      any failure in evidence.readings { evidence.is_in_the_way(failure, cell) }
+    }
+  }
+
+  if any failure in evidence.readings { evidence.is_in_the_way(failure, cell) } { return }
+  prove not evidence.is_good_from_nearby(cell)
+  prove every pass in evidence.readings { not evidence.vouches_for(pass, cell) }
+  prove every failure in evidence.readings {
+    not (is_standing_failure(evidence.plan, failure)
+      and is_near_and_in_sight(evidence.plan, cell, failure.at))
+  }
+}
