@@ -94,6 +94,35 @@ test "an edge that's on the way is finished before exploring, however much there
   expect round.spots() == List.filled_by(16, i => cell(16 - i, 0))
 }
 
+// An open floor, with a route along the whole of each row that's a multiple of `spacing`.
+fn busy_floor(width: Int, height: Int, spacing: Int, required_cm: Int) -> Plan {
+  row = ".".repeat(width)
+  routes = List.filled_by(height.ceil_div(spacing), i => {
+    route([cell(0, spacing * i), cell(width - 1, spacing * i)], "{i}")
+  })
+
+  var drawing = draw(List.filled(height, row[..]), [antenna(0, 0)], routes)
+  drawing.criteria.good_within_cm = required_cm
+  Plan(Layout(drawing))
+}
+
+fn expect_first_spot_here(plan: Plan, readings: [Reading], here: Cell, reason: Reason) {
+  evidence = Evidence(plan, readings, Moment.epoch())
+  some(:measure(next)) = survey.advise(evidence, here) else panic("there's much to measure")
+  expect (next.spot, next.reason) == (here, reason) and next.walk == [here]
+  expect round_from(evidence, here, max_stops: 1).stops == [next]
+}
+
+test "the edge that they stand on comes first, however close the routes are" {
+  readings = [reading(48, 20, -120), reading(52, 20, -70)]
+  expect_first_spot_here(busy_floor(100, 41, 2, 1_000), readings, cell(51, 20), :edge)
+}
+
+test "the reopened failure that they stand on comes first, however close the routes are" {
+  plan = busy_floor(100, 41, 8, 2_000).with_area_reopened(cell(50, 24), 0)
+  expect_first_spot_here(plan, [reading(50, 24, -120)], cell(50, 24), :recheck)
+}
+
 // Aisles between racks, with a route along each, and one across each end.
 fn warehouse(reach_cm: Int) -> Drawing {
   rows = List.filled_by(25, y => "..." + (if y % 6 == 3 { "S" } else { "." }).repeat(44) + "...")
