@@ -2,8 +2,8 @@ import ./evidence { Reading }
 import ./layout { Criteria, Drawing, Layout }
 import ./plan { Plan }
 import ./samples {
-  Arrangement, Index, antenna, beside_a_lane, cell, cell_at, draw, evidence_for, hall, reading,
-  route, usual_criteria, with_symbol,
+  Arrangement, Index, Reach, antenna, beside_a_lane, cell, cell_at, draw, evidence_for, hall,
+  reading, route, usual_criteria, with_symbol,
 }
 
 fn round_from(
@@ -190,11 +190,17 @@ fn Model.candidates(self, distances: Distances) -> List<(Cell, Reason)> {
     .filter_map((at, reason) => (try survey.spot_for(evidence, distances, at), reason))
 }
 
-// The route's cells that they can walk to, and that are at most the required distance from a border
+// The routes' cells that they can walk to, and that are at most the required distance from a border
 // with no measured cell on the way.
 fn Model.edge_cells(self, distances: Distances) -> List<Cell> {
-  (evidence, layout) = (@evidence(), @plan.layout)
-  cells = layout.routes[0].cells()
+  evidence = @evidence()
+  @plan.layout.routes
+    .flat_map(route => edge_cells_on(evidence, route.cells()))
+    .filter(at => distances.steps_to(at) is not none)
+}
+
+fn edge_cells_on(evidence: Evidence, cells: [Cell]) -> List<Cell> {
+  layout = evidence.plan.layout
   var found = List<Cell>()
   for border in 1..cells.size {
     sides = [evidence.status(cells[border - 1]), evidence.status(cells[border])]
@@ -207,7 +213,7 @@ fn Model.edge_cells(self, distances: Distances) -> List<Cell> {
     }
   }
 
-  found.filter(at => distances.steps_to(at) is not none)
+  found
 }
 
 data Scene {
@@ -260,4 +266,38 @@ test "on any floor, each stop has a reason, and a round only ends early with not
   }
 
   expect round.outcome == if round.stops.is_empty() { empty_outcome } else { :measure }
+}
+
+type Few = List<(Index, Bool)> where 1 <= it.size <= 4
+
+// Each of the readings says whether it passed.
+data BusyScene { is_every_row: Bool, reach_cm: Reach, measured: Few, reopened: Index, from: Index }
+
+test "an edge or a recheck within twice the required distance comes before exploring" (
+  scene: BusyScene,
+) {
+  required_cm = 500 - scene.reach_cm
+  plan = busy_floor(16, 12, if scene.is_every_row { 1 } else { 2 }, required_cm)
+    .with_area_reopened(cell_at(scene.reopened), 100)
+  readings =
+    scene.measured.map(((i, passes)) => reading(i % 8, i / 8, if passes { -80 } else { -110 }))
+  var model = Model { plan, readings }, here = cell_at(scene.from)
+  for stop in round_from(model.evidence(), here, max_stops: 3).stops {
+    distances = walking.distances_from(plan.layout.ground, here) else panic("it's all open")
+    close = plan.layout.ground.around(here, 10)
+      .filter(at => (distances.steps_to(at) else panic("it's all open")) * 100 <= 2 * required_cm)
+    if model.candidates(distances)
+        .any(((spot, reason)) => reason is not :unknown and close.has(spot)) {
+      expect survey.advise(model.evidence(), here)
+        is some(:measure(Suggestion { reason: :edge | :recheck, .. }))
+      expect stop.reason is :edge | :recheck
+    }
+
+    if model.edge_cells(distances).any(at => close.has(at)) {
+      expect stop.reason is :edge | :recheck
+    }
+
+    model.pass(stop.spot)
+    here = stop.spot
+  }
 }
