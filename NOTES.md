@@ -47,7 +47,7 @@ These are the places where the owner might have meant something else by the tick
 - A pass that seems to be from the future isn't current.
 - A reading may be taken anywhere but in a wall or shelving, and not just where it was suggested. That includes a restricted cell, as from a cart's own modem. A late upload may include a cell where one now stands, if that cell has reopened since the upload's revision.
 - The survey looks for a weak patch only where it has to measure anyway, so it can miss one that fits between two passing readings. A shorter required distance finds smaller patches.
-- Edges and reopened failures come before unexplored stretches, unless they're much farther away.
+- If the spot for an edge or a recheck is within a walk of twice the required distance, `next` gives an edge or a recheck, however close the routes are. So does each stop of a round. Beyond that, they're weighed against unexplored stretches, which can come first if they're nearer or settle several routes at once.
 - For an unknown cell or an edge that the technician can't walk to, the spot is the nearest one in range that they can. If a failure still keeps the cell unknown, they're then sent between the two, or to the failure itself, but only if a failure there would make the cell weak, or passes at places that they can walk to could still make it good. Otherwise it's out of reach, for rounds too.
 - `next` holds nothing, so two technicians who use it close together may be sent to the same spot.
 - Each cell of a route counts for one cell's length, including both ends.

@@ -152,12 +152,13 @@ A write is refused if it leaves a spot in two rounds or a floor with no planner,
 - That walks are the shortest, against a plain version on generated floors.
 - That following the suggestions comes to an end, with nothing unknown that more passes would settle, on generated floors that change between surveys.
 - That a spot for a cell that can't be walked to could really change its status, unless it's the nearest, on generated floors.
+- That an edge or a recheck within twice the required distance comes before exploring, in `next` and in rounds, on generated floors.
 - That each stop of a round has a reason and a shortest walk, that an edge's cells are all taken as they come, and that a round ends early only with nothing left, against a plain version on generated floors.
 - That a round is within a tenth of the stops and the walking of following `next` where nothing fails, on a sample warehouse.
 - That a round that's picked up agrees with the list of rounds, has the right lengths, and gets 404 once it has ended, on examples.
 - That no write to a floor is done again within 30 days, on an example of each.
 - That a retry gets its round just while that's held, and never a walk through a cell that's closed now, on generated histories.
 - That stops are released and rounds end when they should, who may delete one, and that people who ask at once get different stops, on examples.
-- The estimates, a stretch's lowest estimate, and which of the useful spots comes first, on examples. The radio model uses textbook figures, and hasn't been compared with a real factory.
+- The estimates, a stretch's lowest estimate, and which of the useful spots comes first otherwise, on examples. The radio model uses textbook figures, and hasn't been compared with a real factory.
 - That acknowledged readings and rounds survive crashes, power failures and a full disk, in simulations of the whole server.
 - That no reply to an outsider, whether a refusal, a list or a write, shows what has happened to a floor. That compares two runs of the server, and doesn't cover timing.

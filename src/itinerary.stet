@@ -3,7 +3,7 @@ import ./estimate { Estimator }
 import ./evidence { Evidence, Status }
 import ./grid { Cell, Grid }
 import ./layout { Ground, Layout, are_within }
-import ./survey { Gain, Needs, Reason, Suggestion }
+import ./survey { Candidate, Gain, Needs, Reason, Suggestion }
 import ./walking { Distances, is_open }
 
 pub type Outcome = measure | held | done | out_of_reach
@@ -311,8 +311,6 @@ fn Outlook.add_to_gains(edit self, cell: Cell, uncertainty: F64, stretch_ends: I
   }
 }
 
-data Candidate { spot: Cell, reason: Reason, steps: Size }
-
 // Every stop can be walked to from every other, so a cell's spot doesn't depend on `distances`.
 fn Outlook.best_spot(edit self, distances: Distances, is_at_an_edge: Bool) -> (Cell, Reason)? {
   proved require @needs_only_unmeasured_cells()
@@ -352,7 +350,7 @@ fn Outlook.best_spot(edit self, distances: Distances, is_at_an_edge: Bool) -> (C
     }
   }
 
-  best = try candidates.max_by(candidate => {
+  best = try survey.shortlist(@supposed.plan.layout, candidates).max_by(candidate => {
     gain = if candidate.reason is :unknown { @gains.get(candidate.spot) } else { none }
     survey.appeal(@supposed.plan.layout, gain, candidate.steps)
   })

@@ -123,6 +123,14 @@ test "the reopened failure that they stand on comes first, however close the rou
   expect_first_spot_here(plan, [reading(50, 24, -120)], cell(50, 24), :recheck)
 }
 
+test "a recheck that's farther than twice the required distance waits for close routes" {
+  plan = busy_floor(100, 41, 2, 1_050).with_area_reopened(cell(50, 20), 0)
+  evidence = Evidence(plan, [reading(50, 20, -120)], Moment.epoch())
+  (x, reason) = each((71, Reason.recheck), (72, Reason.unknown))
+  expect survey.advise(evidence, cell(x, 20)) is some(:measure(next)) and next.reason == reason
+  expect round_from(evidence, cell(x, 20), max_stops: 1).stops[0].reason == reason
+}
+
 // Aisles between racks, with a route along each, and one across each end.
 fn warehouse(reach_cm: Int) -> Drawing {
   rows = List.filled_by(25, y => "..." + (if y % 6 == 3 { "S" } else { "." }).repeat(44) + "...")

@@ -495,17 +495,35 @@ fn best_spot(estimator: Estimator, distances: Distances, needs: Needs) -> (Cell,
     uncertainties.set(cell, uncertainty(estimator.at(cell), criteria.weak_below_dbm))
   }
 
-  candidates =
-    needs.reasons.filter_map((cell, reason) => (try spot_for(evidence, distances, cell), reason))
-  candidates.max_by(((spot, reason)) => {
-    gain = if reason is :unknown {
-      some(gain_at(evidence, needs, uncertainties, spot))
+  candidates = needs.reasons.filter_map((cell, reason) => {
+    spot = try spot_for(evidence, distances, cell)
+    Candidate { spot, reason, steps: distances.steps_to(spot) else panic("a spot can be reached") }
+  })
+
+  best = try shortlist(layout, candidates).max_by(candidate => {
+    gain = if candidate.reason is :unknown {
+      some(gain_at(evidence, needs, uncertainties, candidate.spot))
     } else {
       none
     }
 
-    appeal(layout, gain, distances.steps_to(spot) else panic("a spot can be reached"))
+    appeal(layout, gain, candidate.steps)
   })
+
+  (best.spot, best.reason)
+}
+
+pub data Candidate { spot: Cell, reason: Reason, steps: Size }
+
+// Between close routes, exploring can be worth more than any edge. So it isn't considered while an
+// edge or a recheck is within a walk of twice the required distance.
+pub fn shortlist(layout: Layout, candidates: [Candidate]) -> List<Candidate> {
+  claim result.is_empty() == candidates.is_empty()
+  claim every candidate in result { candidates.has(candidate) }
+
+  most_steps = 2 * layout.criteria.good_within_cm / layout.cell_cm
+  urgent = candidates.filter(candidate => candidate.reason is not :unknown)
+  if urgent.any(candidate => candidate.steps <= most_steps) { urgent } else { candidates }
 }
 
 // How many cells of a straight route one reading can settle.
