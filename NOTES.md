@@ -1,11 +1,11 @@
 # Notes
 
 ## Open questions
-These are the places where the owner might have meant something else by the ticket on picking up a round.
+These are the places where the owner might have meant something else by the ticket on five faults.
 
-- **Do a round's blocked cells still count when it's picked up?** Yes. The ticket doesn't mention them, but rule 10 does. So the walks go around them, and it's 400 from a blocked cell, or from one that they cut off from the stops. If the way has been cleared since, it takes a new round to use it.
-- **Can a round from before this upgrade be picked up?** No, it gets 409 `round_too_old`. Its blocked cells weren't saved, so no walk for it is sure to keep rule 10. It's still listed, held and released as before, and runs out within 12 hours. The alternative is to suppose that it had none.
-- **Which comes first, 404 or 400?** A missing `x` or `y`, or one that isn't a whole number, gets 400 before anything is looked up, as for `next`. A whole number such as -1 or 500 is just off the grid, so it gets 404 if there's no round.
+- **Does a supposed change of shelving reopen a cell just as a real one does?** Yes. So if a cell failed, a cell near it then reopened, and it passed after that, all before the upgrade, a longer required distance lets that pass clear the failure. The alternative is a second kind of reopening, which drops passes but leaves failures standing.
+- **Is a technician sent to every place where a failure would make a cell weak?** No. After the nearest, it's still only toward a failure that keeps the cell unknown. So a place that's just as near on the other side of a lane is left out, as it was.
+- **Do keys from before the upgrade last 30 days?** No, they keep their one day, which is stored with them where the program can't change it. Rule 14 holds for first tries since the upgrade.
 
 ## What must always hold
 1. The technician is never sent through a wall, shelving or a restricted cell.
@@ -28,13 +28,13 @@ These are the places where the owner might have meant something else by the tick
 - A passing reading lasts for a time that the planner sets, or until its cell reopens. Its age counts from when the server recorded it, so one that's uploaded late lasts longer by the delay.
 - A failure never ages out: it stands until its cell reopens.
 - A later, stronger reading on the very same cell doesn't clear a failure, since a signal that comes and goes still stops carts. The cell has to reopen first.
-- A reading doesn't count through a wall. It has to be within the required distance, with no wall or shelving on the straight line between.
+- A reading doesn't count toward a status through a wall. It has to be within the required distance, with no wall or shelving on the straight line between. Estimates do use readings from behind walls, so a good stretch can show a failing estimate.
 - At least the required distance reopens around a wall or shelving that changes, even if the planner's `reopen_within_cm` is smaller. Otherwise new shelving could hide a failure, and turn a weak stretch good with nothing measured.
 - A distant stretch doesn't reopen if the model sees less than 3 dB of difference since the cell last opened. So a pass at the very threshold outlasts a loss of 2 dB, or of 4 dB if the signal had first risen by 2. It also outlasts a rack being made deeper, or its antenna moving to another place that's as far away.
 - Each leg of a route follows a row or a column, so a diagonal has to be drawn as steps.
 - A cart route may cross a restricted area. What can't be measured from outside stays unknown.
 - Once a floor has 100,000 readings, no more are accepted, even failures, and the planner has to start a new floor.
-- Anyone who can reach the server may join, and a planner adds people to a team without asking them.
+- Anyone who can reach the server may join, and a planner adds people to a team without asking them. Anyone who joins can fill the server's memory, and other people's writes then get 507.
 - A cell with no reading of its own is weak if a standing failure in range is at least as near as every pass. It's good if a pass is in range, and a pass lies between it and each failure in range. Otherwise it's unknown. So a stretch beside a failure can be weak until it's measured itself.
 - A reading can make a cell good or weak only if it was taken since that cell last reopened. A pass doesn't count while a failure stands on its own cell.
 - A failure that has reopened still keeps the cells around it from being good, in the same way. It's listed in the report until a pass on its own cell clears it, even if shelving now stands there.
@@ -44,12 +44,14 @@ These are the places where the owner might have meant something else by the tick
 - On a floor from before the upgrade that added this rule, shelving is supposed to have changed on each cell when it last reopened before that upgrade. So a longer required distance reopens around all of those. The earliest versions didn't save the time of such a change, and their floors can't be told from the others. The upgrade itself reopens nothing, and nothing is supposed of a floor that's created since.
 - A cell with several current passes and no standing failure is estimated at the weakest of them.
 - A floor's grid and its cells can't change size. That takes a new floor.
-- A pass that seems to be from the future isn't current.
-- A reading may be taken anywhere but in a wall or shelving, and not just where it was suggested. That includes a restricted cell, as from a cart's own modem. A late upload may include a cell where one now stands, if that cell has reopened since the upload's revision.
+- The server trusts its clock. A pass that seems to be from the future isn't current until the clock gets there, and setting the clock back can revive a pass or a round that had run out.
+- A reading may be taken anywhere but in a wall or shelving, and not just where it was suggested. That includes a restricted cell, as from a cart's own modem. A late upload may include a cell in a wall or shelving, even one that was always there, if that cell has reopened since the upload's revision.
+- A late upload is taken at its word. A failure for a revision from before its cell reopened is cleared by a pass from a later revision, even if that pass was uploaded first.
 - The survey looks for a weak patch only where it has to measure anyway, so it can miss one that fits between two passing readings. A shorter required distance finds smaller patches.
 - If the spot for an edge or a recheck is within a walk of twice the required distance, `next` gives an edge or a recheck, however close the routes are. So does each stop of a round. Beyond that, they're weighed against unexplored stretches, which can come first if they're nearer or settle several routes at once.
 - For an unknown cell or an edge that the technician can't walk to, the spot is the nearest one in range that they can. If a failure still keeps the cell unknown, they're then sent between the two, or to the failure itself, but only if a failure there would make the cell weak, or passes at places that they can walk to could still make it good. Otherwise it's out of reach, for rounds too.
-- `next` holds nothing, so two technicians who use it close together may be sent to the same spot.
+- `next` holds nothing, so two technicians who use it close together may be sent to the same spot. It ignores blocked cells, even those of the caller's own round.
+- `done` is only about the routes' cells, so it can leave a reopened failure beside a route, which the report goes on listing.
 - Each cell of a route counts for one cell's length, including both ends.
 - Accounts can't be deleted. A floor counts toward its creator's limit until it's deleted, even if they've left its team.
 
@@ -67,7 +69,9 @@ These are the places where the owner might have meant something else by the tick
 - A stop is released once anyone records a reading on its cell for the round's revision.
 - A round ends when no stop is left, its minutes are up, the floor gets a new revision, its holder leaves the team or becomes a manager, or its holder or a planner deletes it. Its readings are accepted just the same afterward.
 - A manager can't hold a round, so deleting one under their own id gets 403, and not 404.
-- A retry with the same `idempotency-key` gets the first reply, with any stops that have been released since, only while that very round is still held. Once it has ended or been replaced, the retry gets 409 `round_ended` and changes nothing. A first reply with no stops is repeated whatever has changed.
+- A retry with the same `idempotency-key` gets the first reply, with any stops that have been released since, only while that very round is still held. Once it has ended or been replaced, the retry gets 409 `round_ended` and changes nothing. A first reply with no stops is repeated even if the floor has changed. Once they may not take a round, any retry of one gets 403, or 404 if they're off the team.
 - The list of rounds is sorted by name, ignoring case.
 - Anyone on the team may pick up a member's round, from any cell that its stops can be walked to from. They get the stops that haven't been released, in their original order even if a later one is nearer. Each has a shortest walk from the one before, or for the first, from that cell.
-- Picking up is 404 if that member has no round, or it has ended. Otherwise it's 400 if the cell is off the grid or isn't open, or there's no walk from it to the stops.
+- A round's blocked cells still count when it's picked up, so the walks go around them. If the way has been cleared since, it takes a new round to use it.
+- Picking up is 404 if that member has no round, or it has ended. Otherwise it's 400 if the cell is off the grid, isn't open or is blocked, or there's no walk from it to the stops. A missing `x` or `y`, or one that isn't a whole number, gets 400 before anything is looked up. A whole number such as -1 or 500 is just off the grid.
+- A round that an earlier version saved without its blocked cells can't be picked up, and gets 409 `round_too_old`. It's still listed, held and released, and runs out within 12 hours.

@@ -72,11 +72,22 @@ Whoever creates a floor is its planner. A planner may use every route, a technic
 | `GET /floors/:id/coverage` | Returns each route's `stretches`, and the `failures` that haven't been cleared |
 | `GET /floors/:id/estimate?x=&y=` | Returns one cell's status and estimated signal |
 
-Send an `idempotency-key` header to make a write to a floor safe to retry for 30 days from the first try, also across restarts. After that it's done again. A key that an earlier version saved keeps the one day that it was given. A member can have 3,000,000 keys, and their replies are kept in memory for those 30 days, even if the floor is deleted. If you've been taken off any team since the first try, a retry gets 409 `already_done` in place of the first reply. So does a retry of a round whose reply was over 1 MiB. A retry of a round that had stops gets 409 `round_ended` once that round has ended or been replaced.
+Send an `idempotency-key` header to make a write to a floor safe to retry for 30 days from the first try, also across restarts. After that it's done again. A key that an earlier version saved keeps the one day that it was given. A member can have 3,000,000 keys, and their replies are kept in memory for those 30 days, even if the floor is deleted. A retry gets the first reply, except that:
+
+- Retrying a round or a layout gets 403 once your role doesn't allow it, and 404 once you're off the team or the floor is gone.
+- It gets 409 `already_done` if you've been taken off any team since the first try, or if it's for a round whose reply was over 1 MiB.
+- Retrying a round that had stops gets 409 `round_ended` once that round has ended or been replaced.
 
 In a layout, an antenna's `power_dbm` is that of its reference signal, and a route runs along rows and columns between its `waypoints`. A reading below `weak_below_dbm` is a failure. `good_within_cm` is the required distance, `current_for_hours` is how long a pass counts, and `reopen_within_cm` is how far around a change the survey reopens. Around a wall or shelving that changes, at least the required distance reopens.
 
-A floor can have 100,000 cells, 500 on a side, with 64 antennas, 200 routes of 20,000 cells in all, and 100,000 readings, sent up to 1,000 at a time. The criteria's distances can be up to 20 cells. With all of those at their limits, a report, a suggestion or a new layout usually takes up to 5 s, and took 10 s on the hardest floor that was tried. A round of 200 stops usually takes 2 to 7 s there, and took 20 s on the hardest. Picking one up took under 0.1 s on each floor that was tried. A floor's rounds are planned one at a time, and a request that has waited 5 minutes gets 503. A member can create 100 floors, and a team can have 1,000 people.
+A floor can have 100,000 cells, 500 on a side, with 64 antennas, 200 routes of 20,000 cells in all, and 100,000 readings, sent up to 1,000 at a time. The criteria's distances can be up to 20 cells. With all of those at their limits, a report, a suggestion or a new layout usually takes up to 5 s, and took 13 s on the hardest floor that was tried. A round of 200 stops usually takes 2 to 7 s there, and took 34 s on the hardest. Picking one up took under 0.1 s on each floor that was tried. A floor's rounds are planned one at a time, and a request that has waited 5 minutes gets 503. A member can create 100 floors, and a team can have 1,000 people.
+
+## Limits to know of
+
+- The server trusts its clock, and everyone who can reach it. Anyone who joins can fill its memory.
+- Estimates use readings from behind walls, so a good stretch can show a failing estimate.
+- `next` ignores blocked cells, and `done` can leave a reopened failure beside a route.
+- A late upload is taken at its word, so a pass from a later revision clears its failure, and its cell may be in a wall.
 
 ## What's proved
 
@@ -127,7 +138,7 @@ Readings are judged by today's criteria, so a lower threshold can turn a failure
 - A reading is never altered, and only removed with its floor. It's stored with the server's time, and with a revision that the floor has had.
 - Once a floor exists, only its planners change it, its plan or its team, and only they and its technicians record its readings.
 - A stored plan is only replaced by its next revision, in which the cells near each change have reopened and no cell has gone back to an earlier opening.
-- Only its holder takes a round, adds a stop to it, or changes its time or its blocked cells. They're a planner or technician of the floor for as long as it's stored. It's taken in the floor's latest revision, and no round outlasts a new one.
+- Only its holder takes a round, adds a stop to it, or changes its time, its key or its blocked cells. They're a planner or technician of the floor for as long as it's stored. It's taken in the floor's latest revision, and no round outlasts a new one.
 - A floor's name, layout, readings and rounds can only be opened by the store's rules and its indexes of creators and held spots, or through the check for access. That lets in just the floor's team, each for what their role allows, and gives an outsider the same 404 whether or not the floor exists.
 
 Each of today's reads of a floor, its team included, succeeds only after that check has passed for that floor.
