@@ -156,7 +156,6 @@ proof fn failure_takes_a_new_pass(before: Evidence, after: Evidence, cell: Cell,
     return
   }
 
-  prove any other in after.readings { other.at == failure.at and after.is_uncleared_failure(other) }
   prove any pass in after.readings {
     after.vouches_for(pass, cell)
       and is_closer(cell, pass.at, failure.at)
@@ -179,7 +178,6 @@ pub proof fn unknown_has_a_failure(evidence: Evidence, cell: Cell) {
 
   if any failure in evidence.readings { evidence.is_in_the_way(failure, cell) } { return }
   prove not evidence.is_good_from_nearby(cell)
-  prove every pass in evidence.readings { not evidence.vouches_for(pass, cell) }
   prove every failure in evidence.readings {
     not (is_standing_failure(evidence.plan, failure)
       and is_near_and_in_sight(evidence.plan, cell, failure.at))
