@@ -3,7 +3,7 @@ part proofs/settling
 
 import ./estimate { Estimate, Estimator, most_spread_db }
 import ./evidence {
-  Doubt, Evidence, Finding, Reading, Status, good_takes_a_new_pass, is_closer, is_near_and_in_sight,
+  Doubt, Evidence, Finding, Status, good_takes_a_new_pass, is_closer, is_near_and_in_sight,
   is_nearer, lies_between, measured_place_rules_nothing_out, own_finding, unknown_has_a_failure,
 }
 import ./grid { Cell, Grid }

@@ -1,4 +1,4 @@
-// Why the places that are left to try show whether passes could make a cell good.
+// When passes within reach could still make a cell good, and why none is given up while they could.
 part of survey
 
 // They're just those within reach that could rule out a failure, and have no reading for the cell.
