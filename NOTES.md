@@ -1,28 +1,17 @@
 # Notes
 
-## Open questions
-These are the places where the owner might have meant something else by the ticket on five faults.
-
-- **Does a supposed change of shelving reopen a cell just as a real one does?** Yes. So if a cell failed, a cell near it then reopened, and it passed after that, all before the upgrade, a longer required distance lets that pass clear the failure. The alternative is a second kind of reopening, which drops passes but leaves failures standing.
-- **Is a technician sent to every place where a failure would make a cell weak?** No. After the nearest, it's still only toward a failure that keeps the cell unknown. So a place that's just as near on the other side of a lane is left out, as it was.
-- **Do keys from before the upgrade last 30 days?** No, they keep their one day, which is stored with them where the program can't change it. Rule 14 holds for first tries since the upgrade.
-
 ## What must always hold
-1. The technician is never sent through a wall, shelving or a restricted cell.
+1. Nobody is sent through a wall, shelving or a restricted cell, whether by `next`, a round or a retry. No round leads through one of its blocked cells either.
 2. A stretch is called good only if each of its cells has a current, passing reading within the required distance.
 3. A measured failure is never smoothed away by stronger readings nearby.
 4. When shelving or an antenna moves, the stretches that it affects reopen, and the others keep their status. No move makes a stretch good without a new reading.
-5. A technician who follows the suggestions finishes, with every stretch that they can walk to called good or weak.
+5. A technician who follows the suggestions finishes, with every stretch that they can walk to called good or weak. `done` means that no route has an unknown cell, and `out_of_reach` leaves no cell that passes within their reach would make good.
 6. A reading that was acknowledged is never lost or altered while its floor exists.
-7. Only a floor's team can see it, and each of them can change only what their role allows.
-8. No spot is held for two people at once, even if they ask at the same moment, and nobody is given a spot that someone else holds.
-9. A planned stop is never taken for a reading. Rounds change nothing in the report or a cell's estimate, and `done` means that no route has an unknown cell.
-10. No round leads through a wall, shelving, a restricted cell or a blocked one.
-11. Picking up a round changes nothing. Its stops, their order and its time stay as they were, and so does everyone else's round.
-12. Picking up a round gives exactly the stops that the list of rounds shows for that member.
-13. A retry never sends anyone through what's now a wall, shelving or a restricted cell.
-14. Within 30 days, a retry never records a reading or reopens a cell a second time.
-15. `out_of_reach` leaves no cell that passes within the technician's reach would make good.
+7. A retry never records a reading or reopens a cell a second time while its key lasts. That's 30 days, or one day if an earlier version saved the key.
+8. Only a floor's team can see it, and each of them can change only what their role allows.
+9. No spot is held for two people at once, even if they ask at the same moment, and nobody is given a spot that someone else holds.
+10. A planned stop is never taken for a reading. It counts toward no report, no estimate and no `done`.
+11. Picking up a round gives exactly the stops that the list of rounds shows for that member, and changes no round.
 
 ## Other rules
 - A passing reading lasts for a time that the planner sets, or until its cell reopens. Its age counts from when the server recorded it, so one that's uploaded late lasts longer by the delay.
@@ -41,7 +30,7 @@ These are the places where the owner might have meant something else by the tick
 - When the pass that cleared a failure stops being current, that cell has to be measured again on the spot. A reading nearby won't do.
 - Besides the cells near a change, any cell reopens whose modeled signal has moved by 3 dB since it last opened, as in the shadow of new shelving, even where the model expects no signal at all. A cell that relied on a reopened reading becomes unknown too, or weak if a standing failure is then the nearest.
 - Changing restrictions, routes, names or criteria reopens nothing, except that a longer required distance reopens that far around each earlier change of a wall or shelving. Readings from since that change still count. New criteria apply to the readings that are already there, so a lower threshold can turn a failure into a pass.
-- On a floor from before the upgrade that added this rule, shelving is supposed to have changed on each cell when it last reopened before that upgrade. So a longer required distance reopens around all of those. The earliest versions didn't save the time of such a change, and their floors can't be told from the others. The upgrade itself reopens nothing, and nothing is supposed of a floor that's created since.
+- On a floor from before the upgrade that added this rule, shelving is supposed to have changed on each cell when it last reopened before that upgrade. So a longer required distance reopens around all of those, just as it does around real changes, and a later pass can then clear a failure.
 - A cell with several current passes and no standing failure is estimated at the weakest of them.
 - A floor's grid and its cells can't change size. That takes a new floor.
 - The server trusts its clock. A pass that seems to be from the future isn't current until the clock gets there, and setting the clock back can revive a pass or a round that had run out.
@@ -49,7 +38,7 @@ These are the places where the owner might have meant something else by the tick
 - A late upload is taken at its word. A failure for a revision from before its cell reopened is cleared by a pass from a later revision, even if that pass was uploaded first.
 - The survey looks for a weak patch only where it has to measure anyway, so it can miss one that fits between two passing readings. A shorter required distance finds smaller patches.
 - If the spot for an edge or a recheck is within a walk of twice the required distance, `next` gives an edge or a recheck, however close the routes are. So does each stop of a round. Beyond that, they're weighed against unexplored stretches, which can come first if they're nearer or settle several routes at once.
-- For an unknown cell or an edge that the technician can't walk to, the spot is the nearest one in range that they can. If a failure still keeps the cell unknown, they're then sent between the two, or to the failure itself, but only if a failure there would make the cell weak, or passes at places that they can walk to could still make it good. Otherwise it's out of reach, for rounds too.
+- For an unknown cell or an edge that the technician can't walk to, the spot is the nearest one in range that they can. If a failure still keeps the cell unknown, they're then sent between the two, or to the failure itself, but only if a failure there would make the cell weak, or passes at places that they can walk to could still make it good. They're sent nowhere else for it, even to a place that's just as near on the other side of a lane.
 - `next` holds nothing, so two technicians who use it close together may be sent to the same spot. It ignores blocked cells, even those of the caller's own round.
 - `done` is only about the routes' cells, so it can leave a reopened failure beside a route, which the report goes on listing.
 - Each cell of a route counts for one cell's length, including both ends.
@@ -62,7 +51,6 @@ These are the places where the owner might have meant something else by the tick
 - If one round had no room for all of an edge, someone else's gets the cells that aren't held, even if passes at the held ones would leave no border. So a round can have stops where `next` says `held`.
 - A blocked open cell counts as restricted, for that round alone, and for as long as it lasts.
 - A round has fewer than `max_stops` only if, once its stops and those that others hold have passed, `next` would have nothing more for this technician, given what's blocked.
-- A stop's `estimate_dbm` comes from real readings alone, and so does that of `next`'s spot.
 - A round's stops are held for its taker, also across a restart. Each member has one round on a floor, and a new one replaces it, even if it's empty.
 - Everyone else's rounds and `next` suppose that held stops will pass. `next` ignores the caller's own round.
 - The outcome of a round or of `next` is `measure` if there's a stop, and `held` if there would be one without other people's holds. Otherwise it's `done` or `out_of_reach`, by the real readings.

@@ -149,7 +149,7 @@ They cover calls that return, so they don't rule out a panic or a time limit. Th
 
 - A walk is safe, and a spot is nobody else's, as of when it's worked out. That a retry gets a round's walks again only while that round is held is only tested. Picking up a round always uses the latest layout.
 - The server doesn't know when a reading was taken. It trusts the upload's `revision` to say whether that was before a cell reopened, and counts a pass's age from the upload.
-- Reopening relies on what's stored about a floor's past, of which the earliest versions kept less. So on a floor that any earlier version saved, a longer required distance supposes that shelving changed on each cell when it had last reopened, and may reopen more than it needs to. That's only tested. A cell that the earliest versions had already turned good keeps that status, and their floor's next layout can reopen cells that it doesn't affect, as REVIEWS.md shows.
+- Reopening relies on what's stored about a floor's past, of which the earliest versions kept less. So on a floor that any earlier version saved, a longer required distance supposes that shelving changed on each cell when it had last reopened, and may reopen more than it needs to. That's only tested. A cell that the earliest versions had already turned good keeps that status, and their floor's next layout can reopen cells that it doesn't affect.
 
 ## What's checked at run time
 
