@@ -94,6 +94,26 @@ test "an edge that's on the way is finished before exploring, however much there
   expect round.spots() == List.filled_by(16, i => cell(16 - i, 0))
 }
 
+// Row 0 has an edge at each end, and a gap in the wall below it leads to 18 routes to explore.
+fn two_edges(width: Int, readings: [Reading] = []) -> Evidence {
+  (open, last) = (".".repeat(width), width - 1)
+  routes = List.filled_by(20, y => route([cell(0, y), cell(last, y)], "{y}"))
+  var drawing = draw(List.filled(20, open[..]), [antenna(0, 0)], routes[..1] + routes[2..])
+  drawing.rows[1] = "###." + "#".repeat(width - 4)
+  drawing.criteria = Criteria { ..usual_criteria, good_within_cm: 500, reopen_within_cm: 300 }
+  failures = [reading(0, 0, -120), reading(last, 0, -120)]
+  evidence_for(drawing, failures + [reading(2, 0, -70), reading(last - 2, 0, -70)] + readings)
+}
+
+test "after an edge, a round goes one step farther for another than the advice does" {
+  round = round_from(two_edges(14), cell(1, 0), max_stops: 2)
+  expect round.stops.map(stop => (stop.spot, stop.reason, stop.walk.size - 1))
+    == [(cell(1, 0), :edge, 0), (cell(12, 0), :edge, 11)]
+  expect survey.advise(two_edges(14, [reading(1, 0, -70)]), cell(1, 0)) is some(:measure(next))
+    and (next.spot, next.reason, next.walk.size - 1) == (cell(4, 9), :unknown, 12)
+  expect round_from(two_edges(15), cell(1, 0), max_stops: 2).spots() == [cell(1, 0), cell(4, 9)]
+}
+
 // An open floor, with a route along the whole of each row that's a multiple of `spacing`.
 fn busy_floor(width: Int, height: Int, spacing: Int, required_cm: Int) -> Plan {
   row = ".".repeat(width)

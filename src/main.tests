@@ -1078,6 +1078,124 @@ test "a round that's picked up as a wall goes up is whole, or has ended" {
   })
 }
 
+// Lists the report's failures, as in "-120 at 10,0 reopened".
+fn failures_on(client: TestClient, floor: Str) -> Text {
+  report = client.get("{floor}/coverage")
+  failures = List.filled_by(report.int_at("failures.size"), i => {
+    at = json.decode<Cell>(report.json_at("failures.{i}.at"))
+    state = if report.json_at("failures.{i}.is_reopened") == "true" { "reopened" } else { "stands" }
+    "{report.int_at("failures.{i}.dbm")} at {at.x},{at.y} {state}"
+  })
+
+  failures.join(", ")
+}
+
+test "a lower threshold turns a failure into a pass, until it's set back" {
+  with_crew(crew => {
+    Crew { floor, ann, .. } = crew
+    record_at(ann, floor, [10], dbm: -120)
+    var lenient = corridor()
+    lenient.criteria.weak_below_dbm = -130
+    expect change_layout(ann, floor, 1, lenient).int_at("reopened_cells") == 0
+    expect outline(ann, floor) == "unknown 0-6, good 7-13, unknown 14-20"
+    expect failures_on(ann, floor) == ""
+
+    expect change_layout(ann, floor, 2, corridor()).int_at("reopened_cells") == 0
+    expect outline(ann, floor) == "unknown 0-6, weak 7-13, unknown 14-20"
+    expect failures_on(ann, floor) == "-120 at 10,0 stands"
+  })
+}
+
+test "a cleared failure has to be measured again when its pass ages out" {
+  with_crew(crew => {
+    Crew { floor, ann, .. } = crew
+    record_at(ann, floor, [10], dbm: -120)
+    _ = ann.post("{floor}/reopen", `{"at":{"x":10,"y":0},"within_cm":0}`)
+    record_at(ann, floor, [10], revision: 2)
+    expect outline(ann, floor) == "unknown 0-6, good 7-13, unknown 14-20"
+    expect failures_on(ann, floor) == ""
+
+    wait(25h)
+    record_at(ann, floor, [9, 11], revision: 2)
+    expect outline(ann, floor) == "unknown 0-5, good 6-9, unknown 10-10, good 11-14, unknown 15-20"
+    expect failures_on(ann, floor) == "-120 at 10,0 reopened"
+    next = next_from(ann, floor, 9)
+    expect next.int_at("spot.at.x") == 10 and next.text_at("spot.reason") == "recheck"
+  })
+}
+
+test "a survey can be done with a reopened failure beside the route" {
+  var drawing = corridor()
+  drawing.rows.grow_to(4, ".".repeat(21))
+  with_crew_on(drawing, crew => {
+    Crew { floor, ann, .. } = crew
+    _ = record(ann, floor, [(cell(10, 2), -120)])
+    _ = ann.post("{floor}/reopen", `{"at":{"x":10,"y":2},"within_cm":300}`)
+    expect follow_advice(ann, floor, cell(0, 0), _ => -70) == "done"
+    expect ann.get("{floor}/readings").int_at("readings.size") == 1 + 3
+    expect outline(ann, floor) == "good 0-20" and failures_on(ann, floor) == "-120 at 10,2 reopened"
+  })
+}
+
+test "a failure behind a wall lowers a stretch's estimate, and leaves it good" {
+  var drawing = corridor()
+  drawing.rows += ["#".repeat(21), ".".repeat(21)]
+  drawing.antennas[0].power_dbm = 20
+  with_crew_on(drawing, crew => {
+    Crew { floor, ann, .. } = crew
+    for (at, dbm, lowest) in [(cell(10, 0), -60, -62), (cell(12, 2), -160, -122)] {
+      _ = record(ann, floor, [(at, dbm)])
+      expect outline(ann, floor) == "unknown 0-6, good 7-13, unknown 14-20"
+      expect ann.get("{floor}/coverage").int_at("routes.0.stretches.1.lowest_estimate_dbm")
+        == lowest
+    }
+  })
+}
+
+test "the next spot ignores the blocked cells of the caller's own round" {
+  with_crew_on(wide_corridor(), crew => {
+    expect take_round(crew.bob, crew.floor, 0, blocked: [2]).text_at("outcome") == "measure"
+    next = next_from(crew.bob, crew.floor, 0)
+    expect next.json_at("spot.at") == json.encode(cell(3, 0))
+    expect next.json_at("spot.walk") == json.encode(List.filled_by(4, x => cell(x, 0)))
+  })
+}
+
+test "a manager may not delete a round, even under her own id" {
+  with_crew_on(wide_corridor(), crew => {
+    expect crew.dee.delete("{crew.floor}/rounds/{crew.id_of("dee")}").status() == 403
+  })
+}
+
+fn floor_ids(page: Reply) -> List<Text> {
+  List.filled_by(page.int_at("floors.size"), i => page.text_at("floors.{i}.id"))
+}
+
+test "a member's floors are listed in pages" {
+  with_server(() => {
+    ann = sign_up("ann")
+    created = List.filled_by(3, _ => create_floor(ann))
+    first = ann.get("/floors?limit=2")
+    last = ann.get("/floors?limit=2&from={first.text_at("next")}")
+    expect floor_ids(first).size == 2 and last.json_at("next") == "null"
+    listed = (floor_ids(first) + floor_ids(last)).map(id => "/floors/{id}")
+    expect listed.sorted() == created.sorted()
+  })
+}
+
+test "logging out ends a token, and only the right password gets another" {
+  with_server(() => {
+    ann = sign_up("ann")
+    for _ in 0..3 { _ = create_floor(ann) }
+    expect ann.post("/logout", "").status() == 204
+    expect ann.get("/floors").status() == 401
+    expect anonymous().post("/login", `{"name":"ann","password":"a wrong one"}`).status() == 401
+
+    login = anonymous().post("/login", `{"name":"ann","password":"ann password"}`)
+    expect as_user("ann").with_login(login).get("/floors").int_at("floors.size") == 3
+  })
+}
+
 // A customer is one floor, with someone in each role.
 fn set_up_customer(name: Str) -> Customer {
   planner = sign_up(name)

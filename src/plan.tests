@@ -201,6 +201,23 @@ test "shelving that the earliest versions saved doesn't hide a failure from a lo
   }
 }
 
+test "after an upgrade, a longer distance can let a pass clear the failure on its own cell" {
+  var drawing = draw([".".repeat(21)], [antenna(0, 0)], [route([cell(0, 0), cell(20, 0)])])
+  drawing.criteria.reopen_within_cm = 300
+  plan = Plan(Layout(drawing)).with_area_reopened(cell(11, 0), 0)
+  readings = [reading(10, 0, -120), reading(10, 0, -70, revision: 2)]
+  expect Evidence(upgraded(plan), readings, Moment.epoch()).status(cell(10, 0)) is :weak
+
+  drawing.criteria.good_within_cm = 400
+  cleared = Evidence(upgraded(plan).revised(Layout(drawing)), readings, Moment.epoch())
+  expect cleared.status(cell(10, 0)) is :good
+  expect cleared.findings.map((_, finding) => finding.standing) == [:pass]
+
+  never_upgraded = Evidence(plan.revised(Layout(drawing)), readings, Moment.epoch())
+  expect never_upgraded.status(cell(10, 0)) is :weak
+  expect never_upgraded.findings.map((_, finding) => finding.standing) == [:failure]
+}
+
 type Arrangements = List<Arrangement> where it.size <= 3
 
 fn Arrangement.requiring(self, meters: Meters) -> Layout {
