@@ -171,17 +171,17 @@ fn failures_in(evidence: Evidence) -> List<Failure> {
   claim lists_uncleared_failures(result, evidence)
 
   prove every at, finding in evidence.findings {
-    (finding.standing is :failure) == evidence.has_standing_failure_at(at)
-      and (finding.standing is not :pass) == evidence.is_uncleared_failure(finding.weakest)
+    (finding.kind is :standing_failure) == evidence.has_standing_failure_at(at)
+      and (finding.kind is not :current_pass) == evidence.is_uncleared_failure(finding.weakest)
   }
 
   evidence.findings.filter_map((at, finding) => {
-    if finding.standing is :pass { return none }
+    if finding.kind is :current_pass { return none }
     Failure {
       at,
       dbm: finding.weakest.dbm,
       recorded_at: finding.weakest.recorded_at,
-      is_reopened: finding.standing is :past_failure,
+      is_reopened: finding.kind is :reopened_failure,
     }
   })
 }

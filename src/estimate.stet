@@ -43,13 +43,13 @@ fn Estimator.range(self) -> Int {
 
 pub fn Estimator.at(self, cell: Cell) -> Estimate {
   // The estimate for a cell that has failed is its worst failure, whatever else was measured.
-  claim if @evidence.findings.get(cell) is some(own) and own.standing is :failure {
+  claim if @evidence.findings.get(cell) is some(own) and own.kind is :standing_failure {
     result.dbm == own.weakest.dbm and result.dbm < @evidence.plan.layout.criteria.weak_below_dbm
   }
 
   claim if @evidence.has_standing_failure_at(cell) { @evidence.hides_no_failure(cell, result.dbm) }
 
-  if @evidence.findings.get(cell) is some(own) and own.standing is not :past_failure {
+  if @evidence.findings.get(cell) is some(own) and own.kind is not :reopened_failure {
     return Estimate { dbm: own.weakest.dbm, spread_db: 0.0 }
   }
 

@@ -12,34 +12,37 @@ pub data Reading is Json { at: Cell, dbm: Dbm, revision: Revision, recorded_at: 
 
 pub type Status = good | weak | unknown
 
-// What a reading amounts to now. Among one cell's readings, the highest rank decides. So a failure
-// stands until its cell reopens, and even then only a pass on that very cell clears it.
-pub table Standing | rank: Int {
-  past_failure     | 1
-  pass             | 2
-  failure          | 3
+// What a reading amounts to now. A failure stands until its cell reopens, and a pass is current
+// until then or until it's too old. Those two kinds are the current readings.
+//
+// Among one cell's readings, the highest rank decides. So no pass outweighs a standing failure, and
+// a reopened one is only cleared by a pass on that very cell.
+pub table ReadingKind | rank: Int {
+  reopened_failure    | 1
+  current_pass        | 2
+  standing_failure    | 3
 }
 
-// Of a cell's readings with that standing, `reading` is from the latest revision, so it decides
+// Of a cell's readings of that kind, `reading` is from the latest revision, so it decides
 // which cells they count for. `weakest` is the one to show.
-pub data Finding { standing: Standing, reading: Reading, weakest: Reading }
+pub data Finding { kind: ReadingKind, reading: Reading, weakest: Reading }
 
 // Returns none for a pass that is no longer current. A failure doesn't age.
 fn finding_of(plan: Plan, reading: Reading, now: Moment) -> Finding? {
-  claim result?.standing == standing_of(plan, reading, now)
+  claim result?.kind == kind_of(plan, reading, now)
   claim if result is some(finding) { finding.reading == reading and finding.weakest == reading }
 
   criteria = plan.layout.criteria
   is_up_to_date = reading.revision >= plan.tiles.at(reading.at).opened_in
   if reading.dbm < criteria.weak_below_dbm {
-    standing: Standing = if is_up_to_date { :failure } else { :past_failure }
-    return Finding { standing, reading, weakest: reading }
+    kind: ReadingKind = if is_up_to_date { :standing_failure } else { :reopened_failure }
+    return Finding { kind, reading, weakest: reading }
   }
 
   // A reading from the future means that the clock has been wrong, so its age isn't known.
   is_fresh = 0s <= now - reading.recorded_at < 1h * criteria.current_for_hours
   if is_up_to_date and is_fresh {
-    Finding { standing: :pass, reading, weakest: reading }
+    Finding { kind: :current_pass, reading, weakest: reading }
   } else {
     none
   }
@@ -47,10 +50,10 @@ fn finding_of(plan: Plan, reading: Reading, now: Moment) -> Finding? {
 
 // What two findings on the same cell amount to together.
 fn Finding.merged(self, other: Finding) -> Finding {
-  if @standing.rank > other.standing.rank { return self }
-  if @standing.rank < other.standing.rank { return other }
+  if @kind.rank > other.kind.rank { return self }
+  if @kind.rank < other.kind.rank { return other }
   Finding {
-    standing: @standing,
+    kind: @kind,
     reading: if other.reading.revision > @reading.revision { other.reading } else { @reading },
     weakest: if other.weakest.dbm < @weakest.dbm { other.weakest } else { @weakest },
   }
@@ -78,7 +81,7 @@ spec fn is_current_pass(plan: Plan, reading: Reading, now: Moment) -> Bool {
     and now - reading.recorded_at < 1h * plan.layout.criteria.current_for_hours
 }
 
-spec fn still_counts(plan: Plan, reading: Reading, now: Moment) -> Bool {
+spec fn is_current(plan: Plan, reading: Reading, now: Moment) -> Bool {
   is_standing_failure(plan, reading) or is_current_pass(plan, reading, now)
 }
 
@@ -91,10 +94,10 @@ pub spec fn is_near_and_in_sight(plan: Plan, cell: Cell, other: Cell) -> Bool {
     and radio.has_clear_line(plan.layout.ground, cell, other)
 }
 
-spec fn standing_of(plan: Plan, reading: Reading, now: Moment) -> Standing? {
-  if is_standing_failure(plan, reading) { return :failure }
-  if is_failure(plan, reading) { return :past_failure }
-  if is_current_pass(plan, reading, now) { :pass } else { none }
+spec fn kind_of(plan: Plan, reading: Reading, now: Moment) -> ReadingKind? {
+  if is_standing_failure(plan, reading) { return :standing_failure }
+  if is_failure(plan, reading) { return :reopened_failure }
+  if is_current_pass(plan, reading, now) { :current_pass } else { none }
 }
 
 // All that's known about a floor at one moment.
@@ -104,41 +107,40 @@ pub type Evidence {
   pub readonly now: Moment,
   pub readonly findings: Map<Cell, Finding>,  // the one that decides, for each measured cell
 
-  // Each cell's latest revision with a standing failure or a current pass, even one that a failure
-  // outranks.
+  // Each cell's latest revision with a current reading, even a pass that a failure outranks.
   last_measured_in: Map<Cell, Revision>,
 }
   // Each finding is made of real readings of its cell.
   claim every cell, finding in @findings {
     finding.reading.at == cell
       and @readings.has(finding.reading)
-      and standing_of(@plan, finding.reading, @now) == finding.standing
+      and kind_of(@plan, finding.reading, @now) == finding.kind
   }
 
   claim every cell, finding in @findings {
     finding.weakest.at == cell
       and @readings.has(finding.weakest)
-      and standing_of(@plan, finding.weakest, @now) == finding.standing
+      and kind_of(@plan, finding.weakest, @now) == finding.kind
   }
 
   // No reading is passed over for one of a lower rank, or an earlier or stronger one of its own.
   claim every reading in @readings {
-    if standing_of(@plan, reading, @now) is some(standing) {
+    if kind_of(@plan, reading, @now) is some(kind) {
       @findings.get(reading.at) is some(finding)
-        and finding.standing.rank >= standing.rank
-        and (finding.standing != standing
+        and finding.kind.rank >= kind.rank
+        and (finding.kind != kind
           or (finding.reading.revision >= reading.revision and finding.weakest.dbm <= reading.dbm))
     }
   }
 
   claim every cell, revision in @last_measured_in {
     any reading in @readings {
-      reading.at == cell and reading.revision == revision and still_counts(@plan, reading, @now)
+      reading.at == cell and reading.revision == revision and is_current(@plan, reading, @now)
     }
   }
 
   claim every reading in @readings {
-    if still_counts(@plan, reading, @now) {
+    if is_current(@plan, reading, @now) {
       @last_measured_in.get(reading.at) is some(revision) and revision >= reading.revision
     }
   }
@@ -159,7 +161,7 @@ fn Evidence.add(edit self, reading: Reading) {
 
   if finding_of(@plan, reading, @now) is some(finding) {
     @findings[reading.at] = @findings.get(reading.at)?.merged(finding) else finding
-    if finding.standing is not :past_failure {
+    if finding.kind is not :reopened_failure {
       @last_measured_in[reading.at] =
         max(@last_measured_in.get(reading.at) else 1, reading.revision)
     }
@@ -173,7 +175,8 @@ fn Evidence.add(edit self, reading: Reading) {
 pub fn Evidence.suppose_pass(edit self, at: Cell) {
   claim identical(@plan, old @plan)
   claim every cell: Cell {
-    @is_freshly_measured(cell) == (cell == at or (old self).is_freshly_measured(cell))
+    @is_measured_in_latest_revision(cell)
+      == (cell == at or (old self).is_measured_in_latest_revision(cell))
   }
 
   dbm = max(@plan.tiles.at(at).expected_dbm(), @plan.layout.criteria.weak_below_dbm)
@@ -183,7 +186,8 @@ pub fn Evidence.suppose_pass(edit self, at: Cell) {
 pub fn Evidence.supposing_passes(self, cells: [Cell]) -> Evidence {
   claim identical(result.plan, @plan)
   claim every cell: Cell {
-    result.is_freshly_measured(cell) == (cells.has(cell) or @is_freshly_measured(cell))
+    result.is_measured_in_latest_revision(cell)
+      == (cells.has(cell) or @is_measured_in_latest_revision(cell))
   }
 
   var supposed = copy self
@@ -230,24 +234,28 @@ fn Evidence.findings_in_range(self, cell: Cell) -> List<Finding> {
 // Whether a finding can be relied on for a cell, which may have reopened later than its own did.
 pub fn Evidence.speaks_for(self, finding: Finding, cell: Cell) -> Bool {
   claim result
-    == (finding.standing is not :past_failure
+    == (finding.kind is not :reopened_failure
       and not has_reopened_since(@plan, cell, finding.reading))
 
-  finding.standing is not :past_failure
+  finding.kind is not :reopened_failure
     and finding.reading.revision >= @plan.tiles.at(cell).opened_in
 }
 
-// Whether the place has been measured since the cell last opened.
-pub fn Evidence.was_measured_for(self, cell: Cell, place: Cell) -> Bool {
-  claim result == @has_reading_for(cell, place)
+// Whether the place has a current reading from since the cell last opened. An older one says
+// nothing about that cell, even if the place itself hasn't reopened.
+pub fn Evidence.is_measured_since_opening_of(self, cell: Cell, place: Cell) -> Bool {
+  claim result == @is_measured_since_opening_of_spec(cell, place)
 
   @last_measured_in.get(place) is some(revision) and revision >= @plan.tiles.at(cell).opened_in
 }
 
-pub fn Evidence.fails_at(self, cell: Cell) -> Bool {
-  claim result == @has_standing_failure_at(cell)
+// The kind of reading that decides for the cell itself. It's none if the cell has never failed, and
+// has no current pass.
+pub fn Evidence.kind_at(self, cell: Cell) -> ReadingKind? {
+  claim (result == :standing_failure) == @has_standing_failure_at(cell)
+  claim (result is some(:standing_failure | :current_pass)) == @has_current_reading_at(cell)
 
-  @findings.get(cell)?.standing == :failure
+  @findings.get(cell)?.kind
 }
 
 pub spec fn Evidence.has_standing_failure_at(self, cell: Cell) -> Bool {
@@ -258,27 +266,29 @@ pub spec fn Evidence.has_current_pass_at(self, cell: Cell) -> Bool {
   any pass in @readings { pass.at == cell and is_current_pass(@plan, pass, @now) }
 }
 
-pub spec fn Evidence.is_measured(self, cell: Cell) -> Bool {
+pub spec fn Evidence.has_current_reading_at(self, cell: Cell) -> Bool {
   @has_standing_failure_at(cell) or @has_current_pass_at(cell)
 }
 
-// Whether the cell has a standing failure or a current pass from that revision or a later one.
+// Whether the cell has a current reading from that revision or a later one.
 pub spec fn Evidence.is_measured_since(self, cell: Cell, revision: Int) -> Bool {
   any reading in @readings {
-    reading.at == cell and reading.revision >= revision and still_counts(@plan, reading, @now)
+    reading.at == cell and reading.revision >= revision and is_current(@plan, reading, @now)
   }
 }
 
-pub spec fn Evidence.is_freshly_measured(self, cell: Cell) -> Bool {
+// Such a reading counts for every cell in range, so there's no use in measuring there again.
+pub spec fn Evidence.is_measured_in_latest_revision(self, cell: Cell) -> Bool {
   opaque
   @is_measured_since(cell, @plan.revision)
 }
 
-pub spec fn Evidence.has_reading_for(self, cell: Cell, place: Cell) -> Bool {
+pub spec fn Evidence.is_measured_since_opening_of_spec(self, cell: Cell, place: Cell) -> Bool {
   @plan.opened_in(cell) is some(revision) and @is_measured_since(place, revision)
 }
 
-pub spec fn Evidence.has_failed_at(self, cell: Cell) -> Bool {
+// This includes a failure that has reopened, or been cleared.
+pub spec fn Evidence.has_ever_failed_at(self, cell: Cell) -> Bool {
   any failure in @readings { failure.at == cell and is_failure(@plan, failure) }
 }
 
@@ -363,7 +373,7 @@ pub spec fn Evidence.due_status(self, cell: Cell) -> Status {
   opaque
   if @has_standing_failure_at(cell) { return :weak }
   if @has_current_pass_at(cell) { return :good }
-  if @has_failed_at(cell) { return :unknown }
+  if @has_ever_failed_at(cell) { return :unknown }
   if @is_weak_from_nearby(cell) { return :weak }
   if @is_good_from_nearby(cell) { :good } else { :unknown }
 }
@@ -423,10 +433,10 @@ pub fn Evidence.status(self, cell: Cell) -> Status {
 
   proof own_finding(self, cell)
   if @findings.get(cell) is some(own) {
-    return match own.standing {
-      :failure => :weak
-      :pass => :good
-      :past_failure => :unknown
+    return match own.kind {
+      :standing_failure => :weak
+      :current_pass => :good
+      :reopened_failure => :unknown
     }
   }
 
@@ -480,8 +490,8 @@ fn Evidence.passes_and_failures_for(self, cell: Cell) -> (List<Finding>, List<Fi
   claim are_passes_for(self, cell, result.0) and are_failures_for(self, cell, result.1)
 
   nearby = @findings_in_range(cell)
-  passes = nearby.filter(finding => finding.standing is :pass and @speaks_for(finding, cell))
-  (passes, nearby.filter(finding => finding.standing is not :pass))
+  passes = nearby.filter(finding => finding.kind is :current_pass and @speaks_for(finding, cell))
+  (passes, nearby.filter(finding => finding.kind is not :current_pass))
 }
 
 pub fn is_nearer(cell: Cell, one: Cell, other: Cell) -> Bool {

@@ -70,7 +70,7 @@ spec fn is_safe_round(ground: Grid<Ground>, from: Cell, stops: [Suggestion]) -> 
 spec fn has_only_new_spots(evidence: Evidence, held: [Cell], stops: [Suggestion]) -> Bool {
   every i, stop in stops {
     not held.has(stop.spot)
-      and not evidence.is_freshly_measured(stop.spot)
+      and not evidence.is_measured_in_latest_revision(stop.spot)
       and every earlier in 0..i { stops[earlier].spot != stop.spot }
   }
 }
@@ -106,12 +106,12 @@ fn choose_stops(
     }
 
     invariant identical(outlook.supposed.plan, evidence.plan) and every cell: Cell {
-      if held.has(cell) or evidence.is_freshly_measured(cell) {
-        outlook.supposed.is_freshly_measured(cell)
+      if held.has(cell) or evidence.is_measured_in_latest_revision(cell) {
+        outlook.supposed.is_measured_in_latest_revision(cell)
       }
     }
 
-    invariant every stop in stops { outlook.supposed.is_freshly_measured(stop.spot) }
+    invariant every stop in stops { outlook.supposed.is_measured_in_latest_revision(stop.spot) }
 
     outlook.update_needs(estimator)
     (goal, goal_reason) = outlook.best_spot(distances, stops.last()?.reason == :edge) else break
@@ -144,10 +144,11 @@ type Outlook {
   gains: Map<Cell, Gain> = Map(),   // what a reading at a spot would settle
 }
   // What it has kept never leads back to a spot that's measured, or supposed to be.
-  claim every cell in @edges { not @supposed.is_freshly_measured(cell) }
+  claim every cell in @edges { not @supposed.is_measured_in_latest_revision(cell) }
   claim every cell, found in @spots {
     if found is some(spot) {
-      is_within_reach(@supposed.plan.layout, spot, cell) and not @supposed.is_freshly_measured(spot)
+      is_within_reach(@supposed.plan.layout, spot, cell)
+        and not @supposed.is_measured_in_latest_revision(spot)
     }
   }
 
@@ -157,8 +158,8 @@ spec fn is_within_reach(layout: Layout, spot: Cell, cell: Cell) -> Bool {
 
 fn Outlook.new(evidence: Evidence, held: [Cell]) -> Outlook {
   claim identical(result.supposed.plan, evidence.plan) and every cell: Cell {
-    result.supposed.is_freshly_measured(cell)
-      == (held.has(cell) or evidence.is_freshly_measured(cell))
+    result.supposed.is_measured_in_latest_revision(cell)
+      == (held.has(cell) or evidence.is_measured_in_latest_revision(cell))
   }
 
   layout = evidence.plan.layout
@@ -184,8 +185,8 @@ fn Outlook.suppose_passes(edit self, spots: [Cell], may_change: [Cell]) {
   }
 
   claim identical(@supposed.plan, old @supposed.plan) and every cell: Cell {
-    @supposed.is_freshly_measured(cell)
-      == (spots.has(cell) or (old self).supposed.is_freshly_measured(cell))
+    @supposed.is_measured_in_latest_revision(cell)
+      == (spots.has(cell) or (old self).supposed.is_measured_in_latest_revision(cell))
   }
 
   for done, cell in may_change {
@@ -202,11 +203,11 @@ fn Outlook.suppose_passes(edit self, spots: [Cell], may_change: [Cell]) {
 
   for done, spot in spots {
     invariant identical(@supposed.plan, old @supposed.plan) and every cell: Cell {
-      @supposed.is_freshly_measured(cell)
-        == (spots[..done].has(cell) or (old self).supposed.is_freshly_measured(cell))
+      @supposed.is_measured_in_latest_revision(cell)
+        == (spots[..done].has(cell) or (old self).supposed.is_measured_in_latest_revision(cell))
     }
 
-    invariant every cell in @edges { not @supposed.is_freshly_measured(cell) }
+    invariant every cell in @edges { not @supposed.is_measured_in_latest_revision(cell) }
 
     @supposed.suppose_pass(spot)
     _ = @edges.swap_remove(spot)
@@ -237,7 +238,7 @@ fn Outlook.add_edges(edit self) {
 // Goes along a route both ways from each border between good and weak, for the required distance or
 // until a measured cell.
 fn cells_around_borders(evidence: Evidence, cells: [Cell], statuses: [Status]) -> List<Cell> {
-  claim every cell in result { not evidence.is_freshly_measured(cell) }
+  claim every cell in result { not evidence.is_measured_in_latest_revision(cell) }
 
   layout = evidence.plan.layout
   reach = layout.criteria.good_within_cm / layout.cell_cm
@@ -245,23 +246,17 @@ fn cells_around_borders(evidence: Evidence, cells: [Cell], statuses: [Status]) -
   for border in 1..cells.size {
     if (statuses[border - 1], statuses[border]) is not (:good, :weak) | (:weak, :good) { continue }
     for cell in reverse cells[..border].last_items(reach) {
-      if not is_unmeasured(evidence, cell) { break }
+      if evidence.kind_at(cell) is some(:standing_failure | :current_pass) { break }
       found.push(cell)
     }
 
     for cell in cells[border..].first_items(reach) {
-      if not is_unmeasured(evidence, cell) { break }
+      if evidence.kind_at(cell) is some(:standing_failure | :current_pass) { break }
       found.push(cell)
     }
   }
 
   found
-}
-
-fn is_unmeasured(evidence: Evidence, cell: Cell) -> Bool {
-  claim result != evidence.is_measured(cell)
-
-  evidence.findings.get(cell)?.standing is none | some(:past_failure)
 }
 
 fn Outlook.update_needs(edit self, estimator: Estimator) {
@@ -291,7 +286,7 @@ fn Outlook.update_needs(edit self, estimator: Estimator) {
 }
 
 spec fn Outlook.needs_only_unmeasured_cells(self) -> Bool {
-  every cell, _ in @needs.reasons { not @supposed.is_measured(cell) }
+  every cell, _ in @needs.reasons { not @supposed.has_current_reading_at(cell) }
 }
 
 fn Outlook.set_uncertainty(edit self, cell: Cell, uncertainty: F64) {
@@ -316,7 +311,7 @@ fn Outlook.best_spot(edit self, distances: Distances, is_at_an_edge: Bool) -> (C
   proved require @needs_only_unmeasured_cells()
   claim identical(@supposed, old @supposed)
   claim if result is some((spot, _)) {
-    distances.reaches(spot) and not @supposed.is_freshly_measured(spot)
+    distances.reaches(spot) and not @supposed.is_measured_in_latest_revision(spot)
   }
 
   var candidates = List<Candidate>(), is_edge_unfinished = false
@@ -329,13 +324,14 @@ fn Outlook.best_spot(edit self, distances: Distances, is_at_an_edge: Bool) -> (C
 
   for cell, reason in @needs.reasons {
     invariant every candidate in candidates {
-      distances.reaches(candidate.spot) and not @supposed.is_freshly_measured(candidate.spot)
+      distances.reaches(candidate.spot)
+        and not @supposed.is_measured_in_latest_revision(candidate.spot)
     }
 
     invariant every other, found in @spots {
       if found is some(spot) {
         is_within_reach(@supposed.plan.layout, spot, other)
-          and not @supposed.is_freshly_measured(spot)
+          and not @supposed.is_measured_in_latest_revision(spot)
       }
     }
 

@@ -235,8 +235,9 @@ fn edge_cells_on(evidence: Evidence, cells: [Cell]) -> List<Cell> {
     if not (sides.has(:good) and sides.has(:weak)) { continue }
     for index, at in cells {
       way = cells[min(index, border)..max(index + 1, border)]
-      is_open =
-        way.all(other => evidence.findings.get(other)?.standing is not some(:pass | :failure))
+      is_open = way.all(
+        other => evidence.findings.get(other)?.kind is not some(:current_pass | :standing_failure)
+      )
       if is_open and way.size * layout.cell_cm <= layout.criteria.good_within_cm { found.push(at) }
     }
   }

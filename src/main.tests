@@ -1315,7 +1315,7 @@ fn expect_replies_from(evidence: Evidence, client: TestClient, floor: Str) {
 
   expect reported == List.filled_by(8, x => copy evidence.status(cell(x, 2)).name)
   expect report.int_at("failures.size")
-    == evidence.findings.count((_, finding) => finding.standing is not :pass)
+    == evidence.findings.count((_, finding) => finding.kind is not :current_pass)
   expect client.get("{floor}/estimate?x=5&y=2").text_at("status") == reported[5]
 
   next = client.get("{floor}/next?x=7&y=4")

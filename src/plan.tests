@@ -211,11 +211,11 @@ test "after an upgrade, a longer distance can let a pass clear the failure on it
   drawing.criteria.good_within_cm = 400
   cleared = Evidence(upgraded(plan).revised(Layout(drawing)), readings, Moment.epoch())
   expect cleared.status(cell(10, 0)) is :good
-  expect cleared.findings.map((_, finding) => finding.standing) == [:pass]
+  expect cleared.findings.map((_, finding) => finding.kind) == [:current_pass]
 
   never_upgraded = Evidence(plan.revised(Layout(drawing)), readings, Moment.epoch())
   expect never_upgraded.status(cell(10, 0)) is :weak
-  expect never_upgraded.findings.map((_, finding) => finding.standing) == [:failure]
+  expect never_upgraded.findings.map((_, finding) => finding.kind) == [:standing_failure]
 }
 
 type Arrangements = List<Arrangement> where it.size <= 3

@@ -36,7 +36,7 @@ pub fn advise_around(evidence: Evidence, held: [Cell], position: Cell) -> Advice
   // A spot is nobody else's, and is as safe and as new as it would be with nothing held.
   claim if result is some(:measure(suggestion)) {
     not held.has(suggestion.spot)
-      and not evidence.is_freshly_measured(suggestion.spot)
+      and not evidence.is_measured_in_latest_revision(suggestion.spot)
       and suggestion.leads_safely_from(position, evidence.plan.layout.ground)
   }
 
@@ -85,7 +85,8 @@ pub fn advise(evidence: Evidence, position: Cell) -> Advice? {
     every route in evidence.plan.layout.routes {
       every index, cell in route.cells() {
         if is_at_border(evidence, route.cells(), index) {
-          evidence.is_measured(cell) or is_measured_from_outside(evidence, position, cell)
+          evidence.has_current_reading_at(cell)
+            or is_measured_from_outside(evidence, position, cell)
         }
       }
     }
@@ -139,10 +140,10 @@ spec fn is_at_border(evidence: Evidence, cells: [Cell], index: Int) -> Bool {
 spec fn is_beyond_help(evidence: Evidence, position: Cell, cell: Cell) -> Bool {
   ground = evidence.plan.layout.ground
   not can_walk(ground, position, cell)
-    and (evidence.has_failed_at(cell) or every place: Cell {
+    and (evidence.has_ever_failed_at(cell) or every place: Cell {
       if can_walk(ground, position, place) and is_near_and_in_sight(evidence.plan, cell, place) {
         is_measured_as_near(evidence, cell, place)
-          and (evidence.has_reading_for(cell, place)
+          and (evidence.is_measured_since_opening_of_spec(cell, place)
             or not could_rule_out_a_failure(evidence, cell, place)
             or (has_nearer_pass(evidence, cell, place)
               and has_a_lasting_failure(evidence, position, cell)))
@@ -175,7 +176,7 @@ spec fn is_measured_as_near(evidence: Evidence, cell: Cell, place: Cell) -> Bool
   any spot: Cell {
     is_near_and_in_sight(evidence.plan, cell, spot)
       and not is_closer(cell, place, spot)
-      and evidence.has_reading_for(cell, spot)
+      and evidence.is_measured_since_opening_of_spec(cell, spot)
   }
 }
 
@@ -224,18 +225,20 @@ spec fn has_nearer_pass(evidence: Evidence, cell: Cell, place: Cell) -> Bool {
 spec fn is_left(evidence: Evidence, distances: Distances, cell: Cell) -> Bool {
   opaque
   not distances.reaches(cell)
-    and (evidence.is_measured(cell) or evidence.has_failed_at(cell) or every place: Cell {
-      if distances.reaches(place)
-          and evidence.plan.layout.ground.has(place)
-          and is_near_and_in_sight(evidence.plan, cell, place) {
-        is_measured_as_near(evidence, cell, place)
-          and (evidence.due_status(cell) is not :unknown
-            or evidence.has_reading_for(cell, place)
-            or not could_rule_out_a_failure(evidence, cell, place)
-            or (has_nearer_pass(evidence, cell, place)
-              and not could_passes_make_good(evidence, distances, cell)))
-      }
-    })
+    and (evidence.has_current_reading_at(cell)
+      or evidence.has_ever_failed_at(cell)
+      or every place: Cell {
+        if distances.reaches(place)
+            and evidence.plan.layout.ground.has(place)
+            and is_near_and_in_sight(evidence.plan, cell, place) {
+          is_measured_as_near(evidence, cell, place)
+            and (evidence.due_status(cell) is not :unknown
+              or evidence.is_measured_since_opening_of_spec(cell, place)
+              or not could_rule_out_a_failure(evidence, cell, place)
+              or (has_nearer_pass(evidence, cell, place)
+                and not could_passes_make_good(evidence, distances, cell)))
+        }
+      })
 }
 
 // The cells on the routes that need a reading, and those of them at which a stretch ends.
@@ -243,7 +246,7 @@ pub data Needs { reasons: Map<Cell, Reason> = Map(), stretch_ends: Set<Cell> = S
 
 pub fn needs_of(evidence: Evidence) -> Needs {
   claim every cell, _ in result.reasons {
-    is_on_a_route(evidence, cell) and not evidence.is_measured(cell)
+    is_on_a_route(evidence, cell) and not evidence.has_current_reading_at(cell)
   }
 
   claim every cell: Cell {
@@ -277,7 +280,7 @@ pub fn needs_of(evidence: Evidence) -> Needs {
 spec fn Needs.covers(self, evidence: Evidence, cells: [Cell]) -> Bool {
   every index, cell in cells {
     if evidence.due_status(cell) is :unknown
-        or (is_at_border(evidence, cells, index) and not evidence.is_measured(cell)) {
+        or (is_at_border(evidence, cells, index) and not evidence.has_current_reading_at(cell)) {
       @reasons.has(cell)
     }
   }
@@ -292,14 +295,15 @@ pub fn Needs.add_route(edit self, evidence: Evidence, cells: [Cell], statuses: [
   }
 
   claim every cell, _ in @reasons {
-    (old self).reasons.has(cell) or (cells.has(cell) and not evidence.is_measured(cell))
+    (old self).reasons.has(cell) or (cells.has(cell) and not evidence.has_current_reading_at(cell))
   }
 
   for index, cell in cells {
     invariant every i in 0..index {
       if are_due
           and (evidence.due_status(cells[i]) is :unknown
-            or (is_at_border(evidence, cells, i) and not evidence.is_measured(cells[i]))) {
+            or (is_at_border(evidence, cells, i)
+              and not evidence.has_current_reading_at(cells[i]))) {
         @reasons.has(cells[i])
       }
     }
@@ -309,12 +313,13 @@ pub fn Needs.add_route(edit self, evidence: Evidence, cells: [Cell], statuses: [
     }
 
     invariant every other, _ in @reasons {
-      (old self).reasons.has(other) or (cells.has(other) and not evidence.is_measured(other))
+      (old self).reasons.has(other)
+        or (cells.has(other) and not evidence.has_current_reading_at(other))
     }
 
     beside = statuses[max(index - 1, 0)..min(index + 2, cells.size)]
     proof own_finding(evidence, cell)
-    prove if are_due and evidence.is_measured(cell) { statuses[index] is not :unknown }
+    prove if are_due and evidence.has_current_reading_at(cell) { statuses[index] is not :unknown }
     prove if are_due and is_at_border(evidence, cells, index) {
       beside.has(if statuses[index] is :weak { :good } else { :weak })
     } by {
@@ -333,7 +338,7 @@ pub fn Needs.add_route(edit self, evidence: Evidence, cells: [Cell], statuses: [
 // `beside` has the statuses of the cell and its neighbors on the route.
 fn reason_to_measure(own: Finding?, status: Status, beside: [Status]) -> Reason? {
   if own is some(finding) {
-    return if finding.standing is :past_failure { :recheck } else { none }
+    return if finding.kind is :reopened_failure { :recheck } else { none }
   }
 
   // A weak stretch reaches halfway from its last failure to the next pass. Measuring at that border
@@ -351,7 +356,7 @@ pub fn spot_for(evidence: Evidence, distances: Distances, cell: Cell) -> Cell? {
   claim if result is some(spot) {
     distances.reaches(spot)
       and is_near_and_in_sight(evidence.plan, cell, spot)
-      and (evidence.is_measured(cell)
+      and (evidence.has_current_reading_at(cell)
         or not evidence.is_measured_since(spot, evidence.plan.revision))
   }
 
@@ -373,7 +378,7 @@ pub fn spot_for(evidence: Evidence, distances: Distances, cell: Cell) -> Cell? {
   if evidence.findings.has(cell) { return none }
 
   nearest = try nearest_in_range(evidence, distances, cell)
-  if not evidence.was_measured_for(cell, nearest) { return nearest }
+  if not evidence.is_measured_since_opening_of(cell, nearest) { return nearest }
   if evidence.status(cell) is not :unknown { return none }
   spot_toward_a_failure(evidence, distances, cell)
 }
@@ -382,7 +387,7 @@ fn spot_toward_a_failure(evidence: Evidence, distances: Distances, cell: Cell) -
   claim if result is some(spot) {
     distances.reaches(spot)
       and is_near_and_in_sight(evidence.plan, cell, spot)
-      and not evidence.has_reading_for(cell, spot)
+      and not evidence.is_measured_since_opening_of_spec(cell, spot)
       and (not has_nearer_pass(evidence, cell, spot)
         or could_passes_make_good(evidence, distances, cell))
   }
@@ -393,7 +398,7 @@ fn spot_toward_a_failure(evidence: Evidence, distances: Distances, cell: Cell) -
         and is_near_and_in_sight(evidence.plan, cell, place)
         and could_rule_out_a_failure(evidence, cell, place) {
       result is not none
-        or evidence.has_reading_for(cell, place)
+        or evidence.is_measured_since_opening_of_spec(cell, place)
         or (has_nearer_pass(evidence, cell, place)
           and not could_passes_make_good(evidence, distances, cell))
     }
@@ -402,7 +407,7 @@ fn spot_toward_a_failure(evidence: Evidence, distances: Distances, cell: Cell) -
   (layout, doubt) = (evidence.plan.layout, evidence.doubt_about(cell))
   places = layout.cells_within(layout.criteria.good_within_cm, cell).filter(place => {
     distances.steps_to(place) is not none
-      and not evidence.was_measured_for(cell, place)
+      and not evidence.is_measured_since_opening_of(cell, place)
       and doubt.failures.any(failed_at => is_toward(cell, place, failed_at))
       and evidence.is_in_range(cell, place)
   })
@@ -416,7 +421,7 @@ fn spot_toward_a_failure(evidence: Evidence, distances: Distances, cell: Cell) -
   prove every place in places { has_nearer_pass(evidence, cell, place) }
 
   // Otherwise it takes a pass toward each failure, and none counts where a failure stands.
-  for_passes = places.filter(place => not evidence.fails_at(place))
+  for_passes = places.filter(place => evidence.kind_at(place) != :standing_failure)
   proof passes_by_places(evidence, distances, cell, doubt, places, for_passes)
   if doubt.failures.all(failed_at => for_passes.any(place => is_toward(cell, place, failed_at))) {
     nearest_of(for_passes, cell)
@@ -478,7 +483,10 @@ pub fn uncertainty(estimate: Estimate, threshold_dbm: Int) -> F64 {
 
 // The spot whose worth best makes up for the walk there.
 fn best_spot(estimator: Estimator, distances: Distances, needs: Needs) -> (Cell, Reason)? {
-  proved require every cell, _ in needs.reasons { not estimator.evidence.is_measured(cell) }
+  proved require every cell, _ in needs.reasons {
+    not estimator.evidence.has_current_reading_at(cell)
+  }
+
   claim if result is none {
     every cell, _ in needs.reasons { is_left(estimator.evidence, distances, cell) }
   }

@@ -14,7 +14,7 @@ spec fn are_left_to_try(
         and evidence.plan.layout.ground.has(place)
         and is_near_and_in_sight(evidence.plan, cell, place)
         and could_rule_out_a_failure(evidence, cell, place)
-        and not evidence.has_reading_for(cell, place))
+        and not evidence.is_measured_since_opening_of_spec(cell, place))
   }
 }
 
@@ -67,7 +67,8 @@ pub proof fn no_reading_within_reach_helps(
 
   prove every failure in before.readings {
     every place: Cell {
-      if before.is_in_the_way(failure, cell) and before.has_reading_for(cell, place) {
+      if before.is_in_the_way(failure, cell)
+          and before.is_measured_since_opening_of_spec(cell, place) {
         not would_pass_rule_out(before, cell, place, failure.at)
       }
     }
@@ -76,7 +77,7 @@ pub proof fn no_reading_within_reach_helps(
   }
 
   good_takes_a_new_pass(before, after, cell)
-  if before.has_failed_at(cell) { return }
+  if before.has_ever_failed_at(cell) { return }
   unknown_has_a_failure(before, cell)
   prove if any failure in before.readings { before.is_in_the_way(failure, cell) } {
     has_a_lasting_failure(before, position, cell)

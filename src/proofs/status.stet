@@ -2,11 +2,11 @@
 part of evidence
 
 pub proof fn own_finding(evidence: Evidence, cell: Cell) {
-  spec standing = evidence.findings.get(cell)?.standing
-  claim (standing == :failure) == evidence.has_standing_failure_at(cell)
-  claim (standing == :pass)
+  spec kind = evidence.findings.get(cell)?.kind
+  claim (kind == :standing_failure) == evidence.has_standing_failure_at(cell)
+  claim (kind == :current_pass)
     == (evidence.has_current_pass_at(cell) and not evidence.has_standing_failure_at(cell))
-  claim if standing is none {
+  claim if kind is none {
     every reading in evidence.readings {
       reading.at != cell or not is_failure(evidence.plan, reading)
     }
@@ -34,7 +34,7 @@ spec fn are_failures_for(evidence: Evidence, cell: Cell, failures: [Finding]) ->
     evidence.readings.has(failure.reading)
       and evidence.is_uncleared_failure(failure.reading)
       and is_near_and_in_sight(evidence.plan, cell, failure.reading.at)
-      and (failure.standing is not :past_failure)
+      and (failure.kind is not :reopened_failure)
         == is_standing_failure(evidence.plan, failure.reading)
   })
     and every reading in evidence.readings {
@@ -43,7 +43,7 @@ spec fn are_failures_for(evidence: Evidence, cell: Cell, failures: [Finding]) ->
         any failure in failures {
           failure.reading.at == reading.at
             and (if is_standing_failure(evidence.plan, reading) {
-              failure.standing is :failure and failure.reading.revision >= reading.revision
+              failure.kind is :standing_failure and failure.reading.revision >= reading.revision
             } else {
               true
             })
@@ -55,7 +55,7 @@ spec fn are_failures_for(evidence: Evidence, cell: Cell, failures: [Finding]) ->
 proof fn weak_by_findings(evidence: Evidence, cell: Cell, passes: [Finding], failures: [Finding]) {
   require are_passes_for(evidence, cell, passes) and are_failures_for(evidence, cell, failures)
   claim evidence.is_weak_from_nearby(cell) == any failure in failures {
-    failure.standing is not :past_failure
+    failure.kind is not :reopened_failure
       and not has_reopened_since(evidence.plan, cell, failure.reading)
       and every pass in passes { not is_closer(cell, pass.reading.at, failure.reading.at) }
   }
@@ -82,7 +82,7 @@ pub proof fn measured_place_rules_nothing_out(
   claim if evidence.readings.has(failure)
       and evidence.is_in_the_way(failure, cell)
       and is_near_and_in_sight(evidence.plan, cell, place)
-      and evidence.has_reading_for(cell, place)
+      and evidence.is_measured_since_opening_of_spec(cell, place)
       and not evidence.has_standing_failure_at(place) {
     place != failure.at
       and not (is_closer(cell, place, failure.at) and is_closer(failure.at, place, cell))
@@ -103,7 +103,7 @@ pub proof fn good_takes_a_new_pass(before: Evidence, after: Evidence, cell: Cell
 
   spec is_good = after.due_status(cell) is :good
 
-  claim if is_good { not before.has_failed_at(cell) }
+  claim if is_good { not before.has_ever_failed_at(cell) }
 
   claim if is_good {
     any pass in after.readings {
@@ -169,9 +169,10 @@ proof fn failure_takes_a_new_pass(before: Evidence, after: Evidence, cell: Cell,
 
 // A cell that has a reading in range is only unknown because of a failure.
 pub proof fn unknown_has_a_failure(evidence: Evidence, cell: Cell) {
-  require evidence.due_status(cell) is :unknown and not evidence.has_failed_at(cell)
+  require evidence.due_status(cell) is :unknown and not evidence.has_ever_failed_at(cell)
   claim every place: Cell {
-    if is_near_and_in_sight(evidence.plan, cell, place) and evidence.has_reading_for(cell, place) {
+    if is_near_and_in_sight(evidence.plan, cell, place)
+        and evidence.is_measured_since_opening_of_spec(cell, place) {
       any failure in evidence.readings { evidence.is_in_the_way(failure, cell) }
     }
   }
