@@ -2,6 +2,7 @@
 part proofs/reopening, proofs/status
 
 import json { Json }
+import ./geometry { is_nearer, is_nearer_spec, lies_between }
 import ./grid { Cell }
 import ./layout { Dbm, are_within }
 import ./plan { Plan, Revision, sight_is_kept }
@@ -314,12 +315,6 @@ pub spec fn Evidence.vouches_for(self, pass: Reading, cell: Cell) -> Bool {
     and not has_reopened_since(@plan, cell, pass)
 }
 
-pub spec fn is_closer(cell: Cell, one: Cell, other: Cell) -> Bool {
-  opaque
-  (one.x - cell.x).power(2) + (one.y - cell.y).power(2)
-    < (other.x - cell.x).power(2) + (other.y - cell.y).power(2)
-}
-
 // A standing failure in range is at least as near as every pass.
 spec fn Evidence.is_weak_from_nearby(self, cell: Cell) -> Bool {
   opaque
@@ -328,7 +323,7 @@ spec fn Evidence.is_weak_from_nearby(self, cell: Cell) -> Bool {
       and is_near_and_in_sight(@plan, cell, failure.at)
       and not has_reopened_since(@plan, cell, failure)
       and every pass in @readings {
-        not (@vouches_for(pass, cell) and is_closer(cell, pass.at, failure.at))
+        not (@vouches_for(pass, cell) and is_nearer_spec(cell, pass.at, failure.at))
       }
   }
 }
@@ -340,8 +335,8 @@ spec fn Evidence.is_good_from_nearby(self, cell: Cell) -> Bool {
     if @is_uncleared_failure(failure) and is_near_and_in_sight(@plan, cell, failure.at) {
       any pass in @readings {
         @vouches_for(pass, cell)
-          and is_closer(cell, pass.at, failure.at)
-          and is_closer(failure.at, pass.at, cell)
+          and is_nearer_spec(cell, pass.at, failure.at)
+          and is_nearer_spec(failure.at, pass.at, cell)
       }
     }
   }
@@ -354,8 +349,8 @@ pub spec fn Evidence.is_in_the_way(self, failure: Reading, cell: Cell) -> Bool {
     and is_near_and_in_sight(@plan, cell, failure.at)
     and every pass in @readings {
       not (@vouches_for(pass, cell)
-        and is_closer(cell, pass.at, failure.at)
-        and is_closer(failure.at, pass.at, cell))
+        and is_nearer_spec(cell, pass.at, failure.at)
+        and is_nearer_spec(failure.at, pass.at, cell))
     }
 }
 
@@ -413,7 +408,7 @@ pub fn Evidence.status(self, cell: Cell) -> Status {
         and @is_uncleared_failure(failure)
         and is_near_and_in_sight(@plan, cell, failure.at) {
       any pass in @readings {
-        is_current_pass(@plan, pass, @now) and is_closer(cell, pass.at, failure.at)
+        is_current_pass(@plan, pass, @now) and is_nearer_spec(cell, pass.at, failure.at)
       }
     }
   }
@@ -492,18 +487,4 @@ fn Evidence.passes_and_failures_for(self, cell: Cell) -> (List<Finding>, List<Fi
   nearby = @findings_in_range(cell)
   passes = nearby.filter(finding => finding.kind is :current_pass and @speaks_for(finding, cell))
   (passes, nearby.filter(finding => finding.kind is not :current_pass))
-}
-
-pub fn is_nearer(cell: Cell, one: Cell, other: Cell) -> Bool {
-  claim result == is_closer(cell, one, other)
-
-  cell.squared_distance(one) < cell.squared_distance(other)
-}
-
-// Whether a pass there shows that the failure's weak patch ends before it gets to the cell.
-pub fn lies_between(cell: Cell, place: Cell, failed_at: Cell) -> Bool {
-  claim result == (is_closer(cell, place, failed_at) and is_closer(failed_at, place, cell))
-
-  gap = cell.squared_distance(failed_at)
-  cell.squared_distance(place) < gap and place.squared_distance(failed_at) < gap
 }

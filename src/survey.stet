@@ -3,8 +3,11 @@ part proofs/settling
 
 import ./estimate { Estimate, Estimator, most_spread_db }
 import ./evidence {
-  Doubt, Evidence, Finding, Status, good_takes_a_new_pass, is_closer, is_near_and_in_sight,
-  is_nearer, lies_between, measured_place_rules_nothing_out, own_finding, unknown_has_a_failure,
+  Doubt, Evidence, Finding, Status, good_takes_a_new_pass, is_near_and_in_sight,
+  measured_place_rules_nothing_out, own_finding, unknown_has_a_failure,
+}
+import ./geometry {
+  is_nearer, is_nearer_spec, is_on_or_between, is_on_or_between_spec, nearer_by_squares, nearest_of,
 }
 import ./grid { Cell, Grid }
 import ./layout { Ground, Layout }
@@ -175,7 +178,7 @@ spec fn is_measured_as_near(evidence: Evidence, cell: Cell, place: Cell) -> Bool
   opaque
   any spot: Cell {
     is_near_and_in_sight(evidence.plan, cell, spot)
-      and not is_closer(cell, place, spot)
+      and not is_nearer_spec(cell, place, spot)
       and evidence.is_measured_since_opening_of_spec(cell, spot)
   }
 }
@@ -184,12 +187,8 @@ spec fn is_measured_as_near(evidence: Evidence, cell: Cell, place: Cell) -> Bool
 spec fn could_rule_out_a_failure(evidence: Evidence, cell: Cell, place: Cell) -> Bool {
   opaque
   any failure in evidence.readings {
-    evidence.is_in_the_way(failure, cell) and is_on_or_between(cell, place, failure.at)
+    evidence.is_in_the_way(failure, cell) and is_on_or_between_spec(cell, place, failure.at)
   }
-}
-
-spec fn is_on_or_between(cell: Cell, place: Cell, failed_at: Cell) -> Bool {
-  place == failed_at or (is_closer(cell, place, failed_at) and is_closer(failed_at, place, cell))
 }
 
 // A pass doesn't count where a failure stands.
@@ -198,7 +197,7 @@ spec fn would_pass_rule_out(evidence: Evidence, cell: Cell, place: Cell, failed_
   evidence.plan.layout.ground.has(place)
     and is_near_and_in_sight(evidence.plan, cell, place)
     and not evidence.has_standing_failure_at(place)
-    and is_on_or_between(cell, place, failed_at)
+    and is_on_or_between_spec(cell, place, failed_at)
 }
 
 // Each failure that keeps the cell from being good would be ruled out by a pass within reach.
@@ -217,7 +216,7 @@ spec fn could_passes_make_good(evidence: Evidence, distances: Distances, cell: C
 spec fn has_nearer_pass(evidence: Evidence, cell: Cell, place: Cell) -> Bool {
   opaque
   any pass in evidence.readings {
-    evidence.vouches_for(pass, cell) and is_closer(cell, pass.at, place)
+    evidence.vouches_for(pass, cell) and is_nearer_spec(cell, pass.at, place)
   }
 }
 
@@ -369,7 +368,7 @@ pub fn spot_for(evidence: Evidence, distances: Distances, cell: Cell) -> Cell? {
         if distances.reaches(place)
             and evidence.plan.layout.ground.has(place)
             and is_near_and_in_sight(evidence.plan, cell, place) {
-          not is_closer(cell, place, spot)
+          not is_nearer_spec(cell, place, spot)
         }
       }
   }
@@ -408,7 +407,7 @@ fn spot_toward_a_failure(evidence: Evidence, distances: Distances, cell: Cell) -
   places = layout.cells_within(layout.criteria.good_within_cm, cell).filter(place => {
     distances.steps_to(place) is not none
       and not evidence.is_measured_since_opening_of(cell, place)
-      and doubt.failures.any(failed_at => is_toward(cell, place, failed_at))
+      and doubt.failures.any(failed_at => is_on_or_between(cell, place, failed_at))
       and evidence.is_in_range(cell, place)
   })
 
@@ -423,26 +422,13 @@ fn spot_toward_a_failure(evidence: Evidence, distances: Distances, cell: Cell) -
   // Otherwise it takes a pass toward each failure, and none counts where a failure stands.
   for_passes = places.filter(place => evidence.kind_at(place) != :standing_failure)
   proof passes_by_places(evidence, distances, cell, doubt, places, for_passes)
-  if doubt.failures.all(failed_at => for_passes.any(place => is_toward(cell, place, failed_at))) {
+  if doubt.failures.all(
+    failed_at => for_passes.any(place => is_on_or_between(cell, place, failed_at))
+  ) {
     nearest_of(for_passes, cell)
   } else {
     none
   }
-}
-
-fn is_toward(cell: Cell, place: Cell, failed_at: Cell) -> Bool {
-  claim result == is_on_or_between(cell, place, failed_at)
-
-  place == failed_at or lies_between(cell, place, failed_at)
-}
-
-fn nearest_of(places: [Cell], cell: Cell) -> Cell? {
-  claim (result is none) == places.is_empty()
-  claim if result is some(nearest) {
-    places.has(nearest) and every place in places { not is_closer(cell, place, nearest) }
-  }
-
-  places.min_by(place => place.squared_distance(cell))
 }
 
 fn nearest_in_range(evidence: Evidence, distances: Distances, cell: Cell) -> Cell? {
@@ -454,7 +440,7 @@ fn nearest_in_range(evidence: Evidence, distances: Distances, cell: Cell) -> Cel
     if distances.reaches(place)
         and evidence.plan.layout.ground.has(place)
         and is_near_and_in_sight(evidence.plan, cell, place) {
-      result is some(spot) and not is_closer(cell, place, spot)
+      result is some(spot) and not is_nearer_spec(cell, place, spot)
     }
   }
 
@@ -463,16 +449,12 @@ fn nearest_in_range(evidence: Evidence, distances: Distances, cell: Cell) -> Cel
     .filter(other => distances.steps_to(other) is not none)
     .sorted_by(other => other.squared_distance(cell))
   prove every j in 0..places.size {
-    every i in 0..=j { not is_closer(cell, places[j], places[i]) }
+    every i in 0..=j { not is_nearer_spec(cell, places[j], places[i]) }
   } by {
-    closer_by_squares(cell, places[j], places[i])
+    nearer_by_squares(cell, places[j], places[i])
   }
 
   places.first_where(other => evidence.is_in_range(cell, other))
-}
-
-proof fn closer_by_squares(cell: Cell, one: Cell, other: Cell) {
-  claim is_closer(cell, one, other) == (one.squared_distance(cell) < other.squared_distance(cell))
 }
 
 // From 0 to 1. It's highest far from any reading, where the estimate is near the threshold.

@@ -33,14 +33,14 @@ proof fn passes_by_places(
   }
 
   claim could_passes_make_good(evidence, distances, cell) == every failed_at in doubt.failures {
-    any place in for_passes { is_on_or_between(cell, place, failed_at) }
+    any place in for_passes { is_on_or_between_spec(cell, place, failed_at) }
   }
 
   prove every failure in evidence.readings {
     every place: Cell {
       if evidence.is_in_the_way(failure, cell) {
         (distances.reaches(place) and would_pass_rule_out(evidence, cell, place, failure.at))
-          == (for_passes.has(place) and is_on_or_between(cell, place, failure.at))
+          == (for_passes.has(place) and is_on_or_between_spec(cell, place, failure.at))
       }
     }
   } by {

@@ -13,7 +13,7 @@ pub proof fn own_finding(evidence: Evidence, cell: Cell) {
   }
 
   claim is_near_and_in_sight(evidence.plan, cell, cell)
-  claim every other: Cell { other == cell or is_closer(cell, cell, other) }
+  claim every other: Cell { other == cell or is_nearer_spec(cell, cell, other) }
 }
 
 spec fn are_passes_for(evidence: Evidence, cell: Cell, passes: [Finding]) -> Bool {
@@ -57,7 +57,9 @@ proof fn weak_by_findings(evidence: Evidence, cell: Cell, passes: [Finding], fai
   claim evidence.is_weak_from_nearby(cell) == any failure in failures {
     failure.kind is not :reopened_failure
       and not has_reopened_since(evidence.plan, cell, failure.reading)
-      and every pass in passes { not is_closer(cell, pass.reading.at, failure.reading.at) }
+      and every pass in passes {
+        not is_nearer_spec(cell, pass.reading.at, failure.reading.at)
+      }
   }
 }
 
@@ -66,8 +68,8 @@ proof fn good_by_findings(evidence: Evidence, cell: Cell, passes: [Finding], fai
   claim evidence.is_good_from_nearby(cell)
     == (passes.size > 0 and every failure in failures {
       any pass in passes {
-        is_closer(cell, pass.reading.at, failure.reading.at)
-          and is_closer(failure.reading.at, pass.reading.at, cell)
+        is_nearer_spec(cell, pass.reading.at, failure.reading.at)
+          and is_nearer_spec(failure.reading.at, pass.reading.at, cell)
       }
     })
 }
@@ -85,7 +87,7 @@ pub proof fn measured_place_rules_nothing_out(
       and evidence.is_measured_since_opening_of_spec(cell, place)
       and not evidence.has_standing_failure_at(place) {
     place != failure.at
-      and not (is_closer(cell, place, failure.at) and is_closer(failure.at, place, cell))
+      and not (is_nearer_spec(cell, place, failure.at) and is_nearer_spec(failure.at, place, cell))
   }
 }
 
@@ -142,7 +144,7 @@ pub spec fn is_new_pass_toward(
     and is_near_and_in_sight(before.plan, cell, pass.at)
     and not before.has_standing_failure_at(pass.at)
     and (pass.at == failed_at
-      or (is_closer(cell, pass.at, failed_at) and is_closer(failed_at, pass.at, cell)))
+      or (is_nearer_spec(cell, pass.at, failed_at) and is_nearer_spec(failed_at, pass.at, cell)))
 }
 
 proof fn failure_takes_a_new_pass(before: Evidence, after: Evidence, cell: Cell, failure: Reading) {
@@ -158,8 +160,8 @@ proof fn failure_takes_a_new_pass(before: Evidence, after: Evidence, cell: Cell,
 
   prove any pass in after.readings {
     after.vouches_for(pass, cell)
-      and is_closer(cell, pass.at, failure.at)
-      and is_closer(failure.at, pass.at, cell)
+      and is_nearer_spec(cell, pass.at, failure.at)
+      and is_nearer_spec(failure.at, pass.at, cell)
   }
 
   prove every pass in after.readings {
