@@ -36,10 +36,7 @@ pub fn Estimator.new(evidence: Evidence) -> Estimator {
 }
 
 // In cells. It's just over the gap between readings on a route that is fully surveyed.
-fn Estimator.range(self) -> Int {
-  layout = @evidence.plan.layout
-  2 * (layout.criteria.good_within_cm / layout.cell_cm) + 2
-}
+fn Estimator.range(self) -> Int { 2 * @evidence.plan.layout.required_cells() + 2 }
 
 pub fn Estimator.at(self, cell: Cell) -> Estimate {
   // The estimate for a cell that has failed is its worst failure, whatever else was measured.

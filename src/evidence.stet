@@ -218,7 +218,7 @@ fn Evidence.findings_in_range(self, cell: Cell) -> List<Finding> {
   }
 
   var found = List<Finding>()
-  others = @plan.layout.cells_within(@plan.layout.criteria.good_within_cm, cell)
+  others = @plan.layout.cells_within_required_distance(cell)
   for done, other in others {
     invariant every earlier in others[..done] {
       if @findings.get(earlier) is some(finding) and is_near_and_in_sight(@plan, cell, earlier) {

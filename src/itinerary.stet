@@ -2,7 +2,7 @@
 import ./estimate { Estimator }
 import ./evidence { Evidence, Status }
 import ./grid { Cell, Grid }
-import ./layout { Ground, Layout, are_within }
+import ./layout { Ground }
 import ./survey { Candidate, Gain, Needs, Reason, Suggestion }
 import ./walking { Distances, is_open }
 
@@ -120,7 +120,7 @@ fn choose_stops(
     (spot, reason) = outlook.first_edge_on(distances.walk_to(ground, goal)) else (goal, goal_reason)
     walk = distances.walk_to(ground, spot)
     stops.push(Suggestion { spot, reason, walk, estimate: estimator.at(spot) })
-    outlook.suppose_passes([spot], layout.cells_within(layout.criteria.good_within_cm, spot))
+    outlook.suppose_passes([spot], layout.cells_within_required_distance(spot))
     distances = walking.distances_from(ground, spot) else panic("a stop is on an open cell")
   }
 
@@ -147,14 +147,10 @@ type Outlook {
   claim every cell in @edges { not @supposed.is_measured_in_latest_revision(cell) }
   claim every cell, found in @spots {
     if found is some(spot) {
-      is_within_reach(@supposed.plan.layout, spot, cell)
+      @supposed.plan.layout.has_within_required_distance(spot, cell)
         and not @supposed.is_measured_in_latest_revision(spot)
     }
   }
-
-spec fn is_within_reach(layout: Layout, spot: Cell, cell: Cell) -> Bool {
-  layout.ground.has(cell) and are_within(layout.criteria.good_within_cm, layout.cell_cm, spot, cell)
-}
 
 fn Outlook.new(evidence: Evidence, held: [Cell]) -> Outlook {
   claim identical(result.supposed.plan, evidence.plan) and every cell: Cell {
@@ -180,7 +176,7 @@ fn Outlook.new(evidence: Evidence, held: [Cell]) -> Outlook {
 fn Outlook.suppose_passes(edit self, spots: [Cell], may_change: [Cell]) {
   proved require every cell, _ in @spots {
     every spot in spots {
-      if is_within_reach(@supposed.plan.layout, spot, cell) { may_change.has(cell) }
+      if @supposed.plan.layout.has_within_required_distance(spot, cell) { may_change.has(cell) }
     }
   }
 
@@ -240,17 +236,16 @@ fn Outlook.add_edges(edit self) {
 fn cells_around_borders(evidence: Evidence, cells: [Cell], statuses: [Status]) -> List<Cell> {
   claim every cell in result { not evidence.is_measured_in_latest_revision(cell) }
 
-  layout = evidence.plan.layout
-  reach = layout.criteria.good_within_cm / layout.cell_cm
+  required_cells = evidence.plan.layout.required_cells()
   var found = List<Cell>()
   for border in 1..cells.size {
     if (statuses[border - 1], statuses[border]) is not (:good, :weak) | (:weak, :good) { continue }
-    for cell in reverse cells[..border].last_items(reach) {
+    for cell in reverse cells[..border].last_items(required_cells) {
       if evidence.kind_at(cell) is some(:standing_failure | :current_pass) { break }
       found.push(cell)
     }
 
-    for cell in cells[border..].first_items(reach) {
+    for cell in cells[border..].first_items(required_cells) {
       if evidence.kind_at(cell) is some(:standing_failure | :current_pass) { break }
       found.push(cell)
     }
@@ -298,7 +293,7 @@ fn Outlook.set_uncertainty(edit self, cell: Cell, uncertainty: F64) {
 fn Outlook.add_to_gains(edit self, cell: Cell, uncertainty: F64, stretch_ends: Int) {
   if @gains.is_empty() { return }
   layout = @supposed.plan.layout
-  for spot in layout.cells_within(layout.criteria.good_within_cm, cell) {
+  for spot in layout.cells_within_required_distance(cell) {
     edit gain = @gains.get(spot) else continue
     if not @supposed.is_in_range(cell, spot) { continue }
     gain.uncertainty += uncertainty
@@ -330,7 +325,7 @@ fn Outlook.best_spot(edit self, distances: Distances, is_at_an_edge: Bool) -> (C
 
     invariant every other, found in @spots {
       if found is some(spot) {
-        is_within_reach(@supposed.plan.layout, spot, other)
+        @supposed.plan.layout.has_within_required_distance(spot, other)
           and not @supposed.is_measured_in_latest_revision(spot)
       }
     }

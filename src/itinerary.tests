@@ -2,7 +2,7 @@ import ./evidence { Reading }
 import ./layout { Criteria, Drawing, Layout }
 import ./plan { Plan }
 import ./samples {
-  Arrangement, Index, Reach, antenna, beside_a_lane, cell, cell_at, draw, evidence_for, hall,
+  Arrangement, Index, RequiredCm, antenna, beside_a_lane, cell, cell_at, draw, evidence_for, hall,
   reading, route, usual_criteria, with_symbol,
 }
 
@@ -69,7 +69,7 @@ test "the rest of an edge is offered while someone else holds part of it" {
   expect round_from(evidence, cell(0, 2), held: [cell(9, 2)]).columns() == [4, 5, 6, 7, 8]
 }
 
-test "an edge reaches only the required distance from its border" {
+test "an edge extends only the required distance from its border" {
   // 7 to 9 are weak and 10 to 15 good, by readings beside the route.
   evidence = evidence_for(hall(21), [reading(9, 0, -120), reading(10, 0, -70), reading(13, 0, -70)])
   cells = evidence.plan.layout.routes[0].cells()
@@ -152,13 +152,13 @@ test "a recheck that's farther than twice the required distance waits for close 
 }
 
 // Aisles between racks, with a route along each, and one across each end.
-fn warehouse(reach_cm: Int) -> Drawing {
+fn warehouse(required_cm: Int) -> Drawing {
   rows = List.filled_by(25, y => "..." + (if y % 6 == 3 { "S" } else { "." }).repeat(44) + "...")
   routes = List.filled_by(5, i => route([cell(1, 6 * i), cell(48, 6 * i)], "Aisle {i}"))
     + [1, 48].map(x => route([cell(x, 0), cell(x, 24)], "End {x}"))
   Drawing {
     ..draw(rows.map(row => row[..]), [antenna(0, 0)], routes),
-    criteria: Criteria { ..usual_criteria, good_within_cm: reach_cm },
+    criteria: Criteria { ..usual_criteria, good_within_cm: required_cm },
   }
 }
 
@@ -300,12 +300,18 @@ test "on any floor, each stop has a reason, and a round only ends early with not
 type Few = List<(Index, Bool)> where 1 <= it.size <= 4
 
 // Each of the readings says whether it passed.
-data BusyScene { is_every_row: Bool, reach_cm: Reach, measured: Few, reopened: Index, from: Index }
+data BusyScene {
+  is_every_row: Bool,
+  required_cm: RequiredCm,
+  measured: Few,
+  reopened: Index,
+  from: Index,
+}
 
 test "an edge or a recheck within twice the required distance comes before exploring" (
   scene: BusyScene,
 ) {
-  required_cm = 500 - scene.reach_cm
+  required_cm = 500 - scene.required_cm
   plan = busy_floor(16, 12, if scene.is_every_row { 1 } else { 2 }, required_cm)
     .with_area_reopened(cell_at(scene.reopened), 100)
   readings =

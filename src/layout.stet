@@ -265,6 +265,21 @@ pub fn Layout.cells_within(self, distance: Centimeters, center: Cell) -> List<Ce
   @ground.around(center, distance / @cell_cm).filter(cell => @is_within(distance, center, cell))
 }
 
+// How many whole cells fit in the required distance, along a row or a column.
+pub fn Layout.required_cells(self) -> Size { @criteria.good_within_cm / @cell_cm }
+
+pub fn Layout.cells_within_required_distance(self, center: Cell) -> List<Cell> {
+  claim every cell: Cell {
+    result.has(cell) == @has_within_required_distance(center, cell)
+  }
+
+  @cells_within(@criteria.good_within_cm, center)
+}
+
+pub spec fn Layout.has_within_required_distance(self, center: Cell, cell: Cell) -> Bool {
+  @ground.has(cell) and are_within(@criteria.good_within_cm, @cell_cm, center, cell)
+}
+
 // A circle fits in the square around it.
 proof fn offset_is_bounded(offset: Int, other: Int, cell_cm: CellSize, distance: Centimeters) {
   claim if (offset * offset + other * other) * cell_cm * cell_cm <= distance * distance {

@@ -131,7 +131,7 @@ pub fn Plan.revised(self, take layout: Layout) -> Plan {
   is_near_antenna = cells_near(layout, changed_antennas(@layout, layout), criteria.reopen_within_cm)
   revision = @revision + 1
 
-  // A longer required distance brings earlier changes within reach of more cells. Those reopen as
+  // A longer required distance brings more cells near each earlier change. Those reopen as
   // of the change, so what has been measured since then still counts.
   rebuilt_nearby = if criteria.good_within_cm > @layout.criteria.good_within_cm {
     some(@last_rebuilt_within(criteria.good_within_cm))
@@ -164,7 +164,7 @@ pub spec fn Plan.is_followed_by(self, next: Plan) -> Bool {
   next.revision == @revision + 1 and has_same_grid(@layout, next.layout) and every cell: Cell {
     next.opened_in(cell) == next.revision
       or ((next.opened_in(cell) == @opened_in(cell)
-          or (reaches_farther(self, next)
+          or (lengthens_required_distance(self, next)
             and @opened_in(cell) is some(earlier)
             and next.opened_in(cell) is some(later)
             and later > earlier))
@@ -190,7 +190,7 @@ spec fn Plan.was_last_rebuilt_near(self, cell: Cell, distance: Int, revision: In
     })
 }
 
-spec fn reaches_farther(before: Plan, after: Plan) -> Bool {
+spec fn lengthens_required_distance(before: Plan, after: Plan) -> Bool {
   after.layout.criteria.good_within_cm > before.layout.criteria.good_within_cm
 }
 
@@ -213,7 +213,7 @@ spec fn is_next_tile(before: Plan, after: Plan, cell: Cell, reopens: Bool) -> Bo
   }
 
   if later.modeled_at_opening_dbm != earlier.modeled_at_opening_dbm { return false }
-  if not reaches_farther(before, after) { return later.opened_in == earlier.opened_in }
+  if not lengthens_required_distance(before, after) { return later.opened_in == earlier.opened_in }
   any revision: Int {
     before.was_last_rebuilt_near(cell, after.layout.criteria.good_within_cm, revision)
       and later.opened_in == max(earlier.opened_in, revision)

@@ -71,7 +71,7 @@ table symbol(status: Status) -> Str {
 }
 
 pub type Index = Int where 0 <= it < 64
-pub type Reach = Int where 0 <= it <= 400
+pub type RequiredCm = Int where 0 <= it <= 400
 pub type Obstacle = wall | shelving | restricted
 
 // One arrangement of an 8 by 8 floor, and where its signal is really weak.
@@ -79,7 +79,7 @@ pub data Arrangement {
   obstacles: List<(Index, Obstacle)>,
   antenna: Index,
   weak: List<Index>,
-  reach_cm: Reach,
+  required_cm: RequiredCm,
 }
 
 pub fn cell_at(index: Index) -> Cell { cell(index % 8, index / 8) }
@@ -89,7 +89,7 @@ pub fn Arrangement.layout(self) -> Layout {
   loop_route = route([cell(1, 1), cell(6, 1), cell(6, 6), cell(1, 6), cell(1, 1)])
   at = cell_at(@antenna)
   var drawing = draw(List.filled(8, "........"), [antenna(at.x, at.y)], [loop_route])
-  drawing.criteria.good_within_cm = @reach_cm
+  drawing.criteria.good_within_cm = @required_cm
   for (index, obstacle) in @obstacles {
     symbol = if obstacle is :restricted or loop_route.cells().has(cell_at(index)) {
       "X"

@@ -340,7 +340,7 @@ fn reason_to_measure(own: Finding?, status: Status, beside: [Status]) -> Reason?
     return if finding.kind is :reopened_failure { :recheck } else { none }
   }
 
-  // A weak stretch reaches halfway from its last failure to the next pass. Measuring at that border
+  // A weak stretch extends halfway from its last failure to the next pass. Measuring at that border
   // halves the gap, until the two are next to each other.
   if beside.has(if status is :weak { :good } else { :weak }) { return :edge }
   if status is :unknown { :unknown } else { none }
@@ -404,7 +404,7 @@ fn spot_toward_a_failure(evidence: Evidence, distances: Distances, cell: Cell) -
   }
 
   (layout, doubt) = (evidence.plan.layout, evidence.doubt_about(cell))
-  places = layout.cells_within(layout.criteria.good_within_cm, cell).filter(place => {
+  places = layout.cells_within_required_distance(cell).filter(place => {
     distances.steps_to(place) is not none
       and not evidence.is_measured_since_opening_of(cell, place)
       and doubt.failures.any(failed_at => is_on_or_between(cell, place, failed_at))
@@ -445,7 +445,7 @@ fn nearest_in_range(evidence: Evidence, distances: Distances, cell: Cell) -> Cel
   }
 
   layout = evidence.plan.layout
-  places = layout.cells_within(layout.criteria.good_within_cm, cell)
+  places = layout.cells_within_required_distance(cell)
     .filter(other => distances.steps_to(other) is not none)
     .sorted_by(other => other.squared_distance(cell))
   prove every j in 0..places.size {
@@ -511,13 +511,17 @@ pub fn shortlist(layout: Layout, candidates: [Candidate]) -> List<Candidate> {
   claim result.is_empty() == candidates.is_empty()
   claim every candidate in result { candidates.has(candidate) }
 
-  most_steps = 2 * layout.criteria.good_within_cm / layout.cell_cm
+  most_cm = 2 * layout.criteria.good_within_cm
   urgent = candidates.filter(candidate => candidate.reason is not :unknown)
-  if urgent.any(candidate => candidate.steps <= most_steps) { urgent } else { candidates }
+  if urgent.any(candidate => candidate.steps * layout.cell_cm <= most_cm) {
+    urgent
+  } else {
+    candidates
+  }
 }
 
 // How many cells of a straight route one reading can settle.
-pub fn span_of(layout: Layout) -> Int { 2 * (layout.criteria.good_within_cm / layout.cell_cm) + 1 }
+pub fn span_of(layout: Layout) -> Int { 2 * layout.required_cells() + 1 }
 
 // How well a spot's worth makes up for the walk there. Only one that explores has a gain.
 pub fn appeal(layout: Layout, gain: Gain?, steps: Int) -> F64 {
@@ -544,7 +548,7 @@ pub data Gain { uncertainty: F64, stretch_ends: Int }
 
 pub fn gain_at(evidence: Evidence, needs: Needs, uncertainties: Grid<F64>, spot: Cell) -> Gain {
   layout = evidence.plan.layout
-  settled = layout.cells_within(layout.criteria.good_within_cm, spot)
+  settled = layout.cells_within_required_distance(spot)
     .filter(cell => uncertainties.at(cell) > 0.0 and evidence.is_in_range(cell, spot))
   Gain {
     uncertainty: settled.sum(cell => uncertainties.at(cell)),

@@ -222,7 +222,7 @@ data FencedScene {
 }
 
 fn FencedScene.plan(self) -> Plan {
-  var arrangement = Arrangement { ..@arrangement, reach_cm: 400 - @arrangement.reach_cm / 2 }
+  var arrangement = Arrangement { ..@arrangement, required_cm: 400 - @arrangement.required_cm / 2 }
   (a, b) = (cell_at(@corners[0]), cell_at(@corners[1]))
   for index in 0..64 {
     at = cell_at(index)
