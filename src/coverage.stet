@@ -10,10 +10,11 @@ import ./evidence { Evidence, Status }
 import ./grid { Cell, Coordinate }
 import ./itinerary { Outcome }
 import ./layout { CellSize, Dbm, Route }
+import ./needs { Reason }
 import ./plan { Revision }
 import ./state { database }
 import ./stretches { Stretch }
-import ./survey { Reason, Suggestion }
+import ./survey { Suggestion }
 
 pub fn add_routes(edit router: http.Router<Text>) {
   router.with(http.Options { slow: :finish }, group => {

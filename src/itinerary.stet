@@ -3,7 +3,8 @@ import ./estimate { Estimator }
 import ./evidence { Evidence, Status }
 import ./grid { Cell, Grid }
 import ./layout { Ground }
-import ./survey { Candidate, Gain, Needs, Reason, Suggestion }
+import ./needs { Needs, Reason, is_unknown_route_cell }
+import ./survey { Candidate, Gain, Suggestion }
 import ./walking { Distances, is_open }
 
 pub type Outcome = measure | held | done | out_of_reach
@@ -35,7 +36,7 @@ pub fn plan_round(
 
   // Only the real readings say whether the survey is done.
   claim if result is some(round) {
-    has_unknown = any cell: Cell { survey.is_unknown_route_cell(evidence, cell) }
+    has_unknown = any cell: Cell { is_unknown_route_cell(evidence, cell) }
     (round.outcome is :measure) == (round.stops.size > 0) and match round.outcome {
       :measure => true
       :held => held.size > 0
@@ -76,7 +77,7 @@ spec fn has_only_new_spots(evidence: Evidence, held: [Cell], stops: [Suggestion]
 }
 
 fn has_unknown_route_cell(evidence: Evidence) -> Bool {
-  claim result == any cell: Cell { survey.is_unknown_route_cell(evidence, cell) }
+  claim result == any cell: Cell { is_unknown_route_cell(evidence, cell) }
 
   evidence.plan.layout.routes.any(
     route => route.cells().any(cell => evidence.status(cell) is :unknown)

@@ -1,5 +1,6 @@
 import ./evidence { Reading }
 import ./layout { Criteria, Drawing, Layout }
+import ./needs { needs_of }
 import ./plan { Plan }
 import ./samples {
   Arrangement, Index, RequiredCm, antenna, beside_a_lane, cell, cell_at, draw, evidence_for, hall,
@@ -182,7 +183,7 @@ test "what's kept from stop to stop is what would be worked out afresh" {
   var outlook = Outlook(evidence, [cell(10, 12)])
   loop {
     outlook.update_needs(estimator)
-    expect outlook.needs == survey.needs_of(outlook.supposed)
+    expect outlook.needs == needs_of(outlook.supposed)
     for spot, kept in outlook.gains {
       fresh = survey.gain_at(outlook.supposed, outlook.needs, outlook.uncertainties, spot)
       expect kept.stretch_ends == fresh.stretch_ends
@@ -214,7 +215,7 @@ fn Model.pass(edit self, at: Cell) { @readings.push(reading(at.x, at.y, -100, @p
 // Each spot that the advice would choose among, with its reason.
 fn Model.candidates(self, distances: Distances) -> List<(Cell, Reason)> {
   evidence = @evidence()
-  survey.needs_of(evidence).reasons
+  needs_of(evidence).reasons
     .filter_map((at, reason) => (try survey.spot_for(evidence, distances, at), reason))
 }
 

@@ -3,19 +3,16 @@ part proofs/settling
 
 import ./estimate { Estimate, Estimator, most_spread_db }
 import ./evidence {
-  Doubt, Evidence, Finding, Status, good_takes_a_new_pass, is_near_and_in_sight,
-  measured_place_rules_nothing_out, own_finding, unknown_has_a_failure,
+  Doubt, Evidence, good_takes_a_new_pass, is_near_and_in_sight, measured_place_rules_nothing_out,
+  unknown_has_a_failure,
 }
 import ./geometry {
   is_nearer, is_nearer_spec, is_on_or_between, is_on_or_between_spec, nearer_by_squares, nearest_of,
 }
 import ./grid { Cell, Grid }
 import ./layout { Ground, Layout }
+import ./needs { Needs, Reason, is_at_border, is_unknown_route_cell, needs_of }
 import ./walking { Distances, can_walk, is_open, is_safe_walk }
-
-// Why a cell needs a reading. An edge is where a weak stretch ends, and a recheck is a failure that
-// has reopened.
-pub type Reason = unknown | edge | recheck
 
 // `walk` begins where the technician stands, and ends at the spot.
 pub data Suggestion { spot: Cell, reason: Reason, walk: List<Cell>, estimate: Estimate }
@@ -122,24 +119,6 @@ pub fn advise(evidence: Evidence, position: Cell) -> Advice? {
   })
 }
 
-spec fn is_on_a_route(evidence: Evidence, cell: Cell) -> Bool {
-  any route in evidence.plan.layout.routes { route.passes(cell) }
-}
-
-pub spec fn is_unknown_route_cell(evidence: Evidence, cell: Cell) -> Bool {
-  is_on_a_route(evidence, cell) and evidence.due_status(cell) is :unknown
-}
-
-spec fn is_at_border(evidence: Evidence, cells: [Cell], index: Int) -> Bool {
-  opaque
-  any other in [index - 1, index + 1] {
-    cells.get(index) is some(cell)
-      and cells.get(other) is some(neighbor)
-      and (evidence.due_status(cell), evidence.due_status(neighbor)) is (:good, :weak)
-        | (:weak, :good)
-  }
-}
-
 spec fn is_beyond_help(evidence: Evidence, position: Cell, cell: Cell) -> Bool {
   ground = evidence.plan.layout.ground
   not can_walk(ground, position, cell)
@@ -238,112 +217,6 @@ spec fn is_left(evidence: Evidence, distances: Distances, cell: Cell) -> Bool {
                 and not could_passes_make_good(evidence, distances, cell)))
         }
       })
-}
-
-// The cells on the routes that need a reading, and those of them at which a stretch ends.
-pub data Needs { reasons: Map<Cell, Reason> = Map(), stretch_ends: Set<Cell> = Set() }
-
-pub fn needs_of(evidence: Evidence) -> Needs {
-  claim every cell, _ in result.reasons {
-    is_on_a_route(evidence, cell) and not evidence.has_current_reading_at(cell)
-  }
-
-  claim every cell: Cell {
-    if is_unknown_route_cell(evidence, cell) { result.reasons.has(cell) }
-  }
-
-  claim every route in evidence.plan.layout.routes { result.covers(evidence, route.cells()) }
-
-  var needs = Needs {}
-  for done, route in evidence.plan.layout.routes {
-    invariant every earlier in evidence.plan.layout.routes[..done] {
-      every cell: Cell {
-        if earlier.passes(cell) and evidence.due_status(cell) is :unknown {
-          needs.reasons.has(cell)
-        }
-      }
-    }
-
-    invariant every earlier in evidence.plan.layout.routes[..done] {
-      needs.covers(evidence, earlier.cells())
-    }
-
-    cells = route.cells()
-    needs.add_route(evidence, cells, cells.map(cell => evidence.status(cell)))
-  }
-
-  needs
-}
-
-// It has each of these cells that is unknown or at a border, and hasn't been measured.
-spec fn Needs.covers(self, evidence: Evidence, cells: [Cell]) -> Bool {
-  every index, cell in cells {
-    if evidence.due_status(cell) is :unknown
-        or (is_at_border(evidence, cells, index) and not evidence.has_current_reading_at(cell)) {
-      @reasons.has(cell)
-    }
-  }
-}
-
-pub fn Needs.add_route(edit self, evidence: Evidence, cells: [Cell], statuses: [Status]) {
-  spec are_due = statuses.size == cells.size
-    and every i, cell in cells { statuses[i] == evidence.due_status(cell) }
-  claim if are_due { @covers(evidence, cells) }
-  claim every cell: Cell {
-    if (old self).reasons.has(cell) { @reasons.has(cell) }
-  }
-
-  claim every cell, _ in @reasons {
-    (old self).reasons.has(cell) or (cells.has(cell) and not evidence.has_current_reading_at(cell))
-  }
-
-  for index, cell in cells {
-    invariant every i in 0..index {
-      if are_due
-          and (evidence.due_status(cells[i]) is :unknown
-            or (is_at_border(evidence, cells, i)
-              and not evidence.has_current_reading_at(cells[i]))) {
-        @reasons.has(cells[i])
-      }
-    }
-
-    invariant every other: Cell {
-      if (old self).reasons.has(other) { @reasons.has(other) }
-    }
-
-    invariant every other, _ in @reasons {
-      (old self).reasons.has(other)
-        or (cells.has(other) and not evidence.has_current_reading_at(other))
-    }
-
-    beside = statuses[max(index - 1, 0)..min(index + 2, cells.size)]
-    proof own_finding(evidence, cell)
-    prove if are_due and evidence.has_current_reading_at(cell) { statuses[index] is not :unknown }
-    prove if are_due and is_at_border(evidence, cells, index) {
-      beside.has(if statuses[index] is :weak { :good } else { :weak })
-    } by {
-      prove if index > 0 { beside[0] == statuses[index - 1] }
-      prove if index + 1 < cells.size { beside[beside.size - 1] == statuses[index + 1] }
-    }
-
-    reason = reason_to_measure(evidence.findings.get(cell), statuses[index], beside) else continue
-
-    // Where routes cross, a cell may be an edge on just one of them.
-    if @reasons.get(cell) != :edge { @reasons[cell] = reason }
-    if beside != [:unknown, :unknown, :unknown] { @stretch_ends.add(cell) }
-  }
-}
-
-// `beside` has the statuses of the cell and its neighbors on the route.
-fn reason_to_measure(own: Finding?, status: Status, beside: [Status]) -> Reason? {
-  if own is some(finding) {
-    return if finding.kind is :reopened_failure { :recheck } else { none }
-  }
-
-  // A weak stretch extends halfway from its last failure to the next pass. Measuring at that border
-  // halves the gap, until the two are next to each other.
-  if beside.has(if status is :weak { :good } else { :weak }) { return :edge }
-  if status is :unknown { :unknown } else { none }
 }
 
 // Where to measure for a cell: on it, or else as near to it as the technician can get, and then
