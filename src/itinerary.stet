@@ -4,6 +4,7 @@ import ./evidence { Evidence, Status }
 import ./grid { Cell, Grid }
 import ./layout { Ground }
 import ./needs { Needs, Reason, is_unknown_route_cell }
+import ./spots { spot_for }
 import ./survey { Candidate, Gain, Suggestion }
 import ./walking { Distances, is_open }
 
@@ -333,7 +334,7 @@ fn Outlook.best_spot(edit self, distances: Distances, is_at_an_edge: Bool) -> (C
 
     // Where routes are close together, exploring could otherwise draw them away from an edge.
     if reason is :unknown and is_edge_unfinished { continue }
-    found = @spots.get_or_insert_by(cell, () => survey.spot_for(@supposed, distances, cell))
+    found = @spots.get_or_insert_by(cell, () => spot_for(@supposed, distances, cell))
     spot = found else continue
     steps = distances.steps_to(spot) else panic("a spot can be reached")
     candidates.push(Candidate { spot, reason, steps })

@@ -216,7 +216,7 @@ fn Model.pass(edit self, at: Cell) { @readings.push(reading(at.x, at.y, -100, @p
 fn Model.candidates(self, distances: Distances) -> List<(Cell, Reason)> {
   evidence = @evidence()
   needs_of(evidence).reasons
-    .filter_map((at, reason) => (try survey.spot_for(evidence, distances, at), reason))
+    .filter_map((at, reason) => (try spot_for(evidence, distances, at), reason))
 }
 
 // The routes' cells that they can walk to, and that are at most the required distance from a border

@@ -1,18 +1,11 @@
 // Picks the next measuring spot.
-part proofs/settling
-
 import ./estimate { Estimate, Estimator, most_spread_db }
-import ./evidence {
-  Doubt, Evidence, good_takes_a_new_pass, is_near_and_in_sight, measured_place_rules_nothing_out,
-  unknown_has_a_failure,
-}
-import ./geometry {
-  is_nearer, is_nearer_spec, is_on_or_between, is_on_or_between_spec, nearer_by_squares, nearest_of,
-}
+import ./evidence { Evidence }
 import ./grid { Cell, Grid }
 import ./layout { Ground, Layout }
 import ./needs { Needs, Reason, is_at_border, is_unknown_route_cell, needs_of }
-import ./walking { Distances, can_walk, is_open, is_safe_walk }
+import ./spots { is_beyond_help, is_left, is_measured_from_outside, spot_for }
+import ./walking { Distances, is_open, is_safe_walk }
 
 // `walk` begins where the technician stands, and ends at the spot.
 pub data Suggestion { spot: Cell, reason: Reason, walk: List<Cell>, estimate: Estimate }
@@ -117,217 +110,6 @@ pub fn advise(evidence: Evidence, position: Cell) -> Advice? {
     walk: distances.walk_to(ground, spot),
     estimate: estimator.at(spot),
   })
-}
-
-spec fn is_beyond_help(evidence: Evidence, position: Cell, cell: Cell) -> Bool {
-  ground = evidence.plan.layout.ground
-  not can_walk(ground, position, cell)
-    and (evidence.has_ever_failed_at(cell) or every place: Cell {
-      if can_walk(ground, position, place) and is_near_and_in_sight(evidence.plan, cell, place) {
-        is_measured_as_near(evidence, cell, place)
-          and (evidence.is_measured_since_opening_of_spec(cell, place)
-            or not could_rule_out_a_failure(evidence, cell, place)
-            or (has_nearer_pass(evidence, cell, place)
-              and has_a_lasting_failure(evidence, position, cell)))
-      }
-    })
-}
-
-// A failure keeps the cell from being good, and no pass that they can walk to would rule it out.
-spec fn has_a_lasting_failure(evidence: Evidence, position: Cell, cell: Cell) -> Bool {
-  any failure in evidence.readings {
-    evidence.is_in_the_way(failure, cell) and every place: Cell {
-      not (can_walk(evidence.plan.layout.ground, position, place)
-        and would_pass_rule_out(evidence, cell, place, failure.at))
-    }
-  }
-}
-
-spec fn is_measured_from_outside(evidence: Evidence, position: Cell, cell: Cell) -> Bool {
-  ground = evidence.plan.layout.ground
-  not can_walk(ground, position, cell) and every place: Cell {
-    if can_walk(ground, position, place) and is_near_and_in_sight(evidence.plan, cell, place) {
-      is_measured_as_near(evidence, cell, place)
-    }
-  }
-}
-
-// A cell in range that's no farther away than `place` has a reading for this cell.
-spec fn is_measured_as_near(evidence: Evidence, cell: Cell, place: Cell) -> Bool {
-  opaque
-  any spot: Cell {
-    is_near_and_in_sight(evidence.plan, cell, spot)
-      and not is_nearer_spec(cell, place, spot)
-      and evidence.is_measured_since_opening_of_spec(cell, spot)
-  }
-}
-
-// The place is on a failure that keeps the cell from being good, or between the two.
-spec fn could_rule_out_a_failure(evidence: Evidence, cell: Cell, place: Cell) -> Bool {
-  opaque
-  any failure in evidence.readings {
-    evidence.is_in_the_way(failure, cell) and is_on_or_between_spec(cell, place, failure.at)
-  }
-}
-
-// A pass doesn't count where a failure stands.
-spec fn would_pass_rule_out(evidence: Evidence, cell: Cell, place: Cell, failed_at: Cell) -> Bool {
-  opaque
-  evidence.plan.layout.ground.has(place)
-    and is_near_and_in_sight(evidence.plan, cell, place)
-    and not evidence.has_standing_failure_at(place)
-    and is_on_or_between_spec(cell, place, failed_at)
-}
-
-// Each failure that keeps the cell from being good would be ruled out by a pass within reach.
-spec fn could_passes_make_good(evidence: Evidence, distances: Distances, cell: Cell) -> Bool {
-  opaque
-  every failure in evidence.readings {
-    if evidence.is_in_the_way(failure, cell) {
-      any place: Cell {
-        distances.reaches(place) and would_pass_rule_out(evidence, cell, place, failure.at)
-      }
-    }
-  }
-}
-
-// If so, a failure at the place wouldn't make the cell weak.
-spec fn has_nearer_pass(evidence: Evidence, cell: Cell, place: Cell) -> Bool {
-  opaque
-  any pass in evidence.readings {
-    evidence.vouches_for(pass, cell) and is_nearer_spec(cell, pass.at, place)
-  }
-}
-
-// What's true of a cell that has no spot.
-spec fn is_left(evidence: Evidence, distances: Distances, cell: Cell) -> Bool {
-  opaque
-  not distances.reaches(cell)
-    and (evidence.has_current_reading_at(cell)
-      or evidence.has_ever_failed_at(cell)
-      or every place: Cell {
-        if distances.reaches(place)
-            and evidence.plan.layout.ground.has(place)
-            and is_near_and_in_sight(evidence.plan, cell, place) {
-          is_measured_as_near(evidence, cell, place)
-            and (evidence.due_status(cell) is not :unknown
-              or evidence.is_measured_since_opening_of_spec(cell, place)
-              or not could_rule_out_a_failure(evidence, cell, place)
-              or (has_nearer_pass(evidence, cell, place)
-                and not could_passes_make_good(evidence, distances, cell)))
-        }
-      })
-}
-
-// Where to measure for a cell: on it, or else as near to it as the technician can get, and then
-// toward each failure that's in the way, while that could settle it. No place is tried twice, which
-// is why a survey ends.
-pub fn spot_for(evidence: Evidence, distances: Distances, cell: Cell) -> Cell? {
-  require evidence.plan.layout.ground.has(cell)
-  claim if result is none { is_left(evidence, distances, cell) }
-  claim if result is some(spot) {
-    distances.reaches(spot)
-      and is_near_and_in_sight(evidence.plan, cell, spot)
-      and (evidence.has_current_reading_at(cell)
-        or not evidence.is_measured_since(spot, evidence.plan.revision))
-  }
-
-  // After the nearest, a failure at the spot would make the cell weak, or passes could make it
-  // good.
-  claim if result is some(spot) and not distances.reaches(cell) {
-    not has_nearer_pass(evidence, cell, spot)
-      or could_passes_make_good(evidence, distances, cell)
-      or every place: Cell {
-        if distances.reaches(place)
-            and evidence.plan.layout.ground.has(place)
-            and is_near_and_in_sight(evidence.plan, cell, place) {
-          not is_nearer_spec(cell, place, spot)
-        }
-      }
-  }
-
-  if distances.steps_to(cell) is not none { return cell }
-  if evidence.findings.has(cell) { return none }
-
-  nearest = try nearest_in_range(evidence, distances, cell)
-  if not evidence.is_measured_since_opening_of(cell, nearest) { return nearest }
-  if evidence.status(cell) is not :unknown { return none }
-  spot_toward_a_failure(evidence, distances, cell)
-}
-
-fn spot_toward_a_failure(evidence: Evidence, distances: Distances, cell: Cell) -> Cell? {
-  claim if result is some(spot) {
-    distances.reaches(spot)
-      and is_near_and_in_sight(evidence.plan, cell, spot)
-      and not evidence.is_measured_since_opening_of_spec(cell, spot)
-      and (not has_nearer_pass(evidence, cell, spot)
-        or could_passes_make_good(evidence, distances, cell))
-  }
-
-  claim every place: Cell {
-    if distances.reaches(place)
-        and evidence.plan.layout.ground.has(place)
-        and is_near_and_in_sight(evidence.plan, cell, place)
-        and could_rule_out_a_failure(evidence, cell, place) {
-      result is not none
-        or evidence.is_measured_since_opening_of_spec(cell, place)
-        or (has_nearer_pass(evidence, cell, place)
-          and not could_passes_make_good(evidence, distances, cell))
-    }
-  }
-
-  (layout, doubt) = (evidence.plan.layout, evidence.doubt_about(cell))
-  places = layout.cells_within_required_distance(cell).filter(place => {
-    distances.steps_to(place) is not none
-      and not evidence.is_measured_since_opening_of(cell, place)
-      and doubt.failures.any(failed_at => is_on_or_between(cell, place, failed_at))
-      and evidence.is_in_range(cell, place)
-  })
-
-  prove are_left_to_try(evidence, distances, cell, places)
-
-  // A failure makes the cell weak only if no pass is nearer.
-  nearest = try nearest_of(places, cell)
-  if not doubt.passes.any(pass => is_nearer(cell, pass, nearest)) { return nearest }
-  prove has_nearer_pass(evidence, cell, nearest)
-  prove every place in places { has_nearer_pass(evidence, cell, place) }
-
-  // Otherwise it takes a pass toward each failure, and none counts where a failure stands.
-  for_passes = places.filter(place => evidence.kind_at(place) != :standing_failure)
-  proof passes_by_places(evidence, distances, cell, doubt, places, for_passes)
-  if doubt.failures.all(
-    failed_at => for_passes.any(place => is_on_or_between(cell, place, failed_at))
-  ) {
-    nearest_of(for_passes, cell)
-  } else {
-    none
-  }
-}
-
-fn nearest_in_range(evidence: Evidence, distances: Distances, cell: Cell) -> Cell? {
-  claim if result is some(spot) {
-    distances.reaches(spot) and is_near_and_in_sight(evidence.plan, cell, spot)
-  }
-
-  claim every place: Cell {
-    if distances.reaches(place)
-        and evidence.plan.layout.ground.has(place)
-        and is_near_and_in_sight(evidence.plan, cell, place) {
-      result is some(spot) and not is_nearer_spec(cell, place, spot)
-    }
-  }
-
-  layout = evidence.plan.layout
-  places = layout.cells_within_required_distance(cell)
-    .filter(other => distances.steps_to(other) is not none)
-    .sorted_by(other => other.squared_distance(cell))
-  prove every j in 0..places.size {
-    every i in 0..=j { not is_nearer_spec(cell, places[j], places[i]) }
-  } by {
-    nearer_by_squares(cell, places[j], places[i])
-  }
-
-  places.first_where(other => evidence.is_in_range(cell, other))
 }
 
 // From 0 to 1. It's highest far from any reading, where the estimate is near the threshold.

@@ -1,5 +1,5 @@
 // When passes within reach could still make a cell good, and why none is given up while they could.
-part of survey
+part of spots
 
 // They're just those within reach that could rule out a failure, and have no reading for the cell.
 spec fn are_left_to_try(
