@@ -16,7 +16,7 @@ import ./walking { Distances, can_walk }
 // is why a survey ends.
 pub fn spot_for(evidence: Evidence, distances: Distances, cell: Cell) -> Cell? {
   require evidence.plan.layout.ground.has(cell)
-  claim if result is none { is_left(evidence, distances, cell) }
+  claim if result is none { is_beyond_help(evidence, cell, at => distances.reaches(at)) }
   claim if result is some(spot) {
     distances.reaches(spot)
       and is_near_and_in_sight(evidence.plan, cell, spot)
@@ -28,7 +28,7 @@ pub fn spot_for(evidence: Evidence, distances: Distances, cell: Cell) -> Cell? {
   // good.
   claim if result is some(spot) and not distances.reaches(cell) {
     not has_nearer_pass(evidence, cell, spot)
-      or could_passes_make_good(evidence, distances, cell)
+      or could_passes_make_good(evidence, cell, at => distances.reaches(at))
       or every place: Cell {
         if distances.reaches(place)
             and evidence.plan.layout.ground.has(place)
@@ -53,7 +53,7 @@ fn spot_toward_a_failure(evidence: Evidence, distances: Distances, cell: Cell) -
       and is_near_and_in_sight(evidence.plan, cell, spot)
       and not evidence.is_measured_since_opening_of_spec(cell, spot)
       and (not has_nearer_pass(evidence, cell, spot)
-        or could_passes_make_good(evidence, distances, cell))
+        or could_passes_make_good(evidence, cell, at => distances.reaches(at)))
   }
 
   claim every place: Cell {
@@ -64,7 +64,7 @@ fn spot_toward_a_failure(evidence: Evidence, distances: Distances, cell: Cell) -
       result is not none
         or evidence.is_measured_since_opening_of_spec(cell, place)
         or (has_nearer_pass(evidence, cell, place)
-          and not could_passes_make_good(evidence, distances, cell))
+          and not could_passes_make_good(evidence, cell, at => distances.reaches(at)))
     }
   }
 

@@ -4,8 +4,8 @@ import ./evidence { Evidence }
 import ./grid { Cell, Grid }
 import ./layout { Ground, Layout }
 import ./needs { Needs, Reason, is_at_border, is_unknown_route_cell, needs_of }
-import ./spots { is_beyond_help, is_left, is_measured_from_outside, spot_for }
-import ./walking { Distances, is_open, is_safe_walk }
+import ./spots { is_beyond_help, is_measured_from_outside, spot_for }
+import ./walking { Distances, can_walk, is_open, is_safe_walk }
 
 // `walk` begins where the technician stands, and ends at the spot.
 pub data Suggestion { spot: Cell, reason: Reason, walk: List<Cell>, estimate: Estimate }
@@ -68,7 +68,9 @@ pub fn advise(evidence: Evidence, position: Cell) -> Advice? {
   // the cell weak and passes can't make it good.
   claim if result == :out_of_reach {
     every cell: Cell {
-      if is_unknown_route_cell(evidence, cell) { is_beyond_help(evidence, position, cell) }
+      if is_unknown_route_cell(evidence, cell) {
+        is_beyond_help(evidence, cell, at => can_walk(evidence.plan.layout.ground, position, at))
+      }
     }
   }
 
@@ -95,7 +97,9 @@ pub fn advise(evidence: Evidence, position: Cell) -> Advice? {
   estimator = Estimator(evidence)
   needs = needs_of(evidence)
   (spot, reason) = best_spot(estimator, distances, needs) else {
-    prove every cell, _ in needs.reasons { is_left(evidence, distances, cell) }
+    prove every cell, _ in needs.reasons {
+      is_beyond_help(evidence, cell, at => distances.reaches(at))
+    }
 
     return if needs.reasons.any((cell, _) => evidence.status(cell) is :unknown) {
       :out_of_reach
@@ -125,7 +129,9 @@ fn best_spot(estimator: Estimator, distances: Distances, needs: Needs) -> (Cell,
   }
 
   claim if result is none {
-    every cell, _ in needs.reasons { is_left(estimator.evidence, distances, cell) }
+    every cell, _ in needs.reasons {
+      is_beyond_help(estimator.evidence, cell, at => distances.reaches(at))
+    }
   }
 
   claim if result is some((spot, _)) {

@@ -32,9 +32,10 @@ proof fn passes_by_places(
     for_passes.has(place) == (places.has(place) and not evidence.has_standing_failure_at(place))
   }
 
-  claim could_passes_make_good(evidence, distances, cell) == every failed_at in doubt.failures {
-    any place in for_passes { is_on_or_between_spec(cell, place, failed_at) }
-  }
+  claim could_passes_make_good(evidence, cell, at => distances.reaches(at))
+    == every failed_at in doubt.failures {
+      any place in for_passes { is_on_or_between_spec(cell, place, failed_at) }
+    }
 
   prove every failure in evidence.readings {
     every place: Cell {
@@ -57,7 +58,8 @@ pub proof fn no_reading_within_reach_helps(
 ) {
   spec ground = before.plan.layout.ground
 
-  require before.due_status(cell) is :unknown and is_beyond_help(before, position, cell)
+  require before.due_status(cell) is :unknown
+    and is_beyond_help(before, cell, at => can_walk(ground, position, at))
   require after.adds_to(before) and ground.has(cell)
   require every reading in after.readings {
     before.readings.has(reading) or can_walk(ground, position, reading.at)
@@ -80,6 +82,6 @@ pub proof fn no_reading_within_reach_helps(
   if before.has_ever_failed_at(cell) { return }
   unknown_has_a_failure(before, cell)
   prove if any failure in before.readings { before.is_in_the_way(failure, cell) } {
-    has_a_lasting_failure(before, position, cell)
+    not could_passes_make_good(before, cell, at => can_walk(ground, position, at))
   }
 }

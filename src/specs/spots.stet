@@ -1,38 +1,19 @@
 // Which places are of use for a cell, and when none is left, for the claims.
 part of spots
 
-pub spec fn is_beyond_help(evidence: Evidence, position: Cell, cell: Cell) -> Bool {
-  ground = evidence.plan.layout.ground
-  not can_walk(ground, position, cell)
-    and (evidence.has_ever_failed_at(cell) or every place: Cell {
-      if can_walk(ground, position, place) and is_near_and_in_sight(evidence.plan, cell, place) {
-        is_measured_as_near(evidence, cell, place)
-          and (evidence.is_measured_since_opening_of_spec(cell, place)
-            or not could_rule_out_a_failure(evidence, cell, place)
-            or (has_nearer_pass(evidence, cell, place)
-              and has_a_lasting_failure(evidence, position, cell)))
-      }
-    })
-}
-
-// A failure keeps the cell from being good, and no pass that they can walk to would rule it out.
-spec fn has_a_lasting_failure(evidence: Evidence, position: Cell, cell: Cell) -> Bool {
-  any failure in evidence.readings {
-    evidence.is_in_the_way(failure, cell) and every place: Cell {
-      not (can_walk(evidence.plan.layout.ground, position, place)
-        and would_pass_rule_out(evidence, cell, place, failure.at))
-    }
-  }
-}
-
-// What's true of a cell that has no spot.
-pub spec fn is_left(evidence: Evidence, distances: Distances, cell: Cell) -> Bool {
+// Someone who can get to just those places has nothing more to measure for the cell, which isn't
+// one of them. If it has a reading of its own, none from nearby counts. Otherwise it has been
+// measured from the nearest place in range, and from each other place that could still settle it.
+//
+// `spot_for` says this of the cells that its search reached. The advice says it of the cells that
+// have a safe walk, so that its claim doesn't take the search's word for those.
+pub spec fn is_beyond_help(evidence: Evidence, cell: Cell, can_get_to: fn(Cell) -> Bool) -> Bool {
   opaque
-  not distances.reaches(cell)
+  not can_get_to(cell)
     and (evidence.has_current_reading_at(cell)
       or evidence.has_ever_failed_at(cell)
       or every place: Cell {
-        if distances.reaches(place)
+        if can_get_to(place)
             and evidence.plan.layout.ground.has(place)
             and is_near_and_in_sight(evidence.plan, cell, place) {
           is_measured_as_near(evidence, cell, place)
@@ -40,18 +21,22 @@ pub spec fn is_left(evidence: Evidence, distances: Distances, cell: Cell) -> Boo
               or evidence.is_measured_since_opening_of_spec(cell, place)
               or not could_rule_out_a_failure(evidence, cell, place)
               or (has_nearer_pass(evidence, cell, place)
-                and not could_passes_make_good(evidence, distances, cell)))
+                and not could_passes_make_good(evidence, cell, can_get_to)))
         }
       })
 }
 
 // Each failure that keeps the cell from being good would be ruled out by a pass within reach.
-spec fn could_passes_make_good(evidence: Evidence, distances: Distances, cell: Cell) -> Bool {
+spec fn could_passes_make_good(
+  evidence: Evidence,
+  cell: Cell,
+  can_get_to: fn(Cell) -> Bool,
+) -> Bool {
   opaque
   every failure in evidence.readings {
     if evidence.is_in_the_way(failure, cell) {
       any place: Cell {
-        distances.reaches(place) and would_pass_rule_out(evidence, cell, place, failure.at)
+        can_get_to(place) and would_pass_rule_out(evidence, cell, place, failure.at)
       }
     }
   }
