@@ -1,11 +1,12 @@
 // Plans a whole round of spots, by the survey's rules for the next one.
+import ./choice { Candidate, Gain }
 import ./estimate { Estimator }
 import ./evidence { Evidence, Status }
 import ./grid { Cell, Grid }
 import ./layout { Ground }
 import ./needs { Needs, Reason, is_unknown_route_cell }
 import ./spots { spot_for }
-import ./survey { Candidate, Gain, Suggestion }
+import ./survey { Suggestion }
 import ./walking { Distances, is_open }
 
 pub type Outcome = measure | held | done | out_of_reach
@@ -116,10 +117,11 @@ fn choose_stops(
     invariant every stop in stops { outlook.supposed.is_measured_in_latest_revision(stop.spot) }
 
     outlook.update_needs(estimator)
-    (goal, goal_reason) = outlook.best_spot(distances, stops.last()?.reason == :edge) else break
+    goal = outlook.best_spot(distances, stops.last()?.reason) else break
 
     // They measure a cell of an edge as they come to it, and don't walk over it and return.
-    (spot, reason) = outlook.first_edge_on(distances.walk_to(ground, goal)) else (goal, goal_reason)
+    (spot, reason) =
+      outlook.first_edge_on(distances.walk_to(ground, goal.spot)) else (goal.spot, goal.reason)
     walk = distances.walk_to(ground, spot)
     stops.push(Suggestion { spot, reason, walk, estimate: estimator.at(spot) })
     outlook.suppose_passes([spot], layout.cells_within_required_distance(spot))
@@ -273,7 +275,7 @@ fn Outlook.update_needs(edit self, estimator: Estimator) {
 
   for cell, _ in needs.reasons {
     if earlier.reasons.has(cell) { continue }
-    @set_uncertainty(cell, survey.uncertainty(estimator.at(cell), threshold_dbm))
+    @set_uncertainty(cell, choice.uncertainty(estimator.at(cell), threshold_dbm))
   }
 
   for cell in earlier.stretch_ends.difference(needs.stretch_ends) { @add_to_gains(cell, 0.0, -1) }
@@ -303,28 +305,21 @@ fn Outlook.add_to_gains(edit self, cell: Cell, uncertainty: F64, stretch_ends: I
   }
 }
 
-// Every stop can be walked to from every other, so a cell's spot doesn't depend on `distances`.
-fn Outlook.best_spot(edit self, distances: Distances, is_at_an_edge: Bool) -> (Cell, Reason)? {
+// The candidates are those that `next` would have, and the cells of the edges.
+fn Outlook.best_spot(edit self, distances: Distances, last_reason: Reason?) -> Candidate? {
   proved require @needs_only_unmeasured_cells()
   claim identical(@supposed, old @supposed)
-  claim if result is some((spot, _)) {
-    distances.reaches(spot) and not @supposed.is_measured_in_latest_revision(spot)
+  claim if result is some(best) {
+    distances.reaches(best.spot) and not @supposed.is_measured_in_latest_revision(best.spot)
   }
 
-  var candidates = List<Candidate>(), is_edge_unfinished = false
-  span = survey.span_of(@supposed.plan.layout)
-  for cell in @edges {
-    steps = distances.steps_to(cell) else continue
-    candidates.push(Candidate { spot: cell, reason: @reason_on_edge(cell), steps })
-    if is_at_an_edge and steps <= span { is_edge_unfinished = true }
-  }
+  layout = @supposed.plan.layout
+  on_edges = @edges.filter_map(cell => {
+    Candidate { spot: cell, reason: @reason_on_edge(cell), steps: try distances.steps_to(cell) }
+  })
 
-  for cell, reason in @needs.reasons {
-    invariant every candidate in candidates {
-      distances.reaches(candidate.spot)
-        and not @supposed.is_measured_in_latest_revision(candidate.spot)
-    }
-
+  may_explore = not choice.is_edge_unfinished(layout, last_reason, on_edges)
+  needed = choice.candidates_for(@needs, distances, (cell, reason) => {
     invariant every other, found in @spots {
       if found is some(spot) {
         @supposed.plan.layout.has_within_required_distance(spot, other)
@@ -332,23 +327,27 @@ fn Outlook.best_spot(edit self, distances: Distances, is_at_an_edge: Bool) -> (C
       }
     }
 
-    // Where routes are close together, exploring could otherwise draw them away from an edge.
-    if reason is :unknown and is_edge_unfinished { continue }
-    found = @spots.get_or_insert_by(cell, () => spot_for(@supposed, distances, cell))
-    spot = found else continue
-    steps = distances.steps_to(spot) else panic("a spot can be reached")
-    candidates.push(Candidate { spot, reason, steps })
-    if reason is :unknown and not @gains.has(spot) {
-      @gains[spot] = survey.gain_at(@supposed, @needs, @uncertainties, spot)
-    }
-  }
+    if reason is :unknown and not may_explore { return none }
 
-  best = try survey.shortlist(@supposed.plan.layout, candidates).max_by(candidate => {
-    gain = if candidate.reason is :unknown { @gains.get(candidate.spot) } else { none }
-    survey.appeal(@supposed.plan.layout, gain, candidate.steps)
+    // Every stop can be walked to from every other, so a cell's spot doesn't depend on `distances`.
+    spot = try @spots.get_or_insert_by(cell, () => spot_for(@supposed, distances, cell))
+    if reason is :unknown and not @gains.has(spot) {
+      @gains[spot] = choice.gain_at(@supposed, @needs, @uncertainties, spot)
+    }
+
+    spot
   })
 
-  (best.spot, best.reason)
+  prove every candidate in on_edges + needed {
+    distances.reaches(candidate.spot)
+      and not @supposed.is_measured_in_latest_revision(candidate.spot)
+  }
+
+  choice.best_of(
+    layout,
+    on_edges + needed,
+    spot => @gains.get(spot) else panic("its gain was kept"),
+  )
 }
 
 fn Outlook.first_edge_on(self, walk: [Cell]) -> (Cell, Reason)? {

@@ -185,12 +185,12 @@ test "what's kept from stop to stop is what would be worked out afresh" {
     outlook.update_needs(estimator)
     expect outlook.needs == needs_of(outlook.supposed)
     for spot, kept in outlook.gains {
-      fresh = survey.gain_at(outlook.supposed, outlook.needs, outlook.uncertainties, spot)
+      fresh = choice.gain_at(outlook.supposed, outlook.needs, outlook.uncertainties, spot)
       expect kept.stretch_ends == fresh.stretch_ends
       expect (kept.uncertainty - fresh.uncertainty).abs() < 1e-9
     }
 
-    (spot, _) = outlook.best_spot(distances, is_at_an_edge: false) else break
+    Candidate { spot, .. } = outlook.best_spot(distances, last_reason: none) else break
     outlook.suppose_passes([spot], layout.cells_within(800, spot))
   }
 }

@@ -1,8 +1,9 @@
-// Picks the next measuring spot.
-import ./estimate { Estimate, Estimator, most_spread_db }
+// Advises a technician where to measure next, or that nothing is left for them.
+import ./choice { Candidate }
+import ./estimate { Estimate, Estimator }
 import ./evidence { Evidence }
 import ./grid { Cell, Grid }
-import ./layout { Ground, Layout }
+import ./layout { Ground }
 import ./needs { Needs, Reason, is_at_border, is_unknown_route_cell, needs_of }
 import ./spots { is_beyond_help, is_measured_from_outside, spot_for }
 import ./walking { Distances, can_walk, is_open, is_safe_walk }
@@ -96,7 +97,7 @@ pub fn advise(evidence: Evidence, position: Cell) -> Advice? {
   distances = try walking.distances_from(ground, position)
   estimator = Estimator(evidence)
   needs = needs_of(evidence)
-  (spot, reason) = best_spot(estimator, distances, needs) else {
+  Candidate { spot, reason, .. } = best_spot(estimator, distances, needs) else {
     prove every cell, _ in needs.reasons {
       is_beyond_help(evidence, cell, at => distances.reaches(at))
     }
@@ -116,14 +117,8 @@ pub fn advise(evidence: Evidence, position: Cell) -> Advice? {
   })
 }
 
-// From 0 to 1. It's highest far from any reading, where the estimate is near the threshold.
-pub fn uncertainty(estimate: Estimate, threshold_dbm: Int) -> F64 {
-  margin = F64(estimate.dbm - threshold_dbm) / estimate.spread_db
-  estimate.spread_db / most_spread_db * (1.0 + (-margin * margin / 2.0).exp()) / 2.0
-}
-
-// The spot whose worth best makes up for the walk there.
-fn best_spot(estimator: Estimator, distances: Distances, needs: Needs) -> (Cell, Reason)? {
+// Works out from the evidence all that the choice rests on.
+fn best_spot(estimator: Estimator, distances: Distances, needs: Needs) -> Candidate? {
   proved require every cell, _ in needs.reasons {
     not estimator.evidence.has_current_reading_at(cell)
   }
@@ -134,85 +129,19 @@ fn best_spot(estimator: Estimator, distances: Distances, needs: Needs) -> (Cell,
     }
   }
 
-  claim if result is some((spot, _)) {
-    distances.reaches(spot)
-      and not estimator.evidence.is_measured_since(spot, estimator.evidence.plan.revision)
+  claim if result is some(best) {
+    distances.reaches(best.spot)
+      and not estimator.evidence.is_measured_since(best.spot, estimator.evidence.plan.revision)
   }
 
   evidence = estimator.evidence
   (layout, criteria) = (evidence.plan.layout, evidence.plan.layout.criteria)
   var uncertainties = layout.ground.map_cells(_ => 0.0)
   for cell, _ in needs.reasons {
-    uncertainties.set(cell, uncertainty(estimator.at(cell), criteria.weak_below_dbm))
+    uncertainties.set(cell, choice.uncertainty(estimator.at(cell), criteria.weak_below_dbm))
   }
 
-  candidates = needs.reasons.filter_map((cell, reason) => {
-    spot = try spot_for(evidence, distances, cell)
-    Candidate { spot, reason, steps: distances.steps_to(spot) else panic("a spot can be reached") }
-  })
-
-  best = try shortlist(layout, candidates).max_by(candidate => {
-    gain = if candidate.reason is :unknown {
-      some(gain_at(evidence, needs, uncertainties, candidate.spot))
-    } else {
-      none
-    }
-
-    appeal(layout, gain, candidate.steps)
-  })
-
-  (best.spot, best.reason)
-}
-
-pub data Candidate { spot: Cell, reason: Reason, steps: Size }
-
-// Between close routes, exploring can be worth more than any edge. So it isn't considered while an
-// edge or a recheck is within a walk of twice the required distance.
-pub fn shortlist(layout: Layout, candidates: [Candidate]) -> List<Candidate> {
-  claim result.is_empty() == candidates.is_empty()
-  claim every candidate in result { candidates.has(candidate) }
-
-  most_cm = 2 * layout.criteria.good_within_cm
-  urgent = candidates.filter(candidate => candidate.reason is not :unknown)
-  if urgent.any(candidate => candidate.steps * layout.cell_cm <= most_cm) {
-    urgent
-  } else {
-    candidates
-  }
-}
-
-// How many cells of a straight route one reading can settle.
-pub fn span_of(layout: Layout) -> Int { 2 * layout.required_cells() + 1 }
-
-// How well a spot's worth makes up for the walk there. Only one that explores has a gain.
-pub fn appeal(layout: Layout, gain: Gain?, steps: Int) -> F64 {
-  span = F64(span_of(layout))
-  worth = match gain {
-    // A reading in the middle of an unknown stretch leaves a piece to come back for.
-    some(Gain { uncertainty: total, stretch_ends }) => if stretch_ends > 0 {
-      total
-    } else {
-      total / 2.0
-    }
-
-    // An edge or a recheck settles few cells, but is worth more than a full span. Otherwise the
-    // technician would leave each patch half outlined, and have to come back.
-    none => 2.0 * span
-  }
-
-  // A spot that's worth twice as much may be one span farther away.
-  worth.log2() - F64(steps) / span
-}
-
-// What a reading would settle, added up over the cells in range that need one.
-pub data Gain { uncertainty: F64, stretch_ends: Int }
-
-pub fn gain_at(evidence: Evidence, needs: Needs, uncertainties: Grid<F64>, spot: Cell) -> Gain {
-  layout = evidence.plan.layout
-  settled = layout.cells_within_required_distance(spot)
-    .filter(cell => uncertainties.at(cell) > 0.0 and evidence.is_in_range(cell, spot))
-  Gain {
-    uncertainty: settled.sum(cell => uncertainties.at(cell)),
-    stretch_ends: settled.count(cell => needs.stretch_ends.has(cell)),
-  }
+  candidates =
+    choice.candidates_for(needs, distances, (cell, _) => spot_for(evidence, distances, cell))
+  choice.best_of(layout, candidates, spot => choice.gain_at(evidence, needs, uncertainties, spot))
 }
