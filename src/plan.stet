@@ -29,13 +29,16 @@ pub data Tile {
 pub Tile is store.Row {
   version = 2
   fn upgrade(take old: TileV1) -> Tile {
-    // The earliest versions didn't save this, and their floors can't be told from later ones. But a
-    // cell has always reopened when it was rebuilt, so that was no later than its opening.
+    // The old `rebuilt_in` is dropped on purpose. The earliest versions didn't save one, so it may
+    // be just the default, and their floors can't be told from later ones.
     _ = old.rebuilt_in
     Tile {
       modeled_dbm: old.modeled_dbm,
       opened_in: old.opened_in,
       modeled_at_opening_dbm: old.modeled_at_opening_dbm,
+
+      // A cell has always reopened when it was rebuilt, so this is the latest that it can have
+      // been.
       rebuilt_in: old.opened_in,
     }
   }
@@ -56,6 +59,24 @@ fn Tile.new(modeled_dbm: Int) -> Tile {
 
 fn Tile.reopened(self, revision: Revision) -> Tile {
   Tile { ..self, opened_in: revision, modeled_at_opening_dbm: @modeled_dbm }
+}
+
+// The tile in the next revision, given what the new layout means for its cell.
+fn Tile.revised(
+  self,
+  revision: Revision,
+  modeled_dbm: Int,
+  opening_due: Revision,
+  is_rebuilt: Bool,
+) -> Tile {
+  tile = Tile { ..self, modeled_dbm }
+  if is_rebuilt {
+    return Tile { ..tile.reopened(revision), rebuilt_in: revision }
+  }
+
+  has_shifted = (modeled_dbm - @modeled_at_opening_dbm).abs() >= noticeable_shift_db
+  if has_shifted or opening_due == revision { return tile.reopened(revision) }
+  Tile { ..tile, opened_in: max(@opened_in, opening_due) }
 }
 
 // What a reading would show if the model were right.
@@ -112,73 +133,71 @@ pub fn Plan.revised(self, take layout: Layout) -> Plan {
     }
   }
 
-  error.check(
-    layout.cell_cm == @layout.cell_cm
-      and layout.ground.width() == @layout.ground.width()
-      and layout.ground.height() == @layout.ground.height(),
-    "a floor's grid and its cells keep their sizes",
-    code: "bad_layout",
-  )
-
-  // An obstacle decides which readings are in sight of each cell within the required distance. If
-  // those didn't all reopen, new shelving could hide a failure and so turn a weak cell good.
-  criteria = layout.criteria
-  is_near_obstacle = cells_near(
-    layout,
-    changed_obstacles(@layout, layout),
-    max(criteria.reopen_within_cm, criteria.good_within_cm),
-  )
-  is_near_antenna = cells_near(layout, changed_antennas(@layout, layout), criteria.reopen_within_cm)
-  revision = @revision + 1
-
-  // A longer required distance brings more cells near each earlier change. Those reopen as
-  // of the change, so what has been measured since then still counts.
-  rebuilt_nearby = if criteria.good_within_cm > @layout.criteria.good_within_cm {
-    some(@last_rebuilt_within(criteria.good_within_cm))
-  } else {
-    none
-  }
-
+  check_same_grid(@layout, layout)
+  (revision, due) = (@revision + 1, @openings_due(layout))
   tiles = @tiles.map_cells(cell => {
-    tile = Tile { ..@tiles.at(cell), modeled_dbm: radio.modeled_dbm(layout, cell) }
-    if layout.ground.at(cell).loss_db != @layout.ground.at(cell).loss_db {
-      return Tile { ..tile.reopened(revision), rebuilt_in: revision }
-    }
-
-    has_shifted = (tile.modeled_dbm - tile.modeled_at_opening_dbm).abs() >= noticeable_shift_db
-    if has_shifted or is_near_obstacle.at(cell) or is_near_antenna.at(cell) {
-      return tile.reopened(revision)
-    }
-
-    rebuilt = rebuilt_nearby else return tile
-    Tile { ..tile, opened_in: max(tile.opened_in, rebuilt.at(cell)) }
+    @tiles.at(cell).revised(
+      revision,
+      modeled_dbm: radio.modeled_dbm(layout, cell),
+      opening_due: due.at(cell),
+      is_rebuilt: is_obstacle_changed(@layout.ground.at(cell), layout.ground.at(cell)),
+    )
   })
 
   Plan { revision, layout, tiles }
 }
 
-fn cells_near(layout: Layout, places: [Cell], distance: Centimeters) -> Grid<Bool> {
-  claim result.is_rectangle(layout.ground.width(), layout.ground.height())
+fn check_same_grid(before: Layout, after: Layout) {
+  claim succeeds == has_same_grid(before, after)
+
+  error.check(
+    after.cell_cm == before.cell_cm
+      and after.ground.width() == before.ground.width()
+      and after.ground.height() == before.ground.height(),
+    "a floor's grid and its cells keep their sizes",
+    code: "bad_layout",
+  )
+}
+
+// For each cell, the revision as of which a new layout reopens it. That's the next revision near a
+// change, and 1 if there's no need.
+fn Plan.openings_due(self, layout: Layout) -> Grid<Revision> {
+  spec required_cm = layout.criteria.good_within_cm
+  proved require has_same_grid(@layout, layout)
+  claim result.is_rectangle(@tiles.width(), @tiles.height())
   claim every cell: Cell {
     if result.has(cell) {
-      result.at(cell) == any place in places { are_within(distance, layout.cell_cm, place, cell) }
+      if is_near_a_change(@layout, layout, cell) {
+        result.at(cell) == @revision + 1
+      } else if required_cm > @layout.criteria.good_within_cm {
+        result.at(cell) <= @revision and @was_last_rebuilt_near(cell, required_cm, result.at(cell))
+      } else {
+        result.at(cell) == 1
+      }
     }
   }
 
-  var is_near = layout.ground.map_cells(_ => false)
-  for center in places { mark(edit is_near, layout.cells_within(distance, center)) }
-
-  is_near
-}
-
-fn mark(edit marks: Grid<Bool>, cells: [Cell]) {
-  claim marks.rows.size == old marks.rows.size
-    and every y, row in marks.rows { row.size == (old marks).rows[y].size }
-  claim every cell: Cell {
-    if marks.has(cell) { marks.at(cell) == ((old marks).at(cell) or cells.has(cell)) }
+  // A longer required distance brings more cells near each earlier change. Those reopen as of the
+  // change, so what has been measured since then still counts.
+  (criteria, revision) = (layout.criteria, @revision + 1)
+  var due: Grid<Revision> = if criteria.good_within_cm > @layout.criteria.good_within_cm {
+    @last_rebuilt_within(criteria.good_within_cm)
+  } else {
+    @tiles.map_cells(_ => 1)
   }
 
-  for marked in cells { marks.set(marked, true) }
+  // An obstacle decides which readings are in sight of each cell within the required distance. If
+  // those didn't all reopen, new shelving could hide a failure and so turn a weak cell good.
+  around_obstacles_cm = max(criteria.reopen_within_cm, criteria.good_within_cm)
+  raise_around(edit due, layout, changed_obstacles(@layout, layout), around_obstacles_cm, revision)
+  raise_around(
+    edit due,
+    layout,
+    changed_antennas(@layout, layout),
+    criteria.reopen_within_cm,
+    revision,
+  )
+  due
 }
 
 // For each cell, the last revision in which a wall or shelving changed within that distance.
@@ -220,6 +239,27 @@ fn Plan.last_rebuilt_within(self, distance: Centimeters) -> Grid<Revision> {
   latest
 }
 
+fn raise_around(
+  edit revisions: Grid<Revision>,
+  layout: Layout,
+  places: [Cell],
+  distance: Centimeters,
+  least: Revision,
+) {
+  proved require revisions.is_rectangle(layout.ground.width(), layout.ground.height())
+  claim revisions.is_rectangle(layout.ground.width(), layout.ground.height())
+  claim every cell: Cell {
+    if revisions.has(cell) {
+      is_near = any place in places { are_within(distance, layout.cell_cm, place, cell) }
+      revisions.at(cell) == max((old revisions).at(cell), if is_near { least } else { 1 })
+    }
+  }
+
+  for place in places {
+    raise_to(edit revisions, layout.cells_within(distance, place), least)
+  }
+}
+
 fn raise_to(edit revisions: Grid<Revision>, cells: [Cell], least: Revision) {
   claim revisions.rows.size == old revisions.rows.size
     and every y, row in revisions.rows { row.size == (old revisions).rows[y].size }
@@ -232,7 +272,12 @@ fn raise_to(edit revisions: Grid<Revision>, cells: [Cell], least: Revision) {
   for raised in cells { revisions.set(raised, max(revisions.at(raised), least)) }
 }
 
-// Where a wall or shelving has come, gone or changed. A restriction doesn't affect the signal.
+// Whether a wall or shelving has come, gone or turned into the other. A restriction isn't an
+// obstacle, since it doesn't affect the signal.
+fn is_obstacle_changed(before: Ground, after: Ground) -> Bool {
+  before != after and (before.is_solid or after.is_solid)
+}
+
 fn changed_obstacles(before: Layout, after: Layout) -> List<Cell> {
   proved require has_same_grid(before, after)
   claim every place: Cell {
@@ -248,7 +293,7 @@ fn changed_obstacles(before: Layout, after: Layout) -> List<Cell> {
             and (place.y < y or (place.y == y and place.x < x)))
       }
 
-      if ground.loss_db != before.ground.rows[y][x].loss_db { cells.push(Cell { x, y }) }
+      if is_obstacle_changed(before.ground.rows[y][x], ground) { cells.push(Cell { x, y }) }
     }
   }
 
