@@ -1,5 +1,4 @@
-// The routes that work from the evidence: the plant manager's report, the estimate for one cell,
-// and the technician's next spot.
+// The routes for the plant manager's report, and the estimate for one cell.
 import error
 import json { Json }
 import server/http { Request, SignedIn }
@@ -8,19 +7,15 @@ import ./access
 import ./estimate { Estimator }
 import ./evidence { Evidence, Status }
 import ./grid { Cell, Coordinate }
-import ./itinerary { Outcome }
-import ./layout { CellSize, Dbm, Route }
-import ./needs { Reason }
+import ./layout { Dbm, Route }
 import ./plan { Revision }
 import ./state { database }
 import ./stretches { Stretch }
-import ./survey { Suggestion }
 
 pub fn add_routes(edit router: http.Router<Text>) {
   router.with(http.Options { slow: :finish }, group => {
     group.read("GET /floors/:id/coverage", show_report)
     group.read("GET /floors/:id/estimate", show_estimate)
-    group.read("GET /floors/:id/next", show_next_step)
   })
 }
 
@@ -209,50 +204,6 @@ fn show_estimate(caller: SignedIn<Text>, request: Request, id: Str, place: Place
       estimate_dbm: estimate.dbm,
       spread_db: (estimate.spread_db * 10.0).round() / 10.0,
       modeled_dbm: evidence.plan.tiles.at(cell).expected_dbm(),
-    }
-  })
-}
-
-pub data Spot is Json {
-  at: Cell,
-  reason: Reason,
-  estimate_dbm: Dbm,
-  walk_cm: Int,
-  walk: List<Cell>,
-}
-
-pub fn Spot.new(suggestion: Suggestion, cell_cm: CellSize) -> Spot {
-  Spot {
-    at: suggestion.spot,
-    reason: suggestion.reason,
-    estimate_dbm: suggestion.estimate.dbm,
-    walk_cm: (suggestion.walk.size - 1) * cell_cm,
-    walk: suggestion.walk,
-  }
-}
-
-data NextStep is Json { revision: Revision, outcome: Outcome, spot: Spot? = none }
-
-// `place` is where the technician stands.
-fn show_next_step(caller: SignedIn<Text>, request: Request, id: Str, place: Place) -> NextStep {
-  claim if succeeds { access.viewer_for(floor_id: id) returned _ }
-
-  now = Clock.now()
-  database.read(request, state => {
-    viewer = access.viewer_for(state, caller, id, :view)
-    evidence = access.evidence_at(state, viewer, now)
-    held = access.held_by_others(state, viewer, caller.id, now)
-    advice = survey.advise_around(evidence, held, Cell { x: place.x, y: place.y })
-      else fail error.bad_request("a walk has to begin on an open cell", code: "bad_cell")
-    revision = evidence.plan.revision
-    match advice {
-      :held => NextStep { revision, outcome: :held }
-      :done => NextStep { revision, outcome: :done }
-      :out_of_reach => NextStep { revision, outcome: :out_of_reach }
-      :measure(suggestion) => {
-        spot = Spot(suggestion, evidence.plan.layout.cell_cm)
-        NextStep { revision, outcome: :measure, spot }
-      }
     }
   })
 }

@@ -15,6 +15,7 @@ import ./access
 import ./accounts
 import ./coverage
 import ./floors
+import ./next_spot
 import ./readings
 import ./rounds
 import ./state { database }
@@ -42,6 +43,7 @@ fn add_routes(edit router: http.Router<Text>) {
   teams.add_routes(edit router)
   readings.add_routes(edit router)
   coverage.add_routes(edit router)
+  next_spot.add_routes(edit router)
   rounds.add_routes(edit router)
   router.health("/healthz", () => true)
 }

@@ -7,10 +7,10 @@ import server/private_rows { Private }
 import server/slots
 import server/verbs { Verbs }
 import ./access { Viewer }
-import ./coverage { Spot }
 import ./grid { Cell, Coordinate }
 import ./itinerary { Outcome }
 import ./layout { Layout }
+import ./next_spot { Spot }
 import ./plan { Revision }
 import ./state { database, Round, State, is_rest_of }
 import ./walking { cell_before, is_cut_off, is_safe_walk }
@@ -306,7 +306,7 @@ fn rest_of(round: Round, layout: Layout, from: Cell) -> RestOfRound {
   stops = List.filled_by(walks.size, i => {
     RemainingStop {
       at: round.stops[i],
-      walk_cm: (walks[i].size - 1) * layout.cell_cm,
+      walk_cm: walking.length_cm(walks[i], layout.cell_cm),
       walk: walks[i],
     }
   })

@@ -1,6 +1,6 @@
 // Where the technician can go, and the shortest way there.
 import ./grid { Cell, Grid }
-import ./layout { Ground }
+import ./layout { CellSize, Ground }
 
 // Each step is to an open cell that shares a side, so a walk can't cut a corner either.
 pub spec fn is_safe_walk(ground: Grid<Ground>, walk: [Cell]) -> Bool {
@@ -172,6 +172,9 @@ pub fn Distances.walk_to(self, ground: Grid<Ground>, goal: Cell) -> List<Cell> {
 
   backward.reversed()
 }
+
+// A walk includes the cell that it starts on, which takes no step.
+pub fn length_cm(walk: [Cell], cell_cm: CellSize) -> Int { (walk.size - 1) * cell_cm }
 
 // Returns a shortest walk to each stop from the one before, or none if there's no way to one.
 pub fn walks_through(ground: Grid<Ground>, start: Cell, stops: [Cell]) -> List<List<Cell>>? {
