@@ -9,7 +9,7 @@ import ./evidence { Reading }
 import ./grid { Cell }
 import ./layout { Dbm }
 import ./plan { Plan, Revision }
-import ./rounds
+import ./rounds/holding
 import ./state { database, State }
 
 pub fn add_routes(edit router: http.Router<Text>) {
@@ -33,7 +33,7 @@ fn record(caller: SignedIn<Text>, request: Request, id: Str, upload: Upload) -> 
     plan = access.current_plan(state, viewer)
     first_reading = state.readings.count_under(id)
     store_upload(edit state, id, plan, upload, tx.now)
-    rounds.release(edit state, viewer, first_reading, tx.now)
+    holding.release(edit state, viewer, first_reading, tx.now)
     Created(Recorded { recorded: upload.readings.size, latest_revision: plan.revision }).respond()
   })
 }
