@@ -32,10 +32,22 @@ pub data Round {
   held_until: Moment,
   stops: List<Cell>,            // those that are still held, in their order
   blocked: List<Cell>? = none,  // none in a round that was taken before these were saved
+  key: Text? = none,            // written by `key_to_save`, and read by `taken_with`
+}
 
-  // The idempotency key that it was taken with, or "" if there was none. It's none in a round that
-  // was taken before this was saved.
-  key: Text? = none,
+// The idempotency key of the request that took a round.
+pub type TakenWith =
+  | key(Text)
+  | no_key
+  | unrecorded  // The round is from a version that didn't save keys.
+
+// A request's key can't be empty, so that stands for having none. Saving a `TakenWith` would be
+// plainer, but earlier versions couldn't read it.
+pub fn key_to_save(key: Text?) -> Text { key else "" }
+
+pub fn Round.taken_with(self) -> TakenWith {
+  key = @key else return :unrecorded
+  if key.is_empty() { :no_key } else { :key(key) }
 }
 
 // Whether a round of that floor is the same one as before, with some or all of its stops.

@@ -8,7 +8,7 @@ import ../grid { Cell }
 import ../itinerary { Outcome }
 import ../next_spot { Spot }
 import ../plan { Revision }
-import ../state { database, Round, State }
+import ../state { database, Round, State, key_to_save }
 import ./holding
 
 pub type StopCount = Int where 1 <= it <= 200
@@ -22,7 +22,7 @@ pub data Wanted is Json {
   blocked: Blocked = [],
 }
 
-data TakenRound is Json {
+pub data TakenRound is Json {
   revision: Revision,
   outcome: Outcome,
   stops: List<Spot>,
@@ -33,52 +33,36 @@ data TakenRound is Json {
 // A round that has been planned but isn't held yet, and what it was planned around.
 data Proposal { round: TakenRound, held_by_others: Set<Cell>, reading_count: Int }
 
-pub fn take_round(caller: SignedIn<Text>, request: Request, id: Str, wanted: Wanted) -> Response {
+// `key` is the request's idempotency key, which is saved with the round.
+pub fn take_in_turn(
+  caller: SignedIn<Text>,
+  request: Request,
+  id: Str,
+  wanted: Wanted,
+  key: Text?,
+) -> Response {
   // Rounds that were planned at once would want the same spots, and all but one would have to start
   // again. So a floor's team takes turns, and nobody else may wait among them.
   _ = database.read(request, state => access.viewer_for(state, caller, id, :measure).role)
   answered = slots.run_when_free("rounds on {id}", () => 1, forever, () => {
     loop {
-      if try_to_take(caller, request, id, wanted) is some(response) { return response }
+      if try_to_take(caller, request, id, wanted, key) is some(response) { return response }
     }
   })
 
-  response =
-    answered else fail error.unavailable("the floor's earlier rounds took too long", code: "busy")
-  if response.is_repeat { check_repeat(caller, request, id, response) }
-  response
-}
-
-fn key_of(request: Request) -> Text { request.header("idempotency-key") else "" }
-
-// A round's walks are only safe, and its stops only theirs, for as long as it's held.
-fn check_repeat(caller: SignedIn<Text>, request: Request, id: Str, response: Response) {
-  body = response.bytes()?.utf8() else panic("a round's reply is JSON")
-  first = json.try_decode<TakenRound>(body) else panic("a round's reply can be read back")
-  now = Clock.now()
-  held = database.read(request, state => {
-    access.round_of(state, access.viewer_for(state, caller, id, :measure), caller.id, now)
-  })
-
-  if not first.may_be_repeated(key_of(request), held) {
-    fail error.conflict("that round has ended, so take a new one", code: "round_ended")
-  }
-}
-
-// `held` is the round that its taker has now. A later one can have the same revision, time and
-// stops, so the key tells them apart.
-fn TakenRound.may_be_repeated(self, key: Str, held: Round?) -> Bool {
-  if @stops.is_empty() { return true }
-  round = held else return false
-  round.revision == @revision
-    and round.held_until == @held_until
-    and (round.key is none or round.key == key)
+  answered else fail error.unavailable("the floor's earlier rounds took too long", code: "busy")
 }
 
 // Returns none if the floor changed too much while the round was being planned.
-fn try_to_take(caller: SignedIn<Text>, request: Request, id: Str, wanted: Wanted) -> Response? {
+fn try_to_take(
+  caller: SignedIn<Text>,
+  request: Request,
+  id: Str,
+  wanted: Wanted,
+  key: Text?,
+) -> Response? {
   // Planning takes too long to do while other writers wait.
-  (now, key) = (Clock.now(), key_of(request))
+  now = Clock.now()
   proposed = database.read(request, state => {
     propose(state, access.viewer_for(state, caller, id, :measure), caller.id, wanted, now)
   })
@@ -103,7 +87,7 @@ fn try_to_take(caller: SignedIn<Text>, request: Request, id: Str, wanted: Wanted
       held_until,
       stops: round.stops.map(stop => stop.at),
       blocked: wanted.blocked,
-      key,
+      key: key_to_save(key),
     })
 
     // A stop that was measured while the round was being planned is released at once.
