@@ -22,13 +22,23 @@ fn sign_up(name: Str) -> TestClient {
   as_user(name).with_login(anonymous().post("/join", "name={name}&password={name}+password", :form))
 }
 
+// Kills the server, as in a crash, and starts it again on the same data.
+fn restart() {
+  kill()
+  start([])
+}
+
+fn with_key(client: TestClient, key: Str) -> TestClient {
+  client.with_header("idempotency-key", key)
+}
+
 fn new_floor(name: Str, layout: Drawing = hall(20)) -> Text {
   json.object().put("name", name).put("layout", layout).finish()
 }
 
 // Returns the new floor's path.
-fn create_floor(planner: TestClient, name: Str = "Hall") -> Text {
-  "/floors/{planner.post("/floors", new_floor(name)).text_at("id")}"
+fn create_floor(planner: TestClient, drawing: Drawing = hall(20), name: Str = "Hall") -> Text {
+  "/floors/{planner.post("/floors", new_floor(name, drawing)).text_at("id")}"
 }
 
 fn give_role(planner: TestClient, floor: Str, name: Str, role: Str) -> Reply {
@@ -61,10 +71,9 @@ fn hire(planner: TestClient, floor: Str, name: Str, role: Str) -> TestClient {
 
 test "a floor is created once for each idempotency key, even across a crash" {
   with_server(() => {
-    ann = sign_up("ann").with_header("idempotency-key", "k")
+    ann = with_key(sign_up("ann"), "k")
     floor = create_floor(ann)
-    kill()
-    start([])
+    restart()
     expect create_floor(ann) == floor
     expect ann.get("/floors").int_at("floors.size") == 1
     expect anonymous().post("/floors", new_floor("Hall")).status() == 401
@@ -117,13 +126,12 @@ test "a layout is checked, saved and changed" {
 
     shelved = with_symbol(hall(20), cell(19, 4), "S")
     for _ in 0..2 {
-      reply = change_layout(ann.with_header("idempotency-key", "k"), floor, 1, shelved)
+      reply = change_layout(with_key(ann, "k"), floor, 1, shelved)
       expect reply.body == `{"revision":2,"reopened_cells":11}`
     }
 
     expect change_layout(ann, floor, each(1, 3), hall(20)).text_at("error") == "stale_revision"
-    kill()
-    start([])
+    restart()
     expect ann.get(floor).json_at("layout") == json.encode(shelved)
     expect ann.post("{floor}/reopen", `{"at":{"x":20,"y":2},"within_cm":100}`).status() == 400
     expect ann.post("{floor}/reopen", `{"at":{"x":9,"y":2},"within_cm":100}`).body
@@ -169,9 +177,7 @@ test "an upload is recorded whole or not at all" {
 }
 
 fn record_numbered(technician: TestClient, floor: Str, number: Int) -> Reply {
-  record(technician.with_header("idempotency-key", "key-{number}"), floor, [
-    (cell(number, 2), -110 - number),
-  ])
+  record(with_key(technician, "key-{number}"), floor, [(cell(number, 2), -110 - number)])
 }
 
 // `simulate` tries crashes, power losses, a full disk and failed syncs, at each write in turn.
@@ -371,7 +377,7 @@ fn with_crew(scenario: fn(Crew)) { with_crew_on(corridor(), scenario) }
 fn with_crew_on(drawing: Drawing, scenario: fn(Crew)) {
   with_server(() => {
     ann = sign_up("ann")
-    floor = "/floors/{ann.post("/floors", new_floor("Corridor", drawing)).text_at("id")}"
+    floor = create_floor(ann, drawing)
     (cyd, bob) = (hire(ann, floor, "Cyd", "technician"), hire(ann, floor, "bob", "technician"))
     scenario(Crew { floor, ann, bob, cyd, dee: hire(ann, floor, "dee", "manager") })
   })
@@ -501,8 +507,7 @@ test "a round's stops are left out of everyone else's, even after a restart" {
     expect next_from(ann, floor, 0).body == `{"revision":1,"outcome":"held"}`
     expect 0 <= next_from(bob, floor, 0).int_at("spot.at.x") <= 6
 
-    kill()
-    start([])
+    restart()
     expect crew.holds() == "bob 3, Cyd 17 10"
   })
 }
@@ -583,9 +588,35 @@ type Ending =
   | new_layout
   | demotion
   | removal
+  | all_measured
+  | replacement
+
+// Ends Bob's round, which has to be for 60 minutes, with stops at 3, 10 and 17.
+fn Crew.end_round(self, ending: Ending) {
+  Crew { floor, ann, bob, .. } = self
+  bob_id = @id_of("bob")
+  match ending {
+    :time_up => wait(60m)
+    :holder_deletes => expect bob.delete("{floor}/rounds/{bob_id}").status() == 204
+    :planner_deletes => expect ann.delete("{floor}/rounds/{bob_id}").status() == 204
+    :reopening => expect reopen_the_end(self).status() == 200
+    :new_layout => {
+      drawing = json.decode<Drawing>(ann.get(floor).json_at("layout"))
+      expect change_layout(ann, floor, 1, drawing).status() == 200
+    }
+    :demotion => expect give_role(ann, floor, "bob", "manager").status() == 200
+    :removal => expect ann.delete("{floor}/team/{bob_id}").status() == 204
+    :all_measured => record_at(bob, floor, [3, 10, 17])
+    :replacement => {
+      wait(1m)
+      expect take_round(with_key(bob, "other"), floor, 0, max_stops: 1).status() == 200
+    }
+  }
+}
 
 test "each way that a round ends frees its stops for good" {
-  ending = each(Ending.all)
+  // A measured stop isn't free, and a new round holds its own, so those two have other tests.
+  ending = each(Ending.all.filter(way => way is not :all_measured | :replacement))
   with_crew(crew => {
     Crew { floor, ann, bob, cyd, dee: _ } = crew
     bob_id = crew.id_of("bob")
@@ -594,16 +625,8 @@ test "each way that a round ends frees its stops for good" {
     expect next_from(cyd, floor, 20).text_at("outcome") == "held"
     expect give_role(ann, floor, "bob", "technician").status() == 200
     expect crew.holds() == "bob 3 10 17"
-    match ending {
-      :time_up => wait(60m)
-      :holder_deletes => expect bob.delete("{floor}/rounds/{bob_id}").status() == 204
-      :planner_deletes => expect ann.delete("{floor}/rounds/{bob_id}").status() == 204
-      :reopening => expect reopen_the_end(crew).status() == 200
-      :new_layout => expect change_layout(ann, floor, 1, corridor()).status() == 200
-      :demotion => expect give_role(ann, floor, "bob", "manager").status() == 200
-      :removal => expect ann.delete("{floor}/team/{bob_id}").status() == 204
-    }
 
+    crew.end_round(ending)
     expect crew.holds() == "" and next_from(cyd, floor, 20).text_at("outcome") == "measure"
     expect cyd.get("{floor}/rounds/{bob_id}?x=0&y=0").status() == 404
     expect give_role(ann, floor, "bob", "technician").status() == 200
@@ -673,7 +696,7 @@ test "people who ask at the same moment share the stops" {
 
 test "whatever fails, an acknowledged round is held, and no spot is held twice" {
   with_crew(crew => {
-    takers = [crew.bob, crew.cyd].map(taker => taker.with_header("idempotency-key", "k"))
+    takers = [crew.bob, crew.cyd].map(taker => with_key(taker, "k"))
     replies =
       simulate(() => tasks.map_index(2, i => take_round(takers[i], crew.floor, 0, max_stops: 2)))
     held = crew.holds()
@@ -690,7 +713,7 @@ test "whatever fails, an acknowledged round is held, and no spot is held twice" 
 
 test "a retried round is said to have ended, even if it couldn't begin there now" {
   with_crew(crew => {
-    bob = crew.bob.with_header("idempotency-key", "k")
+    bob = with_key(crew.bob, "k")
     _ = take_round(bob, crew.floor, 0)
     _ = change_layout(crew.ann, crew.floor, 1, with_symbol(corridor(), cell(0, 0), "X"))
     expect has_ended(take_round(bob, crew.floor, 0))
@@ -710,11 +733,10 @@ fn has_ended(retry: Reply) -> Bool {
 
 test "a retried round is repeated while it's held, and not once its way is restricted" {
   with_crew_on(wide_corridor(), crew => {
-    (floor, bob) = (crew.floor, crew.bob.with_header("idempotency-key", "k"))
+    (floor, bob) = (crew.floor, with_key(crew.bob, "k"))
     first = take_round(bob, floor, 0)
     expect stops_of(first) == [3, 10, 17] and take_round(bob, floor, 0).body == first.body
-    kill()
-    start([])
+    restart()
     expect take_round(bob, floor, 0).body == first.body
     record_at(crew.bob, floor, [3])
     expect take_round(bob, floor, 0).body == first.body and crew.holds() == "bob 10 17"
@@ -726,29 +748,26 @@ test "a retried round is repeated while it's held, and not once its way is restr
   })
 }
 
-test "a retried round is refused once it has run out, or been deleted, measured or replaced" {
-  ending = each("time", "deletion", "readings", "replacement")
+test "a retried round is refused however it has ended" {
+  ending = each(Ending.all)
   with_crew_on(wide_corridor(), crew => {
-    (floor, bob) = (crew.floor, crew.bob.with_header("idempotency-key", "k"))
+    (floor, bob) = (crew.floor, with_key(crew.bob, "k"))
     _ = take_round(bob, floor, 0)
+    crew.end_round(ending)
+    retry = take_round(bob, floor, 0)
     match ending {
-      "time" => wait(61m)
-      "deletion" => expect crew.bob.delete("{floor}/rounds/{crew.id_of("bob")}").status() == 204
-      "readings" => record_at(crew.bob, floor, [3, 10, 17])
-      else => {
-        wait(1m)
-        _ = take_round(crew.bob.with_header("idempotency-key", "other"), floor, 0, max_stops: 1)
-      }
+      :demotion => expect retry.status() == 403
+      :removal => expect retry.status() == 404
+      else => expect has_ended(retry)
     }
 
-    expect has_ended(take_round(bob, floor, 0))
-    expect crew.holds() == if ending == "replacement" { "bob 3" } else { "" }
+    expect crew.holds() == if ending is :replacement { "bob 3" } else { "" }
   })
 }
 
 test "a first reply with no stops is repeated, even if a round couldn't begin there now" {
   with_crew_on(wide_corridor(), crew => {
-    (floor, bob) = (crew.floor, crew.bob.with_header("idempotency-key", "k"))
+    (floor, bob) = (crew.floor, with_key(crew.bob, "k"))
     record_at(crew.bob, floor, [3, 10, 17])
     done = `{"revision":1,"outcome":"done","stops":[],"walk_cm":0}`
     for _ in 0..2 { expect take_round(bob, floor, 0).body == done }
@@ -759,7 +778,7 @@ test "a first reply with no stops is repeated, even if a round couldn't begin th
 
 test "a retried round is refused if it differs, or they may no longer take one" {
   with_crew(crew => {
-    (floor, bob) = (crew.floor, crew.bob.with_header("idempotency-key", "k"))
+    (floor, bob) = (crew.floor, with_key(crew.bob, "k"))
     _ = take_round(bob, floor, 0)
     expect take_round(bob, floor, 1).text_at("error") == "key_reused"
     _ = give_role(crew.ann, floor, "bob", "manager")
@@ -772,11 +791,12 @@ test "a retried round is refused if it differs, or they may no longer take one" 
 }
 
 type RoundKey = Int where 0 <= it < 3
+type StopNumber = Int where 0 <= it < 3  // The stops are at x 3, 10 and 17.
 
 type RoundStep =
   | ask(RoundKey)
   | ask_without_key
-  | measure_stop(RoundKey)
+  | measure_stop(StopNumber)
   | redraw(Column, Obstacle)
   | reopen
   | delete
@@ -800,7 +820,7 @@ test "a retry gets its round just while that's held, and never a walk that's clo
     for step in [RoundStep.ask(0)] + steps {
       match step {
         :ask(key) => if not firsts.has(key) {
-          firsts[key] = take_round(bob.with_header("idempotency-key", "{key}"), floor, 0)
+          firsts[key] = take_round(with_key(bob, "{key}"), floor, 0)
           latest = key
         }
         :ask_without_key => {
@@ -820,15 +840,12 @@ test "a retry gets its round just while that's held, and never a walk that's clo
         :reopen => revision = reopen_the_end(crew).int_at("revision")
         :delete => _ = bob.delete("{floor}/rounds/{crew.id_of("bob")}")
         :half_hour => wait(31m)
-        :crash => {
-          kill()
-          start([])
-        }
+        :crash => restart()
       }
 
       held = crew.holds()
       for key, first in firsts {
-        retry = take_round(bob.with_header("idempotency-key", "{key}"), floor, 0)
+        retry = take_round(with_key(bob, "{key}"), floor, 0)
         if retry.status() == 200 {
           expect walks_of(retry).all(walk => walk.all(at => drawing.rows[at.y][at.x] == '.'))
         }
@@ -844,15 +861,12 @@ test "a retry gets its round just while that's held, and never a walk that's clo
 
 test "an upload that's repeated within 30 days doesn't make an aged route good" {
   with_crew(crew => {
-    (floor, bob) = (crew.floor, crew.bob.with_header("idempotency-key", "k"))
+    (floor, bob) = (crew.floor, with_key(crew.bob, "k"))
     passes = [3, 10, 17].map(x => (cell(x, 0), -70))
     first = record(bob, floor, passes)
     for i, later in [25h, 24h * 29 - 25h] {
       wait(later)
-      if i == 1 {
-        kill()
-        start([])
-      }
+      if i == 1 { restart() }
 
       retry = record(bob, floor, passes)
       expect retry.status() == 201 and retry.body == first.body
@@ -864,7 +878,7 @@ test "an upload that's repeated within 30 days doesn't make an aged route good" 
 
 test "a reopening that's repeated after a day doesn't reopen a newer failure" {
   with_crew(crew => {
-    (floor, ann) = (crew.floor, crew.ann.with_header("idempotency-key", "k"))
+    (floor, ann) = (crew.floor, with_key(crew.ann, "k"))
     area = `{"at":{"x":10,"y":0},"within_cm":300}`
     first = ann.post("{floor}/reopen", area)
     record_at(crew.bob, floor, [10], dbm: -120, revision: 2)
@@ -902,8 +916,7 @@ test "no write to a floor is done again within 30 days, even after a restart" {
     saved = tables.map(name => stored_rows(name))
 
     wait(24h * 30 - 1m)
-    kill()
-    start([])
+    restart()
     for i, write in writes {
       retry = send_with_key(ann, write)
       if write.1 == "{floor}/rounds" {
@@ -919,7 +932,7 @@ test "no write to a floor is done again within 30 days, even after a restart" {
 
 // `write` is a method, a path and a body.
 fn send_with_key(client: TestClient, write: (Str, Text, Text)) -> Reply {
-  client.with_header("idempotency-key", "{write.0}{write.1}").call(write.0, write.1, write.2)
+  with_key(client, "{write.0}{write.1}").call(write.0, write.1, write.2)
 }
 
 // `asker` picks up the round of the member who has that name.
@@ -982,8 +995,7 @@ test "anyone on the team may pick up a round, even after a restart, and that cha
     rest = crew.pick_up(bob, "bob", 0)
     expect stops_of(rest) == [3, 10, 17]
 
-    kill()
-    start([])
+    restart()
     for asker in [ann, cyd, dee] { expect crew.pick_up(asker, "bob", 0).body == rest.body }
     eve = sign_up("eve")
     refusal = crew.pick_up(eve, "bob", 0)
@@ -1043,8 +1055,7 @@ test "a round that's picked up still goes around its own blocked cells, and nobo
     expect walks_of(crew.pick_up(bob, "bob", 0)) == walks_of(taken)
 
     record_at(cyd, floor, [3])
-    kill()
-    start([])
+    restart()
     expect legs_of(crew.pick_up(dee, "bob", 0)) == "10 in 1200, 1200 in all"
     expect crew.pick_up(bob, "bob", 5).text_at("error") == "bad_cell"
     expect legs_of(crew.pick_up(bob, "Cyd", 0)) == "17 in 1700, 1700 in all"
@@ -1199,7 +1210,7 @@ test "logging out ends a token, and only the right password gets another" {
 // A customer is one floor, with someone in each role.
 fn set_up_customer(name: Str) -> Customer {
   planner = sign_up(name)
-  floor = create_floor(planner, "{name} hall")
+  floor = create_floor(planner, name: "{name} hall")
   technician = hire(planner, floor, "{name}-technician", "technician")
   manager = hire(planner, floor, "{name}-manager", "manager")
   spare = sign_up("{name}-spare")
@@ -1241,7 +1252,7 @@ test "someone who has left a team can't tell what happens to its floor" {
   two_worlds.run(with_server, worlds => {
     (ann, bo, _) = (sign_up("ann"), sign_up("bo"), sign_up("meg"))
     tiny = draw([".."], routes: [route([cell(0, 0), cell(1, 0)])])
-    floor = "/floors/{ann.post("/floors", new_floor("Hall", tiny)).text_at("id")}"
+    floor = create_floor(ann, tiny)
     bo_id = give_role(ann, floor, "bo", "planner").text_at("member_id")
     expect ann.delete("{floor}/team/{bo_id}").status() == 204
     _ = worlds.secretly(owner: ann, outsiders: [bo], () => {
@@ -1273,7 +1284,7 @@ test "the replies follow from the readings and changes that were acknowledged" (
   with_server(() => {
     ann = sign_up("ann")
     var drawing = hall(8), plan = Plan(Layout(drawing)), readings = List<Reading>()
-    floor = "/floors/{ann.post("/floors", new_floor("Hall", drawing)).text_at("id")}"
+    floor = create_floor(ann, drawing)
     for step in steps {
       match step {
         :pass(x) | :failure(x) | :late_pass(x) => {
@@ -1294,10 +1305,7 @@ test "the replies follow from the readings and changes that were acknowledged" (
           plan = plan.with_area_reopened(cell(x, 0), 100)
         }
         :half_day => wait(13h)
-        :crash => {
-          kill()
-          start([])
-        }
+        :crash => restart()
       }
 
       expect_replies_from(Evidence(plan, readings, Clock.now()), ann, floor)
