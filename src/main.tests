@@ -3,71 +3,22 @@ import json
 import tasks
 import server/access_test { Customer }
 import server/request_search
-import server/scenarios {
-  Reply, TestClient, anonymous, as_user, kill, served_routes, start, stored_rows, wait,
-}
+import server/scenarios { Reply, TestClient, anonymous, as_user, served_routes, stored_rows, wait }
 import server/two_worlds
 import ./evidence { Evidence, Reading }
-import ./grid { Cell }
 import ./layout { Drawing, Layout }
 import ./plan { Plan }
-import ./samples { Obstacle, antenna, cell, draw, hall, route, with_symbol }
+import ./samples { Obstacle, cell, corridor, draw, hall, route, wide_corridor, with_symbol }
 import ./survey
+import ./scenes/crew { Crew, Ending, reopen_the_end, with_crew, with_crew_on }
+import ./scenes/requests {
+  change_layout, create_floor, failures_on, follow_advice, give_role, has_ended, hire, new_floor,
+  next_from, outline, record, record_at, restart, sign_up, stops_of, take_round, walks_of, with_key,
+}
 
 with scenarios
 
-fn with_server(scenario: fn()) { scenarios.run(main, scenario) }
-
-fn sign_up(name: Str) -> TestClient {
-  as_user(name).with_login(anonymous().post("/join", "name={name}&password={name}+password", :form))
-}
-
-// Kills the server, as in a crash, and starts it again on the same data.
-fn restart() {
-  kill()
-  start([])
-}
-
-fn with_key(client: TestClient, key: Str) -> TestClient {
-  client.with_header("idempotency-key", key)
-}
-
-fn new_floor(name: Str, layout: Drawing = hall(20)) -> Text {
-  json.object().put("name", name).put("layout", layout).finish()
-}
-
-// Returns the new floor's path.
-fn create_floor(planner: TestClient, drawing: Drawing = hall(20), name: Str = "Hall") -> Text {
-  "/floors/{planner.post("/floors", new_floor(name, drawing)).text_at("id")}"
-}
-
-fn give_role(planner: TestClient, floor: Str, name: Str, role: Str) -> Reply {
-  planner.post("{floor}/team", json.object().put("name", name).put("role", role).finish())
-}
-
-fn change_layout(planner: TestClient, floor: Str, revision: Int, layout: Drawing) -> Reply {
-  planner.put(
-    "{floor}/layout",
-    json.object().put("revision", revision).put("layout", layout).finish(),
-  )
-}
-
-data SentReading is json.Json { at: Cell, dbm: Int }
-
-fn record(technician: TestClient, floor: Str, readings: [(Cell, Int)], revision: Int = 1) -> Reply {
-  sent = readings.map(((at, dbm)) => SentReading { at, dbm })
-  technician.post(
-    "{floor}/readings",
-    json.object().put("revision", revision).put("readings", sent).finish(),
-  )
-}
-
-// Signs someone up, and puts them on the floor's team.
-fn hire(planner: TestClient, floor: Str, name: Str, role: Str) -> TestClient {
-  person = sign_up(name)
-  expect give_role(planner, floor, name, role).status() == 200
-  person
-}
+pub fn with_server(scenario: fn()) { scenarios.run(main, scenario) }
 
 test "a floor is created once for each idempotency key, even across a crash" {
   with_server(() => {
@@ -197,17 +148,6 @@ test "whatever fails, an acknowledged reading is kept and a retry doesn't record
   })
 }
 
-// Lists the first route's stretches, as in "good 0-6, unknown 7-19".
-fn outline(client: TestClient, floor: Str) -> Text {
-  report = client.get("{floor}/coverage")
-  parts = List.filled_by(report.int_at("routes.0.stretches.size"), i => {
-    at = "routes.0.stretches.{i}"
-    "{report.text_at("{at}.status")} {report.int_at("{at}.from.x")}-{report.int_at("{at}.to.x")}"
-  })
-
-  parts.join(", ")
-}
-
 test "the manager gets each route in stretches, and every failure" {
   with_server(() => {
     ann = sign_up("ann")
@@ -294,18 +234,6 @@ test "a repaired patch is good only once its failure has been measured again" {
   })
 }
 
-// Follows the server's advice to its end, and returns the last outcome.
-fn follow_advice(technician: TestClient, floor: Str, start: Cell, signal: fn(Cell) -> Int) -> Text {
-  var here = start
-  loop {
-    step = technician.get("{floor}/next?x={here.x}&y={here.y}")
-    if step.text_at("outcome") != "measure" { return step.text_at("outcome") }
-    here = cell(step.int_at("spot.at.x"), step.int_at("spot.at.y"))
-    expect record(technician, floor, [(here, signal(here))], step.int_at("revision")).status()
-      == 201
-  }
-}
-
 test "two technicians who work at once outline a weak patch" {
   with_server(() => {
     ann = sign_up("ann")
@@ -362,79 +290,10 @@ test "a deleted floor is gone for its whole team" {
   })
 }
 
-// One row of 21 open cells, with a route along it.
-fn corridor() -> Drawing {
-  var drawing = draw([".".repeat(21)], [antenna(0, 0)], [route([cell(0, 0), cell(20, 0)])])
-  drawing.criteria.reopen_within_cm = 300
-  drawing
-}
-
-// Ann is the planner, Bob and Cyd are technicians, and Dee is a manager.
-data Crew { floor: Text, ann: TestClient, bob: TestClient, cyd: TestClient, dee: TestClient }
-
-fn with_crew(scenario: fn(Crew)) { with_crew_on(corridor(), scenario) }
-
-fn with_crew_on(drawing: Drawing, scenario: fn(Crew)) {
-  with_server(() => {
-    ann = sign_up("ann")
-    floor = create_floor(ann, drawing)
-    (cyd, bob) = (hire(ann, floor, "Cyd", "technician"), hire(ann, floor, "bob", "technician"))
-    scenario(Crew { floor, ann, bob, cyd, dee: hire(ann, floor, "dee", "manager") })
-  })
-}
-
-// Cells are given by their x, in the first row.
-fn take_round(
-  taker: TestClient,
-  floor: Str,
-  from: Int,
-  max_stops: Int = 200,
-  minutes: Int = 60,
-  blocked: [Int] = [],
-) -> Reply {
-  var body =
-    json.object().put("from", cell(from, 0)).put("max_stops", max_stops).put("minutes", minutes)
-  if not blocked.is_empty() { body = body.put("blocked", blocked.map(x => cell(x, 0))) }
-  taker.post("{floor}/rounds", body.finish())
-}
-
-fn record_at(
-  technician: TestClient,
-  floor: Str,
-  columns: [Int],
-  dbm: Int = -70,
-  revision: Int = 1,
-) {
-  expect record(technician, floor, columns.map(x => (cell(x, 0), dbm)), revision).status() == 201
-}
-
-// One field of each of a round's stops.
-fn stops_of(round: Reply, field: Str = "at.x") -> List<Int> {
-  List.filled_by(round.int_at("stops.size"), i => round.int_at("stops.{i}.{field}"))
-}
-
 fn has_only_reason(round: Reply, reason: Str) -> Bool {
   List
     .filled_by(round.int_at("stops.size"), i => round.text_at("stops.{i}.reason"))
     .all(given => given == reason)
-}
-
-// Lists the rounds as the manager sees them, as in "bob 3, Cyd 17 10".
-fn Crew.holds(self) -> Text {
-  listed = @dee.get("{@floor}/rounds")
-  rounds = List.filled_by(listed.int_at("rounds.size"), i => {
-    stops = List.filled_by(listed.int_at("rounds.{i}.stops.size"), j => {
-      listed.text_at("rounds.{i}.stops.{j}.x")
-    })
-
-    "{listed.text_at("rounds.{i}.name")} {stops.join(" ")}"
-  })
-
-  rounds.join(", ")
-}
-
-fn next_from(client: TestClient, floor: Str, x: Int) -> Reply {
-  client.get("{floor}/next?x={x}&y=0")
 }
 
 test "a round is no reading, and its stops are released as they're measured" {
@@ -457,10 +316,6 @@ test "a round is no reading, and its stops are released as they're measured" {
     expect take_round(bob, floor, 0).body
       == `{"revision":1,"outcome":"done","stops":[],"walk_cm":0}`
   })
-}
-
-fn reopen_the_end(crew: Crew) -> Reply {
-  crew.ann.post("{crew.floor}/reopen", `{"at":{"x":20,"y":0},"within_cm":0}`)
 }
 
 test "anyone's reading releases a stop, but only if it's for the round's revision" {
@@ -571,49 +426,6 @@ test "a round is held for its minutes, and then its stops are free" {
   })
 }
 
-fn Crew.id_of(self, name: Str) -> Text {
-  team = @ann.get("{@floor}/team")
-  ids = List.filled_by(
-    team.int_at("team.size"),
-    i => (team.text_at("team.{i}.name"), team.text_at("team.{i}.member_id")),
-  )
-  (ids.first_where(((other, _)) => other == name) else panic("they're on the team")).1
-}
-
-type Ending =
-  | time_up
-  | holder_deletes
-  | planner_deletes
-  | reopening
-  | new_layout
-  | demotion
-  | removal
-  | all_measured
-  | replacement
-
-// Ends Bob's round, which has to be for 60 minutes, with stops at 3, 10 and 17.
-fn Crew.end_round(self, ending: Ending) {
-  Crew { floor, ann, bob, .. } = self
-  bob_id = @id_of("bob")
-  match ending {
-    :time_up => wait(60m)
-    :holder_deletes => expect bob.delete("{floor}/rounds/{bob_id}").status() == 204
-    :planner_deletes => expect ann.delete("{floor}/rounds/{bob_id}").status() == 204
-    :reopening => expect reopen_the_end(self).status() == 200
-    :new_layout => {
-      drawing = json.decode<Drawing>(ann.get(floor).json_at("layout"))
-      expect change_layout(ann, floor, 1, drawing).status() == 200
-    }
-    :demotion => expect give_role(ann, floor, "bob", "manager").status() == 200
-    :removal => expect ann.delete("{floor}/team/{bob_id}").status() == 204
-    :all_measured => record_at(bob, floor, [3, 10, 17])
-    :replacement => {
-      wait(1m)
-      expect take_round(with_key(bob, "other"), floor, 0, max_stops: 1).status() == 200
-    }
-  }
-}
-
 test "each way that a round ends frees its stops for good" {
   // A measured stop isn't free, and a new round holds its own, so those two have other tests.
   ending = each(Ending.all.filter(way => way is not :all_measured | :replacement))
@@ -718,17 +530,6 @@ test "a retried round is said to have ended, even if it couldn't begin there now
     _ = change_layout(crew.ann, crew.floor, 1, with_symbol(corridor(), cell(0, 0), "X"))
     expect has_ended(take_round(bob, crew.floor, 0))
   })
-}
-
-// The corridor, with a second row beside it.
-fn wide_corridor() -> Drawing {
-  var drawing = corridor()
-  drawing.rows.push(".".repeat(21))
-  drawing
-}
-
-fn has_ended(retry: Reply) -> Bool {
-  retry.status() == 409 and retry.text_at("error") == "round_ended"
 }
 
 test "a retried round is repeated while it's held, and not once its way is restricted" {
@@ -947,12 +748,6 @@ fn legs_of(round: Reply) -> Text {
   "{legs.join(", ")}, {round.int_at("walk_cm")} in all"
 }
 
-fn walks_of(round: Reply) -> List<List<Cell>> {
-  List.filled_by(round.int_at("stops.size"), i => {
-    json.decode<List<Cell>>(round.json_at("stops.{i}.walk"))
-  })
-}
-
 test "a round that's picked up where it began has the same walks and time" {
   with_crew(crew => {
     taken = take_round(crew.bob, crew.floor, 0)
@@ -1087,18 +882,6 @@ test "a round that's picked up as a wall goes up is whole, or has ended" {
 
     expect replies[0].body == whole.body or replies[0].status() == 404
   })
-}
-
-// Lists the report's failures, as in "-120 at 10,0 reopened".
-fn failures_on(client: TestClient, floor: Str) -> Text {
-  report = client.get("{floor}/coverage")
-  failures = List.filled_by(report.int_at("failures.size"), i => {
-    at = json.decode<Cell>(report.json_at("failures.{i}.at"))
-    state = if report.json_at("failures.{i}.is_reopened") == "true" { "reopened" } else { "stands" }
-    "{report.int_at("failures.{i}.dbm")} at {at.x},{at.y} {state}"
-  })
-
-  failures.join(", ")
 }
 
 test "a lower threshold turns a failure into a pass, until it's set back" {

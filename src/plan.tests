@@ -1,7 +1,7 @@
 import bytes
 import ./evidence { Evidence }
 import ./layout { Drawing }
-import ./samples { antenna, cell, draw, hall, reading, route, statuses, with_symbol }
+import ./samples { antenna, cell, corridor, draw, hall, reading, route, statuses, with_symbol }
 
 // Draws an o for each cell that opened in the latest revision.
 fn opened(plan: Plan) -> List<Text> {
@@ -29,12 +29,12 @@ test "shelving reopens the cells near it and in its shadow, whether it comes or 
   expect plan.revision == 2 and plan.count_reopened_since(Plan(Layout(bare))) == 29
 }
 
-fn corridor(antennas: [Antenna]) -> Drawing { draw([".".repeat(40)], antennas) }
+fn long_row(antennas: [Antenna]) -> Drawing { draw([".".repeat(40)], antennas) }
 
 test "a moved antenna reopens both of its places, and not what another one serves" {
   plan = after_change(
-    corridor([antenna(0, 0), antenna(39, 0)]),
-    corridor([antenna(1, 0), antenna(39, 0)]),
+    long_row([antenna(0, 0), antenna(39, 0)]),
+    long_row([antenna(1, 0), antenna(39, 0)]),
   )
 
   // At x 5, the model goes from -63 to -60 dBm, and at x 6 only from -65 to -63.
@@ -42,7 +42,7 @@ test "a moved antenna reopens both of its places, and not what another one serve
 }
 
 test "a removed antenna reopens what it served" {
-  plan = after_change(corridor([antenna(0, 0), antenna(39, 0)]), corridor([antenna(39, 0)]))
+  plan = after_change(long_row([antenna(0, 0), antenna(39, 0)]), long_row([antenna(39, 0)]))
 
   // At x 18, the other antenna is only 2 dB weaker.
   expect opened(plan) == ["o".repeat(18) + ".".repeat(22)]
@@ -55,9 +55,9 @@ test "removing the only antenna reopens the cells behind many racks too" {
 }
 
 test "small changes add up" {
-  var plan = Plan(Layout(corridor([antenna(0, 0)])))
+  var plan = Plan(Layout(long_row([antenna(0, 0)])))
   for lost_db in 1..=3 {
-    next = plan.revised(Layout(corridor([Antenna { ..antenna(0, 0), power_dbm: -lost_db }])))
+    next = plan.revised(Layout(long_row([Antenna { ..antenna(0, 0), power_dbm: -lost_db }])))
     expect next.count_reopened_since(plan) == if lost_db < 3 { 3 } else { 40 }
     plan = next
   }
@@ -202,8 +202,7 @@ test "shelving that the earliest versions saved doesn't hide a failure from a lo
 }
 
 test "after an upgrade, a longer distance can let a pass clear the failure on its own cell" {
-  var drawing = draw([".".repeat(21)], [antenna(0, 0)], [route([cell(0, 0), cell(20, 0)])])
-  drawing.criteria.reopen_within_cm = 300
+  var drawing = corridor()
   plan = Plan(Layout(drawing)).with_area_reopened(cell(11, 0), 0)
   readings = [reading(10, 0, -120), reading(10, 0, -70, revision: 2)]
   expect Evidence(upgraded(plan), readings, Moment.epoch()).status(cell(10, 0)) is :weak

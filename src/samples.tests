@@ -34,6 +34,20 @@ pub fn hall(length: Int) -> Drawing {
   draw([row, row, row, row, row], [antenna(0, 0)], [route([cell(0, 2), cell(length - 1, 2)])])
 }
 
+// One row of 21 open cells, with a route along it.
+pub fn corridor() -> Drawing {
+  var drawing = draw([".".repeat(21)], [antenna(0, 0)], [route([cell(0, 0), cell(20, 0)])])
+  drawing.criteria.reopen_within_cm = 300
+  drawing
+}
+
+// The corridor, with a second row beside it.
+pub fn wide_corridor() -> Drawing {
+  var drawing = corridor()
+  drawing.rows.push(".".repeat(21))
+  drawing
+}
+
 // 22 rows, of which 1 to 3 are restricted from x 1 on. The required distance is 10 m.
 pub fn beside_a_lane(width: Int, routes: [Route]) -> Drawing {
   (open, lane) = (".".repeat(width), "." + "X".repeat(width - 1))
