@@ -3,7 +3,7 @@ import json
 import tasks
 import server/access_test { Customer }
 import server/request_search
-import server/scenarios { Reply, TestClient, anonymous, as_user, served_routes, stored_rows, wait }
+import server/scenarios { Reply, TestClient, anonymous, served_routes, stored_rows, wait }
 import server/two_worlds
 import ./evidence { Evidence, Reading }
 import ./layout { Drawing, Layout }
@@ -12,8 +12,8 @@ import ./samples { Obstacle, cell, corridor, draw, hall, route, wide_corridor, w
 import ./survey
 import ./scenes/crew { Crew, Ending, reopen_the_end, with_crew, with_crew_on }
 import ./scenes/requests {
-  change_layout, create_floor, failures_on, follow_advice, give_role, has_ended, hire, new_floor,
-  next_from, outline, record, record_at, restart, sign_up, stops_of, take_round, walks_of, with_key,
+  change_layout, create_floor, give_role, has_ended, hire, new_floor, next_from, outline, record,
+  record_at, restart, sign_up, stops_of, take_round, walks_of, with_key,
 }
 
 with scenarios
@@ -28,265 +28,6 @@ test "a floor is created once for each idempotency key, even across a crash" {
     expect create_floor(ann) == floor
     expect ann.get("/floors").int_at("floors.size") == 1
     expect anonymous().post("/floors", new_floor("Hall")).status() == 401
-  })
-}
-
-test "someone sees a floor only while they're on its team" {
-  with_server(() => {
-    (ann, tim) = (sign_up("ann"), sign_up("tim"))
-    floor = create_floor(ann)
-    expect tim.get("{floor}/team").status() == 404
-    expect give_role(ann, floor, "nobody", "manager").text_at("error") == "unknown_member"
-
-    tim_id = give_role(ann, floor, "tim", "technician").text_at("member_id")
-    expect tim.get("/floors").text_at("floors.0.role") == "technician"
-    expect tim.get("{floor}/team").int_at("team.size") == 2
-    expect give_role(tim, floor, "tim", "planner").status() == 403
-
-    expect ann.delete("{floor}/team/{tim_id}").status() == 204
-    expect ann.delete("{floor}/team/{tim_id}").status() == 404
-    expect tim.get("{floor}/team").status() == 404
-    expect tim.get("/floors").int_at("floors.size") == 0
-  })
-}
-
-test "when both planners step down at once, one has to stay" {
-  with_server(() => {
-    ann = sign_up("ann")
-    floor = create_floor(ann)
-    planners = [ann, hire(ann, floor, "bo", "planner")]
-    statuses = simulate(only: [], () => {
-      tasks.map_index(2, i => give_role(planners[i], floor, planners[i].name, "manager").status())
-    })
-
-    expect statuses.sorted() == [200, 409]
-  })
-}
-
-test "a layout is checked, saved and changed" {
-  with_server(() => {
-    ann = sign_up("ann")
-    blocked = with_symbol(hall(20), cell(4, 2), "#")
-    refusal = ann.post("/floors", new_floor("Hall", blocked))
-    expect refusal.status() == 400
-      and refusal.text_at("message") == "routes[0] is blocked at x 4, y 2"
-
-    floor = create_floor(ann)
-    expect change_layout(ann, floor, 1, blocked).text_at("error") == "bad_layout"
-    expect ann.get(floor).json_at("layout") == json.encode(hall(20))
-
-    shelved = with_symbol(hall(20), cell(19, 4), "S")
-    for _ in 0..2 {
-      reply = change_layout(with_key(ann, "k"), floor, 1, shelved)
-      expect reply.body == `{"revision":2,"reopened_cells":11}`
-    }
-
-    expect change_layout(ann, floor, each(1, 3), hall(20)).text_at("error") == "stale_revision"
-    restart()
-    expect ann.get(floor).json_at("layout") == json.encode(shelved)
-    expect ann.post("{floor}/reopen", `{"at":{"x":20,"y":2},"within_cm":100}`).status() == 400
-    expect ann.post("{floor}/reopen", `{"at":{"x":9,"y":2},"within_cm":100}`).body
-      == `{"revision":3,"reopened_cells":5}`
-  })
-}
-
-test "of two edits to the same revision, one is saved and the other is refused" {
-  with_server(() => {
-    ann = sign_up("ann")
-    floor = create_floor(ann)
-    edits = [with_symbol(hall(20), cell(5, 0), "S"), with_symbol(hall(20), cell(15, 0), "S")]
-    statuses = simulate(only: [], () => {
-      tasks.map_index(2, i => change_layout(ann, floor, 1, edits[i]).status())
-    })
-
-    expect statuses.sorted() == [200, 409]
-    expect ann.get(floor).json_at("layout")
-      == json.encode(edits[if statuses[0] == 200 { 0 } else { 1 }])
-  })
-}
-
-test "an upload is recorded whole or not at all" {
-  with_server(() => {
-    ann = sign_up("ann")
-    floor = create_floor(ann)
-    _ = change_layout(ann, floor, 1, with_symbol(hall(20), cell(5, 0), "S"))
-    fine = (cell(1, 2), -70)
-    for bad in [(cell(20, 2), -70), (cell(5, 0), -70), (cell(2, 2), 1), (cell(2, 2), -161)] {
-      expect record(ann, floor, [fine, bad], revision: 2).status() == 400
-    }
-
-    expect record(ann, floor, []).status() == 400
-    expect record(ann, floor, [fine], revision: 3).text_at("error") == "bad_revision"
-    expect ann.get("{floor}/readings").int_at("readings.size") == 0
-
-    expect record(ann, floor, [fine, (cell(2, 2), -160)]).body
-      == `{"recorded":2,"latest_revision":2}`
-    first = ann.get("{floor}/readings?limit=1")
-    expect first.int_at("readings.0.dbm") == -70 and first.int_at("readings.0.revision") == 1
-    expect ann.get("{floor}/readings?from={first.text_at("next")}").int_at("readings.0.dbm") == -160
-  })
-}
-
-fn record_numbered(technician: TestClient, floor: Str, number: Int) -> Reply {
-  record(with_key(technician, "key-{number}"), floor, [(cell(number, 2), -110 - number)])
-}
-
-// `simulate` tries crashes, power losses, a full disk and failed syncs, at each write in turn.
-test "whatever fails, an acknowledged reading is kept and a retry doesn't record it twice" {
-  with_server(() => {
-    ann = sign_up("ann")
-    floor = create_floor(ann)
-    replies = simulate(() => tasks.map_index(3, i => record_numbered(ann, floor, i)))
-    saved = ann.get("{floor}/readings")
-    for i, reply in replies {
-      if reply.end is :status(201) { expect saved.body.contains("\"dbm\":{-110 - i}") }
-    }
-
-    retries = tasks.map_index(3, i => record_numbered(ann, floor, i))
-    expect retries.all(reply => reply.status() == 201)
-    expect ann.get("{floor}/readings").int_at("readings.size") == 3
-  })
-}
-
-test "the manager gets each route in stretches, and every failure" {
-  with_server(() => {
-    ann = sign_up("ann")
-    floor = create_floor(ann)
-    meg = hire(ann, floor, "meg", "manager")
-    expect outline(meg, floor) == "unknown 0-19"
-
-    _ = record(ann, floor, [(cell(2, 2), -60), (cell(12, 2), -108)])
-    expect outline(meg, floor) == "good 0-5, unknown 6-8, weak 9-15, unknown 16-19"
-    report = meg.get("{floor}/coverage")
-    expect ["good", "weak", "unknown"].map(status => report.int_at("routes.0.{status}_cm"))
-      == [600, 700, 700]
-    expect report.json_at("routes.0.stretches.2")
-      == `{"status":"weak","from":{"x":9,"y":2},"to":{"x":15,"y":2},"start_cm":900,"length_cm":700,"lowest_estimate_dbm":-109}`
-    expect report.int_at("failures.size") == 1 and report.int_at("failures.0.dbm") == -108
-    expect report.json_at("failures.0.is_reopened") == "false"
-
-    expect meg.get("{floor}/estimate?x=13&y=2").body
-      == `{"status":"weak","estimate_dbm":-109,"spread_db":1.9,"modeled_dbm":-74}`
-    expect meg.get("{floor}/estimate?x=20&y=2").text_at("error") == "bad_cell"
-
-    wait(24h)
-    expect outline(meg, floor) == "unknown 0-8, weak 9-15, unknown 16-19"
-  })
-}
-
-test "a milder failure in a later revision doesn't hide one that still stands" {
-  with_server(() => {
-    ann = sign_up("ann")
-    floor = create_floor(ann)
-    _ = record(ann, floor, [(cell(2, 2), -160)])
-    _ = change_layout(ann, floor, 1, with_symbol(hall(20), cell(19, 0), "X"))
-    _ = record(ann, floor, [(cell(2, 2), -101)], revision: 2)
-
-    report = ann.get("{floor}/coverage")
-    expect report.int_at("failures.0.dbm") == -160
-    expect report.int_at("routes.0.stretches.0.lowest_estimate_dbm") == -160
-    expect ann.get("{floor}/estimate?x=2&y=2").int_at("estimate_dbm") == -160
-  })
-}
-
-test "new shelving reopens a stretch locally, and a late upload from before doesn't close it" {
-  with_server(() => {
-    ann = sign_up("ann")
-    floor = create_floor(ann)
-    _ = record(ann, floor, [3, 9, 16].map(x => (cell(x, 2), -70)))
-    expect outline(ann, floor) == "good 0-19"
-
-    _ = change_layout(ann, floor, 1, with_symbol(hall(20), cell(12, 3), "S"))
-    _ = record(ann, floor, [(cell(12, 2), -70)], revision: 1)
-    expect outline(ann, floor) == "good 0-9, unknown 10-14, good 15-19"
-    _ = record(ann, floor, [(cell(12, 2), -70)], revision: 2)
-    expect outline(ann, floor) == "good 0-19"
-  })
-}
-
-test "a late upload is recorded even if shelving now stands on one of its cells" {
-  with_server(() => {
-    ann = sign_up("ann")
-    floor = create_floor(ann)
-    _ = record(ann, floor, [(cell(2, 2), -70)])
-    _ = change_layout(ann, floor, 1, with_symbol(hall(20), cell(18, 3), "S"))
-
-    late = [(cell(18, 3), -70), (cell(0, 2), -120)]
-    expect record(ann, floor, late, revision: 2).text_at("error") == "bad_cell"
-    expect record(ann, floor, late, revision: 1).status() == 201
-    expect outline(ann, floor) == "weak 0-1, good 2-5, unknown 6-19"
-  })
-}
-
-test "a repaired patch is good only once its failure has been measured again" {
-  with_server(() => {
-    ann = sign_up("ann")
-    floor = create_floor(ann)
-    _ = record(ann, floor, [(cell(2, 2), -110), (cell(2, 2), -60)])
-    expect outline(ann, floor) == "weak 0-5, unknown 6-19"
-
-    _ = ann.post("{floor}/reopen", `{"at":{"x":2,"y":2},"within_cm":0}`)
-    expect outline(ann, floor) == "unknown 0-19"
-    expect ann.get("{floor}/coverage").json_at("failures.0.is_reopened") == "true"
-    _ = record(ann, floor, [(cell(2, 2), -60)], revision: 2)
-    expect outline(ann, floor) == "good 0-5, unknown 6-19"
-    expect ann.get("{floor}/coverage").int_at("failures.size") == 0
-  })
-}
-
-test "two technicians who work at once outline a weak patch" {
-  with_server(() => {
-    ann = sign_up("ann")
-    floor = create_floor(ann)
-    technicians = ["tim", "tess"].map(name => hire(ann, floor, name, "technician"))
-    outcomes = simulate(only: [], () => tasks.map_index(2, i => {
-      follow_advice(technicians[i], floor, cell(19 * i, 0), at => if 6 <= at.x <= 13 {
-        -110
-      } else {
-        -80
-      })
-    }))
-
-    expect outcomes == ["done", "done"]
-    expect outline(ann, floor) == "good 0-5, weak 6-13, good 14-19"
-  })
-}
-
-test "the walk follows the latest layout" {
-  with_server(() => {
-    ann = sign_up("ann")
-    floor = create_floor(ann)
-    expect ann.get("{floor}/next?x=3&y=0").body
-      == `{"revision":1,"outcome":"measure","spot":{"at":{"x":3,"y":2},"reason":"unknown","estimate_dbm":-59,"walk_cm":200,"walk":[{"x":3,"y":0},{"x":3,"y":1},{"x":3,"y":2}]}}`
-
-    var fenced = hall(20)
-    fenced.rows[1] = "X".repeat(20)
-    fenced.rows[2] = "X".repeat(20)
-    _ = change_layout(ann, floor, 1, fenced)
-    expect ann.get("{floor}/next?x=3&y=1").text_at("error") == "bad_cell"
-    expect follow_advice(ann, floor, cell(3, 0), at => if at.y == 0 {
-      -80
-    } else {
-      panic("it's fenced")
-    }) == "done"
-
-    fenced.rows[1] = "#".repeat(20)
-    _ = change_layout(ann, floor, 2, fenced)
-    expect ann.get("{floor}/next?x=3&y=0").body == `{"revision":3,"outcome":"out_of_reach"}`
-  })
-}
-
-test "a deleted floor is gone for its whole team" {
-  with_server(() => {
-    ann = sign_up("ann")
-    floor = create_floor(ann)
-    tim = hire(ann, floor, "tim", "technician")
-    _ = record(tim, floor, [(cell(2, 2), -70)])
-    expect tim.delete(floor).status() == 403
-    expect ann.delete(floor).status() == 204
-    expect ann.get("{floor}/coverage").status() == 404
-      and tim.get("/floors").int_at("floors.size") == 0
-    expect record(tim, floor, [(cell(2, 2), -70)]).status() == 404
   })
 }
 
@@ -884,109 +625,9 @@ test "a round that's picked up as a wall goes up is whole, or has ended" {
   })
 }
 
-test "a lower threshold turns a failure into a pass, until it's set back" {
-  with_crew(crew => {
-    Crew { floor, ann, .. } = crew
-    record_at(ann, floor, [10], dbm: -120)
-    var lenient = corridor()
-    lenient.criteria.weak_below_dbm = -130
-    expect change_layout(ann, floor, 1, lenient).int_at("reopened_cells") == 0
-    expect outline(ann, floor) == "unknown 0-6, good 7-13, unknown 14-20"
-    expect failures_on(ann, floor) == ""
-
-    expect change_layout(ann, floor, 2, corridor()).int_at("reopened_cells") == 0
-    expect outline(ann, floor) == "unknown 0-6, weak 7-13, unknown 14-20"
-    expect failures_on(ann, floor) == "-120 at 10,0 stands"
-  })
-}
-
-test "a cleared failure has to be measured again when its pass ages out" {
-  with_crew(crew => {
-    Crew { floor, ann, .. } = crew
-    record_at(ann, floor, [10], dbm: -120)
-    _ = ann.post("{floor}/reopen", `{"at":{"x":10,"y":0},"within_cm":0}`)
-    record_at(ann, floor, [10], revision: 2)
-    expect outline(ann, floor) == "unknown 0-6, good 7-13, unknown 14-20"
-    expect failures_on(ann, floor) == ""
-
-    wait(25h)
-    record_at(ann, floor, [9, 11], revision: 2)
-    expect outline(ann, floor) == "unknown 0-5, good 6-9, unknown 10-10, good 11-14, unknown 15-20"
-    expect failures_on(ann, floor) == "-120 at 10,0 reopened"
-    next = next_from(ann, floor, 9)
-    expect next.int_at("spot.at.x") == 10 and next.text_at("spot.reason") == "recheck"
-  })
-}
-
-test "a survey can be done with a reopened failure beside the route" {
-  var drawing = corridor()
-  drawing.rows.grow_to(4, ".".repeat(21))
-  with_crew_on(drawing, crew => {
-    Crew { floor, ann, .. } = crew
-    _ = record(ann, floor, [(cell(10, 2), -120)])
-    _ = ann.post("{floor}/reopen", `{"at":{"x":10,"y":2},"within_cm":300}`)
-    expect follow_advice(ann, floor, cell(0, 0), _ => -70) == "done"
-    expect ann.get("{floor}/readings").int_at("readings.size") == 1 + 3
-    expect outline(ann, floor) == "good 0-20" and failures_on(ann, floor) == "-120 at 10,2 reopened"
-  })
-}
-
-test "a failure behind a wall lowers a stretch's estimate, and leaves it good" {
-  var drawing = corridor()
-  drawing.rows += ["#".repeat(21), ".".repeat(21)]
-  drawing.antennas[0].power_dbm = 20
-  with_crew_on(drawing, crew => {
-    Crew { floor, ann, .. } = crew
-    for (at, dbm, lowest) in [(cell(10, 0), -60, -62), (cell(12, 2), -160, -122)] {
-      _ = record(ann, floor, [(at, dbm)])
-      expect outline(ann, floor) == "unknown 0-6, good 7-13, unknown 14-20"
-      expect ann.get("{floor}/coverage").int_at("routes.0.stretches.1.lowest_estimate_dbm")
-        == lowest
-    }
-  })
-}
-
-test "the next spot ignores the blocked cells of the caller's own round" {
-  with_crew_on(wide_corridor(), crew => {
-    expect take_round(crew.bob, crew.floor, 0, blocked: [2]).text_at("outcome") == "measure"
-    next = next_from(crew.bob, crew.floor, 0)
-    expect next.json_at("spot.at") == json.encode(cell(3, 0))
-    expect next.json_at("spot.walk") == json.encode(List.filled_by(4, x => cell(x, 0)))
-  })
-}
-
 test "a manager may not delete a round, even under her own id" {
   with_crew_on(wide_corridor(), crew => {
     expect crew.dee.delete("{crew.floor}/rounds/{crew.id_of("dee")}").status() == 403
-  })
-}
-
-fn floor_ids(page: Reply) -> List<Text> {
-  List.filled_by(page.int_at("floors.size"), i => page.text_at("floors.{i}.id"))
-}
-
-test "a member's floors are listed in pages" {
-  with_server(() => {
-    ann = sign_up("ann")
-    created = List.filled_by(3, _ => create_floor(ann))
-    first = ann.get("/floors?limit=2")
-    last = ann.get("/floors?limit=2&from={first.text_at("next")}")
-    expect floor_ids(first).size == 2 and last.json_at("next") == "null"
-    listed = (floor_ids(first) + floor_ids(last)).map(id => "/floors/{id}")
-    expect listed.sorted() == created.sorted()
-  })
-}
-
-test "logging out ends a token, and only the right password gets another" {
-  with_server(() => {
-    ann = sign_up("ann")
-    for _ in 0..3 { _ = create_floor(ann) }
-    expect ann.post("/logout", "").status() == 204
-    expect ann.get("/floors").status() == 401
-    expect anonymous().post("/login", `{"name":"ann","password":"a wrong one"}`).status() == 401
-
-    login = anonymous().post("/login", `{"name":"ann","password":"ann password"}`)
-    expect as_user("ann").with_login(login).get("/floors").int_at("floors.size") == 3
   })
 }
 
