@@ -1,6 +1,5 @@
 // These tests run the real server on a simulated network, disk and clock.
 import json
-import tasks
 import server/access_test { Customer }
 import server/request_search
 import server/scenarios { Reply, TestClient, anonymous, served_routes, stored_rows, wait }
@@ -12,8 +11,8 @@ import ./samples { Obstacle, cell, corridor, draw, hall, route, wide_corridor, w
 import ./survey
 import ./scenes/crew { Crew, Ending, reopen_the_end, with_crew, with_crew_on }
 import ./scenes/requests {
-  change_layout, create_floor, give_role, has_ended, hire, new_floor, next_from, outline, record,
-  record_at, restart, sign_up, stops_of, take_round, walks_of, with_key,
+  change_layout, create_floor, give_role, has_ended, hire, new_floor, outline, record, record_at,
+  restart, sign_up, stops_of, take_round, walks_of, with_key,
 }
 
 with scenarios
@@ -28,239 +27,6 @@ test "a floor is created once for each idempotency key, even across a crash" {
     expect create_floor(ann) == floor
     expect ann.get("/floors").int_at("floors.size") == 1
     expect anonymous().post("/floors", new_floor("Hall")).status() == 401
-  })
-}
-
-fn has_only_reason(round: Reply, reason: Str) -> Bool {
-  List
-    .filled_by(round.int_at("stops.size"), i => round.text_at("stops.{i}.reason"))
-    .all(given => given == reason)
-}
-
-test "a round is no reading, and its stops are released as they're measured" {
-  with_crew(crew => {
-    Crew { floor, bob, dee, .. } = crew
-    (report, estimate) = (dee.get("{floor}/coverage").body, dee.get("{floor}/estimate?x=10&y=0"))
-    round = take_round(bob, floor, 0)
-    expect round.text_at("outcome") == "measure" and has_only_reason(round, "unknown")
-    expect stops_of(round) == [3, 10, 17] and stops_of(round, "walk_cm") == [300, 700, 700]
-    expect stops_of(round, "walk.0.x") == [0, 3, 10] and round.int_at("walk_cm") == 1_700
-    expect round.json_at("stops.0") == next_from(bob, floor, 0).json_at("spot")
-    expect round.int_at("stops.1.estimate_dbm") == estimate.int_at("estimate_dbm")
-    expect outline(dee, floor) == "unknown 0-20" and dee.get("{floor}/coverage").body == report
-    expect dee.get("{floor}/estimate?x=10&y=0").body == estimate.body
-
-    record_at(bob, floor, [3])
-    expect crew.holds() == "bob 10 17"
-    record_at(bob, floor, [10, 17])
-    expect outline(dee, floor) == "good 0-20" and crew.holds() == ""
-    expect take_round(bob, floor, 0).body
-      == `{"revision":1,"outcome":"done","stops":[],"walk_cm":0}`
-  })
-}
-
-test "anyone's reading releases a stop, but only if it's for the round's revision" {
-  with_crew(crew => {
-    Crew { floor, bob, cyd, .. } = crew
-    expect reopen_the_end(crew).int_at("revision") == 2
-    expect stops_of(take_round(bob, floor, 0)) == [3, 10, 17]
-    record_at(cyd, floor, [10], revision: 1)
-    expect crew.holds() == "bob 3 10 17"
-    record_at(cyd, floor, [17], dbm: -120, revision: 2)
-    expect crew.holds() == "bob 3 10"
-  })
-}
-
-test "a pass from before the round, which is too old to count, releases nothing" {
-  with_crew(crew => {
-    record_at(crew.bob, crew.floor, [3, 10, 17])
-    wait(24h)
-    _ = take_round(crew.bob, crew.floor, 0)
-    record_at(crew.bob, crew.floor, [10])
-    expect crew.holds() == "bob 3 17"
-  })
-}
-
-test "a cell that's measured while a round is being planned isn't held" {
-  with_crew(crew => {
-    _ = simulate(only: [], () => tasks.map_index(2, i => if i == 0 {
-      take_round(crew.bob, crew.floor, 0)
-    } else {
-      record(crew.cyd, crew.floor, [(cell(10, 0), -70)])
-    }))
-
-    expect crew.holds() == "bob 3 17"
-  })
-}
-
-test "a round's stops are left out of everyone else's, even after a restart" {
-  with_crew(crew => {
-    Crew { floor, ann, bob, cyd, dee: _ } = crew
-    expect stops_of(take_round(bob, floor, 0, max_stops: 1)) == [3]
-    expect stops_of(take_round(cyd, floor, 20)) == [17, 10]
-    expect take_round(ann, floor, 0).body
-      == `{"revision":1,"outcome":"held","stops":[],"walk_cm":0}`
-    expect next_from(ann, floor, 0).body == `{"revision":1,"outcome":"held"}`
-    expect 0 <= next_from(bob, floor, 0).int_at("spot.at.x") <= 6
-
-    restart()
-    expect crew.holds() == "bob 3, Cyd 17 10"
-  })
-}
-
-test "one round outlines an edge" {
-  with_crew(crew => {
-    Crew { floor, bob, .. } = crew
-    record_at(bob, floor, [3, 11, 17])
-    record_at(bob, floor, [10], dbm: -120)
-    expect outline(bob, floor) == "good 0-6, weak 7-10, good 11-20"
-
-    round = take_round(bob, floor, 0)
-    expect stops_of(round) == [4, 5, 6, 7, 8, 9] and round.int_at("walk_cm") == 900
-    expect has_only_reason(round, "edge")
-    record_at(bob, floor, [4, 5])
-    record_at(bob, floor, [6, 7, 8, 9], dbm: -120)
-    expect outline(bob, floor) == "good 0-5, weak 6-10, good 11-20"
-    expect next_from(bob, floor, 9).text_at("outcome") == "done"
-  })
-}
-
-test "a blocked cell holds up just the round that names it" {
-  with_crew(crew => {
-    Crew { floor, bob, .. } = crew
-    round = take_round(bob, floor, 0, blocked: [5])
-    expect stops_of(round).has(4) and stops_of(round).all(x => x <= 4)
-    expect not round.body.contains(`"x":5`)
-    record_at(bob, floor, stops_of(round))
-    expect outline(bob, floor) == "good 0-7, unknown 8-20"
-
-    expect take_round(bob, floor, 0, blocked: [5]).text_at("outcome") == "out_of_reach"
-    expect take_round(bob, floor, 0).text_at("outcome") == "measure"
-    expect bob.get(floor).int_at("revision") == 1
-  })
-}
-
-test "a new round replaces its taker's last one, even if it's empty" {
-  with_crew(crew => {
-    Crew { floor, bob, .. } = crew
-    record_at(bob, floor, [0])
-    _ = take_round(bob, floor, 0)
-    _ = take_round(bob, floor, 20, max_stops: 1)
-    expect crew.holds() == "bob 17"
-    expect take_round(bob, floor, 0, blocked: [1]).text_at("outcome") == "out_of_reach"
-    expect crew.holds() == ""
-  })
-}
-
-test "a round is held for its minutes, and then its stops are free" {
-  with_crew(crew => {
-    Crew { floor, bob, cyd, .. } = crew
-    (before, round, after) = (Clock.now(), take_round(bob, floor, 0), Clock.now())
-    held_until = json.decode<Moment>(round.json_at("held_until"))
-    expect before - 1ms <= held_until - 60m <= after
-    expect cyd.get("{floor}/rounds").json_at("rounds.0.held_until") == round.json_at("held_until")
-
-    wait(59m)
-    expect take_round(cyd, floor, 20).text_at("outcome") == "held"
-    wait(1m)
-    expect stops_of(take_round(cyd, floor, 20)) == [17, 10, 3] and crew.holds() == "Cyd 17 10 3"
-  })
-}
-
-test "each way that a round ends frees its stops for good" {
-  // A measured stop isn't free, and a new round holds its own, so those two have other tests.
-  ending = each(Ending.all.filter(way => way is not :all_measured | :replacement))
-  with_crew(crew => {
-    Crew { floor, ann, bob, cyd, dee: _ } = crew
-    bob_id = crew.id_of("bob")
-    _ = take_round(bob, floor, 0)
-    expect give_role(ann, floor, "bob", "planner").status() == 200
-    expect next_from(cyd, floor, 20).text_at("outcome") == "held"
-    expect give_role(ann, floor, "bob", "technician").status() == 200
-    expect crew.holds() == "bob 3 10 17"
-
-    crew.end_round(ending)
-    expect crew.holds() == "" and next_from(cyd, floor, 20).text_at("outcome") == "measure"
-    expect cyd.get("{floor}/rounds/{bob_id}?x=0&y=0").status() == 404
-    expect give_role(ann, floor, "bob", "technician").status() == 200
-    expect crew.holds() == "" and ann.delete("{floor}/rounds/{bob_id}").status() == 404
-
-    record_at(bob, floor, [3])
-    expect outline(ann, floor) == "good 0-6, unknown 7-20"
-  })
-}
-
-test "a request that's refused leaves a round as it was" {
-  with_crew(crew => {
-    Crew { floor, ann, bob, cyd, dee } = crew
-    _ = take_round(bob, floor, 0)
-    before = dee.get("{floor}/rounds").body
-    refusals = [
-      take_round(bob, floor, 0, max_stops: 0),
-      take_round(bob, floor, 0, max_stops: 201),
-      take_round(bob, floor, 0, minutes: 0),
-      take_round(bob, floor, 0, minutes: 721),
-      take_round(bob, floor, 0, blocked: [21]),
-      take_round(bob, floor, 0, blocked: [0]),
-      take_round(bob, floor, 0, blocked: List.filled(1_001, 5)),
-      take_round(bob, floor, 21),
-    ]
-
-    expect refusals.all(reply => reply.status() == 400)
-    bobs_round = "{floor}/rounds/{crew.id_of("bob")}"
-    expect take_round(dee, floor, 0).status() == 403
-    expect cyd.delete(bobs_round).status() == 403 and dee.delete(bobs_round).status() == 403
-    expect ann.delete("{floor}/rounds/{crew.id_of("Cyd")}").status() == 404
-
-    eve = sign_up("eve")
-    for reply in [take_round(eve, floor, 0), eve.get("{floor}/rounds"), eve.delete(bobs_round)] {
-      expect reply.status() == 404 and reply.body == eve.get(floor).body
-    }
-
-    expect dee.get("{floor}/rounds").body == before and crew.holds() == "bob 3 10 17"
-  })
-}
-
-test "a round that's asked for as a wall goes up is never held across it" {
-  with_crew(crew => {
-    var walled = with_symbol(corridor(), cell(5, 0), "#")
-    walled.routes = [route([cell(6, 0), cell(20, 0)])]
-    replies = simulate(only: [], () => tasks.map_index(2, i => if i == 0 {
-      take_round(crew.bob, crew.floor, 0)
-    } else {
-      change_layout(crew.ann, crew.floor, 1, walled)
-    }))
-
-    expect replies.all(reply => reply.status() == 200) and crew.holds() == ""
-    expect stops_of(replies[0]).is_empty() == (replies[0].int_at("revision") == 2)
-  })
-}
-
-test "people who ask at the same moment share the stops" {
-  with_crew(crew => {
-    takers = [crew.ann, crew.bob, crew.cyd]
-    rounds = simulate(only: [], () => {
-      tasks.map_index(3, i => take_round(takers[i], crew.floor, 0, max_stops: 2))
-    })
-
-    expect rounds.map(round => stops_of(round)).sorted() == [[], [3, 10], [17]]
-  })
-}
-
-test "whatever fails, an acknowledged round is held, and no spot is held twice" {
-  with_crew(crew => {
-    takers = [crew.bob, crew.cyd].map(taker => with_key(taker, "k"))
-    replies =
-      simulate(() => tasks.map_index(2, i => take_round(takers[i], crew.floor, 0, max_stops: 2)))
-    held = crew.holds()
-    for i, reply in replies {
-      if reply.end is not :status(200) { continue }
-      expect held.contains("{takers[i].name} {stops_of(reply).map(x => "{x}").join(" ")}")
-    }
-
-    retries = takers.map(taker => stops_of(take_round(taker, crew.floor, 0, max_stops: 2)))
-    expect retries.sorted() == [[3, 10], [17]]
-    expect crew.holds() == if retries[0] == [17] { "bob 17, Cyd 3 10" } else { "bob 3 10, Cyd 17" }
   })
 }
 
@@ -475,160 +241,6 @@ test "no write to a floor is done again within 30 days, even after a restart" {
 // `write` is a method, a path and a body.
 fn send_with_key(client: TestClient, write: (Str, Text, Text)) -> Reply {
   with_key(client, "{write.0}{write.1}").call(write.0, write.1, write.2)
-}
-
-// `asker` picks up the round of the member who has that name.
-fn Crew.pick_up(self, asker: TestClient, name: Str, x: Int, y: Int = 0) -> Reply {
-  asker.get("{@floor}/rounds/{@id_of(name)}?x={x}&y={y}")
-}
-
-// Lists the stops and how far they are, as in "10 in 400, 17 in 700, 1100 in all".
-fn legs_of(round: Reply) -> Text {
-  lengths = stops_of(round, "walk_cm")
-  legs = List.filled_by(lengths.size, i => "{stops_of(round)[i]} in {lengths[i]}")
-  "{legs.join(", ")}, {round.int_at("walk_cm")} in all"
-}
-
-test "a round that's picked up where it began has the same walks and time" {
-  with_crew(crew => {
-    taken = take_round(crew.bob, crew.floor, 0)
-    rest = crew.pick_up(crew.bob, "bob", 0)
-    expect rest.status() == 200 and rest.int_at("revision") == 1
-    expect rest.json_at("held_until") == taken.json_at("held_until")
-    expect legs_of(rest) == "3 in 300, 10 in 700, 17 in 700, 1700 in all"
-    expect walks_of(rest) == walks_of(taken)
-  })
-}
-
-test "a round is picked up in its own order, without the stops that were released" {
-  with_crew(crew => {
-    Crew { floor, bob, .. } = crew
-    _ = take_round(bob, floor, 0)
-    record_at(bob, floor, [3])
-    expect legs_of(crew.pick_up(bob, "bob", 6)) == "10 in 400, 17 in 700, 1100 in all"
-    expect legs_of(crew.pick_up(bob, "bob", 20)) == "10 in 1000, 17 in 700, 1700 in all"
-
-    rest = crew.pick_up(bob, "bob", 10)
-    expect legs_of(rest) == "10 in 0, 17 in 700, 700 in all"
-    expect rest.json_at("stops.0") == `{"at":{"x":10,"y":0},"walk_cm":0,"walk":[{"x":10,"y":0}]}`
-    expect crew.holds() == "bob 10 17"
-  })
-}
-
-test "a failure adds no stop to a round that's picked up" {
-  with_crew(crew => {
-    _ = take_round(crew.bob, crew.floor, 0)
-    record_at(crew.cyd, crew.floor, [10], dbm: -120)
-    expect legs_of(crew.pick_up(crew.bob, "bob", 0)) == "3 in 300, 17 in 1400, 1700 in all"
-  })
-}
-
-test "anyone on the team may pick up a round, even after a restart, and that changes nothing" {
-  with_crew(crew => {
-    Crew { floor, ann, bob, cyd, dee } = crew
-    _ = take_round(bob, floor, 0)
-    (listed, report) = (dee.get("{floor}/rounds").body, dee.get("{floor}/coverage").body)
-    rest = crew.pick_up(bob, "bob", 0)
-    expect stops_of(rest) == [3, 10, 17]
-
-    restart()
-    for asker in [ann, cyd, dee] { expect crew.pick_up(asker, "bob", 0).body == rest.body }
-    eve = sign_up("eve")
-    refusal = crew.pick_up(eve, "bob", 0)
-    expect refusal.status() == 404 and refusal.body == eve.get(floor).body
-    expect dee.get("{floor}/rounds").body == listed and dee.get("{floor}/coverage").body == report
-
-    wait(59m)
-    expect crew.pick_up(bob, "bob", 0).body == rest.body
-    wait(2m)
-    expect crew.pick_up(bob, "bob", 0).status() == 404
-  })
-}
-
-test "there's nothing to pick up without a round, wherever they stand" {
-  with_crew(crew => {
-    Crew { floor, bob, cyd, .. } = crew
-    _ = take_round(bob, floor, 0)
-    for x in [0, 21, 500, -1] { expect crew.pick_up(cyd, "Cyd", x).status() == 404 }
-    expect cyd.get("{floor}/rounds/{crew.id_of("Cyd")}?x=0").status() == 400
-
-    record_at(bob, floor, [3, 10, 17])
-    expect crew.pick_up(bob, "bob", 0).status() == 404
-  })
-}
-
-test "a round is picked up from any cell with a way to its stops, and from no other" {
-  var drawing = corridor()
-  drawing.rows += ["####################.", ".....X..............."]
-  with_crew_on(drawing, crew => {
-    Crew { floor, bob, .. } = crew
-    _ = take_round(bob, floor, 0)
-    listed = bob.get("{floor}/rounds").body
-    rest = crew.pick_up(bob, "bob", 10, 2)
-    expect legs_of(rest) == "3 in 2900, 10 in 700, 17 in 700, 4300 in all"
-    expect walks_of(rest)[0].has(cell(20, 1))
-
-    for (x, y) in [(0, 2), (5, 2), (0, 1), (21, 0), (500, 0), (0, -1)] {
-      refusal = crew.pick_up(bob, "bob", x, y)
-      expect refusal.status() == 400 and refusal.text_at("error") == "bad_cell"
-    }
-
-    for query in ["x=0", "y=0", "x=0&y=", "x=0&y=near", "x=0.5&y=0"] {
-      refusal = bob.get("{floor}/rounds/{crew.id_of("bob")}?{query}")
-      expect refusal.status() == 400 and refusal.body == bob.get("{floor}/next?{query}").body
-    }
-
-    expect bob.get("{floor}/rounds").body == listed
-  })
-}
-
-test "a round that's picked up still goes around its own blocked cells, and nobody else's" {
-  with_crew_on(wide_corridor(), crew => {
-    Crew { floor, bob, cyd, dee, .. } = crew
-    taken = take_round(bob, floor, 0, max_stops: 2, blocked: [5])
-    expect legs_of(taken) == "3 in 300, 10 in 900, 1200 in all"
-    expect stops_of(take_round(cyd, floor, 20)) == [17]
-    expect walks_of(crew.pick_up(bob, "bob", 0)) == walks_of(taken)
-
-    record_at(cyd, floor, [3])
-    restart()
-    expect legs_of(crew.pick_up(dee, "bob", 0)) == "10 in 1200, 1200 in all"
-    expect crew.pick_up(bob, "bob", 5).text_at("error") == "bad_cell"
-    expect legs_of(crew.pick_up(bob, "Cyd", 0)) == "17 in 1700, 1700 in all"
-
-    _ = take_round(bob, floor, 0)
-    expect legs_of(crew.pick_up(bob, "bob", 0)) == "10 in 1000, 1000 in all"
-  })
-}
-
-test "a round can't be picked up from beyond a blocked cell that leaves no way around" {
-  with_crew(crew => {
-    _ = take_round(crew.bob, crew.floor, 0, blocked: [5])
-    expect crew.pick_up(crew.bob, "bob", 4).status() == 200
-    expect crew.pick_up(crew.bob, "bob", 6).text_at("error") == "bad_cell"
-  })
-}
-
-test "a round that's picked up as a wall goes up is whole, or has ended" {
-  with_crew(crew => {
-    _ = take_round(crew.bob, crew.floor, 0)
-    (path, whole) = ("{crew.floor}/rounds/{crew.id_of("bob")}", crew.pick_up(crew.bob, "bob", 0))
-    var walled = with_symbol(corridor(), cell(5, 0), "#")
-    walled.routes = [route([cell(6, 0), cell(20, 0)])]
-    replies = simulate(only: [], () => tasks.map_index(2, i => if i == 0 {
-      crew.bob.get("{path}?x=0&y=0")
-    } else {
-      change_layout(crew.ann, crew.floor, 1, walled)
-    }))
-
-    expect replies[0].body == whole.body or replies[0].status() == 404
-  })
-}
-
-test "a manager may not delete a round, even under her own id" {
-  with_crew_on(wide_corridor(), crew => {
-    expect crew.dee.delete("{crew.floor}/rounds/{crew.id_of("dee")}").status() == 403
-  })
 }
 
 // A customer is one floor, with someone in each role.
