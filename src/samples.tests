@@ -84,6 +84,9 @@ table symbol(status: Status) -> Str {
   :unknown => "?"
 }
 
+// An x on a floor of 8 columns or more.
+pub type Column = Int where 0 <= it < 8
+
 pub type Index = Int where 0 <= it < 64
 pub type RequiredCm = Int where 0 <= it <= 400
 pub type Obstacle = wall | shelving | restricted
