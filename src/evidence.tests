@@ -1,5 +1,5 @@
 import ./layout { Drawing, Layout }
-import ./samples { cell, evidence_for, hall, reading, route, statuses, with_symbol }
+import ./samples { Index, cell, cell_at, evidence_for, hall, reading, route, statuses, with_symbol }
 
 const strong = -60
 const faint = -110
@@ -100,26 +100,24 @@ test "shelving that came while the required distance was shorter doesn't hide a 
   expect status_at(cell(5, 4), plan.revised(wide_hall(shelf: cell(5, 2))), readings) is :unknown
 }
 
-type Index = Int where 0 <= it < 48  // a cell that's off the route
 type Meters = Int where 0 <= it <= 6
-type Moves = List<(Index?, Meters)> where it.size <= 4
+type Moves = List<(Index<48>?, Meters)> where it.size <= 4
 
-fn cell_at(index: Index) -> Cell { cell(index % 12, index / 12) }
-
+// The first 48 cells are those that are off the route.
 test "statuses don't depend on whether the required distance was shorter as shelving moved" (
   moves: Moves,
-  measured: List<(Index, Bool, u8)>,
+  measured: List<(Index<48>, Bool, u8)>,
 ) {
   var steady = Plan(wide_hall(shelf: none)), varied = copy steady
   for (index, required_m) in moves {
-    shelf = index.map(at => cell_at(at))
+    shelf = index.map(at => cell_at(at, width: 12))
     steady = steady.revised(wide_hall(shelf))
     varied = varied.revised(wide_hall(shelf, required_m))
   }
 
   varied = varied.revised(steady.layout)
   readings = measured.map(((index, passes, turn)) => {
-    at = cell_at(index)
+    at = cell_at(index, width: 12)
     reading(at.x, at.y, if passes { strong } else { faint }, 1 + Int(turn) % steady.revision)
   })
 

@@ -4,7 +4,7 @@ import ./needs { needs_of }
 import ./plan { Plan }
 import ./samples {
   Arrangement, Index, RequiredCm, antenna, beside_a_lane, cell, cell_at, draw, evidence_for, hall,
-  reading, route, usual_criteria, with_symbol,
+  leaning_long, reading, reading_at, route, usual_criteria, with_symbol,
 }
 
 fn round_from(
@@ -246,25 +246,27 @@ fn edge_cells_on(evidence: Evidence, cells: [Cell]) -> List<Cell> {
   found
 }
 
+type StopLimit = Int where 1 <= it <= 64
+
 data Scene {
   arrangement: Arrangement,
-  passes: List<Index>,
-  reopened: Index,
-  held: List<Index>,
-  blocked: List<Index>,
-  max_stops: Index,
+  passes: List<Index<64>>,
+  reopened: Index<64>,
+  held: List<Index<64>>,
+  blocked: List<Index<64>>,
+  max_stops: StopLimit,
 }
 
 test "on any floor, each stop has a reason, and a round only ends early with nothing left" (
   scene: Scene,
 ) {
   plan = Plan(scene.arrangement.layout()).with_area_reopened(cell_at(scene.reopened), 100)
-  readings = scene.arrangement.weak.map(i => reading(i % 8, i / 8, -110))
-    + scene.passes.map(i => reading(i % 8, i / 8, -80))
+  readings = scene.arrangement.weak.map(i => reading_at(i, passes: false))
+    + scene.passes.map(i => reading_at(i, passes: true))
   evidence = Evidence(plan, readings, Moment.epoch())
   held = scene.held.map(i => cell_at(i))
   blocked = scene.blocked.filter(i => i > 0).map(i => cell_at(i))
-  round = round_from(evidence, cell(0, 0), held, blocked, scene.max_stops + 1)
+  round = round_from(evidence, cell(0, 0), held, blocked, scene.max_stops)
 
   var model = Model(plan, readings, blocked), here = cell(0, 0), taken = Set.of(held)
   start = walking.distances_from(model.plan.layout.ground, here) else panic("the corner is open")
@@ -290,7 +292,7 @@ test "on any floor, each stop has a reason, and a round only ends early with not
     here = stop.spot
   }
 
-  if round.stops.size != scene.max_stops + 1 {
+  if round.stops.size != scene.max_stops {
     expect survey.advise(model.evidence(), here) is some(:done | :out_of_reach)
     expect taken.has_all(edges) and model.edge_cells(start).is_empty()
   }
@@ -298,25 +300,24 @@ test "on any floor, each stop has a reason, and a round only ends early with not
   expect round.outcome == if round.stops.is_empty() { empty_outcome } else { :measure }
 }
 
-type Few = List<(Index, Bool)> where 1 <= it.size <= 4
+type Few = List<(Index<64>, Bool)> where 1 <= it.size <= 4
 
 // Each of the readings says whether it passed.
 data BusyScene {
   is_every_row: Bool,
   required_cm: RequiredCm,
   measured: Few,
-  reopened: Index,
-  from: Index,
+  reopened: Index<64>,
+  from: Index<64>,
 }
 
 test "an edge or a recheck within twice the required distance comes before exploring" (
   scene: BusyScene,
 ) {
-  required_cm = 500 - scene.required_cm
+  required_cm = leaning_long(scene.required_cm, 100, 500)
   plan = busy_floor(16, 12, if scene.is_every_row { 1 } else { 2 }, required_cm)
     .with_area_reopened(cell_at(scene.reopened), 100)
-  readings =
-    scene.measured.map(((i, passes)) => reading(i % 8, i / 8, if passes { -80 } else { -110 }))
+  readings = scene.measured.map(((i, passes)) => reading_at(i, passes))
   var model = Model { plan, readings }, here = cell_at(scene.from)
   for stop in round_from(model.evidence(), here, max_stops: 3).stops {
     distances = walking.distances_from(plan.layout.ground, here) else panic("it's all open")

@@ -1,7 +1,9 @@
 import bytes
 import ./evidence { Evidence }
 import ./layout { Drawing }
-import ./samples { antenna, cell, corridor, draw, hall, reading, route, statuses, with_symbol }
+import ./samples {
+  Index, antenna, cell, cell_at, corridor, draw, hall, reading, route, statuses, with_symbol,
+}
 
 // Draws an o for each cell that opened in the latest revision.
 fn opened(plan: Plan) -> List<Text> {
@@ -89,11 +91,12 @@ test "an area can be reopened by hand" {
   expect opened(plan) == [".....", "o....", "oo...", "o....", "....."]
 }
 
-type Index = Int where 0 <= it < 60
 type Meters = Int where 0 <= it <= 4
-data Arrangement { shelves: List<Index>, antenna: Index }
 
-fn Arrangement.layout(self, reopen_m: Meters) -> Layout {
+// A hall of 12 by 5 cells.
+data ShelvedHall { shelves: List<Index<60>>, antenna: Index<60> }
+
+fn ShelvedHall.layout(self, reopen_m: Meters) -> Layout {
   var drawing = Drawing {
     ..hall(12),
     antennas: [antenna(@antenna % 12, @antenna / 12)],
@@ -102,30 +105,30 @@ fn Arrangement.layout(self, reopen_m: Meters) -> Layout {
 
   drawing.criteria.reopen_within_cm = 100 * reopen_m
   for index in @shelves {
-    drawing = with_symbol(drawing, cell(index % 12, index / 12), "S")
+    drawing = with_symbol(drawing, cell_at(index, width: 12), "S")
   }
 
   Layout(drawing)
 }
 
-fn is_within_meters(meters: Int, a: Index, b: Index) -> Bool {
+fn is_within_meters(meters: Int, a: Index<60>, b: Index<60>) -> Bool {
   (a % 12 - b % 12).pow(2) + (a / 12 - b / 12).pow(2) <= meters * meters
 }
 
 // The required distance is 3 m, so at least that much reopens around a shelf.
 test "a cell reopens just when something near it has moved, or its signal has shifted" (
   reopen_m: Meters,
-  before: Arrangement,
-  toggled: Index,
-  antenna_moves_to: Index?,
+  before: ShelvedHall,
+  toggled: Index<60>,
+  antenna_moves_to: Index<60>?,
 ) {
   others = before.shelves.filter(index => index != toggled)
-  after = Arrangement {
+  after = ShelvedHall {
     shelves: if before.shelves.has(toggled) { others } else { others + [toggled] },
     antenna: antenna_moves_to else before.antenna,
   }
 
-  antenna_ends: List<Index> = if after.antenna == before.antenna {
+  antenna_ends: List<Index<60>> = if after.antenna == before.antenna {
     []
   } else {
     [before.antenna, after.antenna]
@@ -134,7 +137,7 @@ test "a cell reopens just when something near it has moved, or its signal has sh
   (first, second) = (before.layout(reopen_m), after.layout(reopen_m))
   plan = Plan(first).revised(second)
   for index in 0..60 {
-    at = cell(index % 12, index / 12)
+    at = cell_at(index, width: 12)
     is_near = is_within_meters(max(reopen_m, 3), toggled, index)
       or antenna_ends.any(end => is_within_meters(reopen_m, end, index))
     shift = radio.modeled_dbm(second, at) - radio.modeled_dbm(first, at)
@@ -217,9 +220,9 @@ test "after an upgrade, a longer distance can let a pass clear the failure on it
   expect never_upgraded.findings.map((_, finding) => finding.kind) == [:standing_failure]
 }
 
-type Arrangements = List<Arrangement> where it.size <= 3
+type ShelvedHalls = List<ShelvedHall> where it.size <= 3
 
-fn Arrangement.requiring(self, meters: Meters) -> Layout {
+fn ShelvedHall.requiring(self, meters: Meters) -> Layout {
   var drawing = @layout(reopen_m: 0).drawing()
   drawing.criteria.good_within_cm = 100 * meters
   Layout(drawing)
@@ -227,22 +230,22 @@ fn Arrangement.requiring(self, meters: Meters) -> Layout {
 
 test "whichever version saved a floor, a longer distance reopens around each move of shelving" (
   is_from_earliest: Bool,
-  earlier: Arrangements,
-  when_saved: Arrangement,
-  later: Arrangements,
+  earlier: ShelvedHalls,
+  when_saved: ShelvedHall,
+  later: ShelvedHalls,
   meters: Meters,
 ) {
-  var last = Arrangement { shelves: [], antenna: 0 }, plan = Plan(last.requiring(0))
+  var last = ShelvedHall { shelves: [], antenna: 0 }, plan = Plan(last.requiring(0))
   var moved_in = List.filled(60, 1), may_have_moved_in = List.filled(60, 1)
-  for turn, arrangement in earlier + [when_saved] + later {
-    plan = plan.revised(arrangement.requiring(0))
+  for turn, next in earlier + [when_saved] + later {
+    plan = plan.revised(next.requiring(0))
     for index in 0..60 {
-      if arrangement.shelves.has(index) == last.shelves.has(index) { continue }
+      if next.shelves.has(index) == last.shelves.has(index) { continue }
       moved_in[index] = plan.revision
       may_have_moved_in[index] = plan.revision
     }
 
-    last = arrangement
+    last = next
     if turn != earlier.size { continue }
     if is_from_earliest { may_have_moved_in = openings(plan) }
     loaded = if is_from_earliest { upgraded(plan) } else { saved_and_read(plan) }
@@ -259,5 +262,5 @@ test "whichever version saved a floor, a longer distance reopens around each mov
 }
 
 fn openings(plan: Plan) -> List<Int> {
-  List.filled_by(60, index => plan.tiles.at(cell(index % 12, index / 12)).opened_in)
+  List.filled_by(60, index => plan.tiles.at(cell_at(index, width: 12)).opened_in)
 }

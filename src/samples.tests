@@ -84,22 +84,37 @@ table symbol(status: Status) -> Str {
   :unknown => "?"
 }
 
+// One of a floor's first `count` cells, numbered row by row, so that a test can generate it.
+pub type Index<count> = Int where 0 <= it < count
+
+// The usual width is that of an `Arrangement`.
+pub fn cell_at(index: Int, width: Int = 8) -> Cell { cell(index % width, index / width) }
+
+pub fn reading_at(index: Index<64>, passes: Bool, revision: Int = 1) -> Reading {
+  at = cell_at(index)
+  reading(at.x, at.y, if passes { -80 } else { -110 }, revision)
+}
+
 // An x on a floor of 8 columns or more.
 pub type Column = Int where 0 <= it < 8
 
-pub type Index = Int where 0 <= it < 64
 pub type RequiredCm = Int where 0 <= it <= 400
+
+// Generated numbers lean toward 0, where no reading is in range of another cell. A test that needs
+// readings to overlap counts down from `most_cm` instead, so that long distances are the commonest.
+pub fn leaning_long(generated: RequiredCm, least_cm: Int, most_cm: Int) -> Int {
+  most_cm - generated * (most_cm - least_cm) / 400
+}
+
 pub type Obstacle = wall | shelving | restricted
 
 // One arrangement of an 8 by 8 floor, and where its signal is really weak.
 pub data Arrangement {
-  obstacles: List<(Index, Obstacle)>,
-  antenna: Index,
-  weak: List<Index>,
+  obstacles: List<(Index<64>, Obstacle)>,
+  antenna: Index<64>,
+  weak: List<Index<64>>,
   required_cm: RequiredCm,
 }
-
-pub fn cell_at(index: Index) -> Cell { cell(index % 8, index / 8) }
 
 // The technician starts in the corner, which stays open.
 pub fn Arrangement.layout(self) -> Layout {

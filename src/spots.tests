@@ -1,18 +1,22 @@
 import ./evidence { Reading }
 import ./plan { Plan }
-import ./samples { Arrangement, Index, cell, cell_at, reading }
+import ./samples { Arrangement, Index, cell, cell_at, leaning_long, reading, reading_at }
 
 // The rectangle between two cells is restricted. Each reading says whether it passed, and whether
 // it's from after the reopening.
 data FencedScene {
   arrangement: Arrangement,
-  corners: [Index; 2],
-  reopened: Index,
-  measured: List<(Index, Bool, Bool)>,
+  corners: [Index<64>; 2],
+  reopened: Index<64>,
+  measured: List<(Index<64>, Bool, Bool)>,
 }
 
 fn FencedScene.plan(self) -> Plan {
-  var arrangement = Arrangement { ..@arrangement, required_cm: 400 - @arrangement.required_cm / 2 }
+  var arrangement = Arrangement {
+    ..@arrangement,
+    required_cm: leaning_long(@arrangement.required_cm, 200, 400),
+  }
+
   (a, b) = (cell_at(@corners[0]), cell_at(@corners[1]))
   for index in 0..64 {
     at = cell_at(index)
@@ -25,9 +29,7 @@ fn FencedScene.plan(self) -> Plan {
 }
 
 fn FencedScene.readings(self) -> List<Reading> {
-  @measured.map(((i, passes, is_new)) => {
-    reading(i % 8, i / 8, if passes { -80 } else { -110 }, if is_new { 2 } else { 1 })
-  })
+  @measured.map(((i, passes, is_new)) => reading_at(i, passes, if is_new { 2 } else { 1 }))
 }
 
 // This doesn't ask what lies between. It adds the readings, and looks at the status.

@@ -1,5 +1,5 @@
 import ./layout { Layout }
-import ./samples { cell, draw }
+import ./samples { Index, cell, cell_at, draw }
 
 fn walk(rows: [Str], from: Cell, to: Cell) -> List<Cell>? {
   ground = Layout(draw(rows)).ground
@@ -20,10 +20,8 @@ test "there's no walk through a corner, or into or out of a restricted cell" {
   expect walk(["."], cell(0, 0), cell(0, 0)) == [cell(0, 0)]
 }
 
-type Index = Int where 0 <= it < 36
-
 // The slow way: keep shortening each cell's distance by its neighbors' until all have settled.
-fn plain_steps(blocked: [Index], start: Index = 0) -> List<Int?> {
+fn plain_steps(blocked: [Index<36>], start: Index<36> = 0) -> List<Int?> {
   var steps = List.filled_by(36, i => if i == start { some(0) } else { none })
   for _ in 0..36 {
     for from in 0..36 {
@@ -37,15 +35,15 @@ fn plain_steps(blocked: [Index], start: Index = 0) -> List<Int?> {
   steps
 }
 
-test "every cell that can be reached gets a shortest walk" (blocked: List<Index>) {
+test "every cell that can be reached gets a shortest walk" (blocked: List<Index<36>>) {
   var ground = Layout(draw(List.filled(6, "......"))).ground
   for index in blocked {
-    if index > 0 { ground.set(cell(index % 6, index / 6), :restricted) }
+    if index > 0 { ground.set(cell_at(index, width: 6), :restricted) }
   }
 
   distances = distances_from(ground, cell(0, 0)) else panic("the start is open")
   for index, expected in plain_steps(blocked) {
-    goal = cell(index % 6, index / 6)
+    goal = cell_at(index, width: 6)
     expect distances.steps_to(goal) == expected
     if expected is some(steps) { expect distances.walk_to(ground, goal).size == steps + 1 }
 
@@ -65,11 +63,16 @@ test "walks go through the stops in the order that they're given, or there are n
   expect walks_through(ground, cell(0, 0), [cell(1, 0), apart]) is none
 }
 
-fn cell_at(index: Index) -> Cell { cell(index % 6, index / 6) }
-
-test "each walk through the stops is a shortest one" (blocked: List<Index>, places: [Index; 4]) {
-  ground = with_blocked(Layout(draw(List.filled(6, "......"))).ground, blocked.map(i => cell_at(i)))
-  walks = walks_through(ground, cell_at(places[0]), places[1..].map(i => cell_at(i)))
+test "each walk through the stops is a shortest one" (
+  blocked: List<Index<36>>,
+  places: [Index<36>; 4],
+) {
+  ground = with_blocked(
+    Layout(draw(List.filled(6, "......"))).ground,
+    blocked.map(i => cell_at(i, width: 6)),
+  )
+  walks =
+    walks_through(ground, cell_at(places[0], width: 6), places[1..].map(i => cell_at(i, width: 6)))
   steps = List.filled_by(3, i => plain_steps(blocked, places[i])[places[i + 1]])
   if blocked.has(places[0]) or steps.has(none) {
     expect walks is none
