@@ -37,8 +37,7 @@ pub Tile is store.Row {
       opened_in: old.opened_in,
       modeled_at_opening_dbm: old.modeled_at_opening_dbm,
 
-      // A cell has always reopened when it was rebuilt, so this is the latest that it can have
-      // been.
+      // Rebuilding a cell has always reopened it, so that was no later than its opening.
       rebuilt_in: old.opened_in,
     }
   }
@@ -269,7 +268,9 @@ fn raise_to(edit revisions: Grid<Revision>, cells: [Cell], least: Revision) {
     }
   }
 
-  for raised in cells { revisions.set(raised, max(revisions.at(raised), least)) }
+  for raised in cells {
+    if revisions.at(raised) < least { revisions.set(raised, least) }
+  }
 }
 
 // Whether a wall or shelving has come, gone or turned into the other. A restriction isn't an
